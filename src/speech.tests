@@ -1,0 +1,54 @@
+// Describes what's parsed while the file a is open.
+fn heard(transcript: Str) -> Text {
+  parsed = parse(transcript, "a")
+  var parts = parsed.commands.map(command => command.describe())
+  if parsed.problem is some(problem) { parts.push("! {problem}") }
+  parts.join("; ")
+}
+
+test "each command" {
+  expect heard("open src slash Main dot py") == "open src/Main.py"
+  expect heard("insert before line two x = 1") == `insert "x = 1" before line 2 of a`
+  expect heard("Insert after line 2  indent Pass") == `insert "    Pass" after line 2 of a`
+  expect heard("insert at the top tab x tab") == "insert \"\tx tab\" at the top of a"
+  expect heard("insert at end") == `insert "" at the end of a`
+  expect heard("delete line twenty one") == "delete line 21 of a"
+  expect heard("delete lines 2 through four") == "delete lines 2 to 4 of a"
+  expect heard("move line 2 to the end") == "move line 2 of a to go at the end of a"
+  expect heard("move lines 2 to 3 after line 1 in b")
+    == "move lines 2 to 3 of a to go after line 1 of b"
+}
+
+test "then joins commands, and only open changes the current file" {
+  expect heard("") == ""
+  expect heard("then delete line 1 then open b then delete line 2 then")
+    == "delete line 1 of a; open b; delete line 2 of b"
+  expect heard("move line 1 to the top of b then delete line 1")
+    == "move line 1 of a to go at the top of b; delete line 1 of a"
+}
+
+test "literal makes the next word plain text" {
+  expect heard("insert at end if x literal then y") == `insert "if x then y" at the end of a`
+  expect heard("insert at end literal literal") == `insert "literal" at the end of a`
+  expect heard("insert after line twenty literal one") == `insert "one" after line 20 of a`
+  expect heard("open literal dot dot c") == "open dot.c"
+}
+
+test "parsing stops at the first command that can't be read" {
+  expect heard("delete line 1 then delete then delete line 2")
+    == "delete line 1 of a; ! expected line, but heard no more"
+  expect heard("remove line 1") == `! expected open, insert, delete or move, but heard "remove"`
+  expect heard("delete line 0") == `! expected a line number, but heard "0"`
+  expect heard("delete lines 1 through") == `! expected then, but heard "through"`
+  expect heard("delete lines 3 to 2") == "! lines 3 to 2 run backward"
+  expect heard("move line 1 to line 2") == `! expected top or end, but heard "line"`
+  expect heard("insert hello") == `! expected before, after, at or to, but heard "hello"`
+  expect heard("open") == "! expected a file's name, but heard no more"
+  expect heard("insert at end a\0") == "! the transcript has a control character"
+  expect parse("delete line 1", none).problem == "no file is open"
+}
+
+test "no name leads out of the folder, or into the program's own" {
+  name = each("../x", "/etc/passwd", "a/../../x", "./a", "a//b", ".dictate/journal", "b/.Dictate/x")
+  expect heard("open {name}") == "! {name} isn't a name inside the folder"
+}
