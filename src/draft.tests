@@ -1,0 +1,55 @@
+import ./speech
+
+// Each character stands for a line.
+fn lines_of(letters: Str) -> List<Line> { letters.bytes.map(letter => [letter]) }
+
+fn new_draft() -> Draft {
+  var draft = Draft.new()
+  draft.load("a", lines_of("1234"))
+  draft.load("b", lines_of("xy"))
+  draft
+}
+
+// Revises the draft, and shows both files and any misfit.
+fn Draft.hear(edit self, transcript: Str) -> Text {
+  misfit = @revise(speech.parse(transcript, "a").commands)
+  shown = @files.map((_, lines) => lines.join([]).utf8_lossy()).join(" ")
+  if misfit is some(why) { "{shown}: {why.describe()}" } else { shown }
+}
+
+fn result_of(transcript: Str) -> Text {
+  var draft = new_draft()
+  draft.hear(transcript)
+}
+
+test result_of {
+  "insert at top n"                     => "n1234 xy"
+  "insert before line 4 n"              => "123n4 xy"
+  "insert after line 4 n"               => "1234n xy"
+  "delete lines 2 to 3"                 => "14 xy"
+  "delete line 1 then delete line 1"    => "34 xy"
+  "move line 1 after line 3"            => "2314 xy"
+  "move lines 3 to 4 before line 2"     => "1342 xy"
+  "move lines 1 to 2 to the end"        => "3412 xy"
+  "move lines 2 to 3 after line 3"      => "1234 xy"
+  "move lines 1 to 2 after line 1 of b" => "34 x12y"
+  "delete line 1 then delete line 4"    => "234 xy: a has 3 lines, so there is no line 4"
+  "insert before line 5 n"              => "1234 xy: a has 4 lines, so there is no line 5"
+  "move line 1 after line 3 of b"       => "1234 xy: b has 2 lines, so there is no line 3"
+  "move line 1 to the end of c"         => "1234 xy: c isn't available"
+  "move lines 1 to 3 after line 2"      => "1234 xy: lines can't be moved into the middle of themselves"
+}
+
+test "a revision takes back what the earlier guess did" {
+  var draft = new_draft()
+  expect draft.hear("delete line 1 then move line 1 to the top of b") == "34 2xy"
+  expect draft.hear("delete line 1 then insert at end n") == "234n xy"
+  expect draft.hear("") == "1234 xy"
+}
+
+test "a file that has changed is edited from its new lines" {
+  var draft = new_draft()
+  expect draft.hear("move line 1 to the top of b") == "234 1xy"
+  draft.load("a", lines_of("01234"))
+  expect draft.hear("move line 1 to the top of b") == "1234 0xy"
+}
