@@ -1,0 +1,75 @@
+// Takes provisional edits out of a file that someone else has changed since.
+import diff
+
+// Returns what the file should hold without the provisional edits that turned `original` into
+// `shown`, now that it holds `found`. Returns none if those edits and the other person's can't be
+// told apart.
+pub fn without_provisional(original: [u8], shown: [u8], found: [u8]) -> List<u8>? {
+  if found == shown { return copy original }
+  if found == original or shown == original { return copy found }
+  if combine(shown, ours: original, theirs: found) is some(merged) { return merged }
+
+  // An editor that loaded the file before the utterance saves a version that never had the edits.
+  if combine(original, ours: shown, theirs: found) is not none { return copy found }
+  none
+}
+
+// Replaces the bytes from `start` up to `end`. Both they and `added` are whole lines.
+data Hunk { start: Size, end: Size, added: List<u8> = [] }
+
+data Difference { hunks: List<Hunk> = [], changed_lines: Size = 0 }
+
+// Makes both sides' changes to `base`, if they're independent. diff.merge won't do: it refuses to
+// remove a provisional line that someone has appended after, and may guess wrong among equal lines.
+fn combine(base: [u8], ours: [u8], theirs: [u8]) -> List<u8>? {
+  (our, their) = (compare(base, ours), compare(base, theirs))
+  if our.hunks.any(mine => their.hunks.any(other => collide(mine, other))) { return none }
+
+  // Among equal lines, one change can be described at two places. If both sides made it, they
+  // differ from each other by less than the sum of their changes.
+  if compare(ours, theirs).changed_lines != our.changed_lines + their.changed_lines { return none }
+
+  var merged = List<u8>(), at = 0
+  for hunk in (our.hunks + their.hunks).sorted_by(each => (each.start, each.end)) {
+    try add_lines(edit merged, base[at..hunk.start])
+    try add_lines(edit merged, hunk.added)
+    at = hunk.end
+  }
+
+  try add_lines(edit merged, base[at..])
+  merged
+}
+
+// Our lines aren't put even beside their change, which may be a rewrite of those very lines.
+fn collide(ours: Hunk, theirs: Hunk) -> Bool {
+  if ours.added.is_empty() {
+    ours.start < theirs.end and theirs.start < ours.end
+  } else {
+    ours.start <= theirs.end and theirs.start <= ours.end
+  }
+}
+
+// Returns none if that would run two lines together.
+fn add_lines(edit merged: List<u8>, lines: [u8]) -> ()? {
+  if not lines.is_empty() and not merged.is_empty() and not merged.ends_with("\n") { return none }
+  merged.extend(lines)
+  ()
+}
+
+fn compare(base: [u8], edited: [u8]) -> Difference {
+  var difference = Difference {}, at = 0
+  for row in diff.lines(base, edited, 0) {
+    if row.kind is :same | :collapsed {
+      at += row.text.size
+      continue
+    }
+
+    difference.changed_lines += 1
+    if difference.hunks.last()?.end != at { difference.hunks.push(Hunk { start: at, end: at }) }
+    edit hunk = difference.hunks[difference.hunks.size - 1]
+    if row.kind is :added { hunk.added.extend(row.text) } else { at += row.text.size }
+    hunk.end = at
+  }
+
+  difference
+}

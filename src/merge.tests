@@ -1,0 +1,77 @@
+// Each character stands for a line.
+fn file_of(letters: Str) -> Text { letters.char_list().map(letter => "{letter}\n").join("") }
+
+fn undone(original: Str, shown: Str, found: Str) -> Text? {
+  merged = try without_provisional(file_of(original), file_of(shown), file_of(found))
+  merged.utf8_lossy().replace("\n", "")
+}
+
+test "their changes stay, and ours go" {
+  expect undone("1234", "12x34", "12x34") == "1234"
+  expect undone("1234", "12x34", "A12x3B") == "A123B"
+  expect undone("1234", "134", "134A") == "1234A"
+  expect undone("1234", "1234x", "1234xA") == "1234A"
+  expect undone("1234", "12x34", "1AxB4") == "1AB4"
+  expect undone("123456", "234156", "23415") == "12345"
+}
+
+test "a version that never had our edits is left as it is" {
+  expect undone("1234", "134", "1234") == "1234"
+  expect undone("1234", "134", "123A") == "123A"
+  expect undone("1234", "x1234", "123A") == "123A"
+  expect undone("1234", "1234", "AB") == "AB"
+}
+
+test "changes to the lines that we touched can't be told from ours" {
+  expect undone("1234", "12x34", "12A34") is none
+  expect undone("1234", "134", "1A34") is none
+  expect undone("1234", "234", "AB") is none
+  expect undone("1234", "234", "") is none
+}
+
+test "one of several equal lines isn't removed or restored twice" {
+  expect undone("1aa23", "1aaa23", "1aa2B") == "1aa2B"
+  expect undone("1aaa23", "1aa23", "B1aaa23") == "B1aaa23"
+}
+
+test "two lines are never run together" {
+  expect without_provisional("1\n2\n3\n", "1\n2\n3\nx\n", "1\n2\nA") is none
+  expect without_provisional("1\n2", "1\n2\nx", "A\n1\n2\nx") == "A\n1\n2".bytes
+}
+
+type Change = insert(at: u8) | delete(at: u8)
+type Changes = List<Change> where it.size <= 4
+
+// Each inserted line is a new letter, counting from `first_letter`.
+fn changed(letters: Str, changes: Changes, first_letter: u8) -> Text {
+  var lines = copy letters.bytes
+  for index, change in changes {
+    match change {
+      :insert(at) => lines.insert(Int(at) % (lines.size + 1), first_letter + u8(index))
+      :delete(at) => if not lines.is_empty() { lines.remove(Int(at) % lines.size) }
+    }
+  }
+
+  lines.utf8_lossy()
+}
+
+test "whatever both sides do, a merge has all of their changes and none of ours" (
+  ours: Changes,
+  theirs: Changes,
+  is_stale: Bool,
+) {
+  original = "0123456789"
+  shown = changed(original, ours, 'a')
+  loaded = if is_stale { copy original } else { shown }
+  found = changed(loaded, theirs, 'A')
+  result = undone(original, shown, found) else return
+
+  expect result.bytes.filter(line => found.has(line))
+    == found.bytes.filter(line => not (line is 'a'..='z'))
+  for line in original.bytes {
+    // If an editor deleted a line that we had deleted too, nothing shows that it did.
+    if is_stale and not shown.has(line) and not found.has(line) { continue }
+    is_deleted_by_them = loaded.has(line) and not found.has(line)
+    expect result.bytes.count(each => each == line) == if is_deleted_by_them { 0 } else { 1 }
+  }
+}
