@@ -1,0 +1,46 @@
+// What has to outlast a crash: the progress so far, and how to undo the utterance under way. It's
+// one file that's replaced whole, so saving it without entries commits an utterance in one step.
+import bytes { Bytes }
+import io
+import ./commands { FileName, state_folder }
+
+// Where the finished utterances left off.
+pub data Progress { kept_count: Size = 0, last_kept: Text = "", open_file: FileName? = none }
+
+// A file that has, or is about to have, provisional edits.
+pub data Entry {
+  file: FileName,
+  original: List<u8>,  // what it would hold without them
+  shown: List<u8>,     // what it held when we last looked
+  staged: Staged? = none,
+}
+
+// A file's next version, which was written to a numbered slot to be swapped with the file. While
+// the slot has these contents the swap hasn't happened. Afterward it has what the file had.
+pub data Staged { slot: Size, contents: List<u8> }
+
+pub data Journal {
+  progress: Progress = Progress {},
+  unfinished: Text? = none,  // the latest guess that changed a file, until its utterance is ended
+  entries: List<Entry> = [],
+  next_slot: Size = 0,
+}
+
+pub Journal is Bytes { is_saved = true }
+
+pub data Damaged {}
+
+const journal_path = "{state_folder}/journal"
+
+pub fn load(folder: io.Folder) -> Journal {
+  // A run that was killed may have left a journal that can be read but isn't durable yet.
+  folder.sync(state_folder)
+  saved = folder.read(journal_path) catch io.Error { reason: :missing, .. } { return Journal {} }
+  bytes.try_decode<Journal>(saved) else fail Damaged {}
+}
+
+pub fn Journal.save(self, folder: io.Folder) { folder.save(journal_path, bytes.encode(self)) }
+
+Damaged is Shown {
+  fn text(self) -> LogLine { ".dictate/journal is damaged, so no file was touched" }
+}
