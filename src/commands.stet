@@ -25,6 +25,15 @@ pub type Command =
   | delete(Span)
   | move(Span, Place)  // Both count lines as they are before the move.
 
+pub fn Command.files(self) -> List<FileName> {
+  match self {
+    :open(file) => [file]
+    :insert(place, _) => [place.file]
+    :delete(span) => [span.file]
+    :move(span, place) => [span.file, place.file]
+  }
+}
+
 pub fn Command.describe(self) -> Text {
   match self {
     :open(file) => "open {file}"

@@ -1,0 +1,38 @@
+// Runs the real main on a simulated machine, whose folder w has the files a and sub/b.
+import server/scenarios { HostProcess, becomes_true, read_file, run_command, start_command }
+import ./main
+
+// Each character stands for a line.
+pub fn file_of(letters: Str) -> Text { letters.char_list().map(letter => "{letter}\n").join("") }
+
+pub fn with_folder(scene: fn()) {
+  scenarios.run(
+    main.main,
+    autostart: false,
+    files: [("w/a", "1\n2\n3\n4\n"), ("w/sub/b", "x\ny\n")],
+    scene,
+  )
+}
+
+// Shows both files, as in "1234 xy".
+pub fn files() -> Text {
+  ["w/a", "w/sub/b"].map(path => (read_file(path) else "missing").replace("\n", "")).join(" ")
+}
+
+pub fn start_listening() -> HostProcess {
+  listener = start_command("listen w")
+  _ = say(listener, "cancel")
+  listener
+}
+
+// Sends a message, and returns the reply.
+pub fn say(listener: HostProcess, message: Str) -> Text {
+  printed = listener.stdout().size
+  listener.type_text("{message}\n")
+  expect becomes_true(1m, () => {
+    listener.stdout()[printed..].lines().last()?.words().first()
+      is some("showing" | "kept" | "refused:" | "canceled" | "ignored:")
+  })
+
+  listener.stdout()[printed..].trim_end()
+}

@@ -1,0 +1,147 @@
+// Answers the recognizer: applies each guess to the files, and says what that changed.
+import diff
+import io
+import ./commands { Command, FileName }
+import ./document { Layout }
+import ./draft { Draft }
+import ./speech
+import ./workspace { Wanted, Workspace }
+
+// A file as the draft has loaded it.
+data Source { contents: List<u8>, layout: Layout }
+
+pub type Session {
+  workspace: Workspace,
+  draft: Draft = Draft.new(),
+  sources: Map<FileName, Source> = Map(),
+  announced: List<Text> = [],  // the edits that she has been told are in the files
+  replies: List<Text> = [],
+}
+
+// Takes over a folder. Call `recover` next.
+pub fn Session.open(path: Path) -> Session { Session { workspace: Workspace.open(path) } }
+
+// Returns the lines to print since the last call.
+pub fn Session.take_replies(edit self) -> List<Text> { @replies.take() }
+
+// Shows as much of an unfinished transcript as makes sense.
+pub fn Session.guess(edit self, transcript: Str) {
+  problem = @show(transcript, is_final: false) catch e { describe_failure(e) }
+  shown = @announced.size.with_noun("edit", "edits")
+  @replies.push(
+    if problem is some(why) { "showing {shown}, waiting: {why}" } else { "showing {shown}" }
+  )
+}
+
+// Keeps all of a final transcript, or none of it.
+pub fn Session.finish(edit self, transcript: Str) {
+  if transcript.is_blank() { return @cancel() }
+  problem = @show_and_keep(transcript) catch e { describe_failure(e) }
+  if problem is some(why) { return @refuse(why) }
+  @forget_utterance()
+  @replies.push("kept utterance {@workspace.journal.progress.kept_count}")
+}
+
+pub fn Session.cancel(edit self) {
+  @undo(was_interrupted: false)
+  @replies.push("canceled")
+}
+
+pub fn Session.refuse(edit self, why: Str) {
+  @undo(was_interrupted: false)
+  @replies.push("refused: {why}")
+}
+
+pub fn Session.ignore(edit self, why: Str) { @replies.push("ignored: {why}") }
+
+// Removes an utterance that will never be finished, whichever run heard it.
+pub fn Session.recover(edit self) { @undo(was_interrupted: true) }
+
+fn Session.show_and_keep(edit self, transcript: Str) -> Text? {
+  if @show(transcript, is_final: true) is some(problem) { return problem }
+
+  var progress = copy @workspace.journal.progress
+  progress.kept_count += 1
+  progress.last_kept = transcript
+  for command in @draft.done {
+    if command is :open(file) { progress.open_file = file }
+  }
+
+  @workspace.keep(progress)
+  none
+}
+
+// Brings the files to a transcript, and returns why it couldn't be followed to its end. A final one
+// isn't written at all in that case.
+fn Session.show(edit self, transcript: Str, is_final: Bool) -> Text? {
+  parsed = speech.parse(transcript, @workspace.journal.progress.open_file)
+  @workspace.refresh()
+  problem = @revise(parsed.commands) else parsed.problem
+  if is_final and problem is not none { return problem }
+
+  @workspace.show(@wanted(), transcript)
+  @announce(
+    @draft.done.filter(command => command is not :open(_)).map(command => command.describe())
+  )
+  problem
+}
+
+// Revises the draft from the files as they are now, up to the first command that can't be done.
+fn Session.revise(edit self, heard: [Command]) -> Text? {
+  var loaded = Set<FileName>()
+  for index, command in heard {
+    for file in command.files() {
+      if loaded.has(file) { continue }
+      @load(file) catch e {
+        return @draft.revise(heard[..index])?.describe() else describe_failure(e)
+      }
+
+      loaded.add(file)
+    }
+  }
+
+  @draft.revise(heard)?.describe()
+}
+
+fn Session.load(edit self, file: FileName) {
+  contents = @workspace.original(file)
+  if @sources.get(file) is some(known) and known.contents == contents { return }
+  parsed = document.parse(contents)
+  @draft.load(file, parsed.lines)
+  @sources[file] = Source { contents, layout: parsed.layout }
+}
+
+fn Session.wanted(self) -> Map<FileName, Wanted> {
+  Map.of(Set.of(@draft.done.flat_map(command => command.files())).keys(), file => {
+    source = @sources[file]
+    (file, Wanted { original: source.contents, contents: source.layout.render(@draft.files[file]) })
+  })
+}
+
+// Reports how the edits now in the files differ from those last reported.
+fn Session.announce(edit self, take edits: List<Text>) {
+  changes = diff.items(@announced, edits)
+  for change in reverse changes {
+    if change is :removed(index) { @replies.push("undid {@announced[index]}") }
+  }
+
+  for change in changes {
+    if change is :added(index) { @replies.push("did {edits[index]}") }
+  }
+
+  @announced = edits
+}
+
+fn Session.undo(edit self, was_interrupted: Bool) {
+  @workspace.undo(was_interrupted)
+  @announce([])
+  @forget_utterance()
+}
+
+fn Session.forget_utterance(edit self) {
+  @draft = Draft.new()
+  @sources.clear()
+  @announced.clear()
+}
+
+fn describe_failure(failure: io.Error) -> Text { failure.unquoted() }
