@@ -21,7 +21,7 @@ pub fn files() -> Text {
 
 pub fn start_listening() -> HostProcess {
   listener = start_command("listen w")
-  _ = say(listener, "cancel")
+  expect becomes_true(1m, () => listener.stdout().ends_with("ready\n"))
   listener
 }
 

@@ -1,4 +1,5 @@
 // dictate listen FOLDER
+// dictate recover FOLDER
 //
 // Applies a speech recognizer's guesses, from standard input, to the files in FOLDER.
 import cli
@@ -9,7 +10,8 @@ import ./session { Session }
 
 // Edits files as you speak, and keeps only the utterances that you finish.
 type Command =
-  | listen(folder: cli.File)  // apply the guesses that come on standard input
+  | listen(folder: cli.File)   // apply the guesses that come on standard input
+  | recover(folder: cli.File)  // undo an unfinished utterance, and say where you left off
 
 Command is cli.Cli
 
@@ -41,16 +43,34 @@ fn answer_messages(edit session: Session) -> Bool {
   is_all_understood
 }
 
-fn listen(folder: Path) -> u8 {
+fn open_and_recover(folder: Path) -> Session {
   var session = Session.open(folder)
   session.recover()
+  session.recap()
+  print_replies(edit session)
+  session
+}
+
+fn listen(folder: Path) -> u8 {
+  var session = open_and_recover(folder)
+  io.write_stdout("ready\n")
   is_all_understood = answer_messages(edit session)
   session.recover()
   print_replies(edit session)
   if is_all_understood { 0 } else { bad_input }
 }
 
+fn run(command: Command) -> u8 {
+  match command {
+    :listen(folder) => listen(folder.path())
+    :recover(folder) => {
+      _session = open_and_recover(folder.path())
+      0
+    }
+  }
+}
+
 fn main() -> u8 {
-  :listen(folder) = cli.read<Command>("dictate") catch e { return cli.report(e) }
-  listen(folder.path()) catch e { io.report(failed, "dictate: {e}") }
+  command = cli.read<Command>("dictate") catch e { return cli.report(e) }
+  run(command) catch e { io.report(failed, "dictate: {e}") }
 }

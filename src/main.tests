@@ -1,4 +1,4 @@
-import server/scenarios { CommandResult, main_host, read_file, run_command, write_file }
+import server/scenarios { CommandResult, main_host, power_loss, read_file, run_command, write_file }
 import ./helpers { files, say, start_listening, with_folder }
 
 with scenarios
@@ -66,5 +66,84 @@ test "a second copy refuses to start" {
     expect run_command("listen w")
       == CommandResult { exit_code: 1, stderr: "dictate: another dictate is using this folder\n" }
     expect files() == "234 xy"
+  })
+}
+
+test "recovery undoes what a crash left unfinished, and says where she left off" {
+  is_power_cut = each(false, true)
+  with_folder(() => {
+    expect run_command("recover w") == CommandResult { stdout: "last kept: nothing\n" }
+    listener = start_listening()
+    _ = say(listener, "final open a then delete line 4")
+    _ = say(listener, "partial move line 1 to the end of sub/b")
+    expect files() == "23 xy1"
+    if is_power_cut { power_loss() } else { listener.signal(:kill) }
+    _ = listener.wait_for_exit(1m)
+
+    recap = """
+      last kept: utterance 1, "open a then delete line 4"
+      unfinished and undone: "move line 1 to the end of sub/b"
+      open file: a
+
+      """
+    expect run_command("recover w") == CommandResult { stdout: recap }
+    expect files() == "123 xy"
+    expect run_command("listen w", input: "final delete line 1\n").stdout
+      == "{recap}ready\ndid delete line 1 of a\nkept utterance 2\n"
+  })
+}
+
+const two_utterances = """
+  partial open a then move line 1 to the top of sub/b
+  final open a then move line 2 to the top of sub/b
+  final open a then move line 3 to the end of sub/b
+
+  """
+
+// The files have to match the utterance that the recap calls the last one kept.
+fn expect_whole_utterances(replies: Str, recap: Str) {
+  expected = if recap.starts_with("last kept: nothing") {
+    "1234 xy"
+  } else if recap.starts_with("last kept: utterance 2") {
+    "13 2xy4"
+  } else if recap.starts_with(`last kept: utterance 1, "open a then move line 2`) {
+    "134 2xy"
+  } else {
+    "124 xy3"  // A failing disk had the first utterance refused.
+  }
+
+  expect files() == expected
+  if replies.contains("kept utterance 1") { expect expected != "1234 xy" }
+  if replies.contains("kept utterance 2") { expect expected == "13 2xy4" }
+  if replies.count("refused") == 2 { expect expected == "1234 xy" }
+  if replies.count("refused") == 1 { expect expected != "13 2xy4" }
+}
+
+test "whatever fails, each utterance is whole, and one that was acknowledged stays" {
+  set_time_limit(120s)
+  with_folder(() => {
+    replies = simulate(() => run_command("listen w", input: two_utterances)).stdout
+    recap = run_command("recover w").stdout
+    expect_whole_utterances(replies, recap)
+
+    // What recovery did is durable too.
+    power_loss()
+    expect run_command("recover w").stdout == recap
+    expect_whole_utterances(replies, recap)
+  })
+}
+
+test "a recovery that fails can be run again" {
+  set_time_limit(120s)
+  with_folder(() => {
+    listener = start_listening()
+    _ = say(listener, "partial open a then move line 1 to the end of sub/b")
+    listener.signal(:kill)
+    _ = listener.wait_for_exit(1m)
+
+    _ = simulate(() => run_command("recover w"))
+    expect run_command("recover w").exit_code == 0
+    power_loss()
+    expect files() == "1234 xy"
   })
 }

@@ -4,6 +4,7 @@ import io
 import ./commands { Command, FileName }
 import ./document { Layout }
 import ./draft { Draft }
+import ./recap
 import ./speech
 import ./workspace { Wanted, Workspace }
 
@@ -56,6 +57,8 @@ pub fn Session.ignore(edit self, why: Str) { @replies.push("ignored: {why}") }
 
 // Removes an utterance that will never be finished, whichever run heard it.
 pub fn Session.recover(edit self) { @undo(was_interrupted: true) }
+
+pub fn Session.recap(edit self) { @replies.append(recap.lines(@workspace.journal)) }
 
 fn Session.show_and_keep(edit self, transcript: Str) -> Text? {
   if @show(transcript, is_final: true) is some(problem) { return problem }

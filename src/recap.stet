@@ -1,0 +1,28 @@
+// Says briefly where she left off.
+import ./journal { Journal }
+
+const max_quoted_bytes = 100
+
+pub fn lines(saved: Journal) -> List<Text> {
+  progress = saved.progress
+  var recap = List<Text>()
+  recap.push(
+    if progress.kept_count == 0 {
+      "last kept: nothing"
+    } else {
+      "last kept: utterance {progress.kept_count}, {quote(progress.last_kept)}"
+    }
+  )
+
+  if saved.unfinished is some(guess) { recap.push("unfinished and undone: {quote(guess)}") }
+  if progress.open_file is some(file) { recap.push("open file: {file}") }
+  recap
+}
+
+// A long transcript keeps its end, since that's where she stopped.
+fn quote(transcript: Str) -> Text {
+  ending = transcript.last_bytes(max_quoted_bytes)
+  if ending.size < transcript.size { "\"...{ending}\"" } else { "\"{ending}\"" }
+}
+
+expect quote("a" + "b".repeat(100)) == "\"...{"b".repeat(100)}\""
