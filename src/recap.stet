@@ -3,7 +3,7 @@ import ./journal { Journal }
 
 const max_quoted_bytes = 100
 
-pub fn lines(saved: Journal) -> List<Text> {
+pub fn lines(saved: Journal, rescued_copies: [Text]) -> List<Text> {
   progress = saved.progress
   var recap = List<Text>()
   recap.push(
@@ -16,6 +16,7 @@ pub fn lines(saved: Journal) -> List<Text> {
 
   if saved.unfinished is some(guess) { recap.push("unfinished and undone: {quote(guess)}") }
   if progress.open_file is some(file) { recap.push("open file: {file}") }
+  for path in rescued_copies { recap.push("put aside: {path}") }
   recap
 }
 

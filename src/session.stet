@@ -6,16 +6,21 @@ import ./document { Layout }
 import ./draft { Draft }
 import ./recap
 import ./speech
-import ./workspace { Wanted, Workspace }
+import ./workspace { Conflict, Wanted, Workspace }
 
 // A file as the draft has loaded it.
 data Source { contents: List<u8>, layout: Layout }
+
+data Unavailable { why: Text }
 
 pub type Session {
   workspace: Workspace,
   draft: Draft = Draft.new(),
   sources: Map<FileName, Source> = Map(),
-  announced: List<Text> = [],  // the edits that she has been told are in the files
+  announced: List<Command> = [],  // the edits that she has been told are in the files
+  // Files that kept some of this utterance's edits in a conflict. More would be made on top of
+  // them.
+  abandoned: Set<FileName> = Set(),
   replies: List<Text> = [],
 }
 
@@ -58,7 +63,9 @@ pub fn Session.ignore(edit self, why: Str) { @replies.push("ignored: {why}") }
 // Removes an utterance that will never be finished, whichever run heard it.
 pub fn Session.recover(edit self) { @undo(was_interrupted: true) }
 
-pub fn Session.recap(edit self) { @replies.append(recap.lines(@workspace.journal)) }
+pub fn Session.recap(edit self) {
+  @replies.append(recap.lines(@workspace.journal, @workspace.rescued_copies()))
+}
 
 fn Session.show_and_keep(edit self, transcript: Str) -> Text? {
   if @show(transcript, is_final: true) is some(problem) { return problem }
@@ -79,13 +86,12 @@ fn Session.show_and_keep(edit self, transcript: Str) -> Text? {
 fn Session.show(edit self, transcript: Str, is_final: Bool) -> Text? {
   parsed = speech.parse(transcript, @workspace.journal.progress.open_file)
   @workspace.refresh()
+  @note_conflicts()
   problem = @revise(parsed.commands) else parsed.problem
   if is_final and problem is not none { return problem }
 
   @workspace.show(@wanted(), transcript)
-  @announce(
-    @draft.done.filter(command => command is not :open(_)).map(command => command.describe())
-  )
+  @announce(@draft.done.filter(command => command is not :open(_)))
   problem
 }
 
@@ -95,9 +101,7 @@ fn Session.revise(edit self, heard: [Command]) -> Text? {
   for index, command in heard {
     for file in command.files() {
       if loaded.has(file) { continue }
-      @load(file) catch e {
-        return @draft.revise(heard[..index])?.describe() else describe_failure(e)
-      }
+      @load(file) catch e { return @draft.revise(heard[..index])?.describe() else e.why }
 
       loaded.add(file)
     }
@@ -107,7 +111,11 @@ fn Session.revise(edit self, heard: [Command]) -> Text? {
 }
 
 fn Session.load(edit self, file: FileName) {
-  contents = @workspace.original(file)
+  if @abandoned.has(file) {
+    fail Unavailable { why: "someone else changed the same part of {file}" }
+  }
+
+  contents = @workspace.original(file) catch e { fail Unavailable { why: describe_failure(e) } }
   if @sources.get(file) is some(known) and known.contents == contents { return }
   parsed = document.parse(contents)
   @draft.load(file, parsed.lines)
@@ -121,15 +129,26 @@ fn Session.wanted(self) -> Map<FileName, Wanted> {
   })
 }
 
+fn Session.note_conflicts(edit self) {
+  for Conflict { file, original_at } in @workspace.take_conflicts() {
+    @abandoned.add(file)
+    @announced.retain(command => command.files().any(each => not @abandoned.has(each)))
+    @replies.push(
+      "conflict: {file} is left as someone else changed it, and its earlier text is in {original_at}"
+    )
+  }
+}
+
 // Reports how the edits now in the files differ from those last reported.
-fn Session.announce(edit self, take edits: List<Text>) {
-  changes = diff.items(@announced, edits)
+fn Session.announce(edit self, take edits: List<Command>) {
+  (earlier, later) = (@announced.map(each => each.describe()), edits.map(each => each.describe()))
+  changes = diff.items(earlier, later)
   for change in reverse changes {
-    if change is :removed(index) { @replies.push("undid {@announced[index]}") }
+    if change is :removed(index) { @replies.push("undid {earlier[index]}") }
   }
 
   for change in changes {
-    if change is :added(index) { @replies.push("did {edits[index]}") }
+    if change is :added(index) { @replies.push("did {later[index]}") }
   }
 
   @announced = edits
@@ -137,6 +156,7 @@ fn Session.announce(edit self, take edits: List<Text>) {
 
 fn Session.undo(edit self, was_interrupted: Bool) {
   @workspace.undo(was_interrupted)
+  @note_conflicts()
   @announce([])
   @forget_utterance()
 }
@@ -145,6 +165,7 @@ fn Session.forget_utterance(edit self) {
   @draft = Draft.new()
   @sources.clear()
   @announced.clear()
+  @abandoned.clear()
 }
 
 fn describe_failure(failure: io.Error) -> Text { failure.unquoted() }

@@ -4,11 +4,16 @@ import file_changes
 import io
 import ./commands { FileName, state_folder }
 import ./journal { Entry, Journal, Progress, Staged }
+import ./merge
+import ./rescue
 
 const slots_folder = "{state_folder}/slots"
 
 // What a file holds without the utterance, and what it should hold with it.
 pub data Wanted { original: List<u8>, contents: List<u8> }
+
+// A file whose provisional edits were left in it, because someone else changed the same lines.
+pub data Conflict { file: FileName, original_at: Text }
 
 pub type Workspace {
   folder: io.Folder,
@@ -16,6 +21,7 @@ pub type Workspace {
   pub readonly journal: Journal,
   // False while the saved journal may say anything but that no utterance is under way.
   is_at_rest: Bool,
+  conflicts: List<Conflict> = [],
 }
 
 pub data InUse {}
@@ -41,9 +47,25 @@ pub fn Workspace.open(path: Path) -> Workspace {
   Workspace { folder, lock, is_at_rest: saved.entries.is_empty(), journal: saved }
 }
 
-// Brings the entries up to date with the disk. Call it before `original` and `show`.
+// Returns the conflicts that have been found since the last call.
+pub fn Workspace.take_conflicts(edit self) -> List<Conflict> { @conflicts.take() }
+
+pub fn Workspace.rescued_copies(self) -> List<Text> { rescue.list(@folder) }
+
+// Takes in what others have done to the files. Call it before `original` and `show`.
 pub fn Workspace.refresh(edit self) {
-  for edit entry in @journal.entries { settle(@folder, edit entry) }
+  for edit entry in @journal.entries {
+    settle(@folder, edit entry)
+    if entry.shown == entry.original { continue }
+    found = read_if_regular(@folder, entry.file)
+    if found == entry.shown { continue }
+
+    // We're about to rely on their version, so a power cut mustn't bring ours back.
+    file_changes.sync_reachable(@folder, [entry.file, parent_of(entry.file)])
+    entry.original = rebase(@folder, entry, found, edit @conflicts)
+    entry.shown = found else []
+  }
+
   @journal.entries.retain(entry => entry.shown != entry.original)
 }
 
@@ -124,6 +146,32 @@ fn settle(folder: io.Folder, edit entry: Entry) {
   file_changes.sync_reachable(folder, [parent_of(entry.file), slots_folder])
   if folder.read(slot_path(staged.slot)) != staged.contents { entry.shown = staged.contents }
   entry.staged = none
+}
+
+// Returns an entry's new original, now that someone else has left `found` in its file. In a
+// conflict that's just what they left, so no undo will touch it.
+fn rebase(
+  folder: io.Folder,
+  entry: Entry,
+  found: [u8]?,
+  edit conflicts: List<Conflict>,
+) -> List<u8> {
+  if found is some(theirs)
+      and merge.without_provisional(entry.original, entry.shown, theirs) is some(original) {
+    return original
+  }
+
+  original_at = rescue.put_aside(folder, entry.file, entry.original)
+  conflicts.push(Conflict { file: entry.file, original_at })
+  copy found else []
+}
+
+// Returns none if the file has been removed, or replaced by something that isn't a file.
+fn read_if_regular(folder: io.Folder, path: Str) -> List<u8>? {
+  folder.read(path) catch e {
+    if e.reason is :missing | :not_folder | :is_folder | :link | :not_file { return none }
+    fail e
+  }
 }
 
 // `saved` has to be the journal that's on the disk, since recovery reads the slots that it names.

@@ -1,0 +1,101 @@
+// Someone else changes the files while she speaks.
+import server/scenarios { read_file, remove_file, run_command, write_file }
+import ./helpers { file_of, files, say, start_listening, with_folder }
+
+with scenarios
+
+const move_across = "open a then move line 1 to the end of sub/b"
+
+test "their change stays when her edits are undone, however the utterance ends" {
+  ending = each("cancel", "end of input", "crash")
+  with_folder(() => {
+    listener = start_listening()
+    _ = say(listener, "partial {move_across}")
+    write_file("w/a", file_of("23A"))
+    write_file("w/sub/b", file_of("xy1B"))
+
+    match ending {
+      "cancel" => _ = say(listener, "cancel")
+      "end of input" => listener.close_input()
+      else => {
+        listener.signal(:kill)
+        _ = listener.wait_for_exit(1m)
+        expect run_command("recover w").exit_code == 0
+      }
+    }
+
+    _ = listener.wait_for_exit(1s)
+    expect files() == "123A xyB"
+  })
+}
+
+test "the final transcript applies to the file as they would have left it" {
+  theirs = each("A124", "A1234")  // An editor may or may not have reloaded the file.
+  with_folder(() => {
+    listener = start_listening()
+    _ = say(listener, "partial open a then delete line 3")
+    write_file("w/a", file_of(theirs))
+    expect say(listener, "final open a then delete line 3") == "kept utterance 1"
+    expect files() == "A134 xy"
+  })
+}
+
+test "a file is left alone if they change her provisional line, and the rest is undone" {
+  with_folder(() => {
+    listener = start_listening()
+    _ = say(listener, "partial {move_across}")
+    write_file("w/sub/b", file_of("xyB"))
+    _ = say(listener, "partial {move_across} then")
+    expect say(listener, "final {move_across}")
+      == "refused: someone else changed the same part of sub/b"
+    expect listener.stdout().contains(
+      "conflict: sub/b is left as someone else changed it, and its earlier text is in "
+        + ".dictate/rescued/1/sub/b\n"
+    )
+    expect files() == "1234 xyB" and read_file("w/.dictate/rescued/1/sub/b") == file_of("xy")
+
+    // The next utterance can edit it again, and each recap has a reminder of the copy.
+    _ = say(listener, "final {move_across}")
+    expect files() == "234 xyB1"
+    listener.close_input()
+    expect listener.wait_for_exit(1m) == 0
+    expect run_command("recover w").stdout.ends_with("put aside: .dictate/rescued/1/sub/b\n")
+  })
+}
+
+test "a conflict in a file that was only misheard doesn't cost her the utterance" {
+  with_folder(() => {
+    listener = start_listening()
+    _ = say(listener, "partial open sub/b then insert at top n")
+    write_file("w/sub/b", file_of("Bxy"))
+    expect say(listener, "final open a then insert at top n").ends_with("kept utterance 1")
+    expect files() == "n1234 Bxy"
+  })
+}
+
+test "a file that they removed isn't brought back" {
+  with_folder(() => {
+    listener = start_listening()
+    _ = say(listener, "partial {move_across}")
+    remove_file("w/a")
+    expect say(listener, "cancel").starts_with("conflict: a is left")
+    expect files() == "missing xy" and read_file("w/.dictate/rescued/1/a") == file_of("1234")
+  })
+}
+
+test "whatever fails during recovery, their changes and her earlier text both survive" {
+  set_time_limit(120s)
+  with_folder(() => {
+    listener = start_listening()
+    _ = say(listener, "partial {move_across}")
+    listener.signal(:kill)
+    _ = listener.wait_for_exit(1m)
+    write_file("w/a", file_of("23A"))
+    write_file("w/sub/b", file_of("xyB"))
+
+    _ = simulate(() => run_command("recover w"))
+    copy_path = run_command("recover w").stdout.cut_text("put aside: ").1?.lines().first()
+    expect files() == "123A xyB"
+    expect copy_path is some(path) and read_file("w/{path}") == file_of("xy")
+  })
+}
