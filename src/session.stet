@@ -4,9 +4,14 @@ import io
 import ./commands { Command, FileName }
 import ./document { Layout }
 import ./draft { Draft }
+import ./files
 import ./recap
 import ./speech
 import ./workspace { Conflict, Wanted, Workspace }
+
+// How long to wait for another program that's writing a file. A guess will soon be replaced anyway.
+const guess_patience = 100ms
+const ending_patience = 5s
 
 // A file as the draft has loaded it.
 data Source { contents: List<u8>, layout: Layout }
@@ -85,23 +90,29 @@ fn Session.show_and_keep(edit self, transcript: Str) -> Text? {
 // isn't written at all in that case.
 fn Session.show(edit self, transcript: Str, is_final: Bool) -> Text? {
   parsed = speech.parse(transcript, @workspace.journal.progress.open_file)
-  @workspace.refresh()
-  @note_conflicts()
-  problem = @revise(parsed.commands) else parsed.problem
-  if is_final and problem is not none { return problem }
+  deadline = Clock.monotonic() + if is_final { ending_patience } else { guess_patience }
+  loop {
+    @workspace.refresh(deadline)
+    @note_conflicts()
+    problem = @revise(parsed.commands, deadline) else parsed.problem
+    if is_final and problem is not none { return problem }
 
-  @workspace.show(@wanted(), transcript)
-  @announce(@draft.done.filter(command => command is not :open(_)))
-  problem
+    contested = @workspace.show(@wanted(), transcript, deadline) else {
+      @announce(@draft.done.filter(command => command is not :open(_)))
+      return problem
+    }
+
+    if not files.can_retry(deadline) { return "{contested} keeps changing" }
+  }
 }
 
 // Revises the draft from the files as they are now, up to the first command that can't be done.
-fn Session.revise(edit self, heard: [Command]) -> Text? {
+fn Session.revise(edit self, heard: [Command], deadline: MonotonicTime) -> Text? {
   var loaded = Set<FileName>()
   for index, command in heard {
     for file in command.files() {
       if loaded.has(file) { continue }
-      @load(file) catch e { return @draft.revise(heard[..index])?.describe() else e.why }
+      @load(file, deadline) catch e { return @draft.revise(heard[..index])?.describe() else e.why }
 
       loaded.add(file)
     }
@@ -110,12 +121,15 @@ fn Session.revise(edit self, heard: [Command]) -> Text? {
   @draft.revise(heard)?.describe()
 }
 
-fn Session.load(edit self, file: FileName) {
+fn Session.load(edit self, file: FileName, deadline: MonotonicTime) {
   if @abandoned.has(file) {
     fail Unavailable { why: "someone else changed the same part of {file}" }
   }
 
-  contents = @workspace.original(file) catch e { fail Unavailable { why: describe_failure(e) } }
+  contents = @workspace.original(file, deadline) catch e {
+    fail Unavailable { why: describe_failure(e) }
+  }
+
   if @sources.get(file) is some(known) and known.contents == contents { return }
   parsed = document.parse(contents)
   @draft.load(file, parsed.lines)
@@ -155,7 +169,7 @@ fn Session.announce(edit self, take edits: List<Command>) {
 }
 
 fn Session.undo(edit self, was_interrupted: Bool) {
-  @workspace.undo(was_interrupted)
+  @workspace.undo(was_interrupted, Clock.monotonic() + ending_patience)
   @note_conflicts()
   @announce([])
   @forget_utterance()

@@ -1,8 +1,11 @@
 // The real files. Each change to one is staged in a slot, recorded in the journal, and only then
 // swapped in, so a file is never half written and recovery can always tell what happened.
-import file_changes
+//
+// Linux has no way to replace a file only if it's unchanged. But a swap leaves the replaced version
+// in the slot, so a change that someone makes at the last moment is found there, and not lost.
 import io
 import ./commands { FileName, state_folder }
+import ./files
 import ./journal { Entry, Journal, Progress, Staged }
 import ./merge
 import ./rescue
@@ -53,15 +56,15 @@ pub fn Workspace.take_conflicts(edit self) -> List<Conflict> { @conflicts.take()
 pub fn Workspace.rescued_copies(self) -> List<Text> { rescue.list(@folder) }
 
 // Takes in what others have done to the files. Call it before `original` and `show`.
-pub fn Workspace.refresh(edit self) {
+pub fn Workspace.refresh(edit self, deadline: MonotonicTime) {
   for edit entry in @journal.entries {
-    settle(@folder, edit entry)
+    _ = settle(@folder, edit entry, edit @conflicts, deadline)
     if entry.shown == entry.original { continue }
-    found = read_if_regular(@folder, entry.file)
+    found = files.read_if_regular(@folder, entry.file, deadline)
     if found == entry.shown { continue }
 
     // We're about to rely on their version, so a power cut mustn't bring ours back.
-    file_changes.sync_reachable(@folder, [entry.file, parent_of(entry.file)])
+    files.sync_with_name(@folder, entry.file)
     entry.original = rebase(@folder, entry, found, edit @conflicts)
     entry.shown = found else []
   }
@@ -70,16 +73,22 @@ pub fn Workspace.refresh(edit self) {
 }
 
 // Returns what a file would hold without the utterance under way.
-pub fn Workspace.original(self, file: FileName) -> List<u8> {
+pub fn Workspace.original(self, file: FileName, deadline: MonotonicTime) -> List<u8> {
   if @journal.entries.first_where(entry => entry.file == file) is some(entry) {
     return entry.original
   }
 
-  @folder.read(file)
+  files.read_finished(@folder, file, deadline)
 }
 
-// Provisionally gives each file what's wanted of it, and every other file its original.
-pub fn Workspace.show(edit self, wanted: Map<FileName, Wanted>, guess: Str?) {
+// Provisionally gives each file what's wanted of it, and every other file its original. Returns a
+// file that someone else got to first, if there was one. Then refresh, and try again.
+pub fn Workspace.show(
+  edit self,
+  wanted: Map<FileName, Wanted>,
+  guess: Str?,
+  deadline: MonotonicTime,
+) -> FileName? {
   for file, version in wanted {
     if version.contents == version.original { continue }
     if @journal.entries.any(entry => entry.file == file) { continue }
@@ -91,18 +100,27 @@ pub fn Workspace.show(edit self, wanted: Map<FileName, Wanted>, guess: Str?) {
     if contents == entry.shown { continue }
     slot = @journal.next_slot
     @journal.next_slot += 1
-    @folder.stage(entry.file, contents, at: slot_path(slot))
+    @folder.stage(entry.file, contents, at: slot_path(slot)) catch e {
+      if files.is_gone(e) and e.path == @folder.name_of(entry.file) { return entry.file }
+      fail e
+    }
+
     entry.staged = Staged { slot, contents }
   }
 
-  if @journal.entries.all(entry => entry.staged is none) { return }
+  if @journal.entries.all(entry => entry.staged is none) { return none }
   if guess is some(text) { @journal.unfinished = text }
   @is_at_rest = false
   @journal.save(@folder)
   remove_unused_slots(@folder, @journal)
 
-  for entry in @journal.entries { swap_in(@folder, entry) }
-  for edit entry in @journal.entries { settle(@folder, edit entry) }
+  for entry in @journal.entries { swap_in(@folder, entry, deadline) }
+  var contested: FileName? = none
+  for edit entry in @journal.entries {
+    if not settle(@folder, edit entry, edit @conflicts, deadline) { contested = entry.file }
+  }
+
+  contested
 }
 
 // Makes what's shown permanent, in all the files at once.
@@ -111,9 +129,13 @@ pub fn Workspace.keep(edit self, progress: Progress) {
 }
 
 // Removes every provisional edit. If the utterance `was_interrupted`, the next recap mentions it.
-pub fn Workspace.undo(edit self, was_interrupted: Bool) {
-  @refresh()
-  @show(Map(), none)
+pub fn Workspace.undo(edit self, was_interrupted: Bool, deadline: MonotonicTime) {
+  loop {
+    @refresh(deadline)
+    contested = @show(Map(), none, deadline) else break
+    if not files.can_retry(deadline) { fail @folder.error(contested, :busy) }
+  }
+
   if @is_at_rest {
     @journal.entries.clear()
     return
@@ -134,18 +156,51 @@ fn Workspace.come_to_rest(edit self, take resting: Journal) {
   remove_unused_slots(@folder, @journal) catch e { Log.line("dictate: couldn't tidy up: {e}") }
 }
 
-fn swap_in(folder: io.Folder, entry: Entry) {
+// Swaps in an entry's staged version, unless someone else is changing the file or has changed it.
+fn swap_in(folder: io.Folder, entry: Entry, deadline: MonotonicTime) {
   staged = entry.staged else return
-  was_swapped = folder.swap(slot_path(staged.slot), entry.file, durable: false)
+
+  // If a power cut tore the version in the slot, recovery would take that for someone's change.
+  files.sync_with_name(folder, entry.file)
+  if files.read_if_regular(folder, entry.file, deadline) != entry.shown { return }
+  was_swapped = folder.swap(slot_path(staged.slot), entry.file, durable: false) catch e {
+    if e.reason is :busy or files.is_gone(e) { return }
+    fail e
+  }
+
   if not was_swapped { fail folder.error(entry.file, :unsupported) }
 }
 
-// Finds out whether an entry's staged version was swapped in, by this run or by one that crashed.
-fn settle(folder: io.Folder, edit entry: Entry) {
-  staged = entry.staged else return
-  file_changes.sync_reachable(folder, [parent_of(entry.file), slots_folder])
-  if folder.read(slot_path(staged.slot)) != staged.contents { entry.shown = staged.contents }
+// Finds out what became of an entry's staged version, in this run or in one that crashed. Returns
+// false if it wasn't swapped in, or if it replaced someone else's change.
+fn settle(
+  folder: io.Folder,
+  edit entry: Entry,
+  edit conflicts: List<Conflict>,
+  deadline: MonotonicTime,
+) -> Bool {
+  staged = entry.staged else return true
+  slot = slot_path(staged.slot)
+
+  // Someone put a link or a folder in the file's place just before the swap, so it goes back.
+  if folder.stat(slot) is some(stat) and stat.kind is not :file {
+    if not folder.swap(slot, entry.file, durable: false) { fail folder.error(slot, :unsupported) }
+  }
+
+  files.sync_with_name(folder, entry.file)
+  folder.sync(slots_folder)
+
+  // A program that opened the file just before the swap is now writing to the slot.
+  in_slot = files.read_finished(folder, slot, deadline)
+  was_swapped = in_slot != staged.contents
+  was_overtaken = was_swapped and in_slot != entry.shown
+  if was_overtaken {
+    entry.original = rebase(folder, entry, in_slot, edit conflicts)
+  }
+
+  if was_swapped { entry.shown = staged.contents }
   entry.staged = none
+  was_swapped and not was_overtaken
 }
 
 // Returns an entry's new original, now that someone else has left `found` in its file. In a
@@ -166,14 +221,6 @@ fn rebase(
   copy found else []
 }
 
-// Returns none if the file has been removed, or replaced by something that isn't a file.
-fn read_if_regular(folder: io.Folder, path: Str) -> List<u8>? {
-  folder.read(path) catch e {
-    if e.reason is :missing | :not_folder | :is_folder | :link | :not_file { return none }
-    fail e
-  }
-}
-
 // `saved` has to be the journal that's on the disk, since recovery reads the slots that it names.
 fn remove_unused_slots(folder: io.Folder, saved: Journal) {
   for name in folder.list_names(slots_folder) {
@@ -183,8 +230,3 @@ fn remove_unused_slots(folder: io.Folder, saved: Journal) {
 }
 
 fn slot_path(slot: Size) -> Text { "{slots_folder}/{slot}" }
-
-fn parent_of(file: FileName) -> Text {
-  (parent, name) = file.cut_last('/')
-  if name is none { "" } else { parent }
-}

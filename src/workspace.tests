@@ -12,20 +12,21 @@ with Fs, Disk, FileInfo, FileControl = disk_with_files()
 fn both_files() -> Text { "{io.read_text("w/a")} {io.read_text("w/sub/b")}" }
 
 fn Workspace.append_to_both(edit self, suffix: Str) {
-  @refresh()
+  @refresh(Clock.monotonic())
   var wanted = Map<FileName, Wanted>()
   files: List<FileName> = ["a", "sub/b"]
   for file in files {
-    original = @original(file)
+    original = @original(file, Clock.monotonic())
     wanted[file] = Wanted { original, contents: concat([original, suffix]) }
   }
 
-  @show(wanted, suffix)
+  contested = @show(wanted, suffix, Clock.monotonic())
+  expect contested is none
 }
 
 fn recover() -> Journal {
   var workspace = Workspace.open("w")
-  workspace.undo(was_interrupted: true)
+  workspace.undo(was_interrupted: true, deadline: Clock.monotonic())
   workspace.journal
 }
 
@@ -51,11 +52,11 @@ test "what was kept stays" {
 }
 
 test "whenever the power fails, both files are kept or both are undone" {
-  changes = each(0..=70)
+  changes = each(0..=100)
   Disk.power_loss_after = changes
   var was_kept = true
   dictate(is_kept: true) catch _ { was_kept = false }
-  if changes == 70 { expect was_kept }  // So no change was left out.
+  if changes == 100 { expect was_kept }  // So no change was left out.
 
   Disk.restart(each(0..6))
   kept_count = recover().progress.kept_count

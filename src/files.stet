@@ -1,0 +1,43 @@
+// Looks at files that other programs may be writing at the same time.
+import file_changes
+import io
+import tasks
+
+const poll_interval = 10ms
+
+// Reads a file once no program has it open for writing, since until then it may be half written.
+// Fails with :busy at the deadline.
+pub fn read_finished(folder: io.Folder, path: Str, deadline: MonotonicTime) -> List<u8> {
+  loop {
+    if folder.is_open_for_writing(path) != true {
+      contents = folder.read(path)
+      if folder.is_open_for_writing(path) != true { return contents }
+    }
+
+    if not can_retry(deadline) { fail folder.error(path, :busy) }
+  }
+}
+
+// Is like `read_finished`, but returns none if the file has been removed, or replaced by something
+// that isn't a file.
+pub fn read_if_regular(folder: io.Folder, path: Str, deadline: MonotonicTime) -> List<u8>? {
+  read_finished(folder, path, deadline) catch e {
+    if is_gone(e) { return none }
+    fail e
+  }
+}
+
+pub fn is_gone(failure: io.Error) -> Bool {
+  failure.reason is :missing | :not_folder | :is_folder | :link | :not_file
+}
+
+// Gives other programs a moment, unless the deadline has passed.
+pub fn can_retry(deadline: MonotonicTime) -> Bool {
+  Clock.monotonic() < deadline and tasks.sleep(poll_interval) is :woke
+}
+
+// Makes a file's contents and its name durable, whoever wrote them.
+pub fn sync_with_name(folder: io.Folder, path: Str) {
+  (parent, name) = path.cut_last('/')
+  file_changes.sync_reachable(folder, [path, if name is none { "" } else { parent }])
+}

@@ -1,0 +1,124 @@
+// Someone else acts in the middle of one of our changes. Each test pauses the program before each
+// of its file operations in turn.
+import file_details
+import io
+import sim
+import tasks
+import server/scenarios { main_host, read_file, run_command, wait, write_file }
+import ./helpers { file_of, files, say, start_listening, with_folder }
+
+with scenarios
+
+// Runs `act` at one of the file operations of `work`. Returns whether there were that many.
+fn interrupt<T>(operation: Int, work: concurrent fn() -> T, act: concurrent fn()) -> Bool {
+  sim.pause_at_file_operation(operation, 1m, work, _ => act()).1 is not none
+}
+
+fn change_last_line() {
+  write_file("w/a", (read_file("w/a") else "").replace("4", "A"))
+}
+
+const guess = "partial open a then delete line 1"
+const operations = 260
+
+test "a change at any moment of an utterance survives it" {
+  set_time_limit(120s)
+  (ending, expected) =
+    each(("cancel", "123A xy"), ("final open a then insert at top n", "n123A xy"))
+  operation = each(1..=operations)
+  with_folder(() => {
+    listener = start_listening()
+    was_interrupted = interrupt(operation, () => {
+      _ = say(listener, guess)
+      say(listener, ending)
+    }, change_last_line)
+
+    if operation == operations { expect not was_interrupted }  // So no operation was left out.
+    if was_interrupted { expect files() == expected }
+  })
+}
+
+test "a change at any moment survives a crash soon after it" {
+  set_time_limit(120s)
+  (operation, calls_left) = (each(1..=operations / 2), each(0, 3, 10, 30))
+  with_folder(() => {
+    listener = start_listening()
+    was_interrupted = interrupt(
+      operation,
+      () => say(listener, guess),
+      () => {
+        change_last_line()
+
+        // Once every call fails, the program can do no more than if it had been killed.
+        main_host().edit_disk(disk => disk.failing_calls = [calls_left] + List.filled(1000, 0))
+      },
+    )
+
+    if operation == operations / 2 { expect not was_interrupted }
+    listener.signal(:kill)
+    _ = listener.wait_for_exit(1m)
+    main_host().edit_disk(disk => disk.failing_calls = [])
+    expect run_command("recover w").exit_code == 0
+    expect files() == if was_interrupted { "123A xy" } else { "1234 xy" }
+  })
+}
+
+test "a link that takes the file's place at any moment stays there" {
+  set_time_limit(120s)
+  operation = each(1..=operations)
+  with_folder(() => {
+    listener = start_listening()
+    was_interrupted = interrupt(
+      operation,
+      () => {
+        _ = say(listener, guess)
+        say(listener, "cancel")
+      },
+      () => {
+        io.remove("w/a")
+        file_details.make_symlink("sub/b", "w/a")
+      },
+    )
+
+    if was_interrupted {
+      expect file_details.link_target("w/a") == "sub/b"
+      expect read_file("w/sub/b") == file_of("xy")
+    }
+  })
+}
+
+test "what a program writes long after it opened the file survives" {
+  set_time_limit(120s)
+  operation = each(1..=operations / 2)
+  with_folder(() => {
+    listener = start_listening()
+    (_, opened) = sim.pause_at_file_operation(
+      operation,
+      1m,
+      () => say(listener, guess),
+      _ => io.open_to_write("w/a", durable: false),
+    )
+
+    file = take opened else return
+    wait(1s)
+    file.add("A\n")
+    _ = take file
+    expect say(listener, "cancel").ends_with("canceled")
+    expect files() == "1234A xy"
+  })
+}
+
+test "an undo that another program holds up is finished by the next run" {
+  with_folder(() => {
+    listener = start_listening()
+    _ = say(listener, guess)
+    file = io.open_to_write("w/a")
+    listener.type_text("cancel\n")
+    expect listener.wait_for_exit(1m) == 1
+
+    file.add("A\n")
+    _ = take file
+    expect run_command("recover w").exit_code == 0
+    expect files() == "1234A xy"
+  })
+}
