@@ -1,5 +1,6 @@
 // Looks at files that other programs may be writing at the same time.
 import file_changes
+import file_details
 import io
 import tasks
 
@@ -29,6 +30,17 @@ pub fn read_if_regular(folder: io.Folder, path: Str, deadline: MonotonicTime) ->
 
 pub fn is_gone(failure: io.Error) -> Bool {
   failure.reason is :missing | :not_folder | :is_folder | :link | :not_file
+}
+
+// Says why a file shouldn't be replaced by an edited copy, if there's a reason.
+pub fn reason_to_leave_alone(folder: io.Folder, path: Str, contents: [u8]) -> Text? {
+  metadata = file_details.metadata_in(folder, path) else fail folder.error(path, :missing)
+  if (metadata.mode & 0o222) == 0 { return "{path} is read-only" }
+
+  // Even a guess that's undone would part it from its other names.
+  if metadata.links > 1 { return "{path} has other hard links" }
+  if contents.has(0) { return "{path} isn't a text file" }
+  none
 }
 
 // Gives other programs a moment, unless the deadline has passed.

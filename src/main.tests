@@ -1,3 +1,4 @@
+import file_details
 import server/scenarios { CommandResult, main_host, power_loss, read_file, run_command, write_file }
 import ./helpers { files, say, start_listening, with_folder }
 
@@ -144,6 +145,38 @@ test "a recovery that fails can be run again" {
     _ = simulate(() => run_command("recover w"))
     expect run_command("recover w").exit_code == 0
     power_loss()
+    expect files() == "1234 xy"
+  })
+}
+
+test "a file that an edit would harm is refused, even in a guess" {
+  (name, why) = each(
+    ("locked", "locked is read-only"),
+    ("twin", "twin has other hard links"),
+    ("picture", "picture isn't a text file"),
+    ("link", "w/link: it's a symbolic link, which isn't followed"),
+    ("sub", "w/sub: it's a folder"),
+  )
+  with_folder(() => {
+    write_file("w/locked", "1\n")
+    file_details.chmod("w/locked", 0o444)
+    file_details.make_hard_link("w/a", "w/twin")
+    write_file("w/picture", "1\0\n")
+    write_file("outside", "1\n")
+    file_details.make_symlink("../outside", "w/link")
+
+    listener = start_listening()
+    expect say(listener, "partial open {name} then delete line 1")
+      == "showing 0 edits, waiting: {why}"
+    expect say(listener, "final open {name} then delete line 1") == "refused: {why}"
+    expect files() == "1234 xy" and read_file("outside") == "1\n"
+  })
+}
+
+test "a disk that can't swap files is left as it is" {
+  with_folder(() => {
+    main_host().edit_disk(disk => disk.supports_swaps = false)
+    expect say(start_listening(), "final open a then delete line 1").starts_with("refused: w/a:")
     expect files() == "1234 xy"
   })
 }

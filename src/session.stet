@@ -112,7 +112,12 @@ fn Session.revise(edit self, heard: [Command], deadline: MonotonicTime) -> Text?
   for index, command in heard {
     for file in command.files() {
       if loaded.has(file) { continue }
-      @load(file, deadline) catch e { return @draft.revise(heard[..index])?.describe() else e.why }
+      @load(file, deadline) catch e {
+        return @draft.revise(heard[..index])?.describe() else match e {
+          Unavailable(unavailable) => unavailable.why
+          io.Error(failure) => describe_failure(failure)
+        }
+      }
 
       loaded.add(file)
     }
@@ -126,10 +131,8 @@ fn Session.load(edit self, file: FileName, deadline: MonotonicTime) {
     fail Unavailable { why: "someone else changed the same part of {file}" }
   }
 
-  contents = @workspace.original(file, deadline) catch e {
-    fail Unavailable { why: describe_failure(e) }
-  }
-
+  contents = @workspace.original(file, deadline)
+  if @workspace.reason_to_leave_alone(file, contents) is some(why) { fail Unavailable { why } }
   if @sources.get(file) is some(known) and known.contents == contents { return }
   parsed = document.parse(contents)
   @draft.load(file, parsed.lines)

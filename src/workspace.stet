@@ -81,6 +81,10 @@ pub fn Workspace.original(self, file: FileName, deadline: MonotonicTime) -> List
   files.read_finished(@folder, file, deadline)
 }
 
+pub fn Workspace.reason_to_leave_alone(self, file: FileName, contents: [u8]) -> Text? {
+  files.reason_to_leave_alone(@folder, file, contents)
+}
+
 // Provisionally gives each file what's wanted of it, and every other file its original. Returns a
 // file that someone else got to first, if there was one. Then refresh, and try again.
 pub fn Workspace.show(
