@@ -1,5 +1,6 @@
 // The recognizer's side of the conversation, which is a line for each message.
 import io
+import tasks
 
 pub type Message =
   | partial(Text)  // a guess at the whole utterance so far
@@ -28,6 +29,7 @@ pub fn each_message<E>(handle: fn(Message) fails E | io.Error) {
   var line = List<u8>()
   while io.read_stdin_chunk() is some(chunk) {
     for byte in chunk {
+      if tasks.is_canceled() { return }
       if byte == '\n' { handle(parse(line.take())) } else { line.push(byte) }
     }
   }

@@ -5,7 +5,9 @@
 import cli
 import io
 import printf
-import ./input
+import sockets
+import tasks
+import ./input { Message }
 import ./session { Session }
 
 // Edits files as you speak, and keeps only the utterances that you finish.
@@ -18,29 +20,40 @@ Command is cli.Cli
 const failed = 1
 const bad_input = 2
 
+// How long a signal waits for the message in hand and then the undo, each of which may have to wait
+// for another program. After that the undo is left to the next run.
+const signal_grace = 15s
+
 fn print_replies(edit session: Session) {
   lines = session.take_replies().map(reply => "{printf.replace_control_chars(reply)}\n")
-  io.write_stdout(lines.join(""))
+  if not lines.is_empty() { io.write_stdout(lines.join("")) }
 }
 
-// Returns whether every line of input was a message.
-fn answer_messages(edit session: Session) -> Bool {
-  var is_all_understood = true
-  input.each_message(message => {
-    match message {
-      :partial(transcript) => session.guess(transcript)
-      :final(transcript) => session.finish(transcript)
-      :cancel => session.cancel()
-      :garbled_final => session.refuse("the transcript isn't UTF-8")
-      :cut_off => session.ignore("the last line has no ending")
-      :unknown => session.ignore("expected partial, final or cancel")
-    }
+fn answer(edit session: Session, message: Message) {
+  match message {
+    :partial(transcript) => session.guess(transcript)
+    :final(transcript) => session.finish(transcript)
+    :cancel => session.cancel()
+    :garbled_final => session.refuse("the transcript isn't UTF-8")
+    :cut_off => session.ignore("the last line has no ending")
+    :unknown => session.ignore("expected partial, final or cancel")
+  }
 
-    if message is :garbled_final | :cut_off | :unknown { is_all_understood = false }
-    print_replies(edit session)
+  print_replies(edit session)
+}
+
+// Runs until the input ends or a signal comes, and returns the exit code.
+fn answer_messages(edit session: Session) -> u8 {
+  var exit_code: u8 = 0
+  io.write_stdout("ready\n")
+  input.each_message(message => {
+    if message is :garbled_final | :cut_off | :unknown { exit_code = bad_input }
+
+    // A signal waits for this message, so that an utterance which is kept is also acknowledged.
+    tasks.uncanceled(forever, () => answer(edit session, message))
   })
 
-  is_all_understood
+  exit_code
 }
 
 fn open_and_recover(folder: Path) -> Session {
@@ -53,11 +66,21 @@ fn open_and_recover(folder: Path) -> Session {
 
 fn listen(folder: Path) -> u8 {
   var session = open_and_recover(folder)
-  io.write_stdout("ready\n")
-  is_all_understood = answer_messages(edit session)
-  session.recover()
-  print_replies(edit session)
-  if is_all_understood { 0 } else { bad_input }
+  (exit_code, received) = sockets.until_signal([:int, :term, :hup], signal_grace, () => {
+    code = answer_messages(edit session) catch io.Error(e) {
+      if e.reason is :canceled { failed } else { io.report(failed, "dictate: {e}") }
+    }
+
+    tasks.uncanceled(forever, () => {
+      session.recover()
+      print_replies(edit session)
+    })
+
+    code
+  })
+
+  if received is some(signal) { Signals.exit_with_signal(signal) }
+  exit_code
 }
 
 fn run(command: Command) -> u8 {

@@ -1,4 +1,5 @@
 import file_details
+import unix
 import server/scenarios { CommandResult, main_host, power_loss, read_file, run_command, write_file }
 import ./helpers { files, say, start_listening, with_folder }
 
@@ -178,5 +179,40 @@ test "a disk that can't swap files is left as it is" {
     main_host().edit_disk(disk => disk.supports_swaps = false)
     expect say(start_listening(), "final open a then delete line 1").starts_with("refused: w/a:")
     expect files() == "1234 xy"
+  })
+}
+
+test "a signal undoes the unfinished utterance before it ends the program" {
+  signal = each(unix.SignalKind.int, :term, :hup)
+  with_folder(() => {
+    listener = start_listening()
+    _ = say(listener, "partial open a then delete line 1")
+    listener.signal(signal)
+    expect listener.wait_for_exit(1m) == Int(signal.exit_code())
+    expect files() == "1234 xy" and listener.stdout().ends_with("undid delete line 1 of a\n")
+    expect listener.stderr() == ""
+  })
+}
+
+test "a reader that goes away leaves no provisional edit behind" {
+  with_folder(() => {
+    listener = start_listening()
+    listener.close_output()
+    listener.type_text("partial open a then delete line 1\n")
+    expect listener.wait_for_exit(1m) == 1
+    expect files() == "1234 xy"
+  })
+}
+
+test "a final transcript that's empty or garbled still ends the utterance" {
+  with_folder(() => {
+    guess = "partial open a then delete line 1\n"
+    result =
+      run_command("listen w", input: concat([guess, "final\n", guess, "final ", [0xff], "\n"]))
+    undone = "did delete line 1 of a\nshowing 1 edit\nundid delete line 1 of a\n"
+    expect result.exit_code == 2
+    expect result.stdout.ends_with(
+      "{undone}canceled\n{undone}refused: the transcript isn't UTF-8\n"
+    )
   })
 }

@@ -115,6 +115,7 @@ test "an undo that another program holds up is finished by the next run" {
     file = io.open_to_write("w/a")
     listener.type_text("cancel\n")
     expect listener.wait_for_exit(1m) == 1
+    expect listener.stderr().starts_with("dictate: an utterance couldn't be undone")
 
     file.add("A\n")
     _ = take file

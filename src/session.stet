@@ -16,6 +16,15 @@ const ending_patience = 5s
 // A file as the draft has loaded it.
 data Source { contents: List<u8>, layout: Layout }
 
+// Provisional edits may still be in the files. The journal has what the next run needs.
+pub data NotUndone { cause: io.Error }
+
+NotUndone is Shown {
+  fn text(self) -> LogLine {
+    "an utterance couldn't be undone, so run `dictate recover` once this is put right: {@cause}"
+  }
+}
+
 data Unavailable { why: Text }
 
 pub type Session {
@@ -172,7 +181,10 @@ fn Session.announce(edit self, take edits: List<Command>) {
 }
 
 fn Session.undo(edit self, was_interrupted: Bool) {
-  @workspace.undo(was_interrupted, Clock.monotonic() + ending_patience)
+  @workspace.undo(was_interrupted, Clock.monotonic() + ending_patience) catch cause {
+    fail NotUndone { cause }
+  }
+
   @note_conflicts()
   @announce([])
   @forget_utterance()
