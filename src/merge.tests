@@ -36,6 +36,7 @@ test "one of several equal lines isn't removed or restored twice" {
 
 test "two lines are never run together" {
   expect without_provisional("1\n2\n3\n", "1\n2\n3\nx\n", "1\n2\nA") is none
+  expect without_provisional("1\n2", "0\n1\n2\n", "0\n1\n2\nA\n") is none
   expect without_provisional("1\n2", "1\n2\nx", "A\n1\n2\nx") == "A\n1\n2".bytes
 }
 
@@ -73,5 +74,24 @@ test "whatever both sides do, a merge has all of their changes and none of ours"
     if is_stale and not shown.has(line) and not found.has(line) { continue }
     is_deleted_by_them = loaded.has(line) and not found.has(line)
     expect result.bytes.count(each => each == line) == if is_deleted_by_them { 0 } else { 1 }
+  }
+}
+
+test "among equal lines, an editor that never saw our edit keeps just what it saved" {
+  // These are all the files of up to four lines that are each a or b.
+  var versions: List<Text> = [""]
+  for index in 0..15 {
+    versions.append([versions[index] + "a", versions[index] + "b"])
+  }
+
+  for longer in versions {
+    for at in 0..longer.size {
+      shorter = longer[..at] + longer[at + 1..]
+      for (original, shown) in [(longer, shorter), (shorter, longer)] {
+        for found in ["Z{original}", "{original}Z"] {
+          expect (undone(original, shown, found) else found) == found
+        }
+      }
+    }
   }
 }

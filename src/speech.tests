@@ -8,6 +8,7 @@ fn heard(transcript: Str) -> Text {
 
 test "each command" {
   expect heard("open src slash Main dot py") == "open src/Main.py"
+  expect heard("open a dash b underscore c space d") == "open a-b_c d"
   expect heard("insert before line two x = 1") == `insert "x = 1" before line 2 of a`
   expect heard("Insert after line 2  indent Pass") == `insert "    Pass" after line 2 of a`
   expect heard("insert at the top tab x tab") == "insert \"\tx tab\" at the top of a"
@@ -38,6 +39,7 @@ test "parsing stops at the first command that can't be read" {
   expect heard("delete line 1 then delete then delete line 2")
     == "delete line 1 of a; ! expected line, but heard no more"
   expect heard("remove line 1") == `! expected open, insert, delete or move, but heard "remove"`
+  expect heard("delete line won") == `! expected a line number, but heard "won"`
   expect heard("delete line 0") == `! expected a line number, but heard "0"`
   expect heard("delete lines 1 through") == `! expected then, but heard "through"`
   expect heard("delete lines 3 to 2") == "! lines 3 to 2 run backward"
