@@ -47,7 +47,7 @@ pub fn Session.take_replies(edit self) -> List<Text> { @replies.take() }
 // Shows as much of an unfinished transcript as makes sense.
 pub fn Session.guess(edit self, transcript: Str) {
   problem = @show(transcript, is_final: false) catch e { describe_failure(e) }
-  shown = @announced.size.with_noun("edit", "edits")
+  shown = if @announced.size == 1 { "1 edit" } else { "{@announced.size} edits" }
   @replies.push(
     if problem is some(why) { "showing {shown}, waiting: {why}" } else { "showing {shown}" }
   )

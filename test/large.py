@@ -1,0 +1,46 @@
+#!/usr/bin/env python3
+"""Runs a file of a million lines, and an utterance of 5,000 commands, through the built program."""
+import os
+import subprocess
+import time
+from pathlib import Path
+
+PROGRAM = os.environ["PROGRAM"]
+
+lines = [f"value_{number} = {number} * 2\n" for number in range(1_000_000)]
+folder = Path("project")
+folder.mkdir()
+(folder / "large").write_text("".join(lines))
+(folder / "small").write_text("")
+
+listener = subprocess.Popen(
+    [PROGRAM, "listen", folder], stdin=subprocess.PIPE, stdout=subprocess.PIPE, text=True
+)
+
+
+def say(message, expected):
+    start = time.monotonic()
+    listener.stdin.write(f"{message}\n")
+    listener.stdin.flush()
+    for reply in listener.stdout:
+        if reply.startswith(("showing", "kept", "refused", "canceled", "ignored")):
+            break
+    assert reply == f"{expected}\n", reply
+    print(f"{time.monotonic() - start:.3f} s: {message[:60]}")
+
+
+say("partial open large then delete line five hundred", "showing 1 edit")
+say("partial open large then delete line five hundred thousand", "showing 1 edit")
+with open(folder / "large", "a") as file:
+    file.write("theirs\n")
+say("final open large then move lines 1 to 1000 to the end of small", "kept utterance 1")
+assert (folder / "large").read_text() == "".join(lines[1000:]) + "theirs\n"
+
+inserts = "".join(f" then insert at the end new {number}" for number in range(5000))
+say(f"partial open small then delete line 2{inserts}", "showing 5001 edits")
+say(f"final open small then delete line 1{inserts}", "kept utterance 2")
+inserted = [f"new {number}\n" for number in range(5000)]
+assert (folder / "small").read_text() == "".join(lines[1:1000] + inserted)
+
+listener.stdin.close()
+assert listener.wait(60) == 0
