@@ -12,6 +12,8 @@ pub data Entry {
   file: FileName,
   original: List<u8>,  // what it would hold without them
   shown: List<u8>,     // what it held when we last looked
+  // Set while `shown` lacks a change that a swap displaced, to what `original` would be without it.
+  outdated_original: List<u8>? = none,
   staged: Staged? = none,
 }
 

@@ -7,11 +7,26 @@ import diff
 pub fn without_provisional(original: [u8], shown: [u8], found: [u8]) -> List<u8>? {
   if found == shown { return copy original }
   if found == original or shown == original { return copy found }
-  if combine(shown, ours: original, theirs: found) is some(merged) { return merged }
+  if combine(shown, ours: original, theirs: found, collide: undo_collides) is some(merged) {
+    return merged
+  }
 
   // An editor that loaded the file before the utterance saves a version that never had the edits.
-  if combine(original, ours: shown, theirs: found) is not none { return copy found }
+  if combine(original, ours: shown, theirs: found, collide: undo_collides) is not none {
+    return copy found
+  }
+
   none
+}
+
+// Joins two changes that others made to `base`, where the later one may not have seen the earlier.
+// Returns none if they're at odds.
+pub fn in_sequence(base: [u8], earlier: [u8], later: [u8]) -> List<u8>? {
+  if earlier == base { return copy later }
+  is_included = compare(base, later).changed_lines
+    == compare(base, earlier).changed_lines + compare(earlier, later).changed_lines
+  if is_included { return copy later }
+  combine(base, ours: earlier, theirs: later, collide: overlap)
 }
 
 // Replaces the bytes from `start` up to `end`. Both they and `added` are whole lines.
@@ -21,7 +36,7 @@ data Difference { hunks: List<Hunk> = [], changed_lines: Size = 0 }
 
 // Makes both sides' changes to `base`, if they're independent. diff.merge won't do: it refuses to
 // remove a provisional line that someone has appended after, and may guess wrong among equal lines.
-fn combine(base: [u8], ours: [u8], theirs: [u8]) -> List<u8>? {
+fn combine(base: [u8], ours: [u8], theirs: [u8], collide: fn(Hunk, Hunk) -> Bool) -> List<u8>? {
   (our, their) = (compare(base, ours), compare(base, theirs))
   if our.hunks.any(mine => their.hunks.any(other => collide(mine, other))) { return none }
 
@@ -40,10 +55,13 @@ fn combine(base: [u8], ours: [u8], theirs: [u8]) -> List<u8>? {
   merged
 }
 
+// Two insertions at one place don't overlap. `combine` puts ours first.
+fn overlap(ours: Hunk, theirs: Hunk) -> Bool { ours.start < theirs.end and theirs.start < ours.end }
+
 // Our lines aren't put even beside their change, which may be a rewrite of those very lines.
-fn collide(ours: Hunk, theirs: Hunk) -> Bool {
+fn undo_collides(ours: Hunk, theirs: Hunk) -> Bool {
   if ours.added.is_empty() {
-    ours.start < theirs.end and theirs.start < ours.end
+    overlap(ours, theirs)
   } else {
     ours.start <= theirs.end and theirs.start <= ours.end
   }

@@ -37,7 +37,21 @@ test "one of several equal lines isn't removed or restored twice" {
 test "two lines are never run together" {
   expect without_provisional("1\n2\n3\n", "1\n2\n3\nx\n", "1\n2\nA") is none
   expect without_provisional("1\n2", "0\n1\n2\n", "0\n1\n2\nA\n") is none
+  expect in_sequence("1\n", "1\nA", "1\nB\n") is none
   expect without_provisional("1\n2", "1\n2\nx", "A\n1\n2\nx") == "A\n1\n2".bytes
+}
+
+fn joined(base: Str, earlier: Str, later: Str) -> Text? {
+  merged = try in_sequence(file_of(base), file_of(earlier), file_of(later))
+  merged.utf8_lossy().replace("\n", "")
+}
+
+test joined {
+  "12", "12A", "12"   => "12A"
+  "12", "12A", "12B"  => "12AB"
+  "12", "12A", "12AB" => "12AB"
+  "12", "A2", "1B"    => "AB"
+  "12", "1A", "1B"    => none
 }
 
 type Change = insert(at: u8) | delete(at: u8)

@@ -63,6 +63,35 @@ test "a change at any moment survives a crash soon after it" {
   })
 }
 
+fn append(letter: Str) {
+  write_file("w/a", ((read_file("w/a") else "").bytes) + file_of(letter))
+}
+
+test "two appends survive, even on either side of a swap" {
+  set_time_limit(120s)
+  (operation, delay) = (each(1..=operations / 2), each(1ms, 5ms, 20ms))
+  with_folder(() => {
+    listener = start_listening()
+    was_interrupted = interrupt(
+      operation,
+      () => {
+        listener.type_text("{guess}\n")
+        for _ in 0..500 {
+          if read_file("w/a") != file_of("1234") { break }
+          wait(1ms)
+        }
+      },
+      () => append("A"),
+    )
+
+    wait(delay)
+    append("B")
+    wait(1s)
+    _ = say(listener, "cancel")
+    expect files() == if was_interrupted { "1234AB xy" } else { "1234B xy" }
+  })
+}
+
 test "a link that takes the file's place at any moment stays there" {
   set_time_limit(120s)
   operation = each(1..=operations)

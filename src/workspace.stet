@@ -65,8 +65,7 @@ pub fn Workspace.refresh(edit self, deadline: MonotonicTime) {
 
     // We're about to rely on their version, so a power cut mustn't bring ours back.
     files.sync_with_name(@folder, entry.file)
-    entry.original = rebase(@folder, entry, found, edit @conflicts)
-    entry.shown = found else []
+    take_in(@folder, edit entry, found, edit @conflicts)
   }
 
   @journal.entries.retain(entry => entry.shown != entry.original)
@@ -196,33 +195,40 @@ fn settle(
 
   // A program that opened the file just before the swap is now writing to the slot.
   in_slot = files.read_finished(folder, slot, deadline)
-  was_swapped = in_slot != staged.contents
-  was_overtaken = was_swapped and in_slot != entry.shown
-  if was_overtaken {
-    entry.original = rebase(folder, entry, in_slot, edit conflicts)
+  if in_slot == staged.contents {
+    entry.staged = none
+    return false
   }
 
-  if was_swapped { entry.shown = staged.contents }
-  entry.staged = none
-  was_swapped and not was_overtaken
+  var outdated_original: List<u8>? = none
+  if in_slot != entry.shown {
+    outdated_original = entry.original
+    take_in(folder, edit entry, in_slot, edit conflicts)
+  }
+
+  entry.shown = staged.contents
+  entry.outdated_original = outdated_original
+  entry.staged = none  // This comes last, so that the slot is kept if anything above fails.
+  outdated_original is none
 }
 
-// Returns an entry's new original, now that someone else has left `found` in its file. In a
-// conflict that's just what they left, so no undo will touch it.
-fn rebase(
-  folder: io.Folder,
-  entry: Entry,
-  found: [u8]?,
-  edit conflicts: List<Conflict>,
-) -> List<u8> {
+// Updates an entry, now that someone else has left `found` in its file. In a conflict, just what
+// they left becomes the original, so no undo will touch it.
+fn take_in(folder: io.Folder, edit entry: Entry, found: [u8]?, edit conflicts: List<Conflict>) {
+  base = entry.outdated_original else entry.original
   if found is some(theirs)
-      and merge.without_provisional(entry.original, entry.shown, theirs) is some(original) {
-    return original
+      and merge.without_provisional(base, entry.shown, theirs) is some(later)
+      and merge.in_sequence(base, entry.original, later) is some(original) {
+    entry.outdated_original = if later == original { none } else { later }
+    entry.original = original
+  } else {
+    original_at = rescue.put_aside(folder, entry.file, entry.original)
+    conflicts.push(Conflict { file: entry.file, original_at })
+    entry.outdated_original = none
+    entry.original = copy found else []
   }
 
-  original_at = rescue.put_aside(folder, entry.file, entry.original)
-  conflicts.push(Conflict { file: entry.file, original_at })
-  copy found else []
+  entry.shown = copy found else []
 }
 
 // `saved` has to be the journal that's on the disk, since recovery reads the slots that it names.
