@@ -2,6 +2,9 @@
 // begins with stay done, and the rest are undone.
 import ./commands { Command, FileName, Place, Position, Span }
 import ./document { Line }
+import ./meaning {
+  effect, fits, lines_in, replayed, source_of, target_of, with_added, with_removed,
+}
 
 pub type Files = Map<FileName, List<Line>>
 
@@ -22,12 +25,85 @@ pub type Draft {
   pub readonly done: List<Command> = [],
   undos: List<Undo> = [],  // one for each command in `done`
 }
+  // The files are as if only the commands in `done` had ever been heard.
+  claim every file: FileName { lines_in(@files, file) == replayed(@originals, @done, file) }
+  claim every file: FileName { @files.has(file) == @originals.has(file) }
+  claim can_undo(@originals, @done, @undos)
+
+// Whether each undo takes its files back to just before its command.
+spec fn can_undo(originals: Files, done: [Command], undos: [Undo]) -> Bool {
+  if done.size != undos.size { return false }
+  command = done.last() else return true
+  last = done.size - 1
+  originals.has(source_of(command))
+    and originals.has(target_of(command))
+    and can_undo(originals, done[..last], undos[..last])
+    and is_about(undos[last], command)
+    and every file: FileName {
+      undone(undos[last], file, replayed(originals, done, file))
+        == replayed(originals, done[..last], file)
+    }
+}
+
+spec fn is_about(undo: Undo, command: Command) -> Bool {
+  (undo.cut is not some(cut) or cut.file == source_of(command))
+    and (undo.paste is not some(paste) or paste.file == target_of(command))
+}
+
+spec fn undone(undo: Undo, file: FileName, lines: [Line]) -> [Line] {
+  unpasted = if undo.paste is some(paste) and paste.file == file {
+    with_removed(lines, paste.at, paste.at + paste.count)
+  } else {
+    lines
+  }
+
+  if undo.cut is some(cut) and cut.file == file {
+    with_added(unpasted, cut.at, cut.lines)
+  } else {
+    unpasted
+  }
+}
+
+// A file that no command names makes no difference to the others.
+proof fn another_file(
+  before: Files,
+  after: Files,
+  added: FileName,
+  done: [Command],
+  undos: [Undo],
+) {
+  require can_undo(before, done, undos), not before.has(added) or done.is_empty()
+  require every file: FileName { file == added or after.get(file) == before.get(file) }
+  claim can_undo(after, done, undos)
+  claim every file: FileName {
+    replayed(after, done, file)
+      == if file == added { lines_in(after, file) } else { replayed(before, done, file) }
+  }
+
+  if not done.is_empty() {
+    last = done.size - 1
+    another_file(before, after, added, done[..last], undos[..last])
+    prove source_of(done[last]) != added and target_of(done[last]) != added
+    prove replayed(before, done, added) == replayed(before, done[..last], added)
+    prove every file: FileName {
+      replayed(after, done, file)
+        == if file == added { lines_in(after, file) } else { replayed(before, done, file) }
+    }
+
+    prove undone(undos[last], added, lines_in(after, added)) == lines_in(after, added)
+  }
+}
 
 pub fn Draft.new() -> Draft { Draft {} }
 
 // Says what a file holds without this utterance. If that has changed, everything is undone, so that
 // the next revision starts from the new lines.
 pub fn Draft.load(edit self, file: FileName, lines: [Line]) {
+  claim @originals.has(file) and lines_in(@originals, file) == lines
+  claim every other: FileName {
+    other == file or @originals.get(other) == (old @originals).get(other)
+  }
+
   if @originals.get(file) is some(known) {
     if known == lines { return }
     @undo_to(0)
@@ -35,10 +111,21 @@ pub fn Draft.load(edit self, file: FileName, lines: [Line]) {
 
   @originals[file] = copy lines
   @files[file] = copy lines
+  proof another_file(old @originals, @originals, file, @done, @undos)
 }
 
 // Brings the draft to a new guess. It stops at the first command that doesn't fit, and says why.
 pub fn Draft.revise(edit self, commands: [Command]) -> Misfit? {
+  claim identical(@originals, old @originals)
+  claim @done.is_prefix_of(commands)
+  claim (result is none) == (@done.size == commands.size)
+  claim result is none or not fits(commands[@done.size], @files)
+
+  // No command is undone that the new guess still begins with.
+  claim every same in 0..=min((old @done).size, commands.size) {
+    if (old @done)[..same] == commands[..same] { take_back.calls.size <= (old @done).size - same }
+  }
+
   @undo_to(shared_start(@done, commands))
   while @done.size < commands.size {
     command = commands[@done.size]
@@ -51,6 +138,9 @@ pub fn Draft.revise(edit self, commands: [Command]) -> Misfit? {
 }
 
 fn shared_start(earlier: [Command], later: [Command]) -> Size {
+  claim result <= earlier.size and result <= later.size and earlier[..result] == later[..result]
+  claim result == earlier.size or result == later.size or earlier[result] != later[result]
+
   var count = 0
   while count < earlier.size and count < later.size and earlier[count] == later[count] {
     count += 1
@@ -60,6 +150,10 @@ fn shared_start(earlier: [Command], later: [Command]) -> Size {
 }
 
 fn Draft.undo_to(edit self, count: Size) {
+  require count <= @done.size
+  claim take_back.calls.size == (old @done).size - count
+  claim @done == (old @done)[..count] and identical(@originals, old @originals)
+
   while @done.size > count {
     take_back(edit @files, @undos.pop() else panic("each command has an undo"))
     @done.pop()
@@ -67,6 +161,8 @@ fn Draft.undo_to(edit self, count: Size) {
 }
 
 fn find_misfit(files: Files, command: Command) -> Misfit? {
+  claim (result is none) == fits(command, files)
+
   match command {
     :open(file) => if files.has(file) { none } else { :not_loaded(file) }
     :insert(place, _) => place_misfit(files, place)
@@ -102,6 +198,34 @@ fn lines_above(position: Position, line_count: Size) -> Int {
 }
 
 fn carry_out(edit files: Files, command: Command) -> Undo {
+  proved require fits(command, files)
+  claim is_about(result, command)
+
+  // No other file changes, and a move neither loses a line nor doubles one.
+  claim every file: FileName {
+    file == source_of(command)
+      or file == target_of(command)
+      or lines_in(files, file) == lines_in(old files, file)
+  }
+
+  claim if command is :move(span, place) {
+    every line: Line {
+      lines_in(files, span.file).count_of(line) + lines_in(files, place.file).count_of(line)
+        == lines_in(old files, span.file).count_of(line)
+          + lines_in(old files, place.file).count_of(line)
+    }
+  }
+
+  claim every file: FileName { files.has(file) == (old files).has(file) }
+  claim every file: FileName {
+    lines_in(files, file)
+      == effect(command, file, lines_in(old files, file), lines_in(old files, source_of(command)))
+  }
+
+  claim every file: FileName {
+    undone(result, file, lines_in(files, file)) == lines_in(old files, file)
+  }
+
   match command {
     :open(_) => Undo {}
     :insert(place, text) => {
@@ -120,6 +244,11 @@ fn carry_out(edit files: Files, command: Command) -> Undo {
 }
 
 fn take_back(edit files: Files, undo: Undo) {
+  claim every file: FileName { files.has(file) == (old files).has(file) }
+  claim every file: FileName {
+    lines_in(files, file) == undone(undo, file, lines_in(old files, file))
+  }
+
   if undo.paste is some(paste) {
     files[paste.file].remove_range(paste.at, paste.at + paste.count)
   }
