@@ -41,7 +41,12 @@ pub fn load(folder: io.Folder) -> Journal {
   bytes.try_decode<Journal>(saved) else fail Damaged {}
 }
 
-pub fn Journal.save(self, folder: io.Folder) { folder.save(journal_path, bytes.encode(self)) }
+pub fn Journal.save(self, folder: io.Folder) {
+  claim if succeeds { io.Folder.save returned _ }
+  claim before io.Folder.save(_, _, _, _, durable) { durable }
+
+  folder.save(journal_path, bytes.encode(self))
+}
 
 Damaged is Shown {
   fn text(self) -> LogLine { ".dictate/journal is damaged, so no file was touched" }

@@ -5,6 +5,9 @@ import diff
 // `shown`, now that it holds `found`. Returns none if those edits and the other person's can't be
 // told apart.
 pub fn without_provisional(original: [u8], shown: [u8], found: [u8]) -> List<u8>? {
+  claim if found == shown { result is some(contents) and contents == original }
+  claim if shown == original { result is some(contents) and contents == found }
+
   if found == shown { return copy original }
   if found == original or shown == original { return copy found }
   if combine(shown, ours: original, theirs: found, collide: undo_collides) is some(merged) {

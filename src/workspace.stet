@@ -92,6 +92,11 @@ pub fn Workspace.show(
   guess: Str?,
   deadline: MonotonicTime,
 ) -> FileName? {
+  // No edit reaches a file before the journal that can undo it is durable.
+  claim before swap_in(_, entry, _) {
+    any journal.Journal.save(saved, _) returned _ { saved.entries.has(entry) }
+  }
+
   for file, version in wanted {
     if version.contents == version.original { continue }
     if @journal.entries.any(entry => entry.file == file) { continue }
@@ -128,6 +133,12 @@ pub fn Workspace.show(
 
 // Makes what's shown permanent, in all the files at once.
 pub fn Workspace.keep(edit self, progress: Progress) {
+  claim if succeeds {
+    any journal.Journal.save(saved, _) returned _ {
+      saved.entries.is_empty() and saved.progress == progress
+    }
+  }
+
   @come_to_rest(Journal { progress, next_slot: @journal.next_slot })
 }
 
@@ -161,6 +172,10 @@ fn Workspace.come_to_rest(edit self, take resting: Journal) {
 
 // Swaps in an entry's staged version, unless someone else is changing the file or has changed it.
 fn swap_in(folder: io.Folder, entry: Entry, deadline: MonotonicTime) {
+  claim before io.Folder.swap(_, _, file, _) {
+    last files.read_if_regular(_, file, _) returned found and found == entry.shown
+  }
+
   staged = entry.staged else return
 
   // If a power cut tore the version in the slot, recovery would take that for someone's change.
