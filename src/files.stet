@@ -6,6 +6,9 @@ import tasks
 
 const poll_interval = 10ms
 
+// Some programs save a file by removing it and making it again. This is how long they get.
+const replacement_time = 100ms
+
 // Reads a file once no program has it open for writing, since until then it may be half written.
 // Fails with :busy at the deadline.
 pub fn read_finished(folder: io.Folder, path: Str, deadline: MonotonicTime) -> List<u8> {
@@ -22,9 +25,13 @@ pub fn read_finished(folder: io.Folder, path: Str, deadline: MonotonicTime) -> L
 // Is like `read_finished`, but returns none if the file has been removed, or replaced by something
 // that isn't a file.
 pub fn read_if_regular(folder: io.Folder, path: Str, deadline: MonotonicTime) -> List<u8>? {
-  read_finished(folder, path, deadline) catch e {
-    if is_gone(e) { return none }
-    fail e
+  replaced_by = Clock.monotonic() + replacement_time
+  loop {
+    return read_finished(folder, path, deadline) catch e {
+      if e.reason is :missing and can_retry(replaced_by) { continue }
+      if is_gone(e) { return none }
+      fail e
+    }
   }
 }
 

@@ -1,5 +1,5 @@
 // Someone else changes the files while she speaks.
-import server/scenarios { read_file, remove_file, run_command, write_file }
+import server/scenarios { read_file, remove_file, run_command, wait, write_file }
 import ./helpers { file_of, files, say, start_listening, with_folder }
 
 with scenarios
@@ -97,5 +97,18 @@ test "whatever fails during recovery, their changes and her earlier text both su
     copy_path = run_command("recover w").stdout.cut_text("put aside: ").1?.lines().first()
     expect files() == "123A xyB"
     expect copy_path is some(path) and read_file("w/{path}") == file_of("xy")
+  })
+}
+
+test "an editor that removes the file for a moment as it saves causes no conflict" {
+  with_folder(() => {
+    listener = start_listening()
+    _ = say(listener, "partial {move_across}")
+    remove_file("w/a")
+    listener.type_text("cancel\n")
+    wait(30ms)
+    write_file("w/a", file_of("23A"))
+    wait(1s)
+    expect files() == "123A xy"
   })
 }
