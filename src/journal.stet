@@ -49,5 +49,7 @@ pub fn Journal.save(self, folder: io.Folder) {
 }
 
 Damaged is Shown {
-  fn text(self) -> LogLine { ".dictate/journal is damaged, so no file was touched" }
+  fn text(self) -> LogLine {
+    ".dictate/journal is damaged, so there's no telling what to undo"
+  }
 }

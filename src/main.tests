@@ -216,3 +216,19 @@ test "a final transcript that's empty or garbled still ends the utterance" {
     )
   })
 }
+
+test "a disk that's too full for an utterance has it refused, and gets its room back" {
+  with_folder(() => {
+    contents = "line\n".repeat(4000)
+    write_file("w/large", contents)
+    listener = start_listening()
+
+    // There's room for the file's next version, but not for the journal as well.
+    main_host().edit_disk(disk => disk.free_bytes = contents.size * 3 / 2)
+    for _ in 0..2 { _ = say(listener, "partial open large then delete line 1") }
+    expect io.list_names("w/.dictate/slots").is_empty()
+    expect say(listener, "final open large then delete line 1").starts_with("refused: ")
+    expect read_file("w/large") == contents
+    expect say(listener, "final open a then delete line 1").ends_with("kept utterance 1")
+  })
+}

@@ -46,7 +46,7 @@ pub fn Session.take_replies(edit self) -> List<Text> { @replies.take() }
 
 // Shows as much of an unfinished transcript as makes sense.
 pub fn Session.guess(edit self, transcript: Str) {
-  problem = @show(transcript, is_final: false) catch e { describe_failure(e) }
+  problem = @show(transcript, is_final: false) catch io.Error(e) { e.unquoted() }
   shown = if @announced.size == 1 { "1 edit" } else { "{@announced.size} edits" }
   @replies.push(
     if problem is some(why) { "showing {shown}, waiting: {why}" } else { "showing {shown}" }
@@ -56,7 +56,7 @@ pub fn Session.guess(edit self, transcript: Str) {
 // Keeps all of a final transcript, or none of it.
 pub fn Session.finish(edit self, transcript: Str) {
   if transcript.is_blank() { return @cancel() }
-  problem = @show_and_keep(transcript) catch e { describe_failure(e) }
+  problem = @show_and_keep(transcript) catch io.Error(e) { e.unquoted() }
   if problem is some(why) { return @refuse(why) }
   @forget_utterance()
   @replies.push("kept utterance {@workspace.journal.progress.kept_count}")
@@ -124,7 +124,7 @@ fn Session.revise(edit self, heard: [Command], deadline: MonotonicTime) -> Text?
       @load(file, deadline) catch e {
         return @draft.revise(heard[..index])?.describe() else match e {
           Unavailable(unavailable) => unavailable.why
-          io.Error(failure) => describe_failure(failure)
+          io.Error(failure) => failure.unquoted()
         }
       }
 
@@ -181,7 +181,7 @@ fn Session.announce(edit self, take edits: List<Command>) {
 }
 
 fn Session.undo(edit self, was_interrupted: Bool) {
-  @workspace.undo(was_interrupted, Clock.monotonic() + ending_patience) catch cause {
+  @workspace.undo(was_interrupted, Clock.monotonic() + ending_patience) catch io.Error(cause) {
     fail NotUndone { cause }
   }
 
@@ -196,5 +196,3 @@ fn Session.forget_utterance(edit self) {
   @announced.clear()
   @abandoned.clear()
 }
-
-fn describe_failure(failure: io.Error) -> Text { failure.unquoted() }

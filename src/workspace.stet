@@ -97,6 +97,33 @@ pub fn Workspace.show(
     any journal.Journal.save(saved, _) returned _ { saved.entries.has(entry) }
   }
 
+  {
+    if @stage(wanted) is some(gone) { return gone }
+    if @journal.entries.all(entry => entry.staged is none) { return none }
+    if guess is some(text) { @journal.unfinished = text }
+    @is_at_rest = false
+    @journal.save(@folder)
+  } catch e {
+    // If the disk is full, what was staged may be taking the room that an undo needs.
+    for edit entry in @journal.entries { entry.staged = none }
+    remove_unused_slots(@folder, journal.load(@folder))
+    fail e
+  }
+
+  remove_unused_slots(@folder, @journal)
+
+  for entry in @journal.entries { swap_in(@folder, entry, deadline) }
+  var contested: FileName? = none
+  for edit entry in @journal.entries {
+    if not settle(@folder, edit entry, edit @conflicts, deadline) { contested = entry.file }
+  }
+
+  contested
+}
+
+// Writes the next version of each file that needs one to a slot. Stops at a file that's gone, and
+// returns it.
+fn Workspace.stage(edit self, wanted: Map<FileName, Wanted>) -> FileName? {
   for file, version in wanted {
     if version.contents == version.original { continue }
     if @journal.entries.any(entry => entry.file == file) { continue }
@@ -116,19 +143,7 @@ pub fn Workspace.show(
     entry.staged = Staged { slot, contents }
   }
 
-  if @journal.entries.all(entry => entry.staged is none) { return none }
-  if guess is some(text) { @journal.unfinished = text }
-  @is_at_rest = false
-  @journal.save(@folder)
-  remove_unused_slots(@folder, @journal)
-
-  for entry in @journal.entries { swap_in(@folder, entry, deadline) }
-  var contested: FileName? = none
-  for edit entry in @journal.entries {
-    if not settle(@folder, edit entry, edit @conflicts, deadline) { contested = entry.file }
-  }
-
-  contested
+  none
 }
 
 // Makes what's shown permanent, in all the files at once.
