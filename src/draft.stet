@@ -30,70 +30,6 @@ pub type Draft {
   claim every file: FileName { @files.has(file) == @originals.has(file) }
   claim can_undo(@originals, @done, @undos)
 
-// Whether each undo takes its files back to just before its command.
-spec fn can_undo(originals: Files, done: [Command], undos: [Undo]) -> Bool {
-  if done.size != undos.size { return false }
-  command = done.last() else return true
-  last = done.size - 1
-  originals.has(source_of(command))
-    and originals.has(target_of(command))
-    and can_undo(originals, done[..last], undos[..last])
-    and is_about(undos[last], command)
-    and every file: FileName {
-      undone(undos[last], file, replayed(originals, done, file))
-        == replayed(originals, done[..last], file)
-    }
-}
-
-spec fn is_about(undo: Undo, command: Command) -> Bool {
-  (undo.cut is not some(cut) or cut.file == source_of(command))
-    and (undo.paste is not some(paste) or paste.file == target_of(command))
-}
-
-spec fn undone(undo: Undo, file: FileName, lines: [Line]) -> [Line] {
-  unpasted = if undo.paste is some(paste) and paste.file == file {
-    with_removed(lines, paste.at, paste.at + paste.count)
-  } else {
-    lines
-  }
-
-  if undo.cut is some(cut) and cut.file == file {
-    with_added(unpasted, cut.at, cut.lines)
-  } else {
-    unpasted
-  }
-}
-
-// A file that no command names makes no difference to the others.
-proof fn another_file(
-  before: Files,
-  after: Files,
-  added: FileName,
-  done: [Command],
-  undos: [Undo],
-) {
-  require can_undo(before, done, undos), not before.has(added) or done.is_empty()
-  require every file: FileName { file == added or after.get(file) == before.get(file) }
-  claim can_undo(after, done, undos)
-  claim every file: FileName {
-    replayed(after, done, file)
-      == if file == added { lines_in(after, file) } else { replayed(before, done, file) }
-  }
-
-  if not done.is_empty() {
-    last = done.size - 1
-    another_file(before, after, added, done[..last], undos[..last])
-    prove source_of(done[last]) != added and target_of(done[last]) != added
-    prove replayed(before, done, added) == replayed(before, done[..last], added)
-    prove every file: FileName {
-      replayed(after, done, file)
-        == if file == added { lines_in(after, file) } else { replayed(before, done, file) }
-    }
-
-    prove undone(undos[last], added, lines_in(after, added)) == lines_in(after, added)
-  }
-}
-
 pub fn Draft.new() -> Draft { Draft {} }
 
 // Says what a file holds without this utterance. If that has changed, everything is undone, so that
@@ -274,5 +210,67 @@ pub fn Misfit.describe(self) -> Text {
     :no_such_line(file, line, count) =>
       "{file} has {count.with_noun("line", "lines")}, so there is no line {line}"
     :moved_into_itself => "lines can't be moved into the middle of themselves"
+  }
+}
+
+// The rest is only for the proofs.
+
+// Whether each undo takes its files back to just before its command.
+spec fn can_undo(originals: Files, done: [Command], undos: [Undo]) -> Bool {
+  if done.size != undos.size { return false }
+  command = done.last() else return true
+  last = done.size - 1
+  originals.has(source_of(command))
+    and originals.has(target_of(command))
+    and can_undo(originals, done[..last], undos[..last])
+    and is_about(undos[last], command)
+    and every file: FileName {
+      undone(undos[last], file, replayed(originals, done, file))
+        == replayed(originals, done[..last], file)
+    }
+}
+
+spec fn is_about(undo: Undo, command: Command) -> Bool {
+  (undo.cut is not some(cut) or cut.file == source_of(command))
+    and (undo.paste is not some(paste) or paste.file == target_of(command))
+}
+
+spec fn undone(undo: Undo, file: FileName, lines: [Line]) -> [Line] {
+  unpasted = if undo.paste is some(paste) and paste.file == file {
+    with_removed(lines, paste.at, paste.at + paste.count)
+  } else {
+    lines
+  }
+
+  if undo.cut is some(cut) and cut.file == file {
+    with_added(unpasted, cut.at, cut.lines)
+  } else {
+    unpasted
+  }
+}
+
+// A file that no command names makes no difference to the others.
+proof fn another_file(
+  before: Files,
+  after: Files,
+  added: FileName,
+  done: [Command],
+  undos: [Undo],
+) {
+  require can_undo(before, done, undos), not before.has(added) or done.is_empty()
+  require every file: FileName { file == added or after.get(file) == before.get(file) }
+  claim can_undo(after, done, undos)
+  claim every file: FileName {
+    replayed(after, done, file)
+      == if file == added { lines_in(after, file) } else { replayed(before, done, file) }
+  }
+
+  if not done.is_empty() {
+    last = done.size - 1
+    another_file(before, after, added, done[..last], undos[..last])
+    prove every file: FileName {
+      replayed(after, done, file)
+        == if file == added { lines_in(after, file) } else { replayed(before, done, file) }
+    }
   }
 }
