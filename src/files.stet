@@ -12,6 +12,10 @@ const replacement_time = 100ms
 // Reads a file once no program has it open for writing, since until then it may be half written.
 // Fails with :busy at the deadline.
 pub fn read_finished(folder: io.Folder, path: Str, deadline: MonotonicTime) -> List<u8> {
+  claim if succeeds {
+    last io.Folder.read(_, path, _) returned found and found == result
+  }
+
   loop {
     if folder.is_open_for_writing(path) != true {
       contents = folder.read(path)
@@ -25,6 +29,10 @@ pub fn read_finished(folder: io.Folder, path: Str, deadline: MonotonicTime) -> L
 // Is like `read_finished`, but returns none if the file has been removed, or replaced by something
 // that isn't a file.
 pub fn read_if_regular(folder: io.Folder, path: Str, deadline: MonotonicTime) -> List<u8>? {
+  claim if succeeds and result is some(contents) {
+    last read_finished(_, path, _) returned found and found == contents
+  }
+
   replaced_by = Clock.monotonic() + replacement_time
   loop {
     return read_finished(folder, path, deadline) catch e {
