@@ -5,6 +5,9 @@
   that an utterance is undone whole and that nobody's changes are rolled over, and here only one can
   hold. Their change wins: that file stays as they left it, the utterance's other files are undone,
   the text from before the utterance is put aside, and she is told where it is.
+- **Does an unchanged command count as changed if an earlier one is revised?** Its line numbers may
+  now mean other lines, so it's worked out again in memory. It isn't reported as undone, and never
+  leaves the disk: a file goes straight to its new version, and isn't touched if that's the same.
 
 ## Rules that must always hold
 1. My files end exactly as if only my final transcripts had been heard.
@@ -13,3 +16,28 @@
 4. Undoing a guess never destroys what someone else wrote.
 5. A revised guess undoes only the commands that changed.
 6. A command changes only the lines that it names, and nothing that I say reaches outside my folder.
+
+## Other rules
+- A final transcript with one command that can't be done is refused whole. An empty one cancels.
+- A last line of input with no line ending is ignored, since it may have been cut short.
+- The file that a kept utterance opened stays open, even across runs.
+- Keywords can be in any case. File names and text keep theirs, with one space between words.
+- Both numbers in a move count lines as they are before it.
+- Files are never created. One that's read-only, has a zero byte, has another hard link or is reached
+  through a symbolic link is refused. So is one on another disk than .dictate, or on a disk that can't
+  swap two files in one step, such as NFS.
+- A file keeps its permissions, line endings, byte-order mark and lack of a last line ending. Each
+  change, and each undo, gives it a new inode and a new modification time.
+- If someone changes a file during an utterance, its line numbers refer to the file with their change.
+- It's also a conflict if they remove the file, or change a line right beside a provisional deletion.
+- After a conflict, the rest of that utterance can't use the file. Each recap lists the copies in
+  .dictate/rescued until she removes them.
+- An editor that loads a guess, and saves it after that guess is gone, has made those edits its own.
+- While another program has a file open for writing, or keeps changing it, a guess waits 0.1 s and
+  anything else 5 s. Then the guess is skipped, or the final transcript is refused. Linux only says
+  who is writing for the user's own files on a local disk.
+- If an undo can't be done, as then or on a full disk, the program exits with 1, and the next run
+  finishes it. A damaged journal stops the program, and is never taken for an empty one.
+- Only one copy of the program can use a folder at a time.
+- The recap quotes the last 100 bytes of a transcript. It mentions an unfinished utterance only if
+  that had changed a file.
