@@ -28,6 +28,8 @@
   swap two files in one step, such as NFS.
 - A file keeps its permissions, line endings, byte-order mark and lack of a last line ending. Each
   change, and each undo, gives it a new inode and a new modification time.
+- A moved line takes the ending of the file that it goes to. In a file with mixed endings it keeps its
+  own, and a new line gets LF.
 - If someone changes a file during an utterance, its line numbers refer to the file with their change.
 - It's also a conflict if they remove the file, or change a line right beside a provisional deletion.
 - After a conflict, the rest of that utterance can't use the file. Each recap lists the copies in

@@ -1,36 +1,41 @@
 // Splits a file's bytes into lines and joins them again, so that an edit leaves every other byte
 // as it was.
 
-// A line without its ending. It needn't be UTF-8.
-pub type Line = List<u8>
+// `text` has no line ending, and needn't be UTF-8.
+pub data Line { text: List<u8>, had_crlf: Bool = false }
+
+// Only in a file with mixed endings does each line keep the one that it had.
+pub type Endings = lf | crlf | mixed
 
 // What a file has apart from its lines.
-pub data Layout {
-  has_byte_order_mark: Bool,
-  // Every line ending is CR LF. In a file with mixed endings, each CR stays a part of its line.
-  uses_crlf: Bool,
-  lacks_last_ending: Bool,
-}
+pub data Layout { has_byte_order_mark: Bool, endings: Endings, lacks_last_ending: Bool }
 
 pub data Document { layout: Layout, lines: List<Line> }
 
 const byte_order_mark: [u8; 3] = [0xef, 0xbb, 0xbf]
 
 pub fn parse(contents: [u8]) -> Document {
-  after_mark = contents.strip_prefix(byte_order_mark)
-  var lines = (after_mark else contents).split('\n').map(line => copy line)
-  unended = lines.pop() else panic("a split has at least one part")
-
-  uses_crlf = not lines.is_empty() and lines.all(line => line.ends_with("\r"))
-  if uses_crlf {
-    for edit line in lines { line.pop() }
+  has_byte_order_mark = contents.starts_with(byte_order_mark)
+  var lines = List<Line>(), at = if has_byte_order_mark { byte_order_mark.size } else { 0 }
+  while contents[at..].find('\n') is some(size) {
+    lines.push(ended_line(contents[at..at + size]))
+    at += size + 1
   }
 
-  lacks_last_ending = not unended.is_empty()
-  if lacks_last_ending { lines.push(unended) }
+  endings = endings_of(lines)
+  lacks_last_ending = at < contents.size
+  if lacks_last_ending { lines.push(Line { text: contents[at..] }) }
+  Document { layout: Layout { has_byte_order_mark, endings, lacks_last_ending }, lines }
+}
 
-  layout = Layout { has_byte_order_mark: after_mark is not none, uses_crlf, lacks_last_ending }
-  Document { layout, lines }
+fn ended_line(before_lf: [u8]) -> Line {
+  before_cr = before_lf.strip_suffix("\r")
+  Line { text: before_cr else before_lf, had_crlf: before_cr is not none }
+}
+
+fn endings_of(lines: [Line]) -> Endings {
+  if lines.all(line => not line.had_crlf) { return :lf }
+  if lines.all(line => line.had_crlf) { :crlf } else { :mixed }
 }
 
 pub fn Layout.render(self, lines: [Line]) -> List<u8> {
@@ -38,11 +43,12 @@ pub fn Layout.render(self, lines: [Line]) -> List<u8> {
   if @has_byte_order_mark { contents.extend(byte_order_mark) }
 
   for index, line in lines {
-    contents.extend(line)
+    contents.extend(line.text)
 
     // A blank last line would vanish without its ending.
-    if @lacks_last_ending and index == lines.size - 1 and not line.is_empty() { break }
-    contents.extend(if @uses_crlf { "\r\n" } else { "\n" })
+    if @lacks_last_ending and index == lines.size - 1 and not line.text.is_empty() { break }
+    if @endings is :crlf or (@endings is :mixed and line.had_crlf) { contents.push('\r') }
+    contents.push('\n')
   }
 
   contents

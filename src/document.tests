@@ -22,7 +22,7 @@ test "any bytes are written back as they were" (contents: List<u8>) {
 
 fn with_first_and_last(contents: Str, added: Str) -> Text {
   Document { layout, lines } = parse(contents)
-  line = copy added.bytes
+  line = Line { text: added.bytes }
   layout.render([line] + lines + [line]).utf8_lossy()
 }
 

@@ -166,7 +166,7 @@ fn carry_out(edit files: Files, command: Command) -> Undo {
     :open(_) => Undo {}
     :insert(place, text) => {
       at = lines_above(place.position, files[place.file].size)
-      Undo { paste: paste_lines(edit files, place.file, at, [copy text.bytes]) }
+      Undo { paste: paste_lines(edit files, place.file, at, [Line { text: text.bytes }]) }
     }
     :delete(span) => Undo { cut: cut_lines(edit files, span) }
     :move(span, place) => {

@@ -1,7 +1,7 @@
 import ./speech
 
 // Each character stands for a line.
-fn lines_of(letters: Str) -> List<Line> { letters.bytes.map(letter => [letter]) }
+fn lines_of(letters: Str) -> List<Line> { letters.bytes.map(letter => Line { text: [letter] }) }
 
 fn new_draft() -> Draft {
   var draft = Draft.new()
@@ -13,7 +13,7 @@ fn new_draft() -> Draft {
 // Revises the draft, and shows both files and any misfit.
 fn Draft.hear(edit self, transcript: Str) -> Text {
   misfit = @revise(speech.parse(transcript, "a").commands)
-  shown = @files.map((_, lines) => lines.join([]).utf8_lossy()).join(" ")
+  shown = @files.map((_, lines) => lines.flat_map(line => line.text).utf8_lossy()).join(" ")
   if misfit is some(why) { "{shown}: {why.describe()}" } else { shown }
 }
 

@@ -37,6 +37,41 @@ test "a revision undoes only the commands that changed, and leaves other files u
   })
 }
 
+test "a moved line takes the line ending of the file that it goes to" {
+  (source, rest) = each(
+    ("1\n2\n", "2\n"),
+    ("1\r\n2\r\n", "2\r\n"),
+    ("1\r\n2\n3\r\n", "2\n3\r\n"),
+    ("1\n2\r\n3\n", "2\r\n3\n"),
+    ("\u{feff}1\r\n2", "\u{feff}2"),
+    ("1", ""),
+  )
+  (target, expected) = each(
+    ("x\n", "x\n1\n"),
+    ("x\r\n", "x\r\n1\r\n"),
+    ("x\r\ny", "x\r\ny\r\n1"),
+    ("x\r\ny\nz", "x\r\ny\nz\n1"),
+    ("\u{feff}", "\u{feff}1\n"),
+  )
+  with_folder(() => {
+    write_file("w/a", source)
+    write_file("w/sub/b", target)
+    _ = say(start_listening(), "final open a then move line 1 to the end of sub/b")
+    expect read_file("w/a") == rest and read_file("w/sub/b") == expected
+  })
+}
+
+test "in a file with mixed endings, a moved line keeps its own and a new one gets LF" {
+  with_folder(() => {
+    write_file("w/a", "1\r\n2\n3\r\n")
+    _ = say(
+      start_listening(),
+      "final open a then move lines 1 to 2 to the end then insert at top n",
+    )
+    expect read_file("w/a") == "n\n3\r\n1\r\n2\n"
+  })
+}
+
 test "a final transcript with one bad command is refused whole" {
   (ending, why) = each(
     ("delete line 9", "a has 3 lines, so there is no line 9"),

@@ -28,7 +28,7 @@ pub spec fn effect(command: Command, file: FileName, lines: [Line], source: [Lin
   match command {
     :open(_) => lines
     :insert(place, text) => if file == place.file {
-      with_added(lines, gap(place, lines), [text.bytes])
+      with_added(lines, gap(place, lines), [Line { text: text.bytes }])
     } else {
       lines
     }
