@@ -1,5 +1,5 @@
 // Takes provisional edits out of a file that someone else has changed since.
-import diff
+import ./patch { Hunk, compare }
 
 // Returns what the file should hold without the provisional edits that turned `original` into
 // `shown`, now that it holds `found`. Returns none if those edits and the other person's can't be
@@ -32,11 +32,6 @@ pub fn in_sequence(base: [u8], earlier: [u8], later: [u8]) -> List<u8>? {
   combine(base, ours: earlier, theirs: later, collide: overlap)
 }
 
-// Replaces the bytes from `start` up to `end`. Both they and `added` are whole lines.
-data Hunk { start: Size, end: Size, added: List<u8> = [] }
-
-data Difference { hunks: List<Hunk> = [], changed_lines: Size = 0 }
-
 // Makes both sides' changes to `base`, if they're independent. diff.merge won't do: it refuses to
 // remove a provisional line that someone has appended after, and may guess wrong among equal lines.
 fn combine(base: [u8], ours: [u8], theirs: [u8], collide: fn(Hunk, Hunk) -> Bool) -> List<u8>? {
@@ -47,50 +42,34 @@ fn combine(base: [u8], ours: [u8], theirs: [u8], collide: fn(Hunk, Hunk) -> Bool
   // differ from each other by less than the sum of their changes.
   if compare(ours, theirs).changed_lines != our.changed_lines + their.changed_lines { return none }
 
-  var merged = List<u8>(), at = 0
-  for hunk in (our.hunks + their.hunks).sorted_by(each => (each.start, each.end)) {
-    try add_lines(edit merged, base[at..hunk.start])
-    try add_lines(edit merged, hunk.added)
-    at = hunk.end
-  }
-
-  try add_lines(edit merged, base[at..])
-  merged
+  apply_by_lines(base, (our.hunks + their.hunks).sorted_by(hunk => (hunk.at, hunk.end())))
 }
 
 // Two insertions at one place don't overlap. `combine` puts ours first.
-fn overlap(ours: Hunk, theirs: Hunk) -> Bool { ours.start < theirs.end and theirs.start < ours.end }
+fn overlap(ours: Hunk, theirs: Hunk) -> Bool { ours.at < theirs.end() and theirs.at < ours.end() }
 
 // Our lines aren't put even beside their change, which may be a rewrite of those very lines.
 fn undo_collides(ours: Hunk, theirs: Hunk) -> Bool {
   if ours.added.is_empty() {
     overlap(ours, theirs)
   } else {
-    ours.start <= theirs.end and theirs.start <= ours.end
+    ours.at <= theirs.end() and theirs.at <= ours.end()
   }
 }
 
-// Returns none if that would run two lines together.
-fn add_lines(edit merged: List<u8>, lines: [u8]) -> ()? {
-  if not lines.is_empty() and not merged.is_empty() and not merged.ends_with("\n") { return none }
-  merged.extend(lines)
-  ()
-}
-
-fn compare(base: [u8], edited: [u8]) -> Difference {
-  var difference = Difference {}, at = 0
-  for row in diff.lines(base, edited, 0) {
-    if row.kind is :same | :collapsed {
-      at += row.text.size
-      continue
-    }
-
-    difference.changed_lines += 1
-    if difference.hunks.last()?.end != at { difference.hunks.push(Hunk { start: at, end: at }) }
-    edit hunk = difference.hunks[difference.hunks.size - 1]
-    if row.kind is :added { hunk.added.extend(row.text) } else { at += row.text.size }
-    hunk.end = at
+// Is like `patch.apply`, but also returns none if that would run two lines together.
+fn apply_by_lines(contents: [u8], hunks: [Hunk]) -> List<u8>? {
+  changed = try patch.apply(contents, hunks)
+  var growth = 0
+  for hunk in hunks {
+    at = hunk.at + growth
+    if is_mid_line(changed, at) or is_mid_line(changed, at + hunk.added.size) { return none }
+    growth += hunk.added.size - hunk.removed.size
   }
 
-  difference
+  changed
+}
+
+fn is_mid_line(contents: [u8], at: Int) -> Bool {
+  0 < at < contents.size and contents[at - 1] != '\n'
 }
