@@ -53,3 +53,24 @@ test "a file that has changed is edited from its new lines" {
   draft.load("a", lines_of("01234"))
   expect draft.hear("move line 1 to the top of b") == "1234 0xy"
 }
+
+// Shows where each line of both files was at first, or - if a command put it there.
+fn origins_after(transcript: Str) -> Text {
+  var draft = new_draft()
+  _ = draft.hear("move line 2 to the top of b")
+  _ = draft.hear(transcript)
+  draft.files.keys()
+    .map(file => {
+      draft.origins(file).map(origin => origin.map(index => "{index}") else "-").join("")
+    })
+    .join(" ")
+}
+
+test origins_after {
+  ""                                         => "0123 01"
+  "delete line 2 then insert at top n"       => "-023 01"
+  "insert at top n then delete lines 1 to 2" => "123 01"
+  "move lines 1 to 3 to the end"             => "3--- 01"
+  "move line 4 before line 2"                => "0-12 01"
+  "move lines 1 to 2 after line 1 of b"      => "23 0--1"
+}

@@ -40,6 +40,43 @@ pub fn compare(base: [u8], edited: [u8]) -> Difference {
   difference
 }
 
+// Returns the hunks that turn `edited` back into `original`. For each line of `edited`, `origins`
+// has its index in `original`, or none if it was inserted or moved.
+pub fn undoing(original: [u8], edited: [u8], origins: [Size?]) -> List<Hunk> {
+  var hunks = List<Hunk>(), at = 0, original_at = 0, lines_passed = 0
+  for origin in origins {
+    line = first_lines(edited[at..], 1)
+    if origin is some(index) {
+      gone = first_lines(original[original_at..], index - lines_passed)
+      if not gone.is_empty() { add_change(edit hunks, at, removed: [], added: gone) }
+      original_at += gone.size
+
+      // A line that no command named may still gain or lose its ending, or the byte-order mark.
+      earlier = first_lines(original[original_at..], 1)
+      if earlier != line { add_change(edit hunks, at, removed: line, added: earlier) }
+      original_at += earlier.size
+      lines_passed = index + 1
+    } else {
+      add_change(edit hunks, at, removed: line, added: [])
+    }
+
+    at += line.size
+  }
+
+  add_change(edit hunks, at, removed: edited[at..], added: original[original_at..])
+  hunks.into_filtered(hunk => hunk.removed != hunk.added)
+}
+
+fn first_lines(contents: [u8], count: Int) -> [u8] {
+  var size = 0
+  for _ in 0..count {
+    ending = contents[size..].find('\n') else return contents
+    size += ending + 1
+  }
+
+  contents[..size]
+}
+
 // A change that touches the last hunk becomes a part of it.
 fn add_change(edit hunks: List<Hunk>, at: Size, removed: [u8], added: [u8]) {
   if hunks.last()?.end() != at { return hunks.push(Hunk { at, removed, added }) }

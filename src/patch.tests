@@ -18,3 +18,19 @@ test "hunks that don't fit are refused" {
   expect apply(each("1\nA\n", "1\n"), [second]) is none
   expect apply("1\n2\n", [second, second]) is none
 }
+
+fn undo_of(original: Str, edited: Str, origins: [Size?]) -> Text {
+  undoing(original, edited, origins)
+    .map(hunk => "{hunk.at}-{hunk.removed.utf8_lossy()}+{hunk.added.utf8_lossy()}")
+    .join(" ")
+}
+
+test undo_of {
+  "a\na\n", "a\n", [0]                      => "2-+a\n"
+  "a\na\n", "a\n", [1]                      => "0-+a\n"
+  "1\n2\n3\n", "3\n1\n2\n", [2, none, none] => "0-+1\n2\n 2-1\n2\n+"
+  "1\n2\n3\n", "1\nn\n3\n", [0, none, 2]    => "2-n\n+2\n"
+  "1\n2\n", "1\n2\n", [none, 1]             => ""
+  "1\n2", "1\n2\nn", [0, 1, none]           => "2-2\nn+2"
+  "\u{feff}1\n", "\u{feff}", []             => "0-\u{feff}+\u{feff}1\n"
+}
