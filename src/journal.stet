@@ -3,6 +3,7 @@
 import bytes { Bytes }
 import io
 import ./commands { FileName, state_folder }
+import ./patch { Hunk }
 
 // Where the finished utterances left off.
 pub data Progress { kept_count: Size = 0, last_kept: Text = "", open_file: FileName? = none }
@@ -15,11 +16,17 @@ pub data Entry {
   // Set while `shown` lacks a change that a swap displaced, to what `original` would be without it.
   outdated_original: List<u8>? = none,
   staged: Staged? = none,
+  // Turns `shown` into `base()`. Among equal lines, comparing the two wouldn't say which were
+  // edited.
+  undo: List<Hunk> = [],
 }
+
+// The version that `shown` was made from.
+pub fn Entry.base(self) -> [u8] { @outdated_original else @original }
 
 // A file's next version, which was written to a numbered slot to be swapped with the file. While
 // the slot has these contents the swap hasn't happened. Afterward it has what the file had.
-pub data Staged { slot: Size, contents: List<u8> }
+pub data Staged { slot: Size, contents: List<u8>, undo: List<Hunk> = [] }
 
 pub data Journal {
   progress: Progress = Progress {},
@@ -38,7 +45,17 @@ pub fn load(folder: io.Folder) -> Journal {
   // A run that was killed may have left a journal that can be read but isn't durable yet.
   folder.sync(state_folder)
   saved = folder.read(journal_path) catch io.Error { reason: :missing, .. } { return Journal {} }
-  bytes.try_decode<Journal>(saved) else fail Damaged {}
+  var journal = bytes.try_decode<Journal>(saved) else fail Damaged {}
+  for edit entry in journal.entries { entry.fill_in_undo() }
+  journal
+}
+
+// The first version of the journal had no hunks, so a comparison has to do for one of those.
+fn Entry.fill_in_undo(edit self) {
+  if @undo.is_empty() { @undo = patch.compare(@shown, @base()).hunks }
+  if edit @staged is some(staged) and staged.undo.is_empty() {
+    staged.undo = patch.compare(staged.contents, @original).hunks
+  }
 }
 
 pub fn Journal.save(self, folder: io.Folder) {

@@ -1,8 +1,13 @@
 // Each character stands for a line.
 fn file_of(letters: Str) -> Text { letters.char_list().map(letter => "{letter}\n").join("") }
 
+// The guess is taken to have made the smallest change that gives `shown`.
+fn undone_bytes(original: Str, shown: Str, found: Str) -> List<u8>? {
+  without_provisional(original, shown, compare(shown, original).hunks, found)?.original
+}
+
 fn undone(original: Str, shown: Str, found: Str) -> Text? {
-  merged = try without_provisional(file_of(original), file_of(shown), file_of(found))
+  merged = try undone_bytes(file_of(original), file_of(shown), file_of(found))
   merged.utf8_lossy().replace("\n", "")
 }
 
@@ -34,11 +39,19 @@ test "one of several equal lines isn't removed or restored twice" {
   expect undone("1aaa23", "1aa23", "B1aaa23") == "B1aaa23"
 }
 
+test "if they remove one of the equal lines around our deletion, there's no telling which" {
+  expect undone("aa1aa", "aaaa", "aaa") is none
+}
+
+test "they can add a line beside its equal of ours" {
+  expect undone("12", "12x", "12xxA") == "12xA"
+}
+
 test "two lines are never run together" {
-  expect without_provisional("1\n2\n3\n", "1\n2\n3\nx\n", "1\n2\nA") is none
-  expect without_provisional("1\n2", "0\n1\n2\n", "0\n1\n2\nA\n") is none
+  expect undone_bytes("1\n2\n3\n", "1\n2\n3\nx\n", "1\n2\nA") is none
+  expect undone_bytes("1\n2", "0\n1\n2\n", "0\n1\n2\nA\n") is none
   expect in_sequence("1\n", "1\nA", "1\nB\n") is none
-  expect without_provisional("1\n2", "1\n2\nx", "A\n1\n2\nx") == "A\n1\n2".bytes
+  expect undone_bytes("1\n2", "1\n2\nx", "A\n1\n2\nx") == "A\n1\n2".bytes
 }
 
 fn joined(base: Str, earlier: Str, later: Str) -> Text? {

@@ -7,6 +7,8 @@ pub data Hunk { at: Size, removed: List<u8>, added: List<u8> }
 
 pub fn Hunk.end(self) -> Int { @at + @removed.size }
 
+pub fn Hunk.growth(self) -> Int { @added.size - @removed.size }
+
 // Returns none if the hunks overlap, or would remove something other than what they say.
 pub fn apply(contents: [u8], hunks: [Hunk]) -> List<u8>? {
   var changed = List<u8>(), at = 0
@@ -19,6 +21,17 @@ pub fn apply(contents: [u8], hunks: [Hunk]) -> List<u8>? {
 
   changed.extend(contents[at..])
   changed
+}
+
+// Returns the hunks that take back what `hunks` did.
+pub fn inverted(hunks: [Hunk]) -> List<Hunk> {
+  var inverse = List<Hunk>(), growth = 0
+  for hunk in hunks {
+    inverse.push(Hunk { at: hunk.at + growth, removed: hunk.added, added: hunk.removed })
+    growth += hunk.growth()
+  }
+
+  inverse
 }
 
 pub data Difference { hunks: List<Hunk> = [], changed_lines: Size = 0 }
@@ -38,6 +51,52 @@ pub fn compare(base: [u8], edited: [u8]) -> Difference {
   }
 
   difference
+}
+
+// Is like `compare`, but starts from the last line, so it makes the other choice among equal lines.
+pub fn compare_from_end(base: [u8], edited: [u8]) -> List<Hunk> {
+  var before = lines_from_end(base), after = lines_from_end(edited)
+
+  // diff.items hashes every line that it's given, so leave out those that both start or end with.
+  same_at_end = count_same(before, after)
+  before.remove_range(0, same_at_end)
+  after.remove_range(0, same_at_end)
+  var hunks = List<Hunk>(), at = 0
+  while before.last() == after.last() and before.pop() is some(line) {
+    after.pop()
+    at += line.size
+  }
+
+  for change in reverse diff.items(before, after) {
+    match change {
+      :same(index, _) => at += before[index].size
+      :removed(index) => {
+        add_change(edit hunks, at, removed: before[index], added: [])
+        at += before[index].size
+      }
+      :added(index) => add_change(edit hunks, at, removed: [], added: after[index])
+    }
+  }
+
+  hunks
+}
+
+fn count_same(before: [[u8]], after: [[u8]]) -> Size {
+  var count = 0
+  while count < min(before.size, after.size) and before[count] == after[count] { count += 1 }
+  count
+}
+
+fn lines_from_end(contents: [u8]) -> List<[u8]> {
+  var lines = List<[u8]>(), at = 0
+  while at < contents.size {
+    line = first_lines(contents[at..], 1)
+    lines.push(line)
+    at += line.size
+  }
+
+  lines.reverse()
+  lines
 }
 
 // Returns the hunks that turn `edited` back into `original`. For each line of `edited`, `origins`

@@ -10,6 +10,14 @@ fn text_of(pieces: [Piece]) -> Text { pieces.map(piece => piece.text).join("") }
 test "a comparison turns one version into the other" (before: List<Piece>, after: List<Piece>) {
   (base, edited) = (text_of(before), text_of(after))
   expect apply(base, compare(base, edited).hunks) == edited.bytes
+  expect apply(base, compare_from_end(base, edited)) == edited.bytes
+  expect apply(edited, inverted(compare(base, edited).hunks)) == base.bytes
+}
+
+test "the two comparisons choose opposite ends of a run of equal lines" {
+  (base, edited) = ("1\na\na\na\n2\n", "1\na\na\n2\n")
+  expect compare(base, edited).hunks.map(hunk => hunk.at) == [6]
+  expect compare_from_end(base, edited).map(hunk => hunk.at) == [2]
 }
 
 test "hunks that don't fit are refused" {

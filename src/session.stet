@@ -5,6 +5,7 @@ import ./commands { Command, FileName }
 import ./document { Layout }
 import ./draft { Draft }
 import ./files
+import ./patch
 import ./recap
 import ./speech
 import ./workspace { Conflict, Wanted, Workspace }
@@ -151,7 +152,9 @@ fn Session.load(edit self, file: FileName, deadline: MonotonicTime) {
 fn Session.wanted(self) -> Map<FileName, Wanted> {
   Map.of(Set.of(@draft.done.flat_map(command => command.files())).keys(), file => {
     source = @sources[file]
-    (file, Wanted { original: source.contents, contents: source.layout.render(@draft.files[file]) })
+    contents = source.layout.render(@draft.files[file])
+    undo = patch.undoing(source.contents, contents, @draft.origins(file))
+    (file, Wanted { original: source.contents, contents, undo })
   })
 }
 

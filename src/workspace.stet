@@ -8,12 +8,13 @@ import ./commands { FileName, state_folder }
 import ./files
 import ./journal { Entry, Journal, Progress, Staged }
 import ./merge
+import ./patch { Hunk }
 import ./rescue
 
 const slots_folder = "{state_folder}/slots"
 
-// What a file holds without the utterance, and what it should hold with it.
-pub data Wanted { original: List<u8>, contents: List<u8> }
+// What a file holds without the utterance, what it should hold with it, and the way back.
+pub data Wanted { original: List<u8>, contents: List<u8>, undo: List<Hunk> }
 
 // A file whose provisional edits were left in it, because someone else changed the same lines.
 pub data Conflict { file: FileName, original_at: Text }
@@ -98,8 +99,9 @@ pub fn Workspace.show(
   }
 
   {
+    has_new_undo = @revise_undos(wanted)
     if @stage(wanted) is some(gone) { return gone }
-    if @journal.entries.all(entry => entry.staged is none) { return none }
+    if not has_new_undo and @journal.entries.all(entry => entry.staged is none) { return none }
     if guess is some(text) { @journal.unfinished = text }
     @is_at_rest = false
     @journal.save(@folder)
@@ -121,6 +123,19 @@ pub fn Workspace.show(
   contested
 }
 
+// A new guess may give a file the same contents by editing other lines. Returns whether it did.
+fn Workspace.revise_undos(edit self, wanted: Map<FileName, Wanted>) -> Bool {
+  var has_new_undo = false
+  for edit entry in @journal.entries {
+    version = wanted.get(entry.file) else continue
+    if version.contents != entry.shown or version.original != entry.base() { continue }
+    if version.undo != entry.undo { has_new_undo = true }
+    entry.undo = version.undo
+  }
+
+  has_new_undo
+}
+
 // Writes the next version of each file that needs one to a slot. Stops at a file that's gone, and
 // returns it.
 fn Workspace.stage(edit self, wanted: Map<FileName, Wanted>) -> FileName? {
@@ -140,7 +155,7 @@ fn Workspace.stage(edit self, wanted: Map<FileName, Wanted>) -> FileName? {
       fail e
     }
 
-    entry.staged = Staged { slot, contents }
+    entry.staged = Staged { slot, contents, undo: wanted.get(entry.file)?.undo else [] }
   }
 
   none
@@ -237,6 +252,7 @@ fn settle(
   }
 
   entry.shown = staged.contents
+  entry.undo = staged.undo
   entry.outdated_original = outdated_original
   entry.staged = none  // This comes last, so that the slot is kept if anything above fails.
   outdated_original is none
@@ -245,17 +261,18 @@ fn settle(
 // Updates an entry, now that someone else has left `found` in its file. In a conflict, just what
 // they left becomes the original, so no undo will touch it.
 fn take_in(folder: io.Folder, edit entry: Entry, found: [u8]?, edit conflicts: List<Conflict>) {
-  base = entry.outdated_original else entry.original
   if found is some(theirs)
-      and merge.without_provisional(base, entry.shown, theirs) is some(later)
-      and merge.in_sequence(base, entry.original, later) is some(original) {
-    entry.outdated_original = if later == original { none } else { later }
+      and merge.without_provisional(entry.base(), entry.shown, entry.undo, theirs) is some(later)
+      and merge.in_sequence(entry.base(), entry.original, later.original) is some(original) {
+    entry.outdated_original = if later.original == original { none } else { later.original }
     entry.original = original
+    entry.undo = later.undo
   } else {
     original_at = rescue.put_aside(folder, entry.file, entry.original)
     conflicts.push(Conflict { file: entry.file, original_at })
     entry.outdated_original = none
     entry.original = copy found else []
+    entry.undo = []
   }
 
   entry.shown = copy found else []

@@ -17,7 +17,8 @@ fn Workspace.append_to_both(edit self, suffix: Str) {
   files: List<FileName> = ["a", "sub/b"]
   for file in files {
     original = @original(file, Clock.monotonic())
-    wanted[file] = Wanted { original, contents: concat([original, suffix]) }
+    contents = concat([original, suffix])
+    wanted[file] = Wanted { original, contents, undo: patch.compare(contents, original).hunks }
   }
 
   contested = @show(wanted, suffix, Clock.monotonic())
