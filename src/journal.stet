@@ -52,9 +52,9 @@ pub fn load(folder: io.Folder) -> Journal {
 
 // The first version of the journal had no hunks, so a comparison has to do for one of those.
 fn Entry.fill_in_undo(edit self) {
-  if @undo.is_empty() { @undo = patch.compare(@shown, @base()).hunks }
+  if @undo.is_empty() { @undo = patch.compare(@shown, @base()) }
   if edit @staged is some(staged) and staged.undo.is_empty() {
-    staged.undo = patch.compare(staged.contents, @original).hunks
+    staged.undo = patch.compare(staged.contents, @original)
   }
 }
 

@@ -1,5 +1,5 @@
 // Takes provisional edits out of a file that someone else has changed since.
-import ./patch { Hunk, compare }
+import ./patch { SlidingHunk, Hunk, compare, distance }
 
 // What a file would hold without the provisional edits, and the hunks that would take them out.
 pub data Separated { original: List<u8>, undo: List<Hunk> = [] }
@@ -14,68 +14,82 @@ pub fn without_provisional(original: [u8], shown: [u8], undo: [Hunk], found: [u8
   if found == original or shown == original { return Separated { original: found } }
 
   // They started from whichever version theirs is more like.
-  (since_shown, since_original) = (compare(shown, found), compare(original, found))
-  if since_shown.changed_lines == since_original.changed_lines { return none }
-  if since_shown.changed_lines < since_original.changed_lines {
-    carried = try carry_over(shown, undo, found, since_shown.hunks)
-    return Separated { original: try apply_by_lines(found, carried), undo: carried }
+  (from_shown, from_original) = (distance(shown, found), distance(original, found))
+  if from_shown <= from_original {
+    separated = try undone_around(found, undo, patch.changes(shown, found))
+    is_in_doubt = from_shown == from_original and separated.original != found
+    return if is_in_doubt { none } else { separated }
   }
 
   // An editor that loaded the file before the utterance saves a version that never had the edits.
-  // That's what this is, if each of them could still be made in it.
-  _ = try carry_over(original, patch.inverted(undo), found, since_original.hunks)
+  // That's what this is, if each of them could still be made in it, and none is anywhere else.
+  if any_collide(patch.inverted(undo), patch.changes(original, found)) { return none }
+  if has_new_line_of_ours(found, original, undo) { return none }
   Separated { original: found }
 }
 
-// Finds where our hunks for `base` belong in `found`, which their hunks made of it. Returns none if
-// the two collide, or if equal lines leave it in doubt.
-fn carry_over(base: [u8], ours: [Hunk], found: [u8], theirs: [Hunk]) -> List<Hunk>? {
-  carried = try shifted(ours, theirs)
-  other_reading = try shifted(ours, patch.compare_from_end(base, found))
-  if carried == other_reading { return carried }
+// Blank lines don't count, since anyone might add one.
+fn has_new_line_of_ours(found: [u8], original: [u8], undo: [Hunk]) -> Bool {
+  var new_lines = Set<List<u8>>()
+  for hunk in undo {
+    for line in hunk.removed.split('\n') {
+      if not line.trim().is_empty() { new_lines.add(line) }
+    }
+  }
 
-  // If they added a line beside its equal of ours, it doesn't matter which is whose.
-  if patch.apply(found, carried) != patch.apply(found, other_reading) { return none }
-  if are_independent(base, try patch.apply(base, ours), found) { carried } else { none }
+  for line in original.split('\n') { new_lines.swap_remove(line) }
+  found.split('\n').any(line => new_lines.has(line))
 }
 
-fn shifted(ours: [Hunk], theirs: [Hunk]) -> List<Hunk>? {
-  if ours.any(mine => theirs.any(other => collide(mine, other))) { return none }
-  ours.map(mine => {
-    growth_above = theirs.sum(other => if other.end() <= mine.at { other.growth() } else { 0 })
-    Hunk { ..mine, at: mine.at + growth_above }
-  })
+// Applies our hunks to `found`, where their changes have shifted them.
+fn undone_around(found: [u8], ours: [Hunk], theirs: [SlidingHunk]) -> Separated? {
+  if any_collide(ours, theirs) { return none }
+  undo = ours.map(mine => shifted(mine, theirs.filter(other => other.latest < mine.end())))
+  original = try apply_by_lines(found, undo)
+
+  // Lines that they added beside equal ones of ours may be on either side, which mustn't matter.
+  other_reading = ours.map(mine => shifted(mine, theirs.filter(other => other.earliest <= mine.at)))
+  if other_reading != undo and patch.apply(found, other_reading) != original { return none }
+  Separated { original, undo }
+}
+
+fn shifted(hunk: Hunk, changes_above: [SlidingHunk]) -> Hunk {
+  Hunk { ..hunk, at: hunk.at + changes_above.sum(change => change.growth) }
+}
+
+fn any_collide(ours: [Hunk], theirs: [SlidingHunk]) -> Bool {
+  ours.any(mine => theirs.any(other => collide(mine, other)))
+}
+
+fn collide(ours: Hunk, theirs: SlidingHunk) -> Bool {
+  (start, end) = (theirs.earliest, theirs.latest + theirs.removed_size)
+
+  // Our lines aren't put even beside their change, which may be a rewrite of those very lines.
+  if not ours.added.is_empty() { return ours.at <= end and start <= ours.end() }
+
+  // Unlike diff.merge, we do remove lines that are only beside their change.
+  if theirs.removed_size == 0 {
+    ours.at < start and end < ours.end()
+  } else {
+    ours.at < end and start < ours.end()
+  }
 }
 
 // Joins two changes that others made to `base`, where the later one may not have seen the earlier.
 // Returns none if they're at odds.
 pub fn in_sequence(base: [u8], earlier: [u8], later: [u8]) -> List<u8>? {
   if earlier == base { return copy later }
-  is_included = compare(base, later).changed_lines
-    == compare(base, earlier).changed_lines + compare(earlier, later).changed_lines
-  if is_included { return copy later }
-  if not are_independent(base, earlier, later) { return none }
+  (first, second) = (distance(base, earlier), distance(base, later))
+  apart = distance(earlier, later)
+  if second == first + apart { return copy later }  // It already has the earlier change.
+
+  // Among equal lines, one change can be described at two places. If both sides made it, they
+  // differ from each other by less than the sum of their changes.
+  if apart != first + second { return none }
 
   // Of two insertions at one place, the earlier comes first.
-  hunks = compare(base, earlier).hunks + compare(base, later).hunks
+  hunks = compare(base, earlier) + compare(base, later)
   apply_by_lines(base, hunks.sorted_by(hunk => (hunk.at, hunk.end())))
-}
-
-// Among equal lines, one change can be described at two places. If both sides made it, they differ
-// from each other by less than the sum of their changes.
-fn are_independent(base: [u8], ours: [u8], theirs: [u8]) -> Bool {
-  compare(ours, theirs).changed_lines
-    == compare(base, ours).changed_lines + compare(base, theirs).changed_lines
-}
-
-// Our lines aren't put even beside their change, which may be a rewrite of those very lines. But
-// unlike diff.merge, we do remove a provisional line that someone has appended after.
-fn collide(ours: Hunk, theirs: Hunk) -> Bool {
-  if ours.added.is_empty() {
-    ours.at < theirs.end() and theirs.at < ours.end()
-  } else {
-    ours.at <= theirs.end() and theirs.at <= ours.end()
-  }
 }
 
 // Is like `patch.apply`, but also returns none if that would run two lines together.

@@ -34,69 +34,75 @@ pub fn inverted(hunks: [Hunk]) -> List<Hunk> {
   inverse
 }
 
-pub data Difference { hunks: List<Hunk> = [], changed_lines: Size = 0 }
-
-// Finds a smallest change that turns `base` into `edited`. It may not be the one that was made.
-pub fn compare(base: [u8], edited: [u8]) -> Difference {
-  var difference = Difference {}, at = 0
-  for row in diff.lines(base, edited, 0) {
-    match row.kind {
-      :same | :collapsed => {}
-      :removed => add_change(edit difference.hunks, at, removed: row.text, added: [])
-      :added => add_change(edit difference.hunks, at, removed: [], added: row.text)
-    }
-
-    if row.kind is :removed | :added { difference.changed_lines += 1 }
-    if row.kind is not :added { at += row.text.size }
-  }
-
-  difference
+// How many lines have to be removed or added to turn one version into the other.
+pub fn distance(base: [u8], edited: [u8]) -> Size {
+  diff.lines(base, edited, 0).count(row => row.kind is :removed | :added)
 }
 
-// Is like `compare`, but starts from the last line, so it makes the other choice among equal lines.
-pub fn compare_from_end(base: [u8], edited: [u8]) -> List<Hunk> {
-  var before = lines_from_end(base), after = lines_from_end(edited)
-
-  // diff.items hashes every line that it's given, so leave out those that both start or end with.
-  same_at_end = count_same(before, after)
-  before.remove_range(0, same_at_end)
-  after.remove_range(0, same_at_end)
+// Finds a smallest change that turns `base` into `edited`. It may not be the one that was made.
+pub fn compare(base: [u8], edited: [u8]) -> List<Hunk> {
   var hunks = List<Hunk>(), at = 0
-  while before.last() == after.last() and before.pop() is some(line) {
-    after.pop()
-    at += line.size
-  }
-
-  for change in reverse diff.items(before, after) {
-    match change {
-      :same(index, _) => at += before[index].size
-      :removed(index) => {
-        add_change(edit hunks, at, removed: before[index], added: [])
-        at += before[index].size
-      }
-      :added(index) => add_change(edit hunks, at, removed: [], added: after[index])
+  for row in diff.lines(base, edited, 0) {
+    if row.kind is :removed { add_change(edit hunks, at, removed: row.text, added: []) }
+    if row.kind is :added {
+      add_change(edit hunks, at, removed: [], added: row.text)
+    } else {
+      at += row.text.size
     }
   }
 
   hunks
 }
 
-fn count_same(before: [[u8]], after: [[u8]]) -> Size {
-  var count = 0
-  while count < min(before.size, after.size) and before[count] == after[count] { count += 1 }
-  count
-}
+// A hunk that would give the same result if it started anywhere from `earliest` to `latest`.
+pub data SlidingHunk { earliest: Size, latest: Size, removed_size: Size, growth: Int }
 
-fn lines_from_end(contents: [u8]) -> List<[u8]> {
-  var lines = List<[u8]>(), at = 0
-  while at < contents.size {
-    line = first_lines(contents[at..], 1)
-    lines.push(line)
-    at += line.size
+// Is like `compare`, but says how far each insertion or deletion could slide among equal lines.
+pub fn changes(base: [u8], edited: [u8]) -> List<SlidingHunk> {
+  var all = List<SlidingHunk>(), growth = 0
+  for hunk in compare(base, edited) {
+    var earliest = hunk.at, latest = hunk.at
+    if hunk.removed.is_empty() or hunk.added.is_empty() {
+      edited_at = hunk.at + growth
+      earliest -= shared_end(base[..hunk.end()], edited[..edited_at + hunk.added.size])
+      latest += shared_start(base[hunk.at..], edited[edited_at..])
+    }
+
+    all.push(SlidingHunk {
+      earliest,
+      latest,
+      removed_size: hunk.removed.size,
+      growth: hunk.growth(),
+    })
+
+    growth += hunk.growth()
   }
 
-  lines.reverse()
-  lines
+  all
+}
+
+// The size of the whole lines that both start with.
+fn shared_start(one: [u8], other: [u8]) -> Size {
+  var size = 0
+  loop {
+    line = first_lines(one[size..], 1)
+    if line.is_empty() or line != first_lines(other[size..], 1) { return size }
+    size += line.size
+  }
+}
+
+fn shared_end(one: [u8], other: [u8]) -> Size {
+  var size = 0
+  loop {
+    line = last_line(one[..one.size - size])
+    if line.is_empty() or line != last_line(other[..other.size - size]) { return size }
+    size += line.size
+  }
+}
+
+fn last_line(contents: [u8]) -> [u8] {
+  ending_above = (contents.strip_suffix("\n") else contents).find_last('\n') else return contents
+  contents[ending_above + 1..]
 }
 
 // Returns the hunks that turn `edited` back into `original`. For each line of `edited`, `origins`

@@ -9,15 +9,20 @@ fn text_of(pieces: [Piece]) -> Text { pieces.map(piece => piece.text).join("") }
 
 test "a comparison turns one version into the other" (before: List<Piece>, after: List<Piece>) {
   (base, edited) = (text_of(before), text_of(after))
-  expect apply(base, compare(base, edited).hunks) == edited.bytes
-  expect apply(base, compare_from_end(base, edited)) == edited.bytes
-  expect apply(edited, inverted(compare(base, edited).hunks)) == base.bytes
+  expect apply(base, compare(base, edited)) == edited.bytes
+  expect apply(edited, inverted(compare(base, edited))) == base.bytes
 }
 
-test "the two comparisons choose opposite ends of a run of equal lines" {
-  (base, edited) = ("1\na\na\na\n2\n", "1\na\na\n2\n")
-  expect compare(base, edited).hunks.map(hunk => hunk.at) == [6]
-  expect compare_from_end(base, edited).map(hunk => hunk.at) == [2]
+fn starts_of(base: Str, edited: Str) -> Text {
+  changes(base, edited).map(change => "{change.earliest} to {change.latest}").join(", ")
+}
+
+test starts_of {
+  "1\na\na\na\n2\n", "1\na\na\n2\n" => "2 to 6"
+  "a\n2\n", "a\nZ\na\n2\n"          => "0 to 2"
+  "a\na\na\n", "a\nZ\na\n"          => "2 to 2"
+  "ba\nab\n", "ba\na\nab\n"         => "3 to 3"
+  "1\n2\na\n3\n", "2\na\na\n3\n"    => "0 to 0, 4 to 6"
 }
 
 test "hunks that don't fit are refused" {

@@ -18,7 +18,7 @@ fn Workspace.append_to_both(edit self, suffix: Str) {
   for file in files {
     original = @original(file, Clock.monotonic())
     contents = concat([original, suffix])
-    wanted[file] = Wanted { original, contents, undo: patch.compare(contents, original).hunks }
+    wanted[file] = Wanted { original, contents, undo: patch.compare(contents, original) }
   }
 
   contested = @show(wanted, suffix, Clock.monotonic())
