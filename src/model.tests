@@ -1,18 +1,46 @@
 // Compares the whole program with a model that only ever hears final transcripts.
-import server/scenarios { power_loss }
-import ./helpers { files, say, start_listening, with_folder }
+import server/scenarios { HostProcess, power_loss, read_file, write_file }
+import ./helpers { say, start_listening, with_folder }
+import ./tracked { Tracked }
 
 type Number = Int where 1 <= it <= 4
 type Count = Int where 1 <= it <= 2
 
-table File | spoken: Str {
-  a        | "a"
-  b        | "sub slash b"
+table File | spoken: Str   | name_in_folder: Str {
+  a        | "a"           | "a"
+  b        | "sub slash b" | "sub/b"
 }
 
-table Letter | text: Str {
-  p          | "p"
-  q          | "q"
+table Letter | text: Str | spoken: Str {
+  p          | "p"       | "p"
+  q          | "q"       | "q"
+  blank      | "_"       | ""
+}
+
+data Format { has_mark: Bool, is_crlf: Bool, lacks_last_ending: Bool }
+
+const mark = "\u{feff}"
+
+fn Format.of(contents: Str) -> Format {
+  Format {
+    has_mark: contents.starts_with(mark),
+    is_crlf: contents.contains("\r\n"),
+    lacks_last_ending: not contents.trim_prefix(mark).is_empty() and not contents.ends_with("\n"),
+  }
+}
+
+// Each letter stands for a line, and _ for a blank one.
+fn Format.lines(self, letters: Str) -> List<Text> {
+  ending = if @is_crlf { "\r\n" } else { "\n" }
+  List.filled_by(letters.size, index => {
+    text = letters[index..index + 1].replace("_", "")
+    is_ended = not @lacks_last_ending or index < letters.size - 1 or text.is_empty()
+    "{if @has_mark and index == 0 { mark } else { "" }}{text}{if is_ended { ending } else { "" }}"
+  })
+}
+
+fn Format.contents(self, letters: Str) -> Text {
+  if @has_mark and letters.is_empty() { mark } else { @lines(letters).join("") }
 }
 
 type Order =
@@ -24,97 +52,168 @@ type Order =
 
 type Orders = List<Order> where it.size <= 3
 
-// A guess keeps some of the previous one's commands, and goes on with others.
-type Step = partial(kept: Count, Orders) | final(kept: Count, Orders) | cancel | kill | cut_power
+// Keeps some of the previous guess's commands and goes on with others. The last may be cut short.
+data Transcript { kept: Count, orders: Orders, last_words: WordCount? }
+type WordCount = Int where 1 <= it <= 11
+
+type Step = partial(Transcript) | final(Transcript) | cancel | kill | cut_power
 type Steps = List<Step> where it.size <= 10
 
 fn spoken(order: Order) -> Text {
   match order {
     :open(file) => "open {file.spoken}"
-    :insert(line, letter) => "insert before line {line} {letter.text}"
-    :append(letter) => "insert at the end {letter.text}"
+    :insert(line, letter) => "insert before line {line} {letter.spoken}"
+    :append(letter) => "insert at the end {letter.spoken}"
     :delete(first, count) => "delete lines {first} to {first + count - 1}"
     :move(first, count, after, file) =>
       "move lines {first} to {first + count - 1} after line {after} in {file.spoken}"
   }
 }
 
-// Each byte stands for a line.
-data Model { lines: List<List<u8>> = [copy "1234".bytes, copy "xy".bytes], open: File = :a }
+// What the first words of an order ask for, if they make one by themselves.
+fn cut_short(order: Order, word_count: Int, open: File) -> Order? {
+  if word_count >= spoken(order).words().count() { return order }
+  match (order, word_count) {
+    (:insert(line, _), 4) => :insert(line, :blank)
+    (:append(_), 4) => :append(:blank)
+    (:delete(first, _), 3) => :delete(first, 1)
+    (:move(first, count, after, _), 8) => :move(first, count, after, open)
+    else => none
+  }
+}
 
-fn Model.text(self) -> Text { @lines.map(each => each.utf8_lossy()).join(" ") }
+data ModelFile { format: Format, lines: Tracked }
+
+fn ModelFile.new(format: Format, letters: Str) -> ModelFile {
+  // A file that has no line ending left can't say what kind it had.
+  ModelFile { format: Format.of(format.contents(letters)), lines: Tracked(letters) }
+}
+
+fn ModelFile.size(self) -> Size { @lines.letters().size }
+
+fn ModelFile.contents(self) -> Text { @format.contents(@lines.letters()) }
+
+data Model {
+  files: List<ModelFile>,
+  open: File = :a,
+  guess: List<Order> = [],
+  done: List<Order> = [],
+}
+
+fn Model.current_file(self) -> File {
+  if @done.last_where(order => order is :open(_)) is some(:open(file)) { file } else { @open }
+}
 
 // Returns false, and changes nothing, if the order names a line that it can't.
 fn Model.follow(edit self, order: Order) -> Bool {
-  here = Int(@open)
-  size = @lines[here].size
+  here = Int(@current_file())
+  size = @files[here].size()
   match order {
-    :open(file) => @open = file
+    :open(_) => {}
     :insert(line, letter) => {
       if line > size { return false }
-      @lines[here].insert(line - 1, letter.text[0])
+      @files[here].lines.paste(line - 1, letter.text)
     }
-    :append(letter) => @lines[here].push(letter.text[0])
+    :append(letter) => @files[here].lines.paste(size, letter.text)
     :delete(first, count) => {
       if first + count - 1 > size { return false }
-      for _ in 0..count { @lines[here].remove(first - 1) }
+      _ = @files[here].lines.cut(first - 1, count)
     }
     :move(first, count, after, file) => {
-      if first + count - 1 > size or after > @lines[Int(file)].size { return false }
-      if file == @open and first <= after and after < first + count - 1 { return false }
-
-      // The lines leave holes behind, so that no number changes until the end.
-      for index in 0..count {
-        source = first - 1 + index + if file == @open and after < first { index } else { 0 }
-        line = replace(edit @lines[here][source], 0)
-        @lines[Int(file)].insert(after + index, line)
-      }
-
-      @lines[here].retain(line => line != 0)
+      if first + count - 1 > size or after > @files[Int(file)].size() { return false }
+      is_downward = Int(file) == here and first <= after
+      if is_downward and after < first + count - 1 { return false }
+      moved = @files[here].lines.cut(first - 1, count)
+      @files[Int(file)].lines.paste(if is_downward { after - count } else { after }, moved)
     }
   }
 
+  @done.push(order)
   true
 }
 
-fn Model.follow_all(edit self, orders: [Order]) -> Bool {
-  for order in orders {
-    if not @follow(order) { return false }
+fn Model.undo(edit self) {
+  for edit file in @files { file = ModelFile(file.format, file.lines.without_hers()) }
+  @done.clear()
+}
+
+fn Model.end_utterance(edit self) {
+  @undo()
+  @guess.clear()
+}
+
+fn Model.keep(edit self) {
+  for edit file in @files { file = ModelFile(file.format, file.lines.letters()) }
+  @open = @current_file()
+}
+
+// Follows a transcript from its start, as far as it can. Returns its words, and whether that was
+// all.
+fn Model.hear(edit self, transcript: Transcript) -> (Text, Bool) {
+  @undo()
+  @guess = @guess.first_items(transcript.kept) + transcript.orders
+  var clauses = List<Text>(), is_whole = true
+  for index, order in copy @guess {
+    clause = spoken(order)
+    words = clause.words().list()
+    word_count = if index == @guess.size - 1 {
+      transcript.last_words else words.size
+    } else {
+      words.size
+    }
+
+    clauses.push(words.first_items(word_count).join(" "))
+    is_whole =
+      is_whole and cut_short(order, word_count, @current_file()) is some(heard) and @follow(heard)
   }
 
-  true
+  (clauses.join(" then "), is_whole)
+}
+
+fn take_step(edit listener: HostProcess, edit model: Model, step: Step) {
+  match step {
+    :partial(transcript) => {
+      (words, is_whole) = model.hear(transcript)
+      reply = say(listener, "partial {words}")
+      expect reply.contains("showing {model.done.count(order => order is not :open(_))} edit")
+      expect reply.contains("waiting") == not is_whole
+      return
+    }
+    :final(transcript) => {
+      (words, is_whole) = model.hear(transcript)
+      reply = say(listener, "final {words}")
+      expect reply.contains("kept utterance") == (is_whole and not words.is_empty())
+      if is_whole { model.keep() }
+    }
+    :cancel => _ = say(listener, "cancel")
+    :kill | :cut_power => {
+      if step is :kill { listener.signal(:kill) } else { power_loss() }
+      _ = listener.wait_for_exit(1m)
+      listener = start_listening()
+    }
+  }
+
+  model.end_utterance()
 }
 
 test "the files follow each guess, and end as if only the final transcripts had been heard" (
+  formats: (Format, Format),
   steps: Steps,
 ) with scenarios {
   set_time_limit(120s)
   with_folder(() => {
-    var listener = start_listening(), kept = Model {}, guess = List<Order>()
+    var model = Model { files: [ModelFile(formats.0, "1234"), ModelFile(formats.1, "xy")] }
+    for file in File.all {
+      write_file("w/{file.name_in_folder}", model.files[Int(file)].contents())
+    }
+
+    var listener = start_listening()
     _ = say(listener, "final open a")
     for step in steps {
-      var expected = kept
-      match step {
-        :partial(count, orders) | :final(count, orders) => {
-          guess = guess.first_items(count) + orders
-          is_whole = expected.follow_all(guess)
-          kind = if step is :final(_, _) { "final" } else { "partial" }
-          reply = say(listener, "{kind} {guess.map(spoken).join(" then ")}")
-          if kind == "final" {
-            expect reply.contains("kept utterance") == (is_whole and not guess.is_empty())
-            if is_whole { kept = expected } else { expected = kept }
-          }
-        }
-        :cancel => _ = say(listener, "cancel")
-        :kill | :cut_power => {
-          if step is :kill { listener.signal(:kill) } else { power_loss() }
-          _ = listener.wait_for_exit(1m)
-          listener = start_listening()
-        }
+      take_step(edit listener, edit model, step)
+      for file in File.all {
+        expect read_file("w/{file.name_in_folder}") == model.files[Int(file)].contents()
       }
-
-      expect files() == expected.text()
-      if step is not :partial(_, _) { guess.clear() }
     }
   })
 }
