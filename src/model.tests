@@ -1,4 +1,5 @@
 // Compares the whole program with a model that only ever hears final transcripts.
+import io
 import server/scenarios { HostProcess, power_loss, read_file, write_file }
 import ./helpers { say, start_listening, with_folder }
 import ./tracked { Tracked }
@@ -56,7 +57,13 @@ type Orders = List<Order> where it.size <= 3
 data Transcript { kept: Count, orders: Orders, last_words: WordCount? }
 type WordCount = Int where 1 <= it <= 11
 
-type Step = partial(Transcript) | final(Transcript) | cancel | kill | cut_power
+// Someone else saves a change to one line. A stale editor has the file from before the utterance.
+data Save { file: File, change: Change, at: u8, is_stale: Bool }
+type Change = insert | delete | rewrite
+type Saves = List<Save> where it.size <= 2
+
+type Event = partial(Transcript) | final(Transcript) | cancel | kill | cut_power
+data Step { saves_before: Saves, event: Event }
 type Steps = List<Step> where it.size <= 10
 
 fn spoken(order: Order) -> Text {
@@ -82,7 +89,7 @@ fn cut_short(order: Order, word_count: Int, open: File) -> Order? {
   }
 }
 
-data ModelFile { format: Format, lines: Tracked }
+data ModelFile { format: Format, lines: Tracked, is_stale: Bool = false }
 
 fn ModelFile.new(format: Format, letters: Str) -> ModelFile {
   // A file that has no line ending left can't say what kind it had.
@@ -93,20 +100,65 @@ fn ModelFile.size(self) -> Size { @lines.letters().size }
 
 fn ModelFile.contents(self) -> Text { @format.contents(@lines.letters()) }
 
+// A line also counts as hers if her edits gave or took its ending or the byte-order mark.
+fn ModelFile.show(edit self) {
+  (original, shown) = (@format.lines(@lines.without_hers()), @format.lines(@lines.letters()))
+  for at, origin in @lines.origins() {
+    if origin is some(index) and shown[at] != original[index] {
+      line = @lines.cut(at, 1)
+      @lines.paste(at, line)
+    }
+  }
+
+  @lines.show()
+}
+
+// Returns none for a save that the program could read in more than one way. merge.tests has those.
+fn ModelFile.saved(self, save: Save, letter: u8) -> ModelFile? {
+  if has_repeats(@lines.letters()) or has_repeats(@lines.without_hers()) { return none }
+  turns_stale = save.is_stale and not @is_stale and @lines.places_changed() == 0
+  var lines = if turns_stale { @lines.unseen() } else { copy @lines }
+  before = lines.letters()
+  if before.is_empty() { return none }
+  at = Int(save.at) % (before.size + if save.change is :insert { 1 } else { 0 })
+  if save.change is not :insert { lines.remove(at) }
+  if save.change is not :delete { lines.add(at, letter) }
+
+  after = lines.letters()
+  same_lines = @format.lines(after).count(line => @format.lines(before).has(line))
+  if same_lines != after.bytes.count(line => before.has(line)) { return none }
+  is_stale = @is_stale or turns_stale
+  if lines.has_collision() and (is_stale or after == lines.without_hers()) { return none }
+  ModelFile { format: @format, lines, is_stale }
+}
+
+fn has_repeats(letters: Str) -> Bool { Set.of(letters.bytes).size < letters.size }
+
 data Model {
   files: List<ModelFile>,
   open: File = :a,
   guess: List<Order> = [],
   done: List<Order> = [],
+  their_next_letter: u8 = 'A',
+  in_conflict: List<File> = [],
+  rescued: List<Text> = [],  // each copy's name and contents
+}
+
+fn Model.save(edit self, save: Save) {
+  @files[Int(save.file)] = @files[Int(save.file)].saved(save, @their_next_letter) else return
+  @their_next_letter += 1
+  write_file("w/{save.file.name_in_folder}", @files[Int(save.file)].contents())
 }
 
 fn Model.current_file(self) -> File {
   if @done.last_where(order => order is :open(_)) is some(:open(file)) { file } else { @open }
 }
 
-// Returns false, and changes nothing, if the order names a line that it can't.
+// Returns false, and changes nothing, if the order names a line or a file that it can't.
 fn Model.follow(edit self, order: Order) -> Bool {
   here = Int(@current_file())
+  if order is not :open(_) and @in_conflict.has(@current_file()) { return false }
+  if order is :open(named) | :move(_, _, _, named) and @in_conflict.has(named) { return false }
   size = @files[here].size()
   match order {
     :open(_) => {}
@@ -133,13 +185,25 @@ fn Model.follow(edit self, order: Order) -> Bool {
 }
 
 fn Model.undo(edit self) {
-  for edit file in @files { file = ModelFile(file.format, file.lines.without_hers()) }
+  for name in File.all {
+    edit file = @files[Int(name)]
+    if file.lines.has_collision() {
+      @in_conflict.push(name)
+      @rescued.push("{name.name_in_folder}: {file.format.contents(file.lines.original())}")
+    }
+
+    is_left = file.is_stale or file.lines.has_collision()
+    file =
+      ModelFile(file.format, if is_left { file.lines.letters() } else { file.lines.without_hers() })
+  }
+
   @done.clear()
 }
 
 fn Model.end_utterance(edit self) {
   @undo()
   @guess.clear()
+  @in_conflict.clear()
 }
 
 fn Model.keep(edit self) {
@@ -167,11 +231,13 @@ fn Model.hear(edit self, transcript: Transcript) -> (Text, Bool) {
       is_whole and cut_short(order, word_count, @current_file()) is some(heard) and @follow(heard)
   }
 
+  for edit file in @files { file.show() }
   (clauses.join(" then "), is_whole)
 }
 
 fn take_step(edit listener: HostProcess, edit model: Model, step: Step) {
-  match step {
+  for save in step.saves_before { model.save(save) }
+  match step.event {
     :partial(transcript) => {
       (words, is_whole) = model.hear(transcript)
       reply = say(listener, "partial {words}")
@@ -187,7 +253,7 @@ fn take_step(edit listener: HostProcess, edit model: Model, step: Step) {
     }
     :cancel => _ = say(listener, "cancel")
     :kill | :cut_power => {
-      if step is :kill { listener.signal(:kill) } else { power_loss() }
+      if step.event is :kill { listener.signal(:kill) } else { power_loss() }
       _ = listener.wait_for_exit(1m)
       listener = start_listening()
     }
@@ -196,7 +262,15 @@ fn take_step(edit listener: HostProcess, edit model: Model, step: Step) {
   model.end_utterance()
 }
 
-test "the files follow each guess, and end as if only the final transcripts had been heard" (
+fn rescued_copies() -> List<Text> {
+  folder = io.Folder.open_to_read("w/.dictate")
+  if not folder.exists("rescued") { return [] }
+  folder.walk("rescued", _ => true).filter(entry => entry.stat.kind is :file).map(entry => {
+    "{entry.name.cut('/').1 else ""}: {folder.read("rescued/{entry.name}").utf8_lossy()}"
+  })
+}
+
+test "the files follow each guess, and end as if only finals and their saves had happened" (
   formats: (Format, Format),
   steps: Steps,
 ) with scenarios {
@@ -214,6 +288,8 @@ test "the files follow each guess, and end as if only the final transcripts had 
       for file in File.all {
         expect read_file("w/{file.name_in_folder}") == model.files[Int(file)].contents()
       }
+
+      expect rescued_copies().sorted() == model.rescued.sorted()
     }
   })
 }

@@ -98,6 +98,62 @@ test "a file is left alone if they change her provisional line, and the rest is 
   })
 }
 
+test "a conflict leaves her other edits in that file, and the copy has none of them" {
+  with_folder(() => {
+    write_file("w/a", file_of("1234567"))
+    listener = start_listening()
+    guess =
+      "partial open a then insert at top n then delete line 4 then open sub/b then delete line 1"
+    _ = say(listener, guess)
+    write_file("w/a", file_of("n12456A"))
+    _ = say(listener, guess)
+    write_file("w/a", file_of("B12456A"))
+
+    // She isn't told that the edits which are still there were undone.
+    expect say(listener, "cancel") == """
+      conflict: a is left as someone else changed it, and its earlier text is in .dictate/rescued/1/a
+      undid delete line 1 of sub/b
+      canceled
+      """
+    expect files() == "B12456A xy" and read_file("w/.dictate/rescued/1/a") == file_of("123456A")
+  })
+}
+
+test "whatever fails, a line moved out of a file with a conflict is in the copy before it's taken back" {
+  set_time_limit(120s)
+  with_folder(() => {
+    listener = start_listening()
+    _ = say(listener, "partial {move_across}")
+    listener.signal(:kill)
+    _ = listener.wait_for_exit(1m)
+    write_file("w/a", file_of("A34"))
+
+    _ = simulate(() => run_command("recover w"))
+    power_loss()
+    expect files() == "A34 xy1" or read_file("w/.dictate/rescued/1/a") == file_of("1234")
+
+    copy_path = run_command("recover w").stdout.cut_text("put aside: ").1?.lines().first()
+    expect files() == "A34 xy"
+    expect copy_path is some(path) and read_file("w/{path}") == file_of("1234")
+  })
+}
+
+test "a crash doesn't bring back a guess that their save had already ended" {
+  (theirs, copies) = each(("1234", 0), ("A34", 1))
+  with_folder(() => {
+    listener = start_listening()
+    _ = say(listener, "partial open a then delete line 1")
+    write_file("w/a", file_of(theirs))
+    _ = say(listener, "partial open a")
+
+    // This looks just like the guess, but it's theirs.
+    write_file("w/a", file_of("234"))
+    power_loss()
+    expect run_command("recover w").stdout.count("put aside") == copies
+    expect files() == "234 xy"
+  })
+}
+
 test "a conflict in a file that was only misheard doesn't cost her the utterance" {
   with_folder(() => {
     listener = start_listening()

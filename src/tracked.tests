@@ -30,6 +30,10 @@ pub fn Tracked.new(letters: Str) -> Tracked {
 
 pub fn Tracked.letters(self) -> Text { letters_of(@lines, line => line.is_there()) }
 
+pub fn Tracked.original(self) -> Text {
+  letters_of(@lines, line => line.fate is :untouched | :cut | :removed)
+}
+
 // What the file would hold if only they had edited it.
 pub fn Tracked.without_hers(self) -> Text {
   letters_of(@lines, line => line.fate is :untouched | :cut | :added)

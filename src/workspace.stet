@@ -25,6 +25,8 @@ pub type Workspace {
   pub readonly journal: Journal,
   // False while the saved journal may say anything but that no utterance is under way.
   is_at_rest: Bool,
+  // Whether an entry has changed since the last save. Recovery would undo edits that aren't there.
+  has_unsaved_entries: Bool = false,
   conflicts: List<Conflict> = [],
 }
 
@@ -67,6 +69,7 @@ pub fn Workspace.refresh(edit self, deadline: MonotonicTime) {
     // We're about to rely on their version, so a power cut mustn't bring ours back.
     files.sync_with_name(@folder, entry.file)
     take_in(@folder, edit entry, found, edit @conflicts)
+    @has_unsaved_entries = true
   }
 
   @journal.entries.retain(entry => entry.shown != entry.original)
@@ -99,12 +102,14 @@ pub fn Workspace.show(
   }
 
   {
-    has_new_undo = @revise_undos(wanted)
+    @revise_undos(wanted)
     if @stage(wanted) is some(gone) { return gone }
-    if not has_new_undo and @journal.entries.all(entry => entry.staged is none) { return none }
-    if guess is some(text) { @journal.unfinished = text }
+    is_staged = @journal.entries.any(entry => entry.staged is not none)
+    if not is_staged and not @has_unsaved_entries { return none }
+    if is_staged and guess is some(text) { @journal.unfinished = text }
     @is_at_rest = false
     @journal.save(@folder)
+    @has_unsaved_entries = false
   } catch e {
     // If the disk is full, what was staged may be taking the room that an undo needs.
     for edit entry in @journal.entries { entry.staged = none }
@@ -123,17 +128,14 @@ pub fn Workspace.show(
   contested
 }
 
-// A new guess may give a file the same contents by editing other lines. Returns whether it did.
-fn Workspace.revise_undos(edit self, wanted: Map<FileName, Wanted>) -> Bool {
-  var has_new_undo = false
+// A new guess may give a file the same contents by editing other lines.
+fn Workspace.revise_undos(edit self, wanted: Map<FileName, Wanted>) {
   for edit entry in @journal.entries {
     version = wanted.get(entry.file) else continue
     if version.contents != entry.shown or version.original != entry.base() { continue }
-    if version.undo != entry.undo { has_new_undo = true }
+    if version.undo != entry.undo { @has_unsaved_entries = true }
     entry.undo = version.undo
   }
-
-  has_new_undo
 }
 
 // Writes the next version of each file that needs one to a slot. Stops at a file that's gone, and
