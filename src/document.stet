@@ -15,14 +15,22 @@ pub data Document { layout: Layout, lines: List<Line> }
 const byte_order_mark: [u8; 3] = [0xef, 0xbb, 0xbf]
 
 pub fn parse(contents: [u8]) -> Document {
+  claim written(result.layout, result.lines) == contents
+  claim every line in result.lines { not line.text.has('\n') }
+
   has_byte_order_mark = contents.starts_with(byte_order_mark)
   var lines = List<Line>(), at = if has_byte_order_mark { byte_order_mark.size } else { 0 }
   while contents[at..].find('\n') is some(size) {
+    invariant at <= contents.size
+    invariant mark(has_byte_order_mark) + ended(:mixed, lines) == contents[..at]
+    invariant every line in lines { not line.text.has('\n') }
+
     lines.push(ended_line(contents[at..at + size]))
     at += size + 1
   }
 
   endings = endings_of(lines)
+  proof same_endings(endings, lines)
   lacks_last_ending = at < contents.size
   if lacks_last_ending { lines.push(Line { text: contents[at..] }) }
   Document { layout: Layout { has_byte_order_mark, endings, lacks_last_ending }, lines }
@@ -39,10 +47,15 @@ fn endings_of(lines: [Line]) -> Endings {
 }
 
 pub fn Layout.render(self, lines: [Line]) -> List<u8> {
+  claim result == written(self, lines)
+
   var contents = List<u8>()
   if @has_byte_order_mark { contents.extend(byte_order_mark) }
 
   for index, line in lines {
+    invariant contents == mark(@has_byte_order_mark) + ended(@endings, lines[..index])
+    invariant index < lines.size or not ends_open(self, lines)
+
     contents.extend(line.text)
 
     // A blank last line would vanish without its ending.
@@ -52,4 +65,40 @@ pub fn Layout.render(self, lines: [Line]) -> List<u8> {
   }
 
   contents
+}
+
+// The rest is only for the proofs.
+
+// The bytes of a file that has these lines.
+pub spec fn written(layout: Layout, lines: [Line]) -> [u8] {
+  mark(layout.has_byte_order_mark)
+    + if ends_open(layout, lines) {
+      ended(layout.endings, lines[..lines.size - 1]) + lines[lines.size - 1].text
+    } else {
+      ended(layout.endings, lines)
+    }
+}
+
+spec fn mark(is_there: Bool) -> [u8] {
+  if is_there { [0xef, 0xbb, 0xbf] } else { [] }
+}
+
+spec fn ends_open(layout: Layout, lines: [Line]) -> Bool {
+  layout.lacks_last_ending and lines.last() is some(line) and not line.text.is_empty()
+}
+
+spec fn ended(endings: Endings, lines: [Line]) -> [u8] {
+  line = lines.last() else return []
+  is_crlf = match endings {
+    :lf => false
+    :crlf => true
+    :mixed => line.had_crlf
+  }
+
+  ended(endings, lines[..lines.size - 1]) + line.text + if is_crlf { ['\r', '\n'] } else { ['\n'] }
+}
+
+proof fn same_endings(endings: Endings, lines: [Line]) {
+  require endings is :mixed or every line in lines { line.had_crlf == (endings is :crlf) }
+  claim ended(endings, lines) == ended(:mixed, lines)
 }

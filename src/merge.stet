@@ -9,6 +9,14 @@ pub data Separated { original: List<u8>, undo: List<Hunk> = [] }
 pub fn without_provisional(original: [u8], shown: [u8], undo: [Hunk], found: [u8]) -> Separated? {
   claim if found == shown { result is some(separated) and separated.original == original }
   claim if shown == original { result is some(separated) and separated.original == found }
+  claim if found == original { result is some(separated) and separated.original == found }
+
+  // What they saved is left whole, or else all of our edits are taken out of it and nothing more.
+  claim if found != shown and result is some(separated) {
+    patch.fit(found, separated.undo)
+      and separated.original == patch.patched(found, separated.undo)
+      and (separated.undo.is_empty() or are_same_edits(separated.undo, undo))
+  }
 
   if found == shown { return Separated { original, undo } }
   if found == original or shown == original { return Separated { original: found } }
@@ -26,6 +34,12 @@ pub fn without_provisional(original: [u8], shown: [u8], undo: [Hunk], found: [u8
   if any_collide(patch.inverted(undo), patch.changes(original, found)) { return none }
   if has_new_line_of_ours(found, original, undo) { return none }
   Separated { original: found }
+}
+
+spec fn are_same_edits(ones: [Hunk], others: [Hunk]) -> Bool {
+  ones.size == others.size and every index, hunk in ones {
+    hunk.removed == others[index].removed and hunk.added == others[index].added
+  }
 }
 
 // Blank lines don't count, since anyone might add one.

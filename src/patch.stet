@@ -11,8 +11,14 @@ pub fn Hunk.growth(self) -> Int { @added.size - @removed.size }
 
 // Returns none if the hunks overlap, or would remove something other than what they say.
 pub fn apply(contents: [u8], hunks: [Hunk]) -> List<u8>? {
+  claim if result is some(changed) { fit(contents, hunks) and changed == patched(contents, hunks) }
+  claim if fit(contents, hunks) { result is not none }
+
   var changed = List<u8>(), at = 0
-  for hunk in hunks {
+  for index, hunk in hunks {
+    invariant at <= contents.size and at == end_of(hunks[..index]) and fit(contents, hunks[..index])
+    invariant changed == through_last(contents, hunks[..index])
+
     if hunk.at < at or contents.slice(hunk.at, hunk.end()) != hunk.removed { return none }
     changed.extend(contents[at..hunk.at])
     changed.extend(hunk.added)
@@ -148,4 +154,33 @@ fn add_change(edit hunks: List<Hunk>, at: Size, removed: [u8], added: [u8]) {
   edit last = hunks[hunks.size - 1]
   last.removed.extend(removed)
   last.added.extend(added)
+}
+
+// The rest is only for the proofs.
+
+// Whether the hunks are in order, and each finds just the bytes that it's meant to remove.
+pub spec fn fit(contents: [u8], hunks: [Hunk]) -> Bool {
+  every index, hunk in hunks {
+    end_of(hunks[..index]) <= hunk.at and appears_at(contents, hunk.removed, hunk.at)
+  }
+}
+
+// Every byte that's outside the hunks, in order, with what each adds in its place.
+pub spec fn patched(contents: [u8], hunks: [Hunk]) -> [u8] {
+  through_last(contents, hunks) + between(contents, end_of(hunks), contents.size)
+}
+
+spec fn through_last(contents: [u8], hunks: [Hunk]) -> [u8] {
+  last = hunks.last() else return []
+  earlier = hunks[..hunks.size - 1]
+  through_last(contents, earlier) + between(contents, end_of(earlier), last.at) + last.added
+}
+
+spec fn end_of(hunks: [Hunk]) -> Int {
+  last = hunks.last() else return 0
+  last.at + last.removed.size
+}
+
+spec fn between(contents: [u8], start: Int, end: Int) -> [u8] {
+  if 0 <= start <= end <= contents.size { contents[start..end] } else { [] }
 }
