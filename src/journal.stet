@@ -59,7 +59,12 @@ fn Entry.fill_in_undo(edit self) {
 }
 
 pub fn Journal.save(self, folder: io.Folder) {
-  claim if succeeds { io.Folder.save returned _ }
+  claim if succeeds {
+    any io.Folder.save(_, path, saved) returned _ {
+      path == journal_path and saved == bytes.encode(self)
+    }
+  }
+
   claim before io.Folder.save(_, _, _, _, durable) { durable }
 
   folder.save(journal_path, bytes.encode(self))

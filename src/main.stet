@@ -8,7 +8,24 @@ import printf
 import sockets
 import tasks
 import ./input { Message }
+import ./reply { Reply }
 import ./session { Session }
+import ./workspace { Workspace }
+
+// She's told that an utterance was kept only once that has succeeded, and under that number.
+claim before print_reply(_, reply) inside answer {
+  if reply is :kept(number) {
+    any Workspace.keep(_, progress) returned _ { progress.kept_count == number }
+  } else {
+    Workspace.keep never returned _
+  }
+}
+
+claim before print_reply(_, reply) inside answer {
+  if reply is :refused(_) | :canceled { Workspace.undo returned _ }
+}
+
+claim never uses Workspace.keep except [answer]
 
 // Edits files as you speak, and keeps only the utterances that you finish.
 type Command =
@@ -24,22 +41,31 @@ const bad_input = 2
 // for another program. After that the undo is left to the next run.
 const signal_grace = 15s
 
-fn print_replies(edit session: Session) {
-  lines = session.take_replies().map(reply => "{printf.replace_control_chars(reply)}\n")
-  if not lines.is_empty() { io.write_stdout(lines.join("")) }
+fn print_notices(edit session: Session) { print_lines(session.take_notices()) }
+
+fn print_reply(edit session: Session, reply: Reply) {
+  print_lines(session.take_notices() + [reply.describe()])
+}
+
+fn print_lines(lines: [Text]) {
+  text = lines.map(line => "{printf.replace_control_chars(line)}\n").join("")
+  if not text.is_empty() { io.write_stdout(text) }
 }
 
 fn answer(edit session: Session, message: Message) {
-  match message {
+  // Only a final transcript is ever kept.
+  claim before Workspace.keep(_, progress) { message == :final(progress.last_kept) }
+
+  reply: Reply = match message {
     :partial(transcript) => session.guess(transcript)
     :final(transcript) => session.finish(transcript)
     :cancel => session.cancel()
     :garbled_final => session.refuse("the transcript isn't UTF-8")
-    :cut_off => session.ignore("the last line has no ending")
-    :unknown => session.ignore("expected partial, final or cancel")
+    :cut_off => :ignored("the last line has no ending")
+    :unknown => :ignored("expected partial, final or cancel")
   }
 
-  print_replies(edit session)
+  print_reply(edit session, reply)
 }
 
 // Runs until the input ends or a signal comes, and returns the exit code.
@@ -60,7 +86,7 @@ fn open_and_recover(folder: Path) -> Session {
   var session = Session.open(folder)
   session.recover()
   session.recap()
-  print_replies(edit session)
+  print_notices(edit session)
   session
 }
 
@@ -73,7 +99,7 @@ fn listen(folder: Path) -> u8 {
 
     tasks.uncanceled(forever, () => {
       session.recover()
-      print_replies(edit session)
+      print_notices(edit session)
     })
 
     code

@@ -7,6 +7,12 @@ const rescued_folder = "{state_folder}/rescued"
 
 // Returns the path of the copy, which is durable.
 pub fn put_aside(folder: io.Folder, file: FileName, contents: [u8]) -> Text {
+  claim if succeeds {
+    any io.Folder.save(_, path, saved, _, durable) returned _ {
+      path == result and saved == contents and durable
+    }
+  }
+
   var number = 1
   while folder.exists("{rescued_folder}/{number}") { number += 1 }
 

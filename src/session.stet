@@ -7,6 +7,7 @@ import ./draft { Draft }
 import ./files
 import ./patch
 import ./recap
+import ./reply { Reply }
 import ./speech
 import ./workspace { Conflict, Wanted, Workspace }
 
@@ -36,50 +37,45 @@ pub type Session {
   // Files that kept some of this utterance's edits in a conflict. More would be made on top of
   // them.
   abandoned: Set<FileName> = Set(),
-  replies: List<Text> = [],
+  notices: List<Text> = [],
 }
 
 // Takes over a folder. Call `recover` next.
 pub fn Session.open(path: Path) -> Session { Session { workspace: Workspace.open(path) } }
 
-// Returns the lines to print since the last call.
-pub fn Session.take_replies(edit self) -> List<Text> { @replies.take() }
+// Returns the lines to print since the last call. They come before any reply.
+pub fn Session.take_notices(edit self) -> List<Text> { @notices.take() }
 
 // Shows as much of an unfinished transcript as makes sense.
-pub fn Session.guess(edit self, transcript: Str) {
+pub fn Session.guess(edit self, transcript: Str) -> Reply {
   problem = @show(transcript, is_final: false) catch io.Error(e) { e.unquoted() }
-  shown = if @announced.size == 1 { "1 edit" } else { "{@announced.size} edits" }
-  @replies.push(
-    if problem is some(why) { "showing {shown}, waiting: {why}" } else { "showing {shown}" }
-  )
+  :showing(@announced.size, problem)
 }
 
 // Keeps all of a final transcript, or none of it.
-pub fn Session.finish(edit self, transcript: Str) {
+pub fn Session.finish(edit self, transcript: Str) -> Reply {
   if transcript.is_blank() { return @cancel() }
   problem = @show_and_keep(transcript) catch io.Error(e) { e.unquoted() }
   if problem is some(why) { return @refuse(why) }
   @forget_utterance()
-  @replies.push("kept utterance {@workspace.journal.progress.kept_count}")
+  :kept(@workspace.journal.progress.kept_count)
 }
 
-pub fn Session.cancel(edit self) {
+pub fn Session.cancel(edit self) -> Reply {
   @undo(was_interrupted: false)
-  @replies.push("canceled")
+  :canceled
 }
 
-pub fn Session.refuse(edit self, why: Str) {
+pub fn Session.refuse(edit self, why: Str) -> Reply {
   @undo(was_interrupted: false)
-  @replies.push("refused: {why}")
+  :refused(why)
 }
-
-pub fn Session.ignore(edit self, why: Str) { @replies.push("ignored: {why}") }
 
 // Removes an utterance that will never be finished, whichever run heard it.
 pub fn Session.recover(edit self) { @undo(was_interrupted: true) }
 
 pub fn Session.recap(edit self) {
-  @replies.append(recap.lines(@workspace.journal, @workspace.rescued_copies()))
+  @notices.append(recap.lines(@workspace.journal, @workspace.rescued_copies()))
 }
 
 fn Session.show_and_keep(edit self, transcript: Str) -> Text? {
@@ -162,7 +158,7 @@ fn Session.note_conflicts(edit self) {
   for Conflict { file, original_at } in @workspace.take_conflicts() {
     @abandoned.add(file)
     @announced.retain(command => command.files().any(each => not @abandoned.has(each)))
-    @replies.push(
+    @notices.push(
       "conflict: {file} is left as someone else changed it, and its earlier text is in {original_at}"
     )
   }
@@ -173,11 +169,11 @@ fn Session.announce(edit self, take edits: List<Command>) {
   (earlier, later) = (@announced.map(each => each.describe()), edits.map(each => each.describe()))
   changes = diff.items(earlier, later)
   for change in reverse changes {
-    if change is :removed(index) { @replies.push("undid {earlier[index]}") }
+    if change is :removed(index) { @notices.push("undid {earlier[index]}") }
   }
 
   for change in changes {
-    if change is :added(index) { @replies.push("did {later[index]}") }
+    if change is :added(index) { @notices.push("did {later[index]}") }
   }
 
   @announced = edits

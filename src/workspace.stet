@@ -60,6 +60,9 @@ pub fn Workspace.rescued_copies(self) -> List<Text> { rescue.list(@folder) }
 
 // Takes in what others have done to the files. Call it before `original` and `show`.
 pub fn Workspace.refresh(edit self, deadline: MonotonicTime) {
+  claim if succeeds { are_settled(@journal.entries) }
+  claim @journal.progress == old @journal.progress
+
   for edit entry in @journal.entries {
     _ = settle(@folder, edit entry, edit @conflicts, deadline)
     if entry.shown == entry.original { continue }
@@ -96,10 +99,17 @@ pub fn Workspace.show(
   guess: Str?,
   deadline: MonotonicTime,
 ) -> FileName? {
+  proved require are_settled(@journal.entries)
+  claim if succeeds and result is none { are_showing(@journal.entries, wanted) }
+  claim @journal.progress == old @journal.progress
+
   // No edit reaches a file before the journal that can undo it is durable.
   claim before swap_in(_, entry, _) {
     any journal.Journal.save(saved, _) returned _ { saved.entries.has(entry) }
   }
+
+  // The slot that's swapped with a file was written for that file, with the bytes wanted of it.
+  claim before swap_in(_, entry, _) { is_written_to_slot(entry, wanted) }
 
   {
     @revise_undos(wanted)
@@ -121,7 +131,13 @@ pub fn Workspace.show(
 
   for entry in @journal.entries { swap_in(@folder, entry, deadline) }
   var contested: FileName? = none
-  for edit entry in @journal.entries {
+  for index, edit entry in @journal.entries {
+    invariant if contested is none {
+      every each in @journal.entries { is_ready(each, wanted) }
+    }
+
+    invariant every done in 0..index { @journal.entries[done].staged is none }
+
     if not settle(@folder, edit entry, edit @conflicts, deadline) { contested = entry.file }
   }
 
@@ -141,13 +157,27 @@ fn Workspace.revise_undos(edit self, wanted: Map<FileName, Wanted>) {
 // Writes the next version of each file that needs one to a slot. Stops at a file that's gone, and
 // returns it.
 fn Workspace.stage(edit self, wanted: Map<FileName, Wanted>) -> FileName? {
+  proved require are_settled(@journal.entries)
+  claim @journal.progress == old @journal.progress
+  claim if succeeds and result is none {
+    cover(@journal.entries, wanted) and every entry in @journal.entries { is_ready(entry, wanted) }
+  }
+
+  claim if succeeds and result is none {
+    every entry in @journal.entries { is_written_to_slot(entry, wanted) }
+  }
+
   for file, version in wanted {
     if version.contents == version.original { continue }
     if @journal.entries.any(entry => entry.file == file) { continue }
     @journal.entries.push(Entry { file, original: version.original, shown: version.original })
   }
 
-  for edit entry in @journal.entries {
+  for index, edit entry in @journal.entries {
+    invariant every at in index..@journal.entries.size { @journal.entries[at].staged is none }
+    invariant every at in 0..index { is_ready(@journal.entries[at], wanted) }
+    invariant every at in 0..index { is_written_to_slot(@journal.entries[at], wanted) }
+
     contents = wanted.get(entry.file)?.contents else entry.original
     if contents == entry.shown { continue }
     slot = @journal.next_slot
@@ -176,6 +206,13 @@ pub fn Workspace.keep(edit self, progress: Progress) {
 
 // Removes every provisional edit. If the utterance `was_interrupted`, the next recap mentions it.
 pub fn Workspace.undo(edit self, was_interrupted: Bool, deadline: MonotonicTime) {
+  // The journal isn't emptied while any file still has an edit to undo.
+  claim before Workspace.come_to_rest(workspace, _) {
+    every entry in workspace.journal.entries { entry.shown == entry.original }
+  }
+
+  claim @journal.progress == old @journal.progress
+
   loop {
     @refresh(deadline)
     contested = @show(Map(), none, deadline) else break
@@ -204,6 +241,10 @@ fn Workspace.come_to_rest(edit self, take resting: Journal) {
 
 // Swaps in an entry's staged version, unless someone else is changing the file or has changed it.
 fn swap_in(folder: io.Folder, entry: Entry, deadline: MonotonicTime) {
+  claim before io.Folder.swap(_, slot, file, _) {
+    file == entry.file and entry.staged is some(staged) and slot == slot_path(staged.slot)
+  }
+
   claim before io.Folder.swap(_, _, file, _) {
     last files.read_if_regular(_, file, _) returned found and found == entry.shown
   }
@@ -229,6 +270,19 @@ fn settle(
   edit conflicts: List<Conflict>,
   deadline: MonotonicTime,
 ) -> Bool {
+  claim entry.file == old entry.file
+  claim if succeeds { entry.staged is none }
+  claim if succeeds and result {
+    entry.original == old entry.original and entry.shown == next_version(old entry)
+  }
+
+  // A swap only counts if the slot is then seen to hold what the file did.
+  claim if succeeds and result and (old entry).staged is some(staged) {
+    last files.read_finished(_, slot, _) returned found
+      and slot == slot_path(staged.slot)
+      and found == old entry.shown
+  }
+
   staged = entry.staged else return true
   slot = slot_path(staged.slot)
 
@@ -263,6 +317,19 @@ fn settle(
 // Updates an entry, now that someone else has left `found` in its file. In a conflict, just what
 // they left becomes the original, so no undo will touch it.
 fn take_in(folder: io.Folder, edit entry: Entry, found: [u8]?, edit conflicts: List<Conflict>) {
+  // Her earlier text is either merged with theirs, or put aside and reported.
+  claim if succeeds {
+    (last merge.in_sequence returned some(merged) and entry.original == merged)
+      or (entry.original == entry.shown
+        and any rescue.put_aside(_, file, contents) returned original_at {
+          file == entry.file
+            and contents == old entry.original
+            and conflicts.last() == Conflict { file, original_at }
+        })
+  }
+
+  claim if fails { identical(entry, old entry) }
+
   if found is some(theirs)
       and merge.without_provisional(entry.base(), entry.shown, entry.undo, theirs) is some(later)
       and merge.in_sequence(entry.base(), entry.original, later.original) is some(original) {
@@ -289,3 +356,40 @@ fn remove_unused_slots(folder: io.Folder, saved: Journal) {
 }
 
 fn slot_path(slot: Size) -> Text { "{slots_folder}/{slot}" }
+
+// The rest is only for the proofs.
+
+// Whether each file was last known to hold what's wanted of it, and every other file its original.
+pub spec fn are_showing(entries: [Entry], wanted: Map<FileName, Wanted>) -> Bool {
+  are_settled(entries)
+    and cover(entries, wanted)
+    and every entry in entries { is_ready(entry, wanted) }
+}
+
+pub spec fn are_settled(entries: [Entry]) -> Bool {
+  every entry in entries { entry.staged is none }
+}
+
+spec fn cover(entries: [Entry], wanted: Map<FileName, Wanted>) -> Bool {
+  every file, version in wanted {
+    version.contents == version.original or any entry in entries { entry.file == file }
+  }
+}
+
+spec fn is_ready(entry: Entry, wanted: Map<FileName, Wanted>) -> Bool {
+  next_version(entry) == wanted_of(entry, wanted)
+}
+
+spec fn is_written_to_slot(entry: Entry, wanted: Map<FileName, Wanted>) -> Bool {
+  entry.staged is not some(staged) or any io.Folder.stage(_, file, contents, slot) returned _ {
+    file == entry.file and contents == wanted_of(entry, wanted) and slot == slot_path(staged.slot)
+  }
+}
+
+spec fn next_version(entry: Entry) -> [u8] {
+  if entry.staged is some(staged) { staged.contents } else { entry.shown }
+}
+
+spec fn wanted_of(entry: Entry, wanted: Map<FileName, Wanted>) -> [u8] {
+  if wanted.get(entry.file) is some(version) { version.contents } else { entry.original }
+}
