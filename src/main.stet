@@ -25,7 +25,9 @@ claim before print_reply(_, reply) inside answer {
   if reply is :refused(_) | :canceled { Workspace.undo returned _ }
 }
 
+// Nothing is kept by a route that those rules, or what Session.keep requires, would miss.
 claim never uses Workspace.keep except [answer]
+claim never uses Workspace.keep except [Session.keep]
 
 // Edits files as you speak, and keeps only the utterances that you finish.
 type Command =

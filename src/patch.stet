@@ -114,6 +114,8 @@ fn last_line(contents: [u8]) -> [u8] {
 // Returns the hunks that turn `edited` back into `original`. For each line of `edited`, `origins`
 // has its index in `original`, or none if it was inserted or moved.
 pub fn undoing(original: [u8], edited: [u8], origins: [Size?]) -> List<Hunk> {
+  tested claim apply(edited, result) == original
+
   var hunks = List<Hunk>(), at = 0, original_at = 0, lines_passed = 0
   for origin in origins {
     line = first_lines(edited[at..], 1)

@@ -5,6 +5,7 @@ import ./commands { Command, FileName }
 import ./document { Layout }
 import ./draft { Draft }
 import ./files
+import ./meaning { lines_in, replayed, source_of, target_of }
 import ./patch
 import ./recap
 import ./reply { Reply }
@@ -39,6 +40,11 @@ pub type Session {
   abandoned: Set<FileName> = Set(),
   notices: List<Text> = [],
 }
+  // The draft starts from just the lines of the bytes that were loaded.
+  claim every file, source in @sources {
+    document.parse(source.contents).layout == source.layout
+      and document.parse(source.contents).lines == lines_in(@draft.originals, file)
+  }
 
 // Takes over a folder. Call `recover` next.
 pub fn Session.open(path: Path) -> Session { Session { workspace: Workspace.open(path) } }
@@ -80,6 +86,12 @@ pub fn Session.recap(edit self) {
 
 fn Session.show_and_keep(edit self, transcript: Str) -> Text? {
   if @show(transcript, is_final: true) is some(problem) { return problem }
+  @keep(transcript)
+  none
+}
+
+fn Session.keep(edit self, transcript: Str) {
+  proved require @is_showing(transcript)
 
   var progress = copy @workspace.journal.progress
   progress.kept_count += 1
@@ -89,12 +101,18 @@ fn Session.show_and_keep(edit self, transcript: Str) -> Text? {
   }
 
   @workspace.keep(progress)
-  none
 }
 
 // Brings the files to a transcript, and returns why it couldn't be followed to its end. A final one
 // isn't written at all in that case.
 fn Session.show(edit self, transcript: Str, is_final: Bool) -> Text? {
+  claim if succeeds and result is none { @is_showing(transcript) }
+
+  // Each file is edited from what it holds during this call, and not from an earlier copy.
+  claim before Workspace.show(_, wanted) {
+    every file, version in wanted { was_loaded(file, version.original) }
+  }
+
   parsed = speech.parse(transcript, @workspace.journal.progress.open_file)
   deadline = Clock.monotonic() + if is_final { ending_patience } else { guess_patience }
   loop {
@@ -114,8 +132,18 @@ fn Session.show(edit self, transcript: Str, is_final: Bool) -> Text? {
 
 // Revises the draft from the files as they are now, up to the first command that can't be done.
 fn Session.revise(edit self, heard: [Command], deadline: MonotonicTime) -> Text? {
+  claim if result is none { @draft.done == heard }
+  claim every file: FileName {
+    if names(@draft.done, file) { @is_fresh(file) }
+  }
+
   var loaded = Set<FileName>()
   for index, command in heard {
+    invariant every each in loaded { @is_fresh(each) }
+    invariant every at in 0..index {
+      loaded.has(source_of(heard[at])) and loaded.has(target_of(heard[at]))
+    }
+
     for file in command.files() {
       if loaded.has(file) { continue }
       @load(file, deadline) catch e {
@@ -133,6 +161,11 @@ fn Session.revise(edit self, heard: [Command], deadline: MonotonicTime) -> Text?
 }
 
 fn Session.load(edit self, file: FileName, deadline: MonotonicTime) {
+  claim if succeeds { @is_fresh(file) }
+  claim every other: FileName {
+    (succeeds and other == file) or @sources.get(other) == (old @sources).get(other)
+  }
+
   if @abandoned.has(file) {
     fail Unavailable { why: "someone else changed the same part of {file}" }
   }
@@ -146,12 +179,29 @@ fn Session.load(edit self, file: FileName, deadline: MonotonicTime) {
 }
 
 fn Session.wanted(self) -> Map<FileName, Wanted> {
-  Map.of(Set.of(@draft.done.flat_map(command => command.files())).keys(), file => {
-    source = @sources[file]
-    contents = source.layout.render(@draft.files[file])
-    undo = patch.undoing(source.contents, contents, @draft.origins(file))
-    (file, Wanted { original: source.contents, contents, undo })
-  })
+  claim every file: FileName { result.has(file) == names(@draft.done, file) }
+  claim every file, version in result { @is_version_of(file, version) }
+
+  var wanted = Map<FileName, Wanted>()
+  for index, command in @draft.done {
+    invariant every file: FileName { wanted.has(file) == names(@draft.done[..index], file) }
+    invariant every file, version in wanted { @is_version_of(file, version) }
+
+    for file in command.files() {
+      if not wanted.has(file) { wanted[file] = @version_of(file) }
+    }
+  }
+
+  wanted
+}
+
+fn Session.version_of(self, file: FileName) -> Wanted {
+  claim @is_version_of(file, result)
+
+  source = @sources[file]
+  contents = source.layout.render(@draft.files[file])
+  undo = patch.undoing(source.contents, contents, @draft.origins(file))
+  Wanted { original: source.contents, contents, undo }
 }
 
 fn Session.note_conflicts(edit self) {
@@ -194,4 +244,51 @@ fn Session.forget_utterance(edit self) {
   @sources.clear()
   @announced.clear()
   @abandoned.clear()
+}
+
+// The rest is only for the proofs.
+
+// Whether all of a transcript was understood, the files that it names were last known to hold just
+// the bytes that it gives, and no other file has any edit left in it.
+spec fn Session.is_showing(self, transcript: Str) -> Bool {
+  parsed = speech.parse(transcript, @workspace.journal.progress.open_file)
+  entries = @workspace.journal.entries
+  parsed.problem is none
+    and @draft.done == parsed.commands
+    and workspace.are_settled(entries)
+    and (every entry in entries {
+      names(@draft.done, entry.file) or entry.shown == entry.original
+    })
+    and every file: FileName {
+      if names(@draft.done, file) { @holds_edits(file) }
+    }
+}
+
+// A file that has no entry still holds what was loaded.
+spec fn Session.holds_edits(self, file: FileName) -> Bool {
+  source = @sources.get(file) else return false
+  entries = @workspace.journal.entries
+  (@edited(file, source) == source.contents or any entry in entries { entry.file == file })
+    and every entry in entries { entry.file != file or entry.shown == @edited(file, source) }
+}
+
+spec fn Session.is_version_of(self, file: FileName, version: Wanted) -> Bool {
+  source = @sources.get(file) else return false
+  version.original == source.contents and version.contents == @edited(file, source)
+}
+
+spec fn Session.is_fresh(self, file: FileName) -> Bool {
+  @sources.get(file) is some(source) and was_loaded(file, source.contents)
+}
+
+spec fn Session.edited(self, file: FileName, source: Source) -> [u8] {
+  document.written(source.layout, replayed(@draft.originals, @draft.done, file))
+}
+
+spec fn names(heard: [Command], file: FileName) -> Bool {
+  any command in heard { file == source_of(command) or file == target_of(command) }
+}
+
+spec fn was_loaded(file: FileName, contents: [u8]) -> Bool {
+  any Workspace.original(_, asked) returned original { asked == file and original == contents }
 }
