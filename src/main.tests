@@ -209,6 +209,29 @@ test "a file that an edit would harm is refused, even in a guess" {
   })
 }
 
+test "a link to a folder doesn't lead outside, or into the program's own" {
+  (link, name) = each(("up", "outside"), ("own", ".gitignore"))
+  with_folder(() => {
+    write_file("outside", "1\n")
+    file_details.make_symlink("..", "w/up")
+    file_details.make_symlink(".dictate", "w/own")
+    expect say(start_listening(), "final open a then move line 1 to the top of {link}/{name}")
+      == "refused: w/{link}: it's a symbolic link, which isn't followed"
+    expect files() == "1234 xy" and read_file("outside") == "1\n"
+    expect read_file("w/.dictate/.gitignore") == "*\n"
+  })
+}
+
+test "a damaged journal stops the program before it changes anything" {
+  with_folder(() => {
+    write_file("w/.dictate/journal", "damaged")
+    stderr = "dictate: .dictate/journal is damaged, so there's no telling what to undo\n"
+    expect run_command("listen w", input: "final open a then delete line 1\n")
+      == CommandResult { exit_code: 1, stderr }
+    expect files() == "1234 xy" and read_file("w/.dictate/journal") == "damaged"
+  })
+}
+
 test "a disk that can't swap files is left as it is" {
   with_folder(() => {
     main_host().edit_disk(disk => disk.supports_swaps = false)

@@ -1,5 +1,5 @@
 // Takes provisional edits out of a file that someone else has changed since.
-import ./patch { SlidingHunk, Hunk, compare, distance }
+import ./patch { Hunk, SlidingHunk, compare, distance }
 
 // What a file would hold without the provisional edits, and the hunks that would take them out.
 pub data Separated { original: List<u8>, undo: List<Hunk> = [] }
@@ -34,12 +34,6 @@ pub fn without_provisional(original: [u8], shown: [u8], undo: [Hunk], found: [u8
   if any_collide(patch.inverted(undo), patch.changes(original, found)) { return none }
   if has_new_line_of_ours(found, original, undo) { return none }
   Separated { original: found }
-}
-
-spec fn are_same_edits(ones: [Hunk], others: [Hunk]) -> Bool {
-  ones.size == others.size and every index, hunk in ones {
-    hunk.removed == others[index].removed and hunk.added == others[index].added
-  }
 }
 
 // Blank lines don't count, since anyone might add one.
@@ -118,4 +112,10 @@ fn apply_by_lines(contents: [u8], hunks: [Hunk]) -> List<u8>? {
 
 fn is_mid_line(contents: [u8], at: Int) -> Bool {
   0 < at < contents.size and contents[at - 1] != '\n'
+}
+
+spec fn are_same_edits(ones: [Hunk], others: [Hunk]) -> Bool {
+  ones.size == others.size and every index, hunk in ones {
+    hunk.removed == others[index].removed and hunk.added == others[index].added
+  }
 }

@@ -245,6 +245,16 @@ test "an editor that never saw a guess conflicts with it only by changing the sa
   expect as_journaled(guess).after(guess.letters(), saved.letters())?.letters() == saved.letters()
 }
 
+test "two changes on either side of a swap are joined, each in its place" (
+  first: Changes,
+  second: Changes,
+  saw_first: Bool,
+) {
+  (top, bottom) = (changed("01234", first, 'a'), changed("56789", second, 'A'))
+  later = "{if saw_first { top } else { "01234" }}-{bottom}"
+  expect joined("01234-56789", "{top}-56789", later) == "{top}-{bottom}"
+}
+
 // One way in which they may have changed the file. `undone` is none if it collides with the guess.
 data History { places: Size, undone: Text? }
 

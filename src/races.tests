@@ -18,6 +18,11 @@ fn change_last_line() {
   write_file("w/a", (read_file("w/a") else "").replace("4", "A"))
 }
 
+fn change_after_deadline() {
+  wait(6s)
+  change_last_line()
+}
+
 const guess = "partial open a then delete line 1"
 const operations = 260
 
@@ -35,6 +40,48 @@ test "a change at any moment of an utterance survives it" {
 
     if operation == operations { expect not was_interrupted }  // So no operation was left out.
     if was_interrupted { expect files() == expected }
+  })
+}
+
+test "if their change comes too late to try again, a final transcript is refused in both files" {
+  set_time_limit(120s)
+  operation = each(1..=operations)
+  with_folder(() => {
+    listener = start_listening()
+    was_interrupted = interrupt(
+      operation,
+      () => say(listener, "final open a then move line 1 to the end of sub/b"),
+      change_after_deadline,
+    )
+
+    if operation == operations { expect not was_interrupted }
+    if not was_interrupted { return }
+    if listener.stdout().ends_with("kept utterance 1\n") {
+      expect files() == "23A xy1"
+    } else {
+      expect files() == "123A xy" and listener.stdout().ends_with("refused: a keeps changing\n")
+    }
+  })
+}
+
+test "if their change comes too late to try again, an undo is left to the next run" {
+  set_time_limit(120s)
+  operation = each(1..=operations)
+  with_folder(() => {
+    listener = start_listening()
+    _ = say(listener, guess)
+    was_interrupted = interrupt(operation, () => {
+      listener.type_text("cancel\n")
+      listener.close_input()
+      listener.wait_for_exit(1m)
+    }, change_after_deadline)
+
+    if operation == operations { expect not was_interrupted }
+    if not was_interrupted { return }
+    is_canceled = listener.stdout().ends_with("canceled\n")
+    expect listener.wait_for_exit(1m) == if is_canceled { 0 } else { 1 }
+    if not is_canceled { expect run_command("recover w").exit_code == 0 }
+    expect files() == "123A xy"
   })
 }
 

@@ -42,5 +42,21 @@ say(f"final open small then delete line 1{inserts}", "kept utterance 2")
 inserted = [f"new {number}\n" for number in range(5000)]
 assert (folder / "small").read_text() == "".join(lines[1:1000] + inserted)
 
+# They change 2,000 lines, each between two of her 2,000 deletions.
+before = (folder / "large").read_text().splitlines(keepends=True)
+deletes = "".join(f" then delete line {number}" for number in range(800_000, 0, -400))
+say(f"partial open large{deletes}", "showing 2000 edits")
+rewritten = set(before[200:800_000:400])
+
+
+def with_their_changes(version):
+    return "".join(f"# {line}" if line in rewritten else line for line in version)
+
+
+shown = (folder / "large").read_text().splitlines(keepends=True)
+(folder / "large").write_text(with_their_changes(shown))
+say("cancel", "canceled")
+assert (folder / "large").read_text() == with_their_changes(before)
+
 listener.stdin.close()
 assert listener.wait(60) == 0
