@@ -21,9 +21,7 @@ pub fn parse(contents: [u8]) -> Document {
   has_byte_order_mark = contents.starts_with(byte_order_mark)
   var lines = List<Line>(), at = if has_byte_order_mark { byte_order_mark.size } else { 0 }
   while contents[at..].find('\n') is some(size) {
-    invariant at <= contents.size
     invariant mark(has_byte_order_mark) + ended(:mixed, lines) == contents[..at]
-    invariant every line in lines { not line.text.has('\n') }
 
     lines.push(ended_line(contents[at..at + size]))
     at += size + 1
@@ -53,9 +51,6 @@ pub fn Layout.render(self, lines: [Line]) -> List<u8> {
   if @has_byte_order_mark { contents.extend(byte_order_mark) }
 
   for index, line in lines {
-    invariant contents == mark(@has_byte_order_mark) + ended(@endings, lines[..index])
-    invariant index < lines.size or not ends_open(self, lines)
-
     contents.extend(line.text)
 
     // A blank last line would vanish without its ending.

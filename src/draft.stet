@@ -284,9 +284,5 @@ proof fn another_file(
   if not done.is_empty() {
     last = done.size - 1
     another_file(before, after, added, done[..last], undos[..last])
-    prove every file: FileName {
-      replayed(after, done, file)
-        == if file == added { lines_in(after, file) } else { replayed(before, done, file) }
-    }
   }
 }

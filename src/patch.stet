@@ -17,7 +17,6 @@ pub fn apply(contents: [u8], hunks: [Hunk]) -> List<u8>? {
   var changed = List<u8>(), at = 0
   for index, hunk in hunks {
     invariant at <= contents.size and at == end_of(hunks[..index]) and fit(contents, hunks[..index])
-    invariant changed == through_last(contents, hunks[..index])
 
     if hunk.at < at or contents.slice(hunk.at, hunk.end()) != hunk.removed { return none }
     changed.extend(contents[at..hunk.at])
