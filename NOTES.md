@@ -4,7 +4,9 @@
 - **What if someone else changes the very lines that a provisional edit touched?** The spec asks both
   that an utterance is undone whole and that nobody's changes are rolled over, and here only one can
   hold. Their change wins: that file stays as they left it, the utterance's other files are undone,
-  the text from before the utterance is put aside, and she is told where it is.
+  the text from before the utterance is put aside, and she is told where it is. So the guess's other
+  edits in that file stay too, and a line that it moved out of that file is then only in the copy.
+  Should those be undone where they can be? Undoing half of a move would lose or double a line.
 - **Does an unchanged command count as changed if an earlier one is revised?** Its line numbers may
   now mean other lines, so it's worked out again in memory. It isn't reported as undone, and never
   leaves the disk: a file goes straight to its new version, and isn't touched if that's the same.
@@ -31,7 +33,13 @@
 - A moved line takes the ending of the file that it goes to. In a file with mixed endings it keeps its
   own, and a new line gets LF.
 - If someone changes a file during an utterance, its line numbers refer to the file with their change.
-- It's also a conflict if they remove the file, or change a line right beside a provisional deletion.
+- An undo reverses the lines that the commands named, even if other lines look the same. A move counts
+  as a deletion and an insertion.
+- It's also a conflict if they remove the file, write between two provisional lines, or change a line
+  right beside a provisional deletion. So is adding or removing lines among equal ones, if that leaves
+  it in doubt which are hers or where hers go back.
+- Their save is read as the smallest change to the guess, or to the earlier text if it's more like that.
+  One that's equally like both is a conflict, unless it makes no difference.
 - After a conflict, the rest of that utterance can't use the file. Each recap lists the copies in
   .dictate/rescued until she removes them.
 - An editor that loads a guess, and saves it after that guess is gone, has made those edits its own.
