@@ -209,6 +209,16 @@ test "a file that an edit would harm is refused, even in a guess" {
   })
 }
 
+test "a canceled guess leaves a file its set-group-ID bit" {
+  with_folder(() => {
+    file_details.chmod("w/a", 0o2755)
+    listener = start_listening()
+    _ = say(listener, "partial open a then delete line 1")
+    _ = say(listener, "cancel")
+    expect file_details.metadata("w/a", follow: false)?.mode == 0o2755
+  })
+}
+
 test "a link to a folder doesn't lead outside, or into the program's own" {
   (link, name) = each(("up", "outside"), ("own", ".gitignore"))
   with_folder(() => {
