@@ -1,4 +1,5 @@
 // Runs the real main on a simulated machine, whose folder w has the files a and sub/b.
+import file_details
 import server/scenarios { HostProcess, becomes_true, read_file, run_command, start_command }
 import ./main
 
@@ -17,6 +18,11 @@ pub fn with_folder(scene: fn()) {
 // Shows both files, as in "1234 xy".
 pub fn files() -> Text {
   ["w/a", "w/sub/b"].map(path => (read_file(path) else "missing").replace("\n", "")).join(" ")
+}
+
+// Returns a file's mode, owner and group.
+pub fn permissions_of(path: Path) -> (Int, Int, Int)? {
+  file_details.metadata(path, follow: false).map(found => (found.mode, found.user, found.group))
 }
 
 pub fn start_listening() -> HostProcess {

@@ -1,7 +1,7 @@
 import file_details
 import unix
 import server/scenarios { CommandResult, main_host, power_loss, read_file, run_command, write_file }
-import ./helpers { files, say, start_listening, with_folder }
+import ./helpers { files, permissions_of, say, start_listening, with_folder }
 
 with scenarios
 
@@ -216,6 +216,30 @@ test "a canceled guess leaves a file its set-group-ID bit" {
     _ = say(listener, "partial open a then delete line 1")
     _ = say(listener, "cancel")
     expect file_details.metadata("w/a", follow: false)?.mode == 0o2755
+  })
+}
+
+type Mode = Int where 0 <= it <= 0o7777
+type Id = Int where 0 <= it <= 2
+
+test "a file keeps any mode, owner and group, however the utterance ends" (
+  bits: Mode,
+  user: Id,
+  group: Id,
+) {
+  mode = bits | 0o600
+  ending = each("final open a then delete line 2", "cancel", "power cut")
+  with_folder(() => {
+    file_details.chown("w/a", user, group)
+    file_details.chmod("w/a", mode)
+    listener = start_listening()
+    _ = say(listener, "partial open a then delete line 1")
+    expect files() == "234 xy" and permissions_of("w/a") == (mode, user, group)
+
+    if ending != "power cut" { _ = say(listener, ending) }
+    power_loss()
+    expect run_command("recover w").exit_code == 0
+    expect files() != "234 xy" and permissions_of("w/a") == (mode, user, group)
   })
 }
 
