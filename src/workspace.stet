@@ -9,6 +9,7 @@ import ./files
 import ./journal { Entry, Journal, Progress, Staged }
 import ./merge
 import ./patch { Hunk }
+import ./permissions
 import ./rescue
 
 const slots_folder = "{state_folder}/slots"
@@ -180,6 +181,7 @@ fn Workspace.stage(edit self, wanted: Map<FileName, Wanted>) -> FileName? {
 
     contents = wanted.get(entry.file)?.contents else entry.original
     if contents == entry.shown { continue }
+    had = permissions.of(@folder, entry.file) else return entry.file
     slot = @journal.next_slot
     @journal.next_slot += 1
     @folder.stage(entry.file, contents, at: slot_path(slot)) catch e {
@@ -187,6 +189,7 @@ fn Workspace.stage(edit self, wanted: Map<FileName, Wanted>) -> FileName? {
       fail e
     }
 
+    permissions.complete(@folder, slot_path(slot), had)
     entry.staged = Staged { slot, contents, undo: wanted.get(entry.file)?.undo else [] }
   }
 
