@@ -5,7 +5,7 @@ import io
 import sim
 import tasks
 import server/scenarios { main_host, read_file, run_command, wait, write_file }
-import ./helpers { file_of, files, say, start_listening, with_folder }
+import ./helpers { file_of, files, permissions_of, say, start_listening, with_folder }
 
 with scenarios
 
@@ -107,6 +107,19 @@ test "a change at any moment survives a crash soon after it" {
     main_host().edit_disk(disk => disk.failing_calls = [])
     expect run_command("recover w").exit_code == 0
     expect files() == if was_interrupted { "123A xy" } else { "1234 xy" }
+  })
+}
+
+test "a file that they make private during an undo stays private" {
+  set_time_limit(120s)
+  operation = each(1..=operations)
+  with_folder(() => {
+    listener = start_listening()
+    _ = say(listener, guess)
+    was_interrupted =
+      interrupt(operation, () => say(listener, "cancel"), () => file_details.chmod("w/a", 0o600))
+
+    if was_interrupted { expect permissions_of("w/a")?.0 == 0o600 }
   })
 }
 
