@@ -85,27 +85,33 @@ test "if their change comes too late to try again, an undo is left to the next r
   })
 }
 
+// Has them act during a guess, crashes a few calls later, and recovers. Returns whether they acted.
+fn crash_after_change(operation: Int, calls_left: Size, act: concurrent fn()) -> Bool {
+  listener = start_listening()
+  was_interrupted = interrupt(
+    operation,
+    () => say(listener, guess),
+    () => {
+      act()
+
+      // Once every call fails, the program can do no more than if it had been killed.
+      main_host().edit_disk(disk => disk.failing_calls = [calls_left] + List.filled(1000, 0))
+    },
+  )
+
+  if operation == operations / 2 { expect not was_interrupted }
+  listener.signal(:kill)
+  _ = listener.wait_for_exit(1m)
+  main_host().edit_disk(disk => disk.failing_calls = [])
+  expect run_command("recover w").exit_code == 0
+  was_interrupted
+}
+
 test "a change at any moment survives a crash soon after it" {
   set_time_limit(120s)
   (operation, calls_left) = (each(1..=operations / 2), each(0, 3, 10, 30))
   with_folder(() => {
-    listener = start_listening()
-    was_interrupted = interrupt(
-      operation,
-      () => say(listener, guess),
-      () => {
-        change_last_line()
-
-        // Once every call fails, the program can do no more than if it had been killed.
-        main_host().edit_disk(disk => disk.failing_calls = [calls_left] + List.filled(1000, 0))
-      },
-    )
-
-    if operation == operations / 2 { expect not was_interrupted }
-    listener.signal(:kill)
-    _ = listener.wait_for_exit(1m)
-    main_host().edit_disk(disk => disk.failing_calls = [])
-    expect run_command("recover w").exit_code == 0
+    was_interrupted = crash_after_change(operation, calls_left, change_last_line)
     expect files() == if was_interrupted { "123A xy" } else { "1234 xy" }
   })
 }
@@ -120,6 +126,71 @@ test "a file that they make private during an undo stays private" {
       interrupt(operation, () => say(listener, "cancel"), () => file_details.chmod("w/a", 0o600))
 
     if was_interrupted { expect permissions_of("w/a")?.0 == 0o600 }
+  })
+}
+
+table Regrant  | expected: (Int, Int, Int) {
+  mode         | (0o2750, 0, 0)
+  owner        | (0o644, 7, 0)
+  group        | (0o644, 0, 7)
+  private_save | (0o600, 0, 0)
+}
+
+fn regrant(change: Regrant) {
+  match change {
+    :mode => file_details.chmod("w/a", 0o2750)
+    :owner => file_details.chown("w/a", 7, none)
+    :group => file_details.chown("w/a", none, 7)
+    :private_save => {
+      io.save_private("w/next", (read_file("w/a") else "").replace("4", "A"))
+      io.rename("w/next", "w/a")
+    }
+  }
+}
+
+test "a change of permissions at any moment of an utterance survives it" {
+  set_time_limit(120s)
+  (change, ending) = (each(Regrant.all), each("cancel", "final open a then delete line 2"))
+  operation = each(1..=operations)
+  with_folder(() => {
+    listener = start_listening()
+    was_interrupted = interrupt(
+      operation,
+      () => {
+        _ = say(listener, guess)
+        say(listener, ending)
+      },
+      () => regrant(change),
+    )
+
+    if operation == operations { expect not was_interrupted }
+    if not was_interrupted { return }
+    expect permissions_of("w/a") == change.expected
+    expect files().replace("A", "4") == if ending == "cancel" { "1234 xy" } else { "134 xy" }
+  })
+}
+
+test "a change of permissions at any moment survives a crash soon after it" {
+  set_time_limit(120s)
+  (change, operation, calls_left) = (each(Regrant.all), each(1..=operations / 2), each(3, 10, 30))
+  with_folder(() => {
+    was_interrupted = crash_after_change(operation, calls_left, () => regrant(change))
+    if was_interrupted { expect permissions_of("w/a") == change.expected }
+    expect files().replace("A", "4") == "1234 xy"
+  })
+}
+
+test "of two changes of mode on either side of a swap, the later stays" {
+  set_time_limit(120s)
+  (operation, later) = (each(1..=operations / 2), each(0o700, 0o644))
+  with_folder(() => {
+    listener = start_listening()
+    _ = interrupt(operation, () => say(listener, guess), () => file_details.chmod("w/a", 0o600))
+    listener.signal(:kill)
+    _ = listener.wait_for_exit(1m)
+    file_details.chmod("w/a", later)
+    expect run_command("recover w").exit_code == 0
+    expect permissions_of("w/a")?.0 == later
   })
 }
 
