@@ -30,6 +30,9 @@
   swap two files in one step, such as NFS.
 - A file keeps its permissions, line endings, byte-order mark and lack of a last line ending. Each
   change, and each undo, gives it a new inode and a new modification time.
+- A chmod or chown by someone else stays, whenever it comes. ACLs and extended attributes are copied
+  as each version is written, so a change to those in the moment before its swap is lost.
+- Unless the program runs as root, a colleague's file becomes hers, and loses any set-ID bits.
 - A moved line takes the ending of the file that it goes to. In a file with mixed endings it keeps its
   own, and a new line gets LF.
 - If someone changes a file during an utterance, its line numbers refer to the file with their change.

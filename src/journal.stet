@@ -4,6 +4,7 @@ import bytes { Bytes }
 import io
 import ./commands { FileName, state_folder }
 import ./patch { Hunk }
+import ./permissions { Permissions }
 
 // Where the finished utterances left off.
 pub data Progress { kept_count: Size = 0, last_kept: Text = "", open_file: FileName? = none }
@@ -26,7 +27,12 @@ pub fn Entry.base(self) -> [u8] { @outdated_original else @original }
 
 // A file's next version, which was written to a numbered slot to be swapped with the file. While
 // the slot has these contents the swap hasn't happened. Afterward it has what the file had.
-pub data Staged { slot: Size, contents: List<u8>, undo: List<Hunk> = [] }
+pub data Staged {
+  slot: Size,
+  contents: List<u8>,
+  undo: List<Hunk> = [],
+  permissions: Permissions? = none,  // what the file had then, which older journals don't say
+}
 
 pub data Journal {
   progress: Progress = Progress {},

@@ -190,7 +190,8 @@ fn Workspace.stage(edit self, wanted: Map<FileName, Wanted>) -> FileName? {
     }
 
     permissions.complete(@folder, slot_path(slot), had)
-    entry.staged = Staged { slot, contents, undo: wanted.get(entry.file)?.undo else [] }
+    undo = wanted.get(entry.file)?.undo else []
+    entry.staged = Staged { slot, contents, undo, permissions: had }
   }
 
   none
@@ -257,6 +258,7 @@ fn swap_in(folder: io.Folder, entry: Entry, deadline: MonotonicTime) {
   // If a power cut tore the version in the slot, recovery would take that for someone's change.
   files.sync_with_name(folder, entry.file)
   if files.read_if_regular(folder, entry.file, deadline) != entry.shown { return }
+  if permissions.of(folder, entry.file) != staged.permissions { return }
   was_swapped = folder.swap(slot_path(staged.slot), entry.file, durable: false) catch e {
     if e.reason is :busy or files.is_gone(e) { return }
     fail e
@@ -303,6 +305,8 @@ fn settle(
     entry.staged = none
     return false
   }
+
+  if staged.permissions is some(had) { permissions.pass_on(folder, slot, entry.file, had) }
 
   var outdated_original: List<u8>? = none
   if in_slot != entry.shown {
