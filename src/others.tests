@@ -1,5 +1,6 @@
 // Someone else changes the files while she speaks.
 import codec
+import io
 import server/scenarios { power_loss, read_file, remove_file, run_command, wait, write_file }
 import ./helpers { file_of, files, say, start_listening, with_folder }
 
@@ -201,5 +202,25 @@ test "an editor that removes the file for a moment as it saves causes no conflic
     write_file("w/a", file_of("23A"))
     wait(1s)
     expect files() == "123A xy"
+  })
+}
+
+test "a guess is still undone after they remove .dictate, as git clean does" {
+  with_folder(() => {
+    listener = start_listening()
+    _ = say(listener, "partial {move_across}")
+    io.remove_tree("w/.dictate")
+    listener.type_text("cancel\n")
+    wait(10s)
+    expect files() == "1234 xy"
+    expect say(listener, "final {move_across}").ends_with("kept utterance 1")
+  })
+}
+
+test "removing .dictate doesn't let a second copy start" {
+  with_folder(() => {
+    _listener = start_listening()
+    io.remove_tree("w/.dictate")
+    expect run_command("recover w").stderr == "dictate: another dictate is using this folder\n"
   })
 }
