@@ -283,3 +283,60 @@ test "an undo that another program holds up is finished by the next run" {
     expect files() == "1234A xy"
   })
 }
+
+test "whenever they remove its records, an utterance is whole and the next one is kept" {
+  set_time_limit(120s)
+  removed: Path = each("w/.dictate", "w/.dictate/slots", "w/.dictate/journal")
+  ending = each("cancel", "final open a then move line 2 to the top of sub/b")
+  operation = each(1..=operations * 2)
+  with_folder(() => {
+    listener = start_listening()
+    was_interrupted = interrupt(
+      operation,
+      () => {
+        _ = say(listener, "partial open a then move line 1 to the end of sub/b")
+        say(listener, ending)
+      },
+      () => io.remove_tree(removed),
+    )
+
+    if operation == operations * 2 { expect not was_interrupted }
+    is_kept = listener.stdout().ends_with("kept utterance 1\n")
+    expect files() == if is_kept { "134 2xy" } else { "1234 xy" }
+
+    number = if is_kept { 2 } else { 1 }
+    expect say(listener, "final open a then delete line 1").ends_with("kept utterance {number}")
+    expect read_file("w/.dictate/.gitignore") == "*\n"
+  })
+}
+
+test "if a crashed run's slots are removed, its guess is undone or else reported" {
+  set_time_limit(120s)
+  (operation, is_changed) = (each(1..=operations / 2), each(false, true))
+  with_folder(() => {
+    listener = start_listening()
+    _ = interrupt(
+      operation,
+      () => {
+        listener.type_text("{guess}\n")
+        wait(1s)
+      },
+      () => listener.signal(:kill),
+    )
+
+    listener.signal(:kill)
+    _ = listener.wait_for_exit(1m)
+    io.remove_tree("w/.dictate/slots")
+    if is_changed { change_last_line() }
+    left = files()
+
+    result = run_command("recover w")
+    expect result.exit_code == 0
+    if result.stdout.contains("conflict") {
+      expect is_changed and files() == left
+      expect read_file("w/.dictate/rescued/1/a") == file_of("1234")
+    } else {
+      expect files() == if is_changed { "123A xy" } else { "1234 xy" }
+    }
+  })
+}
