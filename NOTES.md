@@ -51,6 +51,10 @@
   who is writing for the user's own files on a local disk.
 - If an undo can't be done, as then or on a full disk, the program exits with 1, and the next run
   finishes it. A damaged journal stops the program, and is never taken for an empty one.
-- Only one copy of the program can use a folder at a time.
+- Only one copy of the program can use a folder at a time. It holds an flock on that folder. A copy in
+  a folder above or below counts as someone else.
+- If .dictate is removed during a run, as by `git clean -x`, the next message makes it again, without
+  its rescued copies. Until then a crash would leave the guess in place. If a slot is removed after a
+  crash, and its file is changed too, that's a conflict.
 - The recap quotes the last 100 bytes of a transcript. It mentions an unfinished utterance only if
   that had changed a file.

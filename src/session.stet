@@ -230,8 +230,16 @@ fn Session.announce(edit self, take edits: List<Command>) {
 }
 
 fn Session.undo(edit self, was_interrupted: Bool) {
-  @workspace.undo(was_interrupted, Clock.monotonic() + ending_patience) catch io.Error(cause) {
-    fail NotUndone { cause }
+  deadline = Clock.monotonic() + ending_patience
+  loop {
+    @workspace.undo(was_interrupted, deadline) catch io.Error(cause) {
+      // If someone has just removed the program's own folder, the next try makes it again. A save
+      // that loses its temporary file that way fails with :busy.
+      if cause.reason is :missing | :busy and files.can_retry(deadline) { continue }
+      fail NotUndone { cause }
+    }
+
+    break
   }
 
   @note_conflicts()

@@ -13,6 +13,7 @@ import ./permissions
 import ./rescue
 
 const slots_folder = "{state_folder}/slots"
+const ignore_list = "{state_folder}/.gitignore"
 
 // What a file holds without the utterance, what it should hold with it, and the way back.
 pub data Wanted { original: List<u8>, contents: List<u8>, undo: List<Hunk> }
@@ -26,8 +27,8 @@ pub type Workspace {
   pub readonly journal: Journal,
   // False while the saved journal may say anything but that no utterance is under way.
   is_at_rest: Bool,
-  // Whether an entry has changed since the last save. Recovery would undo edits that aren't there.
-  has_unsaved_entries: Bool = false,
+  // Whether the saved journal is gone, or lacks a change to an entry, which would mislead recovery.
+  needs_saving: Bool = false,
   conflicts: List<Conflict> = [],
 }
 
@@ -39,19 +40,20 @@ InUse is Shown {
 
 pub fn Workspace.open(path: Path) -> Workspace {
   folder = io.Folder.open_to_edit(path)
-  folder.make_folders(slots_folder, mode: 0o700)
 
-  // The system releases the lock however this process ends, so it's never left stale.
-  lock = folder.subfolder(state_folder).lock(0s) catch io.Error { reason: :busy, .. } {
-    fail InUse {}
-  }
+  // The system releases the lock however this process ends, so it's never left stale. It isn't on
+  // the program's own folder, since someone may remove that.
+  lock = folder.lock(0s) catch io.Error { reason: :busy, .. } { fail InUse {} }
 
-  ignore_list = "{state_folder}/.gitignore"
-  if not folder.exists(ignore_list) { folder.save(ignore_list, "*\n") }
-
+  make_state_folder(folder)
   saved = journal.load(folder)
   remove_unused_slots(folder, saved)
   Workspace { folder, lock, is_at_rest: saved.entries.is_empty(), journal: saved }
+}
+
+fn make_state_folder(folder: io.Folder) {
+  folder.make_folders(slots_folder, mode: 0o700)
+  if not folder.exists(ignore_list) { folder.save(ignore_list, "*\n") }
 }
 
 // Returns the conflicts that have been found since the last call.
@@ -64,6 +66,12 @@ pub fn Workspace.refresh(edit self, deadline: MonotonicTime) {
   claim if succeeds { are_settled(@journal.entries) }
   claim @journal.progress == old @journal.progress
 
+  // `git clean` removes the program's own folder, but all that an undo needs is still in memory.
+  if not (@folder.exists(slots_folder) and @folder.exists(ignore_list)) {
+    @needs_saving = true
+    make_state_folder(@folder)
+  }
+
   for edit entry in @journal.entries {
     _ = settle(@folder, edit entry, edit @conflicts, deadline)
     if entry.shown == entry.original { continue }
@@ -73,7 +81,7 @@ pub fn Workspace.refresh(edit self, deadline: MonotonicTime) {
     // We're about to rely on their version, so a power cut mustn't bring ours back.
     files.sync_with_name(@folder, entry.file)
     take_in(@folder, edit entry, found, edit @conflicts)
-    @has_unsaved_entries = true
+    @needs_saving = true
   }
 
   @journal.entries.retain(entry => entry.shown != entry.original)
@@ -116,11 +124,11 @@ pub fn Workspace.show(
     @revise_undos(wanted)
     if @stage(wanted) is some(gone) { return gone }
     is_staged = @journal.entries.any(entry => entry.staged is not none)
-    if not is_staged and not @has_unsaved_entries { return none }
+    if not is_staged and not @needs_saving { return none }
     if is_staged and guess is some(text) { @journal.unfinished = text }
     @is_at_rest = false
     @journal.save(@folder)
-    @has_unsaved_entries = false
+    @needs_saving = false
   } catch e {
     // If the disk is full, what was staged may be taking the room that an undo needs.
     for edit entry in @journal.entries { entry.staged = none }
@@ -150,7 +158,7 @@ fn Workspace.revise_undos(edit self, wanted: Map<FileName, Wanted>) {
   for edit entry in @journal.entries {
     version = wanted.get(entry.file) else continue
     if version.contents != entry.shown or version.original != entry.base() { continue }
-    if version.undo != entry.undo { @has_unsaved_entries = true }
+    if version.undo != entry.undo { @needs_saving = true }
     entry.undo = version.undo
   }
 }
@@ -291,9 +299,14 @@ fn settle(
   staged = entry.staged else return true
   slot = slot_path(staged.slot)
 
+  stat = folder.stat(slot) else {
+    settle_without_slot(folder, edit entry, staged, edit conflicts, deadline)
+    return false
+  }
+
   // Someone put a link or a folder in the file's place just before the swap, so it goes back.
-  if folder.stat(slot) is some(stat) and stat.kind is not :file {
-    if not folder.swap(slot, entry.file, durable: false) { fail folder.error(slot, :unsupported) }
+  if stat.kind is not :file and not folder.swap(slot, entry.file, durable: false) {
+    fail folder.error(slot, :unsupported)
   }
 
   files.sync_with_name(folder, entry.file)
@@ -319,6 +332,31 @@ fn settle(
   entry.outdated_original = outdated_original
   entry.staged = none  // This comes last, so that the slot is kept if anything above fails.
   outdated_original is none
+}
+
+// Someone removed the slot, so only the file can say whether the swap happened. If they changed
+// that too, there's no telling which edits it has, and it's left alone like one that's gone.
+fn settle_without_slot(
+  folder: io.Folder,
+  edit entry: Entry,
+  staged: Staged,
+  edit conflicts: List<Conflict>,
+  deadline: MonotonicTime,
+) {
+  claim entry.file == old entry.file
+  claim if succeeds { entry.staged is none }
+
+  found = files.read_if_regular(folder, entry.file, deadline)
+  files.sync_with_name(folder, entry.file)
+  if found == staged.contents {
+    entry.shown = staged.contents
+    entry.undo = staged.undo
+    entry.outdated_original = none
+  } else if found != entry.shown {
+    take_in(folder, edit entry, none, edit conflicts)
+  }
+
+  entry.staged = none
 }
 
 // Updates an entry, now that someone else has left `found` in its file. In a conflict, just what
