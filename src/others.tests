@@ -120,6 +120,25 @@ test "a conflict leaves her other edits in that file, and the copy has none of t
   })
 }
 
+test "she isn't told that a move was undone when a conflict left half of it" {
+  is_crash = each(false, true)
+  with_folder(() => {
+    listener = start_listening()
+    _ = say(listener, "partial {move_across}")
+    write_file("w/a", file_of("A34"))
+    if is_crash { power_loss() }
+    replies = if is_crash { run_command("recover w").stdout } else { say(listener, "cancel") }
+
+    expect files() == "A34 xy"  // Line 1 is in neither file.
+    expect replies.lines()[if is_crash { 2 } else { 1 }]
+      == if is_crash {
+        "unfinished and undone, apart from any conflict: \"{move_across}\""
+      } else {
+        "conflict: only half undid move line 1 of a to go at the end of sub/b"
+      }
+  })
+}
+
 test "whatever fails, a line moved out of a file with a conflict is in the copy before it's taken back" {
   set_time_limit(120s)
   with_folder(() => {
