@@ -262,6 +262,16 @@ fn take_step(edit listener: HostProcess, edit model: Model, step: Step) {
   model.end_utterance()
 }
 
+// A conflict leaves her edits in its file, so nothing that names that file has been undone.
+fn expect_no_false_undo(printed: Str, new_copies: [Text]) {
+  for rescued in new_copies {
+    name = rescued.cut(':').0
+    expect printed.contains("conflict: {name} is left")
+    expect not printed.contains("unfinished and undone:")
+    expect not printed.lines().any(line => line.starts_with("undid ") and line.words().has(name))
+  }
+}
+
 fn rescued_copies() -> List<Text> {
   folder = io.Folder.open_to_read("w/.dictate")
   if not folder.exists("rescued") { return [] }
@@ -284,7 +294,10 @@ test "the files follow each guess, and end as if only finals and their saves had
     var listener = start_listening()
     _ = say(listener, "final open a")
     for step in steps {
+      (printed, copies) = (listener.stdout().size, model.rescued.size)
       take_step(edit listener, edit model, step)
+      since = if step.event is :kill | :cut_power { 0 } else { printed }
+      expect_no_false_undo(listener.stdout()[since..], model.rescued[copies..])
       for file in File.all {
         expect read_file("w/{file.name_in_folder}") == model.files[Int(file)].contents()
       }
