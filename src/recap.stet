@@ -14,7 +14,11 @@ pub fn lines(saved: Journal, rescued_copies: [Text]) -> List<Text> {
     }
   )
 
-  if saved.unfinished is some(guess) { recap.push("unfinished and undone: {quote(guess)}") }
+  if saved.unfinished is some(guess) {
+    exception = if rescued_copies.is_empty() { "" } else { ", apart from any conflict" }
+    recap.push("unfinished and undone{exception}: {quote(guess)}")
+  }
+
   if progress.open_file is some(file) { recap.push("open file: {file}") }
   for path in rescued_copies { recap.push("put aside: {path}") }
   recap

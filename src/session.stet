@@ -219,7 +219,11 @@ fn Session.announce(edit self, take edits: List<Command>) {
   (earlier, later) = (@announced.map(each => each.describe()), edits.map(each => each.describe()))
   changes = diff.items(earlier, later)
   for change in reverse changes {
-    if change is :removed(index) { @notices.push("undid {earlier[index]}") }
+    :removed(index) = change else continue
+
+    // Only a move between files can name an abandoned one, since the rest are no longer listed.
+    is_half = @announced[index].files().any(file => @abandoned.has(file))
+    @notices.push("{if is_half { "conflict: only half undid" } else { "undid" }} {earlier[index]}")
   }
 
   for change in changes {
