@@ -35,6 +35,10 @@ test "literal makes the next word plain text" {
   expect heard("open literal dot dot c") == "open dot.c"
 }
 
+test "literal is plain text itself if no word follows it" {
+  expect heard("insert at end a string literal") == `insert "a string literal" at the end of a`
+}
+
 test "parsing stops at the first command that can't be read" {
   expect heard("delete line 1 then delete then delete line 2")
     == "delete line 1 of a; ! expected line, but heard no more"
