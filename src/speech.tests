@@ -39,6 +39,21 @@ test "literal is plain text itself if no word follows it" {
   expect heard("insert at end a string literal") == `insert "a string literal" at the end of a`
 }
 
+const vocabulary: List<Text> = [
+  "literal", "Literal", "then", "indent", "one", "to", "in", "dot", "x",
+]
+
+test "her last word is never ignored, unless it only joins commands" (picks: List<u8>) {
+  start = each("", "open b", "insert at end", "delete line twenty", "move line 2 to the top")
+  last = each(vocabulary)
+  before = "{start} {picks.map(pick => vocabulary[Int(pick) % vocabulary.size]).join(" ")}"
+
+  // "literal literal" is one word of text.
+  if last.lower_ascii() == "literal" and before.lower_ascii().ends_with("literal") { return }
+  parsed = parse("{before} {last}", "a")
+  if parsed.problem is none and last != "then" { expect parsed != parse(before, "a") }
+}
+
 test "parsing stops at the first command that can't be read" {
   expect heard("delete line 1 then delete then delete line 2")
     == "delete line 1 of a; ! expected line, but heard no more"
