@@ -24,9 +24,10 @@ pub fn parse(transcript: Str, current: FileName?) -> Parsed {
 
 fn split_clauses(transcript: Str) -> List<Clause> {
   var clauses = List<Clause>(), clause = Clause {}, is_literal = false
-  for word in transcript.words() {
+  words = transcript.words().list()
+  for index, word in words {
     key = if is_literal { "" } else { word.lower_ascii() }
-    is_literal = key == "literal"
+    is_literal = key == "literal" and index < words.size - 1
     if key == "then" {
       clauses.push(replace(edit clause, Clause {}))
     } else if not is_literal {
