@@ -218,6 +218,10 @@ pub fn Workspace.keep(edit self, progress: Progress) {
 
 // Removes every provisional edit. If the utterance `was_interrupted`, the next recap mentions it.
 pub fn Workspace.undo(edit self, was_interrupted: Bool, deadline: MonotonicTime) {
+  claim if succeeds {
+    last Workspace.show(_, wanted) returned contested and wanted.is_empty() and contested is none
+  }
+
   // The journal isn't emptied while any file still has an edit to undo.
   claim before Workspace.come_to_rest(workspace, _) {
     every entry in workspace.journal.entries { entry.shown == entry.original }
