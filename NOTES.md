@@ -6,12 +6,22 @@
   hold. Their change wins: that file stays as they left it, the utterance's other files are undone,
   the text from before the utterance is put aside, and she is told where it is. So the guess's other
   edits in that file stay too, and a line that it moved out of that file is then only in the copy.
-  Should those be undone where they can be? Undoing half of a move would lose or double a line.
+  Should those be undone where they can be? Undoing half of a move would lose or double a line. The
+  same goes for a file that they rename: the guess stays in it, under its new name.
+- **Should a save of an earlier guess be a conflict?** An editor loads the guess "delete line 2", the
+  guess becomes "delete line 5", and the editor saves. That deletion now counts as theirs, so the
+  final transcript takes out line 6 as well as line 2, with no warning and no copy, against rule 1.
+  Remembering the utterance's guesses would let it warn, at the cost of more conflicts.
+- **Should every merge keep a copy of what they saved?** Bytes don't say which version they started
+  from. If a guess inserts `}`, and an editor that never saw it saves `f() {` and `}` at that place,
+  the undo takes their `}` for hers, with no warning, against rule 4. The other way round, if they
+  remove an equal line beside hers, hers stays. A copy would make that safe, but there would be many.
 - **Does an unchanged command count as changed if an earlier one is revised?** Its line numbers may
   now mean other lines, so it's worked out again in memory. It isn't reported as undone, and never
   leaves the disk: a file goes straight to its new version, and isn't touched if that's the same.
 
 ## Rules that must always hold
+The first three questions above are the known exceptions.
 1. My files end exactly as if only my final transcripts had been heard.
 2. An utterance is kept in all of its files or in none, even if the power fails.
 3. Once I'm told that an utterance was kept, no crash takes it back.
@@ -42,7 +52,8 @@
   right beside a provisional deletion. So is adding or removing lines among equal ones, if that leaves
   it in doubt which are hers or where hers go back.
 - Their save is read as the smallest change to the guess, or to the earlier text if it's more like that.
-  One that's equally like both is a conflict, unless it makes no difference.
+  One that's equally like both is a conflict, unless it makes no difference. Past 500 changed lines,
+  the change that's found may not be the smallest.
 - After a conflict, the rest of that utterance can't use the file. Each recap lists the copies in
   .dictate/rescued until she removes them.
 - An editor that loads a guess, and saves it after that guess is gone, has made those edits its own.
@@ -50,7 +61,8 @@
   anything else 5 s. Then the guess is skipped, or the final transcript is refused. Linux only says
   who is writing for the user's own files on a local disk.
 - If an undo can't be done, as then or on a full disk, the program exits with 1, and the next run
-  finishes it. A damaged journal stops the program, and is never taken for an empty one.
+  finishes it. One busy file holds up the undo of all.
+- A damaged journal stops the program, and is never taken for an empty one.
 - Only one copy of the program can use a folder at a time. It holds an flock on that folder. A copy in
   a folder above or below counts as someone else.
 - If .dictate is removed during a run, as by `git clean -x`, the next message makes it again, without
