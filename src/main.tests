@@ -324,3 +324,26 @@ test "a disk that's too full for an utterance has it refused, and gets its room 
     expect say(listener, "final open a then delete line 1").ends_with("kept utterance 1")
   })
 }
+
+test "a final of nothing but thens cancels, and leaves her last utterance in the recap" {
+  with_folder(() => {
+    input = "final open a then delete line 1\npartial delete line 2\nfinal Then then\nfinal then\n"
+    expect run_command("listen w", input: input).stdout
+      .ends_with("showing 1 edit\nundid delete line 2 of a\ncanceled\ncanceled\n")
+    expect run_command("recover w").stdout
+      == "last kept: utterance 1, \"open a then delete line 1\"\nopen file: a\n"
+    expect files() == "234 xy"
+  })
+}
+
+test "a then that's beside a command, or literal, doesn't cancel" {
+  with_folder(() => {
+    listener = start_listening()
+    expect say(listener, "partial then") == "showing 0 edits"
+    expect say(listener, "final then open a then") == "kept utterance 1"
+    expect say(listener, "final literal then")
+      == `refused: expected open, insert, delete or move, but heard "then"`
+    expect say(listener, "final then insert at the end literal then then")
+      == "did insert \"then\" at the end of a\nkept utterance 2"
+  })
+}
