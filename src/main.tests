@@ -347,3 +347,25 @@ test "a then that's beside a command, or literal, doesn't cancel" {
       == "did insert \"then\" at the end of a\nkept utterance 2"
   })
 }
+
+table Word | text: Str {
+  joiner   | "then"
+  capital  | "THEN"
+  gap      | "\t"
+  escape   | "literal"
+  command  | "insert at the end"
+  tab      | "tab"
+  indent   | "indent"
+  letter   | "n"
+}
+
+type Words = List<Word> where it.size <= 4
+
+test "only a final that does something counts as an utterance" (words: Words) {
+  with_folder(() => {
+    input = "final open a\nfinal {words.map(word => word.text).join(" ")}\n"
+    is_kept = run_command("listen w", input: input).stdout.contains("kept utterance 2")
+    expect is_kept == (read_file("w/a") != "1\n2\n3\n4\n")
+    expect is_kept == run_command("recover w").stdout.starts_with("last kept: utterance 2")
+  })
+}
