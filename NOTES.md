@@ -30,7 +30,8 @@ The first three questions above are the known exceptions.
 6. A command changes only the lines that it names, and nothing that I say reaches outside my folder.
 
 ## Other rules
-- A final transcript with one command that can't be done is refused whole. An empty one cancels.
+- A final transcript with one command that can't be done is refused whole. One that's empty, or has
+  nothing but `then`s, cancels.
 - A last line of input with no line ending is ignored, since it may have been cut short.
 - The file that a kept utterance opened stays open, even across runs.
 - Keywords can be in any case. File names and text keep theirs, with one space between words.

@@ -60,7 +60,7 @@ pub fn Session.guess(edit self, transcript: Str) -> Reply {
 
 // Keeps all of a final transcript, or none of it.
 pub fn Session.finish(edit self, transcript: Str) -> Reply {
-  if transcript.is_blank() { return @cancel() }
+  if speech.is_empty(transcript) { return @cancel() }
   problem = @show_and_keep(transcript) catch io.Error(e) { e.unquoted() }
   if problem is some(why) { return @refuse(why) }
   @forget_utterance()

@@ -22,6 +22,9 @@ pub fn parse(transcript: Str, current: FileName?) -> Parsed {
   parsed
 }
 
+// Whether a transcript has no words but those that join commands.
+pub fn is_empty(transcript: Str) -> Bool { split_clauses(transcript).is_empty() }
+
 fn split_clauses(transcript: Str) -> List<Clause> {
   var clauses = List<Clause>(), clause = Clause {}, is_literal = false
   words = transcript.words().list()
