@@ -369,3 +369,16 @@ test "only a final that does something counts as an utterance" (words: Words) {
     expect is_kept == run_command("recover w").stdout.starts_with("last kept: utterance 2")
   })
 }
+
+test "a dictated tab is shown as a backslash and a t, and the file gets a tab" {
+  with_folder(() => {
+    write_file("w/main.go", "func f() \{\n}\n")
+    listener = start_listening()
+    expect say(listener, "partial open main dot go then insert after line 1 tab return")
+      == "did insert \"\\treturn\" after line 1 of main.go\nshowing 1 edit"
+    expect say(listener, "final open main dot go then insert after line 1 tab tab return tab")
+      == "undid insert \"\\treturn\" after line 1 of main.go\n"
+        + "did insert \"\\t\\treturn tab\" after line 1 of main.go\nkept utterance 1"
+    expect read_file("w/main.go") == "func f() \{\n\t\treturn tab\n}\n"
+  })
+}
