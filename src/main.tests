@@ -382,3 +382,16 @@ test "a dictated tab is shown as a backslash and a t, and the file gets a tab" {
     expect read_file("w/main.go") == "func f() \{\n\t\treturn tab\n}\n"
   })
 }
+
+test "whatever she dictates, its did and undid lines spell the line that's in the file" (
+  words: Words,
+) {
+  with_folder(() => {
+    listener = start_listening()
+    _ = say(listener, "final open a")
+    did = say(listener, "partial insert at the top {words.map(word => word.text).join(" ")}")
+    line = (read_file("w/a") else "").cut('\n').0.replace("\t", `\t`)
+    expect did.lines().has("did insert \"{line}\" at the top of a")
+    expect say(listener, "cancel").lines().has("undid insert \"{line}\" at the top of a")
+  })
+}
