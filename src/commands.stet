@@ -37,11 +37,13 @@ pub fn Command.files(self) -> List<FileName> {
 pub fn Command.describe(self) -> Text {
   match self {
     :open(file) => "open {file}"
-    :insert(place, text) => "insert \"{text}\" {place.describe()}"
+    :insert(place, text) => "insert \"{with_tabs_spelled(text)}\" {place.describe()}"
     :delete(span) => "delete {span.describe()}"
     :move(span, place) => "move {span.describe()} to go {place.describe()}"
   }
 }
+
+fn with_tabs_spelled(text: Str) -> Text { text.replace("\t", `\t`) }
 
 fn Span.describe(self) -> Text {
   if @first == @last { "line {@first} of {@file}" } else { "lines {@first} to {@last} of {@file}" }

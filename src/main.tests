@@ -395,3 +395,11 @@ test "whatever she dictates, its did and undid lines spell the line that's in th
     expect say(listener, "cancel").lines().has("undid insert \"{line}\" at the top of a")
   })
 }
+
+test "a tab that's revised to a real backslash and t is still reported" {
+  with_folder(() => {
+    listener = start_listening()
+    _ = say(listener, "partial open a then insert at the top tab")
+    expect say(listener, `partial open a then insert at the top \t`).count("did insert") == 2
+  })
+}

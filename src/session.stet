@@ -216,18 +216,18 @@ fn Session.note_conflicts(edit self) {
 
 // Reports how the edits now in the files differ from those last reported.
 fn Session.announce(edit self, take edits: List<Command>) {
-  (earlier, later) = (@announced.map(each => each.describe()), edits.map(each => each.describe()))
-  changes = diff.items(earlier, later)
+  changes = diff.items(@announced, edits)
   for change in reverse changes {
     :removed(index) = change else continue
 
     // Only a move between files can name an abandoned one, since the rest are no longer listed.
     is_half = @announced[index].files().any(file => @abandoned.has(file))
-    @notices.push("{if is_half { "conflict: only half undid" } else { "undid" }} {earlier[index]}")
+    outcome = if is_half { "conflict: only half undid" } else { "undid" }
+    @notices.push("{outcome} {@announced[index].describe()}")
   }
 
   for change in changes {
-    if change is :added(index) { @notices.push("did {later[index]}") }
+    if change is :added(index) { @notices.push("did {edits[index].describe()}") }
   }
 
   @announced = edits

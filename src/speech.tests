@@ -11,7 +11,7 @@ test "each command" {
   expect heard("open a dash b underscore c space d") == "open a-b_c d"
   expect heard("insert before line two x = 1") == `insert "x = 1" before line 2 of a`
   expect heard("Insert after line 2  indent Pass") == `insert "    Pass" after line 2 of a`
-  expect heard("insert at the top tab x tab") == "insert \"\tx tab\" at the top of a"
+  expect heard("insert at the top tab x tab") == `insert "\tx tab" at the top of a`
   expect heard("insert at end") == `insert "" at the end of a`
   expect heard("delete line twenty one") == "delete line 21 of a"
   expect heard("delete lines 2 through four") == "delete lines 2 to 4 of a"
