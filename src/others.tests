@@ -243,3 +243,26 @@ test "removing .dictate doesn't let a second copy start" {
     expect run_command("recover w").stderr == "dictate: another dictate is using this folder\n"
   })
 }
+
+const merged_a = "merged: someone else changed a, and what they saved is in .dictate/merged/a"
+
+test "a line of theirs that an undo takes for hers is still in a copy" {
+  is_crash = each(false, true)
+  with_folder(() => {
+    write_file("w/a", file_of("123"))
+    listener = start_listening()
+    _ = say(listener, "partial open a then insert at the end }")
+    write_file("w/a", file_of(`123{}`))
+    if is_crash {
+      power_loss()
+      expect run_command("recover w").stdout.starts_with("{merged_a}\nlast kept: nothing\n")
+    } else {
+      expect say(listener, "cancel") == "{merged_a}\nundid insert \"}\" at the end of a\ncanceled"
+    }
+
+    power_loss()
+    expect files() == `123{ xy` and read_file("w/.dictate/merged/a") == file_of(`123{}`)
+    recap = run_command("recover w").stdout
+    expect not recap.contains("merged") and not recap.contains("conflict")
+  })
+}
