@@ -141,7 +141,8 @@ data Model {
   done: List<Order> = [],
   their_next_letter: u8 = 'A',
   in_conflict: List<File> = [],
-  rescued: List<Text> = [],  // each copy's name and contents
+  rescued: List<Text> = [],         // each copy's name and contents
+  merged: List<(File, Text)> = [],  // each save that had edits of hers to take out
 }
 
 fn Model.save(edit self, save: Save) {
@@ -193,8 +194,12 @@ fn Model.undo(edit self) {
     }
 
     is_left = file.is_stale or file.lines.has_collision()
-    file =
-      ModelFile(file.format, if is_left { file.lines.letters() } else { file.lines.without_hers() })
+    undone = if is_left { file.lines.letters() } else { file.lines.without_hers() }
+    if file.lines.places_changed() > 0 and undone != file.lines.letters() {
+      @merged.push((name, file.contents()))
+    }
+
+    file = ModelFile(file.format, undone)
   }
 
   @done.clear()
@@ -272,6 +277,22 @@ fn expect_no_false_undo(printed: Str, new_copies: [Text]) {
   }
 }
 
+// Each save that was merged is reported once, before anything else, and the latest is in the copy.
+fn expect_merged_copies(printed: Str, merged: [(File, Text)], reported_before: Size) {
+  reports =
+    printed.lines().first_items(merged.size - reported_before).map(line => copy line).sorted()
+  expect printed.count("merged:") == reports.size
+  expect reports == merged[reported_before..].map(((file, _)) => {
+    name = file.name_in_folder
+    "merged: someone else changed {name}, and what they saved is in .dictate/merged/{name}"
+  })
+
+  for file in File.all {
+    expect read_file("w/.dictate/merged/{file.name_in_folder}")
+      == merged.last_where(save => save.0 == file)?.1
+  }
+}
+
 fn rescued_copies() -> List<Text> {
   folder = io.Folder.open_to_read("w/.dictate")
   if not folder.exists("rescued") { return [] }
@@ -295,9 +316,11 @@ test "the files follow each guess, and end as if only finals and their saves had
     _ = say(listener, "final open a")
     for step in steps {
       (printed, copies) = (listener.stdout().size, model.rescued.size)
+      merges = model.merged.size
       take_step(edit listener, edit model, step)
       since = if step.event is :kill | :cut_power { 0 } else { printed }
       expect_no_false_undo(listener.stdout()[since..], model.rescued[copies..])
+      expect_merged_copies(listener.stdout()[since..], model.merged, merges)
       for file in File.all {
         expect read_file("w/{file.name_in_folder}") == model.files[Int(file)].contents()
       }

@@ -266,3 +266,21 @@ test "a line of theirs that an undo takes for hers is still in a copy" {
     expect not recap.contains("merged") and not recap.contains("conflict")
   })
 }
+
+test "whatever fails, their save is in its file or in a durable copy" {
+  set_time_limit(120s)
+  with_folder(() => {
+    listener = start_listening()
+    _ = say(listener, "partial {move_across}")
+    listener.signal(:kill)
+    _ = listener.wait_for_exit(1m)
+    saves = [("a", file_of("23A")), ("sub/b", file_of("xy1B"))]
+    for (file, saved) in saves { write_file("w/{file}", saved) }
+
+    _ = simulate(() => run_command("recover w"))
+    power_loss()
+    for (file, saved) in saves {
+      expect read_file("w/{file}") == saved or read_file("w/.dictate/merged/{file}") == saved
+    }
+  })
+}

@@ -116,6 +116,29 @@ test "a change at any moment survives a crash soon after it" {
   })
 }
 
+test "a save of the guess at any moment of an undo is copied, and reported once" {
+  set_time_limit(120s)
+  operation = each(1..=operations)
+  with_folder(() => {
+    listener = start_listening()
+    _ = say(listener, guess)
+    (replies, saved) = sim.pause_at_file_operation(
+      operation,
+      1m,
+      () => say(listener, "cancel"),
+      _ => {
+        change_last_line()
+        files()
+      },
+    )
+
+    if operation == operations { expect saved is none }
+    had_guess = saved == "23A xy"
+    expect replies.count("merged: ") == if had_guess { 1 } else { 0 }
+    expect read_file("w/.dictate/merged/a") == if had_guess { file_of("23A") } else { none }
+  })
+}
+
 test "a file that they make private during an undo stays private" {
   set_time_limit(120s)
   operation = each(1..=operations)
