@@ -12,22 +12,19 @@
   guess becomes "delete line 5", and the editor saves. That deletion now counts as theirs, so the
   final transcript takes out line 6 as well as line 2, with no warning and no copy, against rule 1.
   Remembering the utterance's guesses would let it warn, at the cost of more conflicts.
-- **Should every merge keep a copy of what they saved?** Bytes don't say which version they started
-  from. If a guess inserts `}`, and an editor that never saw it saves `f() {` and `}` at that place,
-  the undo takes their `}` for hers, with no warning, against rule 4. The other way round, if they
-  remove an equal line beside hers, hers stays. A copy would make that safe, but there would be many.
 - **Does an unchanged command count as changed if an earlier one is revised?** Its line numbers may
   now mean other lines, so it's worked out again in memory. It isn't reported as undone, and never
   leaves the disk: a file goes straight to its new version, and isn't touched if that's the same.
 
 ## Rules that must always hold
-The first three questions above are the known exceptions.
+The first two questions above, and a save that's misread, are the known exceptions.
 1. My files end exactly as if only my final transcripts had been heard.
 2. An utterance is kept in all of its files or in none, even if the power fails.
 3. Once I'm told that an utterance was kept, no crash takes it back.
 4. Undoing a guess never destroys what someone else wrote.
 5. A revised guess undoes only the commands that changed.
 6. A command changes only the lines that it names, and nothing that I say reaches outside my folder.
+7. Nothing is undone in someone else's save until there's a durable copy of that save.
 
 ## Other rules
 - A final transcript with one command that can't be done is refused whole. One that's empty, or has
@@ -55,6 +52,8 @@ The first three questions above are the known exceptions.
 - Their save is read as the smallest change to the guess, or to the earlier text if it's more like that.
   One that's equally like both is a conflict, unless it makes no difference. Past 500 changed lines,
   the change that's found may not be the smallest.
+- A save is copied to .dictate/merged by the first message that finds it, even if the final transcript
+  then keeps those edits. If a file has become a folder, or the reverse, the copies in the way go.
 - After a conflict, the rest of that utterance can't use the file. Each recap lists the copies in
   .dictate/rescued until she removes them.
 - An editor that loads a guess, and saves it after that guess is gone, has made those edits its own.
@@ -67,7 +66,7 @@ The first three questions above are the known exceptions.
 - Only one copy of the program can use a folder at a time. It holds an flock on that folder. A copy in
   a folder above or below counts as someone else.
 - If .dictate is removed during a run, as by `git clean -x`, the next message makes it again, without
-  its rescued copies. Until then a crash would leave the guess in place. If a slot is removed after a
+  its copies. Until then a crash would leave the guess in place. If a slot is removed after a
   crash, and its file is changed too, that's a conflict.
 - The recap quotes the last 100 bytes of a transcript. It mentions an unfinished utterance only if
   that had changed a file.

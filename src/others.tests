@@ -7,6 +7,7 @@ import ./helpers { file_of, files, say, start_listening, with_folder }
 with scenarios
 
 const move_across = "open a then move line 1 to the end of sub/b"
+const merged_a = "merged: someone else changed a, and what they saved is in .dictate/merged/a"
 
 test "their change stays when her edits are undone, however the utterance ends" {
   ending = each("cancel", "end of input", "crash")
@@ -66,12 +67,13 @@ test "a journal from before hunks were saved is still undone around their change
 }
 
 test "the final transcript applies to the file as they would have left it" {
-  theirs = each("A124", "A1234")  // An editor may or may not have reloaded the file.
+  // An editor may or may not have reloaded the file.
+  (theirs, report) = each(("A124", "{merged_a}\n"), ("A1234", ""))
   with_folder(() => {
     listener = start_listening()
     _ = say(listener, "partial open a then delete line 3")
     write_file("w/a", file_of(theirs))
-    expect say(listener, "final open a then delete line 3") == "kept utterance 1"
+    expect say(listener, "final open a then delete line 3") == "{report}kept utterance 1"
     expect files() == "A134 xy"
   })
 }
@@ -244,8 +246,6 @@ test "removing .dictate doesn't let a second copy start" {
   })
 }
 
-const merged_a = "merged: someone else changed a, and what they saved is in .dictate/merged/a"
-
 test "a line of theirs that an undo takes for hers is still in a copy" {
   is_crash = each(false, true)
   with_folder(() => {
@@ -281,6 +281,24 @@ test "whatever fails, their save is in its file or in a durable copy" {
     power_loss()
     for (file, saved) in saves {
       expect read_file("w/{file}") == saved or read_file("w/.dictate/merged/{file}") == saved
+    }
+  })
+}
+
+test "a later copy replaces one that's in its way, after a file becomes a folder and back" {
+  with_folder(() => {
+    listener = start_listening()
+    names: List<Text> = ["c", "c/d/e", "c"]
+    for name in names {
+      folder = io.Folder.open_to_edit("w")
+      folder.remove_tree("c")
+      if name != "c" { folder.make_folders("c/d") }
+      folder.save(name, file_of("123"))
+      _ = say(listener, "partial open {name} then delete line 1")
+      folder.save(name, file_of("23A"))
+      expect say(listener, "cancel").starts_with("merged: ")
+      expect folder.read(name) == file_of("123A").bytes
+      expect folder.read(".dictate/merged/{name}") == file_of("23A").bytes
     }
   })
 }

@@ -1,17 +1,14 @@
-// Keeps text that couldn't be put back in its file. Only she ever removes these copies.
+// Keeps text that an undo may leave out of its file: hers after a conflict, and theirs in a merge.
 import file_trees
 import io
 import ./commands { FileName, state_folder }
 
 const rescued_folder = "{state_folder}/rescued"
+const merged_folder = "{state_folder}/merged"
 
-// Returns the path of the copy, which is durable.
+// Returns the path of the copy, which is durable. Only she ever removes it.
 pub fn put_aside(folder: io.Folder, file: FileName, contents: [u8]) -> Text {
-  claim if succeeds {
-    any io.Folder.save(_, path, saved, _, durable) returned _ {
-      path == result and saved == contents and durable
-    }
-  }
+  claim if succeeds { was_saved_durably(result, contents) }
 
   var number = 1
   while folder.exists("{rescued_folder}/{number}") { number += 1 }
@@ -22,6 +19,28 @@ pub fn put_aside(folder: io.Folder, file: FileName, contents: [u8]) -> Text {
   path
 }
 
+// Returns the path of the copy, which is durable, and replaces the last one of that file.
+pub fn keep_their_save(folder: io.Folder, file: FileName, contents: [u8]) -> Text {
+  claim if succeeds { was_saved_durably(result, contents) }
+
+  path = "{merged_folder}/{file}"
+  make_way(folder, path)
+  folder.make_folders(path.cut_last('/').0)
+  folder.save(path, contents)
+  path
+}
+
+// An earlier copy is in the way if a file has since become a folder, or the other way round.
+fn make_way(folder: io.Folder, path: Str) {
+  if folder.stat(path)?.kind is some(:folder) { folder.remove_tree(path) }
+  var parent = path.cut_last('/').0
+  while parent.size > merged_folder.size {
+    if folder.stat(parent)?.kind is some(:file) { folder.remove(parent) }
+    parent = parent.cut_last('/').0
+  }
+}
+
+// Lists what was put aside.
 pub fn list(folder: io.Folder) -> List<Text> {
   if not folder.exists(rescued_folder) { return [] }
 
@@ -35,4 +54,12 @@ pub fn list(folder: io.Folder) -> List<Text> {
 
 fn is_unfinished_save(path: Str) -> Bool {
   file_trees.is_unfinished(path.cut_last('/').1 else path)
+}
+
+// The rest is only for the proofs.
+
+spec fn was_saved_durably(path: Str, contents: [u8]) -> Bool {
+  any io.Folder.save(_, target, saved, _, durable) returned _ {
+    target == path and saved == contents and durable
+  }
 }

@@ -10,7 +10,7 @@ import ./patch
 import ./recap
 import ./reply { Reply }
 import ./speech
-import ./workspace { Conflict, Wanted, Workspace }
+import ./workspace { Conflict, Merge, Wanted, Workspace }
 
 // How long to wait for another program that's writing a file. A guess will soon be replaced anyway.
 const guess_patience = 100ms
@@ -117,7 +117,7 @@ fn Session.show(edit self, transcript: Str, is_final: Bool) -> Text? {
   deadline = Clock.monotonic() + if is_final { ending_patience } else { guess_patience }
   loop {
     @workspace.refresh(deadline)
-    @note_conflicts()
+    @note_their_changes()
     problem = @revise(parsed.commands, deadline) else parsed.problem
     if is_final and problem is not none { return problem }
 
@@ -204,7 +204,11 @@ fn Session.version_of(self, file: FileName) -> Wanted {
   Wanted { original: source.contents, contents, undo }
 }
 
-fn Session.note_conflicts(edit self) {
+fn Session.note_their_changes(edit self) {
+  for Merge { file, saved_at } in @workspace.take_merges() {
+    @notices.push("merged: someone else changed {file}, and what they saved is in {saved_at}")
+  }
+
   for Conflict { file, original_at } in @workspace.take_conflicts() {
     @abandoned.add(file)
     @announced.retain(command => command.files().any(each => not @abandoned.has(each)))
@@ -246,7 +250,7 @@ fn Session.undo(edit self, was_interrupted: Bool) {
     break
   }
 
-  @note_conflicts()
+  @note_their_changes()
   @announce([])
   @forget_utterance()
 }

@@ -21,6 +21,18 @@ pub data Wanted { original: List<u8>, contents: List<u8>, undo: List<Hunk> }
 // A file whose provisional edits were left in it, because someone else changed the same lines.
 pub data Conflict { file: FileName, original_at: Text }
 
+// Someone else's save of a file, which had provisional edits to take out.
+pub data Merge { file: FileName, saved_at: Text }
+
+data Save { file: FileName, contents: List<u8> }
+
+// What has come of other people's saves, and is yet to be acted on or reported.
+data Findings {
+  uncopied: List<Save> = [],
+  merges: List<Merge> = [],
+  conflicts: List<Conflict> = [],
+}
+
 pub type Workspace {
   folder: io.Folder,
   lock: io.Lock,
@@ -29,7 +41,7 @@ pub type Workspace {
   is_at_rest: Bool,
   // Whether the saved journal is gone, or lacks a change to an entry, which would mislead recovery.
   needs_saving: Bool = false,
-  conflicts: List<Conflict> = [],
+  findings: Findings = Findings {},
 }
 
 pub data InUse {}
@@ -56,14 +68,16 @@ fn make_state_folder(folder: io.Folder) {
   if not folder.exists(ignore_list) { folder.save(ignore_list, "*\n") }
 }
 
-// Returns the conflicts that have been found since the last call.
-pub fn Workspace.take_conflicts(edit self) -> List<Conflict> { @conflicts.take() }
+// These return what has been found since they were last called.
+pub fn Workspace.take_merges(edit self) -> List<Merge> { @findings.merges.take() }
+
+pub fn Workspace.take_conflicts(edit self) -> List<Conflict> { @findings.conflicts.take() }
 
 pub fn Workspace.rescued_copies(self) -> List<Text> { rescue.list(@folder) }
 
 // Takes in what others have done to the files. Call it before `original` and `show`.
 pub fn Workspace.refresh(edit self, deadline: MonotonicTime) {
-  claim if succeeds { are_settled(@journal.entries) }
+  claim if succeeds { are_settled(@journal.entries) and @has_copied_their_saves() }
   claim @journal.progress == old @journal.progress
 
   // `git clean` removes the program's own folder, but all that an undo needs is still in memory.
@@ -73,18 +87,40 @@ pub fn Workspace.refresh(edit self, deadline: MonotonicTime) {
   }
 
   for edit entry in @journal.entries {
-    _ = settle(@folder, edit entry, edit @conflicts, deadline)
+    _ = settle(@folder, edit entry, edit @findings, deadline)
     if entry.shown == entry.original { continue }
     found = files.read_if_regular(@folder, entry.file, deadline)
     if found == entry.shown { continue }
 
     // We're about to rely on their version, so a power cut mustn't bring ours back.
     files.sync_with_name(@folder, entry.file)
-    take_in(@folder, edit entry, found, edit @conflicts)
+    take_in(@folder, edit entry, found, edit @findings)
     @needs_saving = true
   }
 
+  @copy_their_saves()
   @journal.entries.retain(entry => entry.shown != entry.original)
+}
+
+// Bytes don't say who wrote them, so a line that an undo takes for hers may be theirs.
+fn Workspace.copy_their_saves(edit self) {
+  claim if succeeds { @has_copied_their_saves() }
+  claim if succeeds {
+    every save in old @findings.uncopied { was_copied(save) }
+  }
+
+  claim identical(@journal, old @journal)
+
+  var merges = List<Merge>()
+  for index, save in @findings.uncopied {
+    invariant every done in 0..index { was_copied(@findings.uncopied[done]) }
+
+    saved_at = rescue.keep_their_save(@folder, save.file, save.contents)
+    merges.push(Merge { file: save.file, saved_at })
+  }
+
+  @findings.merges.append(merges)
+  @findings.uncopied.clear()
 }
 
 // Returns what a file would hold without the utterance under way.
@@ -108,7 +144,7 @@ pub fn Workspace.show(
   guess: Str?,
   deadline: MonotonicTime,
 ) -> FileName? {
-  proved require are_settled(@journal.entries)
+  proved require are_settled(@journal.entries), @has_copied_their_saves()
   claim if succeeds and result is none { are_showing(@journal.entries, wanted) }
   claim @journal.progress == old @journal.progress
 
@@ -147,7 +183,7 @@ pub fn Workspace.show(
 
     invariant every done in 0..index { @journal.entries[done].staged is none }
 
-    if not settle(@folder, edit entry, edit @conflicts, deadline) { contested = entry.file }
+    if not settle(@folder, edit entry, edit @findings, deadline) { contested = entry.file }
   }
 
   contested
@@ -284,7 +320,7 @@ fn swap_in(folder: io.Folder, entry: Entry, deadline: MonotonicTime) {
 fn settle(
   folder: io.Folder,
   edit entry: Entry,
-  edit conflicts: List<Conflict>,
+  edit findings: Findings,
   deadline: MonotonicTime,
 ) -> Bool {
   claim entry.file == old entry.file
@@ -304,7 +340,7 @@ fn settle(
   slot = slot_path(staged.slot)
 
   stat = folder.stat(slot) else {
-    settle_without_slot(folder, edit entry, staged, edit conflicts, deadline)
+    settle_without_slot(folder, edit entry, staged, edit findings, deadline)
     return false
   }
 
@@ -328,7 +364,7 @@ fn settle(
   var outdated_original: List<u8>? = none
   if in_slot != entry.shown {
     outdated_original = entry.original
-    take_in(folder, edit entry, in_slot, edit conflicts)
+    take_in(folder, edit entry, in_slot, edit findings)
   }
 
   entry.shown = staged.contents
@@ -344,7 +380,7 @@ fn settle_without_slot(
   folder: io.Folder,
   edit entry: Entry,
   staged: Staged,
-  edit conflicts: List<Conflict>,
+  edit findings: Findings,
   deadline: MonotonicTime,
 ) {
   claim entry.file == old entry.file
@@ -357,7 +393,7 @@ fn settle_without_slot(
     entry.undo = staged.undo
     entry.outdated_original = none
   } else if found != entry.shown {
-    take_in(folder, edit entry, none, edit conflicts)
+    take_in(folder, edit entry, none, edit findings)
   }
 
   entry.staged = none
@@ -365,7 +401,7 @@ fn settle_without_slot(
 
 // Updates an entry, now that someone else has left `found` in its file. In a conflict, just what
 // they left becomes the original, so no undo will touch it.
-fn take_in(folder: io.Folder, edit entry: Entry, found: [u8]?, edit conflicts: List<Conflict>) {
+fn take_in(folder: io.Folder, edit entry: Entry, found: [u8]?, edit findings: Findings) {
   // Her earlier text is either merged with theirs, or put aside and reported.
   claim if succeeds {
     (last merge.in_sequence returned some(merged) and entry.original == merged)
@@ -373,11 +409,16 @@ fn take_in(folder: io.Folder, edit entry: Entry, found: [u8]?, edit conflicts: L
         and any rescue.put_aside(_, file, contents) returned original_at {
           file == entry.file
             and contents == old entry.original
-            and conflicts.last() == Conflict { file, original_at }
+            and findings.conflicts.last() == Conflict { file, original_at }
         })
   }
 
   claim if fails { identical(entry, old entry) }
+
+  // If anything is to be undone in their save, it's in line to be copied.
+  claim if succeeds and not entry.undo.is_empty() {
+    findings.uncopied.last() is some(save) and save.file == entry.file and found == save.contents
+  }
 
   if found is some(theirs)
       and merge.without_provisional(entry.base(), entry.shown, entry.undo, theirs) is some(later)
@@ -385,9 +426,12 @@ fn take_in(folder: io.Folder, edit entry: Entry, found: [u8]?, edit conflicts: L
     entry.outdated_original = if later.original == original { none } else { later.original }
     entry.original = original
     entry.undo = later.undo
+    if not entry.undo.is_empty() {
+      findings.uncopied.push(Save { file: entry.file, contents: theirs })
+    }
   } else {
     original_at = rescue.put_aside(folder, entry.file, entry.original)
-    conflicts.push(Conflict { file: entry.file, original_at })
+    findings.conflicts.push(Conflict { file: entry.file, original_at })
     entry.outdated_original = none
     entry.original = copy found else []
     entry.undo = []
@@ -413,6 +457,14 @@ pub spec fn are_showing(entries: [Entry], wanted: Map<FileName, Wanted>) -> Bool
   are_settled(entries)
     and cover(entries, wanted)
     and every entry in entries { is_ready(entry, wanted) }
+}
+
+pub spec fn Workspace.has_copied_their_saves(self) -> Bool { @findings.uncopied.is_empty() }
+
+spec fn was_copied(save: Save) -> Bool {
+  any rescue.keep_their_save(_, file, contents) returned _ {
+    file == save.file and contents == save.contents
+  }
 }
 
 pub spec fn are_settled(entries: [Entry]) -> Bool {
