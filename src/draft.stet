@@ -5,6 +5,8 @@ import ./document { Line }
 import ./meaning {
   effect, fits, lines_in, replayed, source_of, target_of, with_added, with_removed,
 }
+import ./patch { EditId }
+import ./trail { Run, Trail }
 
 pub type Files = Map<FileName, List<Line>>
 
@@ -23,7 +25,9 @@ pub type Draft {
   pub readonly originals: Files = Map(),
   pub readonly files: Files = Map(),
   pub readonly done: List<Command> = [],
-  undos: List<Undo> = [],  // one for each command in `done`
+  undos: List<Undo> = [],    // one for each command in `done`
+  serials: List<Size> = [],  // likewise, and never used again
+  next_serial: Size = 0,
 }
   // The files are as if only the commands in `done` had ever been heard.
   claim every file: FileName { lines_in(@files, file) == replayed(@originals, @done, file) }
@@ -68,6 +72,8 @@ pub fn Draft.revise(edit self, commands: [Command]) -> Misfit? {
     if find_misfit(@files, command) is some(misfit) { return misfit }
     @undos.push(carry_out(edit @files, command))
     @done.push(command)
+    @serials.push(@next_serial)
+    @next_serial += 1
   }
 
   none
@@ -87,6 +93,31 @@ pub fn Draft.origins(self, file: FileName) -> List<Size?> {
   }
 
   origins
+}
+
+pub fn Draft.trail(self) -> Trail {
+  var followed = Trail {}, position = 0
+  for file, lines in @originals {
+    followed.files[file] = [Run { source: file, count: lines.size }]
+  }
+
+  for index, undo in @undos {
+    var runs: List<Run> = match (undo.cut, undo.paste) {
+      (some(cut), _) => followed.cut(cut.file, cut.at, cut.lines.size)
+      (none, some(paste)) => [Run { source: none, count: paste.count }]
+      (none, none) => continue
+    }
+
+    for edit run in runs { run.edits.push(EditId { position, serial: @serials[index] }) }
+    position += 1
+    if undo.paste is some(paste) {
+      followed.paste(paste.file, paste.at, runs)
+    } else {
+      followed.deleted.append(runs)
+    }
+  }
+
+  followed
 }
 
 fn shared_start(earlier: [Command], later: [Command]) -> Size {
@@ -109,6 +140,7 @@ fn Draft.undo_to(edit self, count: Size) {
   while @done.size > count {
     take_back(edit @files, @undos.pop() else panic("each command has an undo"))
     @done.pop()
+    @serials.pop()
   }
 }
 

@@ -74,3 +74,36 @@ test origins_after {
   "move line 4 before line 2"                => "0-12 01"
   "move lines 1 to 2 after line 1 of b"      => "23 0--1"
 }
+
+fn positions(edits: Set<EditId>) -> Text { edits.map(id => "{id.position}").sorted().join("") }
+
+// Shows each hunk as its file, and the edits that it blames for cut, moved and inserted lines.
+fn blame_after(transcript: Str) -> Text {
+  var draft = new_draft(), hunks = List<Text>()
+  _ = draft.hear("move line 2 to the top of b")
+  _ = draft.hear(transcript)
+  layout = document.parse("").layout
+  for file, lines in draft.files {
+    contents = layout.render(lines)
+    var undo = patch.undoing(layout.render(draft.originals[file]), contents, draft.origins(file))
+    draft.trail().blame(file, contents, edit undo)
+    for hunk in undo {
+      patch.Blame { cut, moved, inserted } = hunk.blame
+      hunks.push("{file}:{positions(cut)}/{positions(moved)}/{positions(inserted)}")
+    }
+  }
+
+  hunks.join(" ")
+}
+
+test blame_after {
+  "open a then delete line 2 then insert at top n"                    => "a://1 a:0//"
+  "delete line 1 then delete line 1"                                  => "a:01//"
+  "insert at top n then delete line 3 then delete line 4"             => "a://0 a:1// a:2//"
+  "move lines 1 to 3 to the end"                                      => "a:0// a:/0/"
+  "move line 4 to the top of b then open b then delete line 2"        => "a:0// b:1/0/"
+  "move line 4 to the top of b then open b then delete line 1"        => "a:01//"
+  "insert at top n then move lines 1 to 2 to the end of b"            => "a:1// b:/1/01"
+  "move lines 1 to 2 to top of b then open b then move line 2 to end" => "a:01// b:/0/ b:/01/"
+  "delete line 2 then insert after line 1 2 then insert at end n"     => "a://2"
+}

@@ -3,7 +3,19 @@ import diff
 
 // Replaces `removed`, which starts at byte `at`, with `added`. Both are whole lines. The hunks in a
 // list are in order, and all count bytes as they are before any of them.
-pub data Hunk { at: Size, removed: List<u8>, added: List<u8> }
+pub data Hunk { at: Size, removed: List<u8>, added: List<u8>, blame: Blame = Blame {} }
+
+// The edits that a hunk undoes: all that handled the lines which it adds back, the lines which it
+// removes that came from elsewhere, and the new lines which it removes. It's empty if not known.
+pub data Blame {
+  cut: Set<EditId> = Set(),
+  moved: Set<EditId> = Set(),
+  inserted: Set<EditId> = Set(),
+}
+
+// `position` counts the edits before this one in its guess. `serial` changes whenever the edit is
+// worked out again, since it may then mean other lines.
+pub data EditId { position: Size, serial: Size }
 
 pub fn Hunk.end(self) -> Int { @at + @removed.size }
 

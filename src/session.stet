@@ -10,6 +10,7 @@ import ./patch
 import ./recap
 import ./reply { Reply }
 import ./speech
+import ./trail { Trail }
 import ./workspace { Conflict, Merge, Wanted, Workspace }
 
 // How long to wait for another program that's writing a file. A guess will soon be replaced anyway.
@@ -182,25 +183,27 @@ fn Session.wanted(self) -> Map<FileName, Wanted> {
   claim every file: FileName { result.has(file) == names(@draft.done, file) }
   claim every file, version in result { @is_version_of(file, version) }
 
+  followed = @draft.trail()
   var wanted = Map<FileName, Wanted>()
   for index, command in @draft.done {
     invariant every file: FileName { wanted.has(file) == names(@draft.done[..index], file) }
     invariant every file, version in wanted { @is_version_of(file, version) }
 
     for file in command.files() {
-      if not wanted.has(file) { wanted[file] = @version_of(file) }
+      if not wanted.has(file) { wanted[file] = @version_of(file, followed) }
     }
   }
 
   wanted
 }
 
-fn Session.version_of(self, file: FileName) -> Wanted {
+fn Session.version_of(self, file: FileName, followed: Trail) -> Wanted {
   claim @is_version_of(file, result)
 
   source = @sources[file]
   contents = source.layout.render(@draft.files[file])
-  undo = patch.undoing(source.contents, contents, @draft.origins(file))
+  var undo = patch.undoing(source.contents, contents, @draft.origins(file))
+  followed.blame(file, contents, edit undo)
   Wanted { original: source.contents, contents, undo }
 }
 

@@ -1,0 +1,95 @@
+// Follows lines through a guess's edits, and from file to file, to say which edits made each hunk.
+import ./commands { FileName }
+import ./patch { EditId, Hunk }
+
+// Lines that have stayed together. They began at line `first` of `source`, unless they're new.
+pub data Run { source: FileName?, first: Size = 0, count: Size, edits: List<EditId> = [] }
+
+pub data Trail { files: Map<FileName, List<Run>> = Map(), deleted: List<Run> = [] }
+
+pub fn Trail.cut(edit self, file: FileName, at: Size, count: Size) -> List<Run> {
+  edit runs = @files[file]
+  start = split_at(edit runs, at)
+  end = split_at(edit runs, at + count)
+  taken = copy runs[start..end]
+  runs.remove_range(start, end)
+  taken
+}
+
+pub fn Trail.paste(edit self, file: FileName, at: Size, take pasted: List<Run>) {
+  edit runs = @files[file]
+  index = split_at(edit runs, at)
+  runs.replace_range(index, index, pasted)
+}
+
+// Has a run start at a line, and returns its index.
+fn split_at(edit runs: List<Run>, line: Size) -> Size {
+  var index = 0, left = line
+  while index < runs.size and runs[index].count <= left {
+    left -= runs[index].count
+    index += 1
+  }
+
+  if left == 0 { return index }
+  run = runs[index]
+  runs.insert(index + 1, Run { ..run, first: run.first + left, count: run.count - left })
+  runs[index].count = left
+  index + 1
+}
+
+// Fills in the blame of the hunks that would turn a file's `contents` back into its original.
+pub fn Trail.blame(self, file: FileName, contents: [u8], edit undo: List<Hunk>) {
+  (new_places, old_places) = places_of(contents, undo)
+  var line = 0
+  for run in @files[file] {
+    if find_place(new_places, line) is some(index) {
+      edit blame = undo[index].blame
+      if run.source is none {
+        blame.inserted.extend(run.edits)
+      } else {
+        blame.moved.extend(run.edits)
+      }
+    }
+
+    line += run.count
+  }
+
+  for _, runs in @files { blame_cuts(runs, file, old_places, edit undo) }
+  blame_cuts(@deleted, file, old_places, edit undo)
+}
+
+fn blame_cuts(runs: [Run], file: FileName, old_places: [Place], edit undo: List<Hunk>) {
+  for run in runs {
+    if run.source == file and find_place(old_places, run.first) is some(index) {
+      undo[index].blame.cut.extend(run.edits)
+    }
+  }
+}
+
+// The lines from `start` up to `end`.
+data Place { start: Int, end: Int }
+
+// Returns the lines that each hunk removes from `contents`, and those that it adds to the original.
+fn places_of(contents: [u8], undo: [Hunk]) -> (List<Place>, List<Place>) {
+  var new_places = List<Place>(), old_places = List<Place>(), at = 0, line = 0, growth = 0
+  for hunk in undo {
+    line += line_count(contents[at..hunk.at])
+    at = hunk.at
+    (removed, added) = (line_count(hunk.removed), line_count(hunk.added))
+    new_places.push(Place { start: line, end: line + removed })
+    old_places.push(Place { start: line + growth, end: line + growth + added })
+    growth += added - removed
+  }
+
+  (new_places, old_places)
+}
+
+fn line_count(lines: [u8]) -> Int {
+  lines.count(byte => byte == '\n') + if lines.is_empty() or lines.ends_with("\n") { 0 } else { 1 }
+}
+
+// Edits that put back just what was there have no hunk.
+fn find_place(places: [Place], line: Int) -> Size? {
+  index = places.partition_point(place => place.end <= line)
+  if (try places.get(index)).start <= line { index } else { none }
+}
