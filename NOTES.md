@@ -5,9 +5,8 @@
   that an utterance is undone whole and that nobody's changes are rolled over, and here only one can
   hold. Their change wins: that file stays as they left it, the utterance's other files are undone,
   the text from before the utterance is put aside, and she is told where it is. So the guess's other
-  edits in that file stay too, and a line that it moved out of that file is then only in the copy.
-  Should those be undone where they can be? Undoing half of a move would lose or double a line. The
-  same goes for a file that they rename: the guess stays in it, under its new name.
+  edits in that file stay too. Should those be undone where they can be? The same goes for a file that
+  they rename: the guess stays in it, under its new name.
 - **Should a save of an earlier guess be a conflict?** An editor loads the guess "delete line 2", the
   guess becomes "delete line 5", and the editor saves. That deletion now counts as theirs, so the
   final transcript takes out line 6 as well as line 2, with no warning and no copy, against rule 1.
@@ -25,6 +24,7 @@ The first two questions above, and a save that's misread, are the known exceptio
 5. A revised guess undoes only the commands that changed.
 6. A command changes only the lines that it names, and nothing that I say reaches outside my folder.
 7. Nothing is undone in someone else's save until there's a durable copy of that save.
+8. An undo never takes a moved line from its new place and leaves it missing from its old one.
 
 ## Other rules
 - A final transcript with one command that can't be done is refused whole. One that's empty, or has
@@ -54,8 +54,10 @@ The first two questions above, and a save that's misread, are the known exceptio
   the change that's found may not be the smallest.
 - A save is copied to .dictate/merged by the first message that finds it, even if the final transcript
   then keeps those edits. If a file has become a folder, or the reverse, the copies in the way go.
-- After a conflict, the rest of that utterance can't use the file. Each recap lists the copies in
-  .dictate/rescued until she removes them.
+- A file that keeps moved lines because they can't go back also keeps any edit that adjoins them. Only
+  then does it get a `conflict:` line and a rescued copy of its own.
+- After a conflict, the rest of that utterance can't use the file, or one that kept moved lines. Each
+  recap lists the copies in .dictate/rescued until she removes them.
 - An editor that loads a guess, and saves it after that guess is gone, has made those edits its own.
 - While another program has a file open for writing, or keeps changing it, a guess waits 0.1 s and
   anything else 5 s. Then the guess is skipped, or the final transcript is refused. Linux only says

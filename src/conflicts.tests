@@ -1,4 +1,5 @@
 // What an undo leaves when someone else's change touches her edits.
+import io
 import server/scenarios { power_loss, read_file, run_command, write_file }
 import ./helpers { file_of, files, say, start_listening, with_folder }
 
@@ -69,5 +70,92 @@ test "whatever she moves and they rewrite, an undo takes no line out of all the 
     _ = if is_crash { run_command("recover w").stdout } else { say(listener, "cancel") }
     after = all_letters()
     expect before.bytes.filter(line => line != 'n' and not after.has(line)).utf8_lossy() == ""
+  })
+}
+
+// Shows a guess, has them save a and sub/b, and cancels. Returns both files, those that got a copy,
+// and how the line about each edit began. A recovery has to leave the same.
+fn canceled(originals: Str, guess: Str, saved: Str) -> Text {
+  var results = List<Text>(), outcomes = List<Text>()
+  for is_crash in [false, true] {
+    write_both(originals)
+    listener = start_listening()
+    _ = say(listener, "partial open a then {guess}")
+    write_both(saved)
+    if is_crash { power_loss() }
+    replies = if is_crash { run_command("recover w").stdout } else { say(listener, "cancel") }
+    power_loss()
+
+    var result = files()
+    for line in replies.lines() {
+      if line.cut_text(" is in .dictate/").1 is some(path) {
+        result.add(", {path}")
+      } else if line.contains("undid ") or line.contains("undo ") {
+        outcomes.push(line.cut_text(" line").0.cut('"').0.trim())
+      }
+    }
+
+    results.push(result)
+    io.remove_tree("w/.dictate")
+  }
+
+  expect results[0] == results[1]
+  "{results[0]}; {outcomes.join(", ")}"
+}
+
+fn write_both(letters: Str) {
+  (a, b) = letters.cut(' ')
+  write_file("w/a", file_of(a))
+  write_file("w/sub/b", file_of(b else ""))
+}
+
+const across = "move line 3 to the end of sub/b"
+
+test "moved lines leave their new place only if they're back in their old one" {
+  (guess, saved, expected): (Text, Str, Str) = each(
+    (across, "1245 xyT", "12345 xyT, rescued/1/sub/b; conflict: only half undid move"),
+    // Their version still has the line.
+    ("{across} then insert at top n", "T12345 xy3", "T12345 xy, rescued/1/a; undid move"),
+    // Nothing is taken out of their save of sub/b, so it needs no copy.
+    (across, "1T45 Uxy3", "1T45 Uxy3, rescued/1/a; conflict: did not undo move"),
+    (
+      "{across} then open sub/b then delete line 1",
+      "1T45 y3",
+      "1T45 xy3, rescued/1/a; undid delete, conflict: did not undo move",
+    ),
+    (
+      "{across} then open sub/b then delete line 2",
+      "1T45 x3",
+      "1T45 x3, rescued/1/a, rescued/2/sub/b; conflict: did not undo move",
+    ),
+    (
+      "{across} then open sub/b then move line 3 to the top",
+      "1T45 3xy",
+      "1T45 3xy, rescued/1/a; conflict: did not undo move, conflict: did not undo move",
+    ),
+  )
+  with_folder(() => { expect canceled("12345 xy", guess, saved) == expected })
+}
+
+test "a moved line stays though it has another ending or a byte-order mark in its new file" {
+  (target, shown) = each(("x\r\n", "1\r\nx\r\n"), ("\u{feff}x", "\u{feff}1\nx"))
+  with_folder(() => {
+    write_file("w/sub/b", target)
+    listener = start_listening()
+    _ = say(listener, "partial open a then move line 1 to the top of sub/b")
+    write_file("w/a", file_of("T34"))
+    _ = say(listener, "cancel")
+    expect read_file("w/sub/b") == shown
+  })
+}
+
+test "the rest of the utterance can't use a file that was left with moved lines" {
+  with_folder(() => {
+    listener = start_listening()
+    _ = say(listener, "partial open a then move line 1 to the top of sub/b")
+    write_file("w/a", file_of("T34"))
+    expect say(listener, "final open sub/b then delete line 1")
+      .ends_with("refused: a conflict left moved lines in sub/b")
+    expect files() == "T34 1xy"
   })
 }

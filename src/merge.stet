@@ -2,7 +2,8 @@
 import ./patch { Hunk, SlidingHunk, compare, distance }
 
 // What a file would hold without the provisional edits, and the hunks that would take them out.
-pub data Separated { original: List<u8>, undo: List<Hunk> = [] }
+// After a conflict, it still has those that are `left`.
+pub data Separated { original: List<u8>, undo: List<Hunk> = [], left: List<Hunk> = [] }
 
 // A file held `shown`, which `undo` would have turned back into `original`, and now holds `found`.
 // Returns none if the provisional edits and the other person's can't be told apart.

@@ -140,7 +140,7 @@ fn guessed(original: Str, edits: Edits, new_letters: Str) -> Tracked {
   for index, step in edits {
     size = file.letters().size
     match step {
-      :insert(at) => file.paste(Int(at) % (size + 1), new_letters[index..index + 1])
+      :insert(at) => file.insert(Int(at) % (size + 1), new_letters[index])
       :delete(at, count) | :move(at, count, _) => if size > 0 {
         cut = file.cut(Int(at) % size, min(count, size - Int(at) % size))
         if step is :move(_, _, to) { file.paste(Int(to) % (size - cut.size + 1), cut) }

@@ -2,7 +2,7 @@
 import io
 import server/scenarios { HostProcess, power_loss, read_file, write_file }
 import ./helpers { say, start_listening, with_folder }
-import ./tracked { Tracked }
+import ./tracked { Patch, Tracked }
 
 type Number = Int where 1 <= it <= 4
 type Count = Int where 1 <= it <= 2
@@ -91,9 +91,12 @@ fn cut_short(order: Order, word_count: Int, open: File) -> Order? {
 
 data ModelFile { format: Format, lines: Tracked, is_stale: Bool = false }
 
-fn ModelFile.new(format: Format, letters: Str) -> ModelFile {
+fn ModelFile.new(name: File, format: Format, letters: Str) -> ModelFile {
   // A file that has no line ending left can't say what kind it had.
-  ModelFile { format: Format.of(format.contents(letters)), lines: Tracked(letters) }
+  ModelFile {
+    format: Format.of(format.contents(letters)),
+    lines: Tracked(letters, first_id: 1000 * Int(name)),
+  }
 }
 
 fn ModelFile.size(self) -> Size { @lines.letters().size }
@@ -165,9 +168,9 @@ fn Model.follow(edit self, order: Order) -> Bool {
     :open(_) => {}
     :insert(line, letter) => {
       if line > size { return false }
-      @files[here].lines.paste(line - 1, letter.text)
+      @files[here].lines.insert(line - 1, letter.text[0])
     }
-    :append(letter) => @files[here].lines.paste(size, letter.text)
+    :append(letter) => @files[here].lines.insert(size, letter.text[0])
     :delete(first, count) => {
       if first + count - 1 > size { return false }
       _ = @files[here].lines.cut(first - 1, count)
@@ -185,21 +188,48 @@ fn Model.follow(edit self, order: Order) -> Bool {
   true
 }
 
+fn ModelFile.touched(self) -> List<Patch> {
+  if @lines.has_collision() { @lines.patches() } else { [] }
+}
+
+// Returns the edits that stay in each file: those that they touched, and those that hold a line
+// whose old place is in one that stays.
+fn Model.left(self) -> List<List<Patch>> {
+  var left = @files.map(file => file.touched())
+  loop {
+    count = left.sum(patches => patches.size)
+    missing = left.flat_map(patches => patches.flat_map(patch => patch.ids(:cut)))
+    for index, file in @files {
+      if file.is_stale { continue }
+      for patch in file.lines.patches() {
+        if patch.ids(:pasted).any(id => missing.has(id)) { left[index].push_unique(patch) }
+      }
+    }
+
+    if left.sum(patches => patches.size) == count { return left }
+  }
+}
+
+fn is_only_moved_lines(patch: Patch) -> Bool {
+  pasted = patch.ids(:pasted)
+  not pasted.has(none) and patch.ids(:cut).all(id => pasted.has(id))
+}
+
 fn Model.undo(edit self) {
-  for name in File.all {
-    edit file = @files[Int(name)]
-    if file.lines.has_collision() {
-      @in_conflict.push(name)
+  for index, left in @left() {
+    name = File.all[index]
+    edit file = @files[index]
+    if not left.is_empty() { @in_conflict.push(name) }
+    if file.lines.has_collision() or not left.all(is_only_moved_lines) {
       @rescued.push("{name.name_in_folder}: {file.format.contents(file.lines.original())}")
     }
 
-    is_left = file.is_stale or file.lines.has_collision()
-    undone = if is_left { file.lines.letters() } else { file.lines.without_hers() }
+    undone = if file.is_stale { file.lines.letters() } else { file.lines.leaving(left) }
     if file.lines.places_changed() > 0 and undone != file.lines.letters() {
       @merged.push((name, file.contents()))
     }
 
-    file = ModelFile(file.format, undone)
+    file = ModelFile(name, file.format, undone)
   }
 
   @done.clear()
@@ -212,7 +242,10 @@ fn Model.end_utterance(edit self) {
 }
 
 fn Model.keep(edit self) {
-  for edit file in @files { file = ModelFile(file.format, file.lines.letters()) }
+  for index, edit file in @files {
+    file = ModelFile(File.all[index], file.format, file.lines.letters())
+  }
+
   @open = @current_file()
 }
 
@@ -271,7 +304,7 @@ fn take_step(edit listener: HostProcess, edit model: Model, step: Step) {
 fn expect_no_false_undo(printed: Str, new_copies: [Text]) {
   for rescued in new_copies {
     name = rescued.cut(':').0
-    expect printed.contains("conflict: {name} is left")
+    expect printed.contains("conflict: {name} may still hold")
     expect not printed.contains("unfinished and undone:")
     expect not printed.lines().any(line => line.starts_with("undid ") and line.words().has(name))
   }
@@ -307,7 +340,7 @@ test "the files follow each guess, and end as if only finals and their saves had
 ) with scenarios {
   set_time_limit(120s)
   with_folder(() => {
-    var model = Model { files: [ModelFile(formats.0, "1234"), ModelFile(formats.1, "xy")] }
+    var model = Model { files: [ModelFile(:a, formats.0, "1234"), ModelFile(:b, formats.1, "xy")] }
     for file in File.all {
       write_file("w/{file.name_in_folder}", model.files[Int(file)].contents())
     }

@@ -87,7 +87,7 @@ test "a file is left alone if they change her provisional line, and the rest is 
     expect say(listener, "final {move_across}")
       == "refused: someone else changed the same part of sub/b"
     expect listener.stdout().contains(
-      "conflict: sub/b is left as someone else changed it, and its earlier text is in "
+      "conflict: sub/b may still hold part of a guess, and its earlier text is in "
         + ".dictate/rescued/1/sub/b\n"
     )
     expect files() == "1234 xyB" and read_file("w/.dictate/rescued/1/sub/b") == file_of("xy")
@@ -114,7 +114,7 @@ test "a conflict leaves her other edits in that file, and the copy has none of t
 
     // She isn't told that the edits which are still there were undone.
     expect say(listener, "cancel") == """
-      conflict: a is left as someone else changed it, and its earlier text is in .dictate/rescued/1/a
+      conflict: a may still hold part of a guess, and its earlier text is in .dictate/rescued/1/a
       undid delete line 1 of sub/b
       canceled
       """
@@ -127,11 +127,11 @@ test "she isn't told that a move was undone when a conflict left half of it" {
   with_folder(() => {
     listener = start_listening()
     _ = say(listener, "partial {move_across}")
-    write_file("w/a", file_of("A34"))
+    write_file("w/sub/b", file_of("xyB"))
     if is_crash { power_loss() }
     replies = if is_crash { run_command("recover w").stdout } else { say(listener, "cancel") }
 
-    expect files() == "A34 xy"  // Line 1 is in neither file.
+    expect files() == "1234 xyB"
     expect replies.lines()[if is_crash { 2 } else { 1 }]
       == if is_crash {
         "unfinished and undone, apart from any conflict: \"{move_across}\""
@@ -141,7 +141,7 @@ test "she isn't told that a move was undone when a conflict left half of it" {
   })
 }
 
-test "whatever fails, a line moved out of a file with a conflict is in the copy before it's taken back" {
+test "whatever fails, a line moved out of a file with a conflict stays, and is in the copy too" {
   set_time_limit(120s)
   with_folder(() => {
     listener = start_listening()
@@ -152,10 +152,10 @@ test "whatever fails, a line moved out of a file with a conflict is in the copy 
 
     _ = simulate(() => run_command("recover w"))
     power_loss()
-    expect files() == "A34 xy1" or read_file("w/.dictate/rescued/1/a") == file_of("1234")
+    expect files() == "A34 xy1"
 
     copy_path = run_command("recover w").stdout.cut_text("put aside: ").1?.lines().first()
-    expect files() == "A34 xy"
+    expect files() == "A34 xy1"
     expect copy_path is some(path) and read_file("w/{path}") == file_of("1234")
   })
 }
@@ -191,8 +191,8 @@ test "a file that they removed isn't brought back" {
     listener = start_listening()
     _ = say(listener, "partial {move_across}")
     remove_file("w/a")
-    expect say(listener, "cancel").starts_with("conflict: a is left")
-    expect files() == "missing xy" and read_file("w/.dictate/rescued/1/a") == file_of("1234")
+    expect say(listener, "cancel").starts_with("conflict: a may still hold")
+    expect files() == "missing xy1" and read_file("w/.dictate/rescued/1/a") == file_of("1234")
   })
 }
 

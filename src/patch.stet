@@ -21,6 +21,12 @@ pub fn Hunk.end(self) -> Int { @at + @removed.size }
 
 pub fn Hunk.growth(self) -> Int { @added.size - @removed.size }
 
+// Whether it does nothing but take moved lines from their new place.
+pub fn Hunk.is_only_moved_lines(self) -> Bool {
+  Blame { cut, moved, inserted } = @blame
+  not moved.is_empty() and inserted.is_empty() and moved.has_all(cut)
+}
+
 // Returns none if the hunks overlap, or would remove something other than what they say.
 pub fn apply(contents: [u8], hunks: [Hunk]) -> List<u8>? {
   claim if result is some(changed) { fit(contents, hunks) and changed == patched(contents, hunks) }

@@ -36,9 +36,9 @@ pub type Session {
   draft: Draft = Draft.new(),
   sources: Map<FileName, Source> = Map(),
   announced: List<Command> = [],  // the edits that she has been told are in the files
-  // Files that kept some of this utterance's edits in a conflict. More would be made on top of
-  // them.
-  abandoned: Set<FileName> = Set(),
+  // Files that kept some of this utterance's edits in a conflict, each with the reason to give
+  // for refusing it. More edits would be made on top of those.
+  abandoned: Map<FileName, Text> = Map(),
   notices: List<Text> = [],
 }
   // The draft starts from just the lines of the bytes that were loaded.
@@ -167,10 +167,7 @@ fn Session.load(edit self, file: FileName, deadline: MonotonicTime) {
     (succeeds and other == file) or @sources.get(other) == (old @sources).get(other)
   }
 
-  if @abandoned.has(file) {
-    fail Unavailable { why: "someone else changed the same part of {file}" }
-  }
-
+  if @abandoned.get(file) is some(why) { fail Unavailable { why } }
   contents = @workspace.original(file, deadline)
   if @workspace.reason_to_leave_alone(file, contents) is some(why) { fail Unavailable { why } }
   if @sources.get(file) is some(known) and known.contents == contents { return }
@@ -212,24 +209,25 @@ fn Session.note_their_changes(edit self) {
     @notices.push("merged: someone else changed {file}, and what they saved is in {saved_at}")
   }
 
+  for file in @workspace.take_stranded_in() {
+    _ = @abandoned.get_or_insert(file, "a conflict left moved lines in {file}")
+  }
+
   for Conflict { file, original_at } in @workspace.take_conflicts() {
-    @abandoned.add(file)
-    @announced.retain(command => command.files().any(each => not @abandoned.has(each)))
+    @abandoned[file] = "someone else changed the same part of {file}"
     @notices.push(
-      "conflict: {file} is left as someone else changed it, and its earlier text is in {original_at}"
+      "conflict: {file} may still hold part of a guess, and its earlier text is in {original_at}"
     )
   }
 }
 
 // Reports how the edits now in the files differ from those last reported.
 fn Session.announce(edit self, take edits: List<Command>) {
+  leftovers = @workspace.take_leftovers()
   changes = diff.items(@announced, edits)
   for change in reverse changes {
     :removed(index) = change else continue
-
-    // Only a move between files can name an abandoned one, since the rest are no longer listed.
-    is_half = @announced[index].files().any(file => @abandoned.has(file))
-    outcome = if is_half { "conflict: only half undid" } else { "undid" }
+    outcome = leftovers.outcome(index, @announced[index]) else continue
     @notices.push("{outcome} {@announced[index].describe()}")
   }
 

@@ -1,7 +1,7 @@
 // A model of a file that she and then someone else edit. It follows every line, even one that's
 // gone, so it knows what an undo should give without comparing any text. Each byte is a line.
 
-type Fate =
+pub type Fate =
   | untouched
   | cut          // by her
   | pasted       // by her
@@ -10,7 +10,8 @@ type Fate =
   | overwritten  // She pasted it, and they removed it.
   | long_gone    // They removed it in an earlier save. It still parts two of her edits.
 
-data Line { letter: u8, fate: Fate }
+// A line of the original has an id, which it keeps when it's moved.
+pub data Line { letter: u8, fate: Fate, id: Int? = none }
 
 fn Line.is_there(self) -> Bool { @fate is :untouched | :pasted | :added }
 
@@ -24,8 +25,14 @@ fn letters_of(lines: [Line], is_wanted: fn(Line) -> Bool) -> Text {
 
 pub type Tracked { lines: List<Line> }
 
-pub fn Tracked.new(letters: Str) -> Tracked {
-  Tracked { lines: letters.bytes.map(letter => Line { letter, fate: :untouched }) }
+pub fn Tracked.new(letters: Str, first_id: Int = 0) -> Tracked {
+  lines = List.filled_by(letters.size, at => Line {
+    letter: letters[at],
+    fate: :untouched,
+    id: first_id + at,
+  })
+
+  Tracked { lines }
 }
 
 pub fn Tracked.letters(self) -> Text { letters_of(@lines, line => line.is_there()) }
@@ -50,19 +57,24 @@ fn Tracked.index_of(self, at: Int) -> Size {
   @lines.size
 }
 
-pub fn Tracked.cut(edit self, at: Int, count: Int) -> Text {
-  letters = copy @letters()[at..at + count]
+pub fn Tracked.cut(edit self, at: Int, count: Int) -> List<Line> {
+  var taken = List<Line>()
   for _ in 0..count {
     index = @index_of(at)
+    taken.push(@lines[index])
     if @lines[index].fate is :pasted { @lines.remove(index) } else { @lines[index].fate = :cut }
   }
 
-  letters
+  taken
 }
 
-pub fn Tracked.paste(edit self, at: Int, letters: Str) {
+pub fn Tracked.paste(edit self, at: Int, lines: [Line]) {
   index = @index_of(at)
-  @lines.replace_range(index, index, letters.bytes.map(letter => Line { letter, fate: :pasted }))
+  @lines.replace_range(index, index, lines.map(line => Line { ..line, fate: :pasted }))
+}
+
+pub fn Tracked.insert(edit self, at: Int, letter: u8) {
+  @paste(at, [Line { letter, fate: :pasted }])
 }
 
 // Ends her edits. One that put back just what was there doesn't count.
@@ -141,4 +153,40 @@ pub fn Tracked.has_collision(self) -> Bool {
   }
 
   false
+}
+
+// Her edits that adjoin, with any lines that they wrote among them.
+pub data Patch { start: Size, lines: List<Line> }
+
+pub fn Tracked.patches(self) -> List<Patch> {
+  var patches = List<Patch>()
+  for index, line in @lines {
+    if line.fate is not :cut | :pasted | :overwritten { continue }
+    var start = index
+    if patches.last() is some(last)
+        and @lines[last.start + last.lines.size..index].all(between => between.fate is :added) {
+      start = last.start
+      patches.pop()
+    }
+
+    patches.push(Patch { start, lines: @lines[start..index + 1] })
+  }
+
+  patches
+}
+
+pub fn Patch.ids(self, fate: Fate) -> List<Int?> {
+  @lines.filter(line => line.fate == fate).map(line => line.id)
+}
+
+// What the file holds once all of her edits are undone but these.
+pub fn Tracked.leaving(self, left: [Patch]) -> Text {
+  var lines = copy @lines
+  for patch in left {
+    for edit line in lines[patch.start..patch.start + patch.lines.size] {
+      line.fate = if line.is_there() { :added } else { :removed }
+    }
+  }
+
+  Tracked { lines }.without_hers()
 }

@@ -7,7 +7,8 @@ import io
 import ./commands { FileName, state_folder }
 import ./files
 import ./journal { Entry, Journal, Progress, Staged }
-import ./merge
+import ./leftovers { Leftovers }
+import ./merge { Separated }
 import ./patch { Hunk }
 import ./permissions
 import ./rescue
@@ -18,7 +19,7 @@ const ignore_list = "{state_folder}/.gitignore"
 // What a file holds without the utterance, what it should hold with it, and the way back.
 pub data Wanted { original: List<u8>, contents: List<u8>, undo: List<Hunk> }
 
-// A file whose provisional edits were left in it, because someone else changed the same lines.
+// A file that may be left with provisional edits, because someone else's change touched them.
 pub data Conflict { file: FileName, original_at: Text }
 
 // Someone else's save of a file, which had provisional edits to take out.
@@ -31,6 +32,8 @@ data Findings {
   uncopied: List<Save> = [],
   merges: List<Merge> = [],
   conflicts: List<Conflict> = [],
+  leftovers: Leftovers = Leftovers {},
+  stranded_in: List<FileName> = [],  // files that keep moved lines which can't go back
 }
 
 pub type Workspace {
@@ -73,6 +76,12 @@ pub fn Workspace.take_merges(edit self) -> List<Merge> { @findings.merges.take()
 
 pub fn Workspace.take_conflicts(edit self) -> List<Conflict> { @findings.conflicts.take() }
 
+pub fn Workspace.take_stranded_in(edit self) -> List<FileName> { @findings.stranded_in.take() }
+
+pub fn Workspace.take_leftovers(edit self) -> Leftovers {
+  replace(edit @findings.leftovers, Leftovers {})
+}
+
 pub fn Workspace.rescued_copies(self) -> List<Text> { rescue.list(@folder) }
 
 // Takes in what others have done to the files. Call it before `original` and `show`.
@@ -98,8 +107,33 @@ pub fn Workspace.refresh(edit self, deadline: MonotonicTime) {
     @needs_saving = true
   }
 
+  @leave_stranded_lines()
   @copy_their_saves()
   @journal.entries.retain(entry => entry.shown != entry.original)
+}
+
+// Makes the moved lines that can't go back a part of the files that they're in.
+fn Workspace.leave_stranded_lines(edit self) {
+  if @findings.leftovers.missing_lines.is_empty() { return }
+  stranded = @findings.leftovers.add_stranded(@journal.entries)
+  for edit entry in @journal.entries {
+    var undo = List<Hunk>(), left = List<Hunk>()
+    for index, hunk in entry.undo {
+      if stranded.has((entry.file, index)) { left.push(hunk) } else { undo.push(hunk) }
+    }
+
+    if left.is_empty() { continue }
+    original = patch.apply(entry.shown, undo) else panic("an entry's hunks fit what it shows")
+
+    // An edit that adjoins those lines stays with them.
+    is_conflict = left.any(hunk => not hunk.is_only_moved_lines())
+    rebase(@folder, edit entry, Separated { original, undo, left }, is_conflict, edit @findings)
+    @findings.stranded_in.push(entry.file)
+    @findings.uncopied.retain(save => save.file != entry.file or save.contents != entry.original)
+    @needs_saving = true
+  }
+
+  @findings.leftovers.missing_lines.clear()
 }
 
 // Bytes don't say who wrote them, so a line that an undo takes for hers may be theirs.
@@ -402,17 +436,7 @@ fn settle_without_slot(
 // Updates an entry, now that someone else has left `found` in its file. In a conflict, just what
 // they left becomes the original, so no undo will touch it.
 fn take_in(folder: io.Folder, edit entry: Entry, found: [u8]?, edit findings: Findings) {
-  // Her earlier text is either merged with theirs, or put aside and reported.
-  claim if succeeds {
-    (last merge.in_sequence returned some(merged) and entry.original == merged)
-      or (entry.original == entry.shown
-        and any rescue.put_aside(_, file, contents) returned original_at {
-          file == entry.file
-            and contents == old entry.original
-            and findings.conflicts.last() == Conflict { file, original_at }
-        })
-  }
-
+  claim if succeeds { is_merged_or_put_aside(old entry, entry, findings) }
   claim if fails { identical(entry, old entry) }
 
   // If anything is to be undone in their save, it's in line to be copied.
@@ -420,24 +444,43 @@ fn take_in(folder: io.Folder, edit entry: Entry, found: [u8]?, edit findings: Fi
     findings.uncopied.last() is some(save) and save.file == entry.file and found == save.contents
   }
 
-  if found is some(theirs)
-      and merge.without_provisional(entry.base(), entry.shown, entry.undo, theirs) is some(later)
+  theirs = found else []
+  merged = if found is none {
+    none
+  } else {
+    merge.without_provisional(entry.base(), entry.shown, entry.undo, theirs)
+  }
+
+  later = merged else Separated { original: theirs, left: entry.undo }
+  rebase(folder, edit entry, later, is_conflict: merged is none, findings: edit findings)
+  entry.shown = copy theirs
+  if not entry.undo.is_empty() {
+    findings.uncopied.push(Save { file: entry.file, contents: theirs })
+  }
+}
+
+// Changes what an undo will make of an entry's file.
+fn rebase(
+  folder: io.Folder,
+  edit entry: Entry,
+  later: Separated,
+  is_conflict: Bool,
+  edit findings: Findings,
+) {
+  if not is_conflict
       and merge.in_sequence(entry.base(), entry.original, later.original) is some(original) {
     entry.outdated_original = if later.original == original { none } else { later.original }
     entry.original = original
-    entry.undo = later.undo
-    if not entry.undo.is_empty() {
-      findings.uncopied.push(Save { file: entry.file, contents: theirs })
-    }
   } else {
     original_at = rescue.put_aside(folder, entry.file, entry.original)
     findings.conflicts.push(Conflict { file: entry.file, original_at })
+    missing = patch.compare(entry.original, later.original).flat_map(hunk => hunk.removed)
+    findings.leftovers.add(later.left, missing)
     entry.outdated_original = none
-    entry.original = copy found else []
-    entry.undo = []
+    entry.original = later.original
   }
 
-  entry.shown = copy found else []
+  entry.undo = later.undo
 }
 
 // `saved` has to be the journal that's on the disk, since recovery reads the slots that it names.
@@ -460,6 +503,16 @@ pub spec fn are_showing(entries: [Entry], wanted: Map<FileName, Wanted>) -> Bool
 }
 
 pub spec fn Workspace.has_copied_their_saves(self) -> Bool { @findings.uncopied.is_empty() }
+
+// Whether her earlier text was either merged with theirs, or put aside and reported.
+spec fn is_merged_or_put_aside(before: Entry, after: Entry, findings: Findings) -> Bool {
+  (last merge.in_sequence returned some(merged) and after.original == merged)
+    or any rescue.put_aside(_, file, contents) returned original_at {
+      file == after.file
+        and contents == before.original
+        and findings.conflicts.last() == Conflict { file, original_at }
+    }
+}
 
 spec fn was_copied(save: Save) -> Bool {
   any rescue.keep_their_save(_, file, contents) returned _ {

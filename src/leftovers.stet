@@ -1,0 +1,79 @@
+// What conflicts have left of a guess. If a moved line can't go back to its old place then it stays
+// in its new one, and that may keep other lines from going back in turn.
+import ./commands { Command, FileName }
+import ./journal { Entry }
+import ./patch { Blame, EditId, Hunk }
+
+// Edits are given by their position in the guess.
+pub data Leftovers {
+  in_old_place: Set<Size> = Set(),  // edits that weren't undone where they cut lines
+  in_new_place: Set<Size> = Set(),  // edits that weren't undone where they put lines
+  missing: Set<Size> = Set(),       // those in `in_old_place` whose lines aren't back there anyway
+  missing_lines: Set<List<u8>> = Set(),
+}
+
+// Notes that some hunks won't be applied, and that their file will lack the lines in `missing`.
+pub fn Leftovers.add(edit self, left: [Hunk], missing: [u8]) {
+  @missing_lines.extend(lines_of(missing))
+  for hunk in left {
+    cuts = positions(hunk.blame.cut)
+    @in_old_place.extend(cuts)
+    if @has_missing_line(hunk.added) { @missing.extend(cuts) }
+    @in_new_place.extend(positions(hunk.blame.moved) + positions(hunk.blame.inserted))
+  }
+}
+
+// Adds the hunks that would remove a moved line which isn't going back. Returns each one's file,
+// and its index in that file's undo.
+pub fn Leftovers.add_stranded(edit self, entries: [Entry]) -> Set<(FileName, Size)> {
+  var going_back = Set<EditId>(), stranded = Set<(FileName, Size)>()
+  for entry in entries {
+    if entry.outdated_original is not none { continue }  // Its hunks don't lead to its original.
+    for hunk in entry.undo { going_back.add_all(hunk.blame.cut) }
+  }
+
+  loop {
+    count = stranded.size
+    for entry in entries {
+      for index, hunk in entry.undo {
+        if stranded.has((entry.file, index)) or not @strands(hunk, going_back) { continue }
+        stranded.add((entry.file, index))
+        @add([hunk], hunk.added)
+      }
+    }
+
+    if stranded.size == count { return stranded }
+  }
+}
+
+// The journal may not know a move's old place: an older one has no blame, and a crash can leave
+// two files with different guesses. Then any equal line that's missing is taken for the moved one.
+fn Leftovers.strands(self, hunk: Hunk, going_back: Set<EditId>) -> Bool {
+  is_in_doubt = hunk.blame == Blame {}
+    or hunk.blame.moved.any(id => @missing.has(id.position) or not going_back.has(id))
+  is_in_doubt and @has_missing_line(hunk.removed)
+}
+
+fn Leftovers.has_missing_line(self, lines: [u8]) -> Bool {
+  lines_of(lines).any(line => @missing_lines.has(line))
+}
+
+// A line that's moved may gain or lose its ending, and a byte-order mark.
+fn lines_of(bytes: [u8]) -> List<List<u8>> {
+  if bytes.is_empty() { return [] }
+  (bytes.strip_suffix("\n") else bytes).split('\n')
+    .map(line => { line.trim_chars("\r").replace("\u{feff}", "") })
+}
+
+fn positions(edits: Set<EditId>) -> List<Size> { edits.map(id => id.position) }
+
+// Says what became of an edit that's no longer wanted, unless its file's conflict covers that.
+pub fn Leftovers.outcome(self, position: Size, command: Command) -> Text? {
+  (is_cut, is_pasted) = (@in_old_place.has(position), @in_new_place.has(position))
+  if command is not :move(_, _) {
+    return if is_cut or is_pasted { none } else { "undid" }
+  }
+
+  if @missing.has(position) or (is_cut and is_pasted) { return "conflict: did not undo" }
+  if is_pasted { "conflict: only half undid" } else { "undid" }
+}
