@@ -139,6 +139,23 @@ test "a save of the guess at any moment of an undo is copied, and reported once"
   })
 }
 
+fn rewrite(path: Str, line: Str) {
+  write_file(path, (read_file(path) else "").replace(line, "T"))
+}
+
+test "a moved line isn't lost if they touch its old place in the middle of the undo" {
+  set_time_limit(120s)
+  operation = each(1..=operations)
+  with_folder(() => {
+    listener = start_listening()
+    _ = say(listener, "partial open a then move line 1 to the end of sub/b")
+    was_interrupted = interrupt(operation, () => say(listener, "cancel"), () => rewrite("w/a", "2"))
+    if operation == operations { expect not was_interrupted }
+    if not was_interrupted { return }
+    expect files() == if listener.stdout().contains("did not undo") { "T34 xy1" } else { "1T34 xy" }
+  })
+}
+
 test "a file that they make private during an undo stays private" {
   set_time_limit(120s)
   operation = each(1..=operations)
