@@ -4,7 +4,7 @@ import file_details
 import io
 import sim
 import tasks
-import server/scenarios { main_host, read_file, run_command, wait, write_file }
+import server/scenarios { main_host, power_loss, read_file, run_command, wait, write_file }
 import ./helpers { file_of, files, permissions_of, say, start_listening, with_folder }
 
 with scenarios
@@ -153,6 +153,44 @@ test "a moved line isn't lost if they touch its old place in the middle of the u
     if operation == operations { expect not was_interrupted }
     if not was_interrupted { return }
     expect files() == if listener.stdout().contains("did not undo") { "T34 xy1" } else { "1T34 xy" }
+  })
+}
+
+const moves_between_files: List<Text> = [
+  "open sub/b then open a then move line 1 to the end of sub/b",
+  "open a then move line 1 to the top of sub/b then open sub/b then move line 3 to the end of a",
+  "open a then move line 1 to the end of sub/b then open sub/b then move line 2 to the top of a",
+]
+
+test "whichever way lines were moved, no save or crash during an undo loses one" {
+  set_time_limit(120s)
+  (moves, ending) =
+    (each(moves_between_files), each("cancel", "partial open a then insert after line 3 n"))
+  (path, line) = each(("w/a", "2"), ("w/sub/b", "x"))
+  (operation, is_crash) = (each(1..=operations * 2), each(false, true))
+  with_folder(() => {
+    listener = start_listening()
+    _ = say(listener, "partial {moves}")
+    was_interrupted = interrupt(
+      operation,
+      () => {
+        listener.type_text("{ending}\n")
+        wait(10s)
+      },
+      () => {
+        if is_crash { power_loss() }
+        rewrite(path, line)
+      },
+    )
+
+    if operation == operations * 2 { expect not was_interrupted }
+    if not was_interrupted { return }
+    listener.signal(:kill)
+    _ = listener.wait_for_exit(1m)
+    recap = run_command("recover w").stdout
+    expected = "1234 xy".replace(line, "T")
+    expect expected.bytes.filter(letter => not files().has(letter)).utf8_lossy() == ""
+    if not recap.contains("put aside") { expect files() == expected }
   })
 }
 
