@@ -54,6 +54,8 @@ The first two questions above, and a save that's misread, are the known exceptio
   the change that's found may not be the smallest.
 - A save is copied to .dictate/merged by the first message that finds it, even if the final transcript
   then keeps those edits. If a file has become a folder, or the reverse, the copies in the way go.
+- If two or more files give up moved lines at once, those lines are first put in both places, for a
+  moment. That's the one case where a file doesn't go straight to its new version.
 - A file that keeps moved lines because they can't go back also keeps any edit that adjoins them. Only
   then does it get a `conflict:` line and a rescued copy of its own.
 - After a conflict, the rest of that utterance can't use the file, or one that kept moved lines. Each

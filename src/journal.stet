@@ -25,6 +25,10 @@ pub data Entry {
 // The version that `shown` was made from.
 pub fn Entry.base(self) -> [u8] { @outdated_original else @original }
 
+pub fn Entry.shown_with(self, hunks: [Hunk]) -> List<u8> {
+  patch.apply(@shown, hunks) else panic("the hunks are at places that `undo` names")
+}
+
 // A file's next version, which was written to a numbered slot to be swapped with the file. While
 // the slot has these contents the swap hasn't happened. Afterward it has what the file had.
 pub data Staged {

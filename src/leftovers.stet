@@ -23,26 +23,30 @@ pub fn Leftovers.add(edit self, left: [Hunk], missing: [u8]) {
   }
 }
 
-// Adds the hunks that would remove a moved line which isn't going back. Returns each one's file,
-// and its index in that file's undo.
-pub fn Leftovers.add_stranded(edit self, entries: [Entry]) -> Set<(FileName, Size)> {
-  var going_back = Set<EditId>(), stranded = Set<(FileName, Size)>()
+// Adds the hunks that would remove a moved line which isn't going back. Returns their indexes in
+// each file's undo.
+pub fn Leftovers.add_stranded(edit self, entries: [Entry]) -> Map<FileName, Set<Size>> {
+  var going_back = Set<EditId>(), stranded = Map<FileName, Set<Size>>()
   for entry in entries {
     if entry.outdated_original is not none { continue }  // Its hunks don't lead to its original.
     for hunk in entry.undo { going_back.add_all(hunk.blame.cut) }
   }
 
   loop {
-    count = stranded.size
+    var has_spread = false
     for entry in entries {
       for index, hunk in entry.undo {
-        if stranded.has((entry.file, index)) or not @strands(hunk, going_back) { continue }
-        stranded.add((entry.file, index))
+        if stranded.get(entry.file)?.has(index) == true or not @strands(hunk, going_back) {
+          continue
+        }
+
+        stranded.get_or_insert(entry.file, Set()).add(index)
         @add([hunk], hunk.added)
+        has_spread = true
       }
     }
 
-    if stranded.size == count { return stranded }
+    if not has_spread { return stranded }
   }
 }
 

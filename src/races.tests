@@ -167,7 +167,7 @@ test "whichever way lines were moved, no save or crash during an undo loses one"
   (moves, ending) =
     (each(moves_between_files), each("cancel", "partial open a then insert after line 3 n"))
   (path, line) = each(("w/a", "2"), ("w/sub/b", "x"))
-  (operation, is_crash) = (each(1..=operations * 2), each(false, true))
+  (operation, is_crash) = (each(1..=operations * 3 / 2), each(false, true))
   with_folder(() => {
     listener = start_listening()
     _ = say(listener, "partial {moves}")
@@ -183,7 +183,7 @@ test "whichever way lines were moved, no save or crash during an undo loses one"
       },
     )
 
-    if operation == operations * 2 { expect not was_interrupted }
+    if operation == operations * 3 / 2 { expect not was_interrupted }
     if not was_interrupted { return }
     listener.signal(:kill)
     _ = listener.wait_for_exit(1m)

@@ -6,6 +6,7 @@
 import io
 import ./commands { FileName, state_folder }
 import ./files
+import ./handover
 import ./journal { Entry, Journal, Progress, Staged }
 import ./leftovers { Leftovers }
 import ./merge { Separated }
@@ -117,23 +118,45 @@ fn Workspace.leave_stranded_lines(edit self) {
   if @findings.leftovers.missing_lines.is_empty() { return }
   stranded = @findings.leftovers.add_stranded(@journal.entries)
   for edit entry in @journal.entries {
-    var undo = List<Hunk>(), left = List<Hunk>()
-    for index, hunk in entry.undo {
-      if stranded.has((entry.file, index)) { left.push(hunk) } else { undo.push(hunk) }
-    }
-
-    if left.is_empty() { continue }
-    original = patch.apply(entry.shown, undo) else panic("an entry's hunks fit what it shows")
+    indexes = stranded.get(entry.file) else continue
 
     // An edit that adjoins those lines stays with them.
-    is_conflict = left.any(hunk => not hunk.is_only_moved_lines())
-    rebase(@folder, edit entry, Separated { original, undo, left }, is_conflict, edit @findings)
+    if indexes.any(index => not entry.undo[index].is_only_moved_lines())
+        and not @findings.conflicts.any(conflict => conflict.file == entry.file) {
+      put_aside(@folder, entry, edit @findings)
+    }
+
+    leave(edit entry, indexes)
     @findings.stranded_in.push(entry.file)
     @findings.uncopied.retain(save => save.file != entry.file or save.contents != entry.original)
     @needs_saving = true
   }
 
   @findings.leftovers.missing_lines.clear()
+}
+
+// Keeps some of an entry's hunks from being undone.
+fn leave(edit entry: Entry, indexes: Set<Size>) {
+  base = entry.outdated_original else {
+    entry.undo = without(entry.undo, indexes)
+    entry.original = entry.shown_with(entry.undo)
+    return
+  }
+
+  // The original has a change that a swap displaced, which outranks an edit that it never saw.
+  for index in indexes {
+    edited = entry.shown_with(without(entry.undo, Set.of([index])))
+    entry.original = merge.in_sequence(base, entry.original, edited) else continue
+  }
+}
+
+fn without(hunks: [Hunk], indexes: Set<Size>) -> List<Hunk> {
+  var rest = List<Hunk>()
+  for index, hunk in hunks {
+    if not indexes.has(index) { rest.push(hunk) }
+  }
+
+  rest
 }
 
 // Bytes don't say who wrote them, so a line that an undo takes for hers may be theirs.
@@ -182,6 +205,28 @@ pub fn Workspace.show(
   claim if succeeds and result is none { are_showing(@journal.entries, wanted) }
   claim @journal.progress == old @journal.progress
 
+  givers = handover.givers(@journal.entries, wanted)
+  if givers.size > 1 {
+    step = handover.in_both_places(@journal.entries, givers)
+    if @write(step, none, deadline) is some(contested) { return contested }
+  }
+
+  @journal.entries.sort_by(entry => givers.has(entry.file))
+  @write(wanted, guess, deadline)
+}
+
+// Changes the files in the order of their entries, each durably, up to one that's contested.
+fn Workspace.write(
+  edit self,
+  wanted: Map<FileName, Wanted>,
+  guess: Str?,
+  deadline: MonotonicTime,
+) -> FileName? {
+  proved require are_settled(@journal.entries), @has_copied_their_saves()
+  claim if succeeds and result is none { are_showing(@journal.entries, wanted) }
+  claim if succeeds and result is none { @has_copied_their_saves() }
+  claim @journal.progress == old @journal.progress
+
   // No edit reaches a file before the journal that can undo it is durable.
   claim before swap_in(_, entry, _) {
     any journal.Journal.save(saved, _) returned _ { saved.entries.has(entry) }
@@ -208,19 +253,15 @@ pub fn Workspace.show(
 
   remove_unused_slots(@folder, @journal)
 
-  for entry in @journal.entries { swap_in(@folder, entry, deadline) }
-  var contested: FileName? = none
   for index, edit entry in @journal.entries {
-    invariant if contested is none {
-      every each in @journal.entries { is_ready(each, wanted) }
-    }
-
+    invariant every each in @journal.entries { is_ready(each, wanted) }
     invariant every done in 0..index { @journal.entries[done].staged is none }
 
-    if not settle(@folder, edit entry, edit @findings, deadline) { contested = entry.file }
+    swap_in(@folder, entry, deadline)
+    if not settle(@folder, edit entry, edit @findings, deadline) { return entry.file }
   }
 
-  contested
+  none
 }
 
 // A new guess may give a file the same contents by editing other lines.
@@ -445,42 +486,31 @@ fn take_in(folder: io.Folder, edit entry: Entry, found: [u8]?, edit findings: Fi
   }
 
   theirs = found else []
-  merged = if found is none {
-    none
+  if found is not none
+      and merge.without_provisional(entry.base(), entry.shown, entry.undo, theirs) is some(later)
+      and merge.in_sequence(entry.base(), entry.original, later.original) is some(original) {
+    entry.outdated_original = if later.original == original { none } else { later.original }
+    entry.original = original
+    entry.undo = later.undo
   } else {
-    merge.without_provisional(entry.base(), entry.shown, entry.undo, theirs)
+    put_aside(folder, entry, edit findings)
+    rest = Separated { original: theirs, left: entry.undo }
+    missing = patch.compare(entry.original, rest.original).flat_map(hunk => hunk.removed)
+    findings.leftovers.add(rest.left, missing)
+    entry.outdated_original = none
+    entry.original = rest.original
+    entry.undo = rest.undo
   }
 
-  later = merged else Separated { original: theirs, left: entry.undo }
-  rebase(folder, edit entry, later, is_conflict: merged is none, findings: edit findings)
   entry.shown = copy theirs
   if not entry.undo.is_empty() {
     findings.uncopied.push(Save { file: entry.file, contents: theirs })
   }
 }
 
-// Changes what an undo will make of an entry's file.
-fn rebase(
-  folder: io.Folder,
-  edit entry: Entry,
-  later: Separated,
-  is_conflict: Bool,
-  edit findings: Findings,
-) {
-  if not is_conflict
-      and merge.in_sequence(entry.base(), entry.original, later.original) is some(original) {
-    entry.outdated_original = if later.original == original { none } else { later.original }
-    entry.original = original
-  } else {
-    original_at = rescue.put_aside(folder, entry.file, entry.original)
-    findings.conflicts.push(Conflict { file: entry.file, original_at })
-    missing = patch.compare(entry.original, later.original).flat_map(hunk => hunk.removed)
-    findings.leftovers.add(later.left, missing)
-    entry.outdated_original = none
-    entry.original = later.original
-  }
-
-  entry.undo = later.undo
+fn put_aside(folder: io.Folder, entry: Entry, edit findings: Findings) {
+  original_at = rescue.put_aside(folder, entry.file, entry.original)
+  findings.conflicts.push(Conflict { file: entry.file, original_at })
 }
 
 // `saved` has to be the journal that's on the disk, since recovery reads the slots that it names.
