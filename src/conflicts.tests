@@ -159,3 +159,24 @@ test "the rest of the utterance can't use a file that was left with moved lines"
     expect files() == "T34 1xy"
   })
 }
+
+test "a conflict doesn't keep an edit that they never touched" {
+  is_crash = each(false, true)
+  with_folder(() => {
+    write_file("w/a", file_of("123456789"))
+    listener = start_listening()
+    _ = say(listener, "partial open a then delete line 2 then insert at the end x")
+    write_file("w/a", file_of("13456789X"))
+    if is_crash { power_loss() }
+    replies = if is_crash { run_command("recover w").stdout } else { say(listener, "cancel") }
+
+    expect files() == "123456789X xy"
+    expect read_file("w/.dictate/rescued/1/a") == file_of("123456789")
+    expect read_file("w/.dictate/merged/a") == file_of("13456789X")
+    expect replies.starts_with("""
+      merged: someone else changed a, and what they saved is in .dictate/merged/a
+      conflict: a may still hold part of a guess, and its earlier text is in .dictate/rescued/1/a
+      {if is_crash { "last kept" } else { "undid delete line 2 of a\ncanceled" }}
+      """)
+  })
+}
