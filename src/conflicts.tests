@@ -180,3 +180,25 @@ test "a conflict doesn't keep an edit that they never touched" {
       """)
   })
 }
+
+test "whatever else she did is undone, if they touch just a line that she added apart from it" (
+  orders: Orders,
+  changed: File,
+  is_crash: Bool,
+) {
+  with_folder(() => {
+    for file in File.all {
+      write_file("w/{file.path}", file_of("{file.lines}ABCDEFGHIJKLMNOP"))
+    }
+
+    expected = File.all.map(file => "{file.letters()}{if file == changed { "T" } else { "" }}")
+    listener = start_listening()
+    others = orders.map(spoken).join(" then ")
+    _ = say(listener, "partial open {changed.path} then insert at the end Z then {others}")
+    write_file("w/{changed.path}", file_of(changed.letters().replace("Z", "T")))
+
+    if is_crash { power_loss() }
+    _ = if is_crash { run_command("recover w").stdout } else { say(listener, "cancel") }
+    expect all_letters() == expected.join(" ")
+  })
+}

@@ -188,8 +188,29 @@ fn Model.follow(edit self, order: Order) -> Bool {
   true
 }
 
+// How many lines have to be removed or added to turn the file into another version.
+fn ModelFile.distance_to(self, version: [Text]) -> Int {
+  var row = List.filled_by(version.size + 1, count => Int(count))
+  for line in @format.lines(@lines.letters()) {
+    var next: List<Int> = [row[0] + 1]
+    for at, other in version {
+      next.push(if line == other { row[at] } else { min(row[at + 1], next[at]) + 1 })
+    }
+
+    row = next
+  }
+
+  row[version.size]
+}
+
+fn ModelFile.from_original(self) -> Int { @distance_to(@format.lines(@lines.original())) }
+
+fn ModelFile.from_shown(self) -> Int { @distance_to(@format.lines(@lines.shown())) }
+
+// A save that's more like the original is read as a change to that, so nothing is undone in it.
 fn ModelFile.touched(self) -> List<Patch> {
-  if @lines.has_collision() { @lines.patches() } else { [] }
+  if not @lines.has_collision() { return [] }
+  @lines.patches().filter(patch => @lines.is_touched(patch) or @from_original() < @from_shown())
 }
 
 // Returns the edits that stay in each file: those that they touched, and those that hold a line

@@ -41,6 +41,10 @@ pub fn Tracked.original(self) -> Text {
   letters_of(@lines, line => line.fate is :untouched | :cut | :removed)
 }
 
+pub fn Tracked.shown(self) -> Text {
+  letters_of(@lines, line => line.fate is :untouched | :pasted | :removed | :overwritten)
+}
+
 // What the file would hold if only they had edited it.
 pub fn Tracked.without_hers(self) -> Text {
   letters_of(@lines, line => line.fate is :untouched | :cut | :added)
@@ -173,6 +177,12 @@ pub fn Tracked.patches(self) -> List<Patch> {
   }
 
   patches
+}
+
+pub fn Tracked.is_touched(self, patch: Patch) -> Bool {
+  neighbors = [patch.start - 1, patch.start + patch.lines.size]
+  patch.lines.any(line => line.is_theirs())
+    or (not patch.ids(:cut).is_empty() and neighbors.any(at => @lines.get(at)?.is_theirs() == true))
 }
 
 pub fn Patch.ids(self, fate: Fate) -> List<Int?> {
