@@ -1,12 +1,10 @@
 # Notes
 
 ## Open questions
-- **What if someone else changes the very lines that a provisional edit touched?** The spec asks both
-  that an utterance is undone whole and that nobody's changes are rolled over, and here only one can
-  hold. Their change wins: that file stays as they left it, the utterance's other files are undone,
-  the text from before the utterance is put aside, and she is told where it is. So the guess's other
-  edits in that file stay too. Should those be undone where they can be? The same goes for a file that
-  they rename: the guess stays in it, under its new name.
+- **Should anything be undone in a save that's more like the earlier text than the guess?** The guess
+  deletes line 2 and adds two lines, and they rewrite both. An editor that never saw the guess, and
+  deleted line 2 itself, would save the same bytes. It's read that way, so it's a conflict, the file
+  stays whole, and line 2 stays deleted. The other reading would risk rule 4.
 - **Should a save of an earlier guess be a conflict?** An editor loads the guess "delete line 2", the
   guess becomes "delete line 5", and the editor saves. That deletion now counts as theirs, so the
   final transcript takes out line 6 as well as line 2, with no warning and no copy, against rule 1.
@@ -16,7 +14,8 @@
   leaves the disk: a file goes straight to its new version, and isn't touched if that's the same.
 
 ## Rules that must always hold
-The first two questions above, and a save that's misread, are the known exceptions.
+The known exceptions are the edits that a conflict leaves, since rule 4 outranks rules 1 and 2, and
+the limits in README.md.
 1. My files end exactly as if only my final transcripts had been heard.
 2. An utterance is kept in all of its files or in none, even if the power fails.
 3. Once I'm told that an utterance was kept, no crash takes it back.

@@ -137,6 +137,45 @@ test "moved lines leave their new place only if they're back in their old one" {
   with_folder(() => { expect canceled("12345 xy", guess, saved) == expected })
 }
 
+test "each move is undone as far as their change allows, within a file or between two" {
+  (originals, guess, saved, expected) = each(
+    (
+      "12345 xy",
+      "move line 2 to the end",
+      "T3452 xy",
+      "T3452 xy, rescued/1/a; conflict: did not undo move",
+    ),
+    (
+      "12345 xy",
+      "move line 2 to the end",
+      "1345T xy",
+      "12345T xy, merged/a, rescued/1/a; conflict: only half undid move",
+    ),
+    // Of two equal lines, the one whose old place is clear goes back.
+    (
+      "1e234e5 xy",
+      "move line 6 to the end of sub/b then move line 2 to the top of sub/b",
+      "T2345 exye",
+      "T234e5 exy, merged/a, rescued/1/a; conflict: did not undo move, undid move",
+    ),
+    // Line 2 stays where y was, so y can't go back either.
+    (
+      "12345 xy",
+      "move line 2 to the end of sub/b then open sub/b then move line 2 to the end of a",
+      "T345y x2",
+      "T345y x2, rescued/1/a, rescued/2/sub/b; conflict: did not undo move, conflict: did not undo move",
+    ),
+    // A new line that only equals a missing one doesn't stay.
+    (
+      "12345 xy",
+      "delete line 2 then insert at the end 2",
+      "T3452 xy",
+      "T345 xy, merged/a, rescued/1/a; undid insert",
+    ),
+  )
+  with_folder(() => { expect canceled(originals, guess, saved) == expected })
+}
+
 test "a moved line stays though it has another ending or a byte-order mark in its new file" {
   (target, shown) = each(("x\r\n", "1\r\nx\r\n"), ("\u{feff}x", "\u{feff}1\nx"))
   with_folder(() => {

@@ -30,11 +30,44 @@ pub fn without_provisional(original: [u8], shown: [u8], undo: [Hunk], found: [u8
     return if is_in_doubt { none } else { separated }
   }
 
-  // An editor that loaded the file before the utterance saves a version that never had the edits.
-  // That's what this is, if each of them could still be made in it, and none is anywhere else.
-  if any_collide(patch.inverted(undo), patch.changes(original, found)) { return none }
-  if has_new_line_of_ours(found, original, undo) { return none }
-  Separated { original: found }
+  if never_had_edits(found, original, undo) { Separated { original: found } } else { none }
+}
+
+// For a conflict, takes out just the provisional edits that their change doesn't touch.
+pub fn without_untouched(original: [u8], shown: [u8], undo: [Hunk], found: [u8]) -> Separated {
+  // Nothing is taken out of what they saved but some of our edits.
+  claim patch.fit(found, result.undo) and result.original == patch.patched(found, result.undo)
+  claim every hunk in result.undo {
+    any ours in undo { is_same_edit(hunk, ours) }
+  }
+
+  whole = Separated { original: found, left: undo }
+  (from_shown, from_original) = (distance(shown, found), distance(original, found))
+  if from_original < from_shown { return whole }
+  if from_original == from_shown and never_had_edits(found, original, undo) { return whole }
+
+  theirs = patch.changes(shown, found)
+  clear = undo.filter(mine => not theirs.any(other => collide(mine, other)))
+  starts = Set.of(separable_starts(found, clear, theirs))
+  untouched = undo.filter(hunk => starts.has(hunk.at))
+  separated = undone_around(found, untouched, theirs) else return whole
+  Separated { ..separated, left: undo.filter(hunk => not starts.has(hunk.at)) }
+}
+
+// Leaves out each hunk whose place is in doubt, or that would run two lines together. Every try
+// copies the file, so it tries them by halves.
+fn separable_starts(found: [u8], ours: [Hunk], theirs: [SlidingHunk]) -> List<Size> {
+  if undone_around(found, ours, theirs) is not none { return ours.map(hunk => hunk.at) }
+  if ours.size <= 1 { return [] }
+  half = ours.size / 2
+  separable_starts(found, ours[..half], theirs) + separable_starts(found, ours[half..], theirs)
+}
+
+// An editor that loaded the file before the utterance saves a version that never had the edits.
+// That's what this is, if each of them could still be made in it, and none is anywhere else.
+fn never_had_edits(found: [u8], original: [u8], undo: [Hunk]) -> Bool {
+  not any_collide(patch.inverted(undo), patch.changes(original, found))
+    and not has_new_line_of_ours(found, original, undo)
 }
 
 // Blank lines don't count, since anyone might add one.
@@ -116,7 +149,9 @@ fn is_mid_line(contents: [u8], at: Int) -> Bool {
 }
 
 spec fn are_same_edits(ones: [Hunk], others: [Hunk]) -> Bool {
-  ones.size == others.size and every index, hunk in ones {
-    hunk.removed == others[index].removed and hunk.added == others[index].added
-  }
+  ones.size == others.size and every index, hunk in ones { is_same_edit(hunk, others[index]) }
+}
+
+spec fn is_same_edit(one: Hunk, other: Hunk) -> Bool {
+  one.removed == other.removed and one.added == other.added
 }

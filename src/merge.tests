@@ -199,6 +199,30 @@ test "a guess is undone exactly, through several of their saves, until one colli
   }
 }
 
+test "in a conflict, just the edits that their change doesn't touch are undone" (
+  ours: Edits,
+  theirs: Changes,
+) {
+  guess = guessed(distinct_lines, ours, "abc")
+  file = with_changes(guess, theirs, 'A')
+  (original, shown) = (file_of(distinct_lines), file_of(guess.letters()))
+  found = file_of(file.letters())
+  rest = without_untouched(original, shown, as_journaled(guess).undo, found)
+  is_stale = distance(original, found) < distance(shown, found)
+  left = file.patches().filter(each => is_stale or file.is_touched(each))
+  expect rest.letters() == file.leaving(left) and rest.left.size == left.size
+}
+
+fn salvaged(original: Str, shown: Str, found: Str) -> Text {
+  without_untouched(original, shown, compare(shown, original), found).original.utf8_lossy()
+}
+
+test "an edit that's in doubt, or would run two lines together, doesn't hold up the others" {
+  expect salvaged(file_of("1234"), file_of("x124"), file_of("xAx124")) == file_of("xAx1234")
+  expect salvaged("1\n2\n3\n", "n\n1\n2\n3\nx\n", "n\n1\n2\n3\nA") == "1\n2\n3\nA"
+  expect salvaged("1\n2", "0\n1\n2\n", "0\n1\n2\nA\n") == "1\n2\nA\n"
+}
+
 test "lines that they move stay where they put them" (ours: Edits, at: u8, count: Count, to: u8) {
   expect_move_stays(ours, at, count, to)
 }

@@ -142,6 +142,8 @@ data Model {
   open: File = :a,
   guess: List<Order> = [],
   done: List<Order> = [],
+  handled: List<List<Int>> = [],  // the lines that each edit in `done` cut or pasted
+  undone_count: Size = 0,         // how many edits were wholly undone in the last conflict
   their_next_letter: u8 = 'A',
   in_conflict: List<File> = [],
   rescued: List<Text> = [],         // each copy's name and contents
@@ -163,17 +165,21 @@ fn Model.follow(edit self, order: Order) -> Bool {
   here = Int(@current_file())
   if order is not :open(_) and @in_conflict.has(@current_file()) { return false }
   if order is :open(named) | :move(_, _, _, named) and @in_conflict.has(named) { return false }
-  size = @files[here].size()
+  (size, new_id) = (@files[here].size(), -2 - @done.size)
   match order {
     :open(_) => {}
     :insert(line, letter) => {
       if line > size { return false }
-      @files[here].lines.insert(line - 1, letter.text[0])
+      @files[here].lines.insert(line - 1, letter.text[0], new_id)
+      @handled.push([new_id])
     }
-    :append(letter) => @files[here].lines.insert(size, letter.text[0])
+    :append(letter) => {
+      @files[here].lines.insert(size, letter.text[0], new_id)
+      @handled.push([new_id])
+    }
     :delete(first, count) => {
       if first + count - 1 > size { return false }
-      _ = @files[here].lines.cut(first - 1, count)
+      @handled.push(@files[here].lines.cut(first - 1, count).map(line => line.id))
     }
     :move(first, count, after, file) => {
       if first + count - 1 > size or after > @files[Int(file)].size() { return false }
@@ -181,6 +187,7 @@ fn Model.follow(edit self, order: Order) -> Bool {
       if is_downward and after < first + count - 1 { return false }
       moved = @files[here].lines.cut(first - 1, count)
       @files[Int(file)].lines.paste(if is_downward { after - count } else { after }, moved)
+      @handled.push(moved.map(line => line.id))
     }
   }
 
@@ -233,11 +240,18 @@ fn Model.left(self) -> List<List<Patch>> {
 
 fn is_only_moved_lines(patch: Patch) -> Bool {
   pasted = patch.ids(:pasted)
-  not pasted.has(none) and patch.ids(:cut).all(id => pasted.has(id))
+  pasted.all(id => id >= 0) and patch.ids(:cut).all(id => pasted.has(id))
 }
 
 fn Model.undo(edit self) {
-  for index, left in @left() {
+  all_left = @left()
+  ids_left =
+    all_left.flat_map(patches => patches.flat_map(patch => patch.lines.map(line => line.id)))
+  if not ids_left.is_empty() {
+    @undone_count = @handled.count(ids => not ids.any(id => ids_left.has(id)))
+  }
+
+  for index, left in all_left {
     name = File.all[index]
     edit file = @files[index]
     if not left.is_empty() { @in_conflict.push(name) }
@@ -254,6 +268,7 @@ fn Model.undo(edit self) {
   }
 
   @done.clear()
+  @handled.clear()
 }
 
 fn Model.end_utterance(edit self) {
@@ -321,13 +336,12 @@ fn take_step(edit listener: HostProcess, edit model: Model, step: Step) {
   model.end_utterance()
 }
 
-// A conflict leaves her edits in its file, so nothing that names that file has been undone.
-fn expect_no_false_undo(printed: Str, new_copies: [Text]) {
+// Nothing that a conflict left is called undone.
+fn expect_no_false_undo(printed: Str, new_copies: [Text], most_undone: Int) {
   for rescued in new_copies {
-    name = rescued.cut(':').0
-    expect printed.contains("conflict: {name} may still hold")
+    expect printed.contains("conflict: {rescued.cut(':').0} may still hold")
     expect not printed.contains("unfinished and undone:")
-    expect not printed.lines().any(line => line.starts_with("undid ") and line.words().has(name))
+    expect printed.lines().count(line => line.starts_with("undid ")) <= most_undone
   }
 }
 
@@ -373,7 +387,7 @@ test "the files follow each guess, and end as if only finals and their saves had
       merges = model.merged.size
       take_step(edit listener, edit model, step)
       since = if step.event is :kill | :cut_power { 0 } else { printed }
-      expect_no_false_undo(listener.stdout()[since..], model.rescued[copies..])
+      expect_no_false_undo(listener.stdout()[since..], model.rescued[copies..], model.undone_count)
       expect_merged_copies(listener.stdout()[since..], model.merged, merges)
       for file in File.all {
         expect read_file("w/{file.name_in_folder}") == model.files[Int(file)].contents()

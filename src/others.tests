@@ -101,7 +101,7 @@ test "a file is left alone if they change her provisional line, and the rest is 
   })
 }
 
-test "a conflict leaves her other edits in that file, and the copy has none of them" {
+test "a conflict undoes her other edits in that file, and the copy has none of them" {
   with_folder(() => {
     write_file("w/a", file_of("1234567"))
     listener = start_listening()
@@ -114,11 +114,13 @@ test "a conflict leaves her other edits in that file, and the copy has none of t
 
     // She isn't told that the edits which are still there were undone.
     expect say(listener, "cancel") == """
+      {merged_a}
       conflict: a may still hold part of a guess, and its earlier text is in .dictate/rescued/1/a
       undid delete line 1 of sub/b
+      undid delete line 4 of a
       canceled
       """
-    expect files() == "B12456A xy" and read_file("w/.dictate/rescued/1/a") == file_of("123456A")
+    expect files() == "B123456A xy" and read_file("w/.dictate/rescued/1/a") == file_of("123456A")
   })
 }
 

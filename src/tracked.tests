@@ -10,8 +10,8 @@ pub type Fate =
   | overwritten  // She pasted it, and they removed it.
   | long_gone    // They removed it in an earlier save. It still parts two of her edits.
 
-// A line of the original has an id, which it keeps when it's moved.
-pub data Line { letter: u8, fate: Fate, id: Int? = none }
+// A line keeps its id when it's moved. A new line's is negative.
+pub data Line { letter: u8, fate: Fate, id: Int = -1 }
 
 fn Line.is_there(self) -> Bool { @fate is :untouched | :pasted | :added }
 
@@ -77,8 +77,8 @@ pub fn Tracked.paste(edit self, at: Int, lines: [Line]) {
   @lines.replace_range(index, index, lines.map(line => Line { ..line, fate: :pasted }))
 }
 
-pub fn Tracked.insert(edit self, at: Int, letter: u8) {
-  @paste(at, [Line { letter, fate: :pasted }])
+pub fn Tracked.insert(edit self, at: Int, letter: u8, id: Int = -1) {
+  @paste(at, [Line { letter, fate: :pasted, id }])
 }
 
 // Ends her edits. One that put back just what was there doesn't count.
@@ -185,7 +185,7 @@ pub fn Tracked.is_touched(self, patch: Patch) -> Bool {
     or (not patch.ids(:cut).is_empty() and neighbors.any(at => @lines.get(at)?.is_theirs() == true))
 }
 
-pub fn Patch.ids(self, fate: Fate) -> List<Int?> {
+pub fn Patch.ids(self, fate: Fate) -> List<Int> {
   @lines.filter(line => line.fate == fate).map(line => line.id)
 }
 

@@ -474,8 +474,8 @@ fn settle_without_slot(
   entry.staged = none
 }
 
-// Updates an entry, now that someone else has left `found` in its file. In a conflict, just what
-// they left becomes the original, so no undo will touch it.
+// Updates an entry, now that someone else has left `found` in its file. In a conflict, the edits
+// that they touched become a part of the original, so no undo will change those lines.
 fn take_in(folder: io.Folder, edit entry: Entry, found: [u8]?, edit findings: Findings) {
   claim if succeeds { is_merged_or_put_aside(old entry, entry, findings) }
   claim if fails { identical(entry, old entry) }
@@ -494,7 +494,12 @@ fn take_in(folder: io.Folder, edit entry: Entry, found: [u8]?, edit findings: Fi
     entry.undo = later.undo
   } else {
     put_aside(folder, entry, edit findings)
-    rest = Separated { original: theirs, left: entry.undo }
+    rest = if found is none {
+      Separated { original: [], left: entry.undo }
+    } else {
+      merge.without_untouched(entry.base(), entry.shown, entry.undo, theirs)
+    }
+
     missing = patch.compare(entry.original, rest.original).flat_map(hunk => hunk.removed)
     findings.leftovers.add(rest.left, missing)
     entry.outdated_original = none
