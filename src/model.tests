@@ -99,6 +99,15 @@ fn ModelFile.new(name: File, format: Format, letters: Str) -> ModelFile {
   }
 }
 
+// A stale editor's lines have these two the other way round.
+fn ModelFile.original(self) -> Text {
+  if @is_stale { @lines.shown() } else { @lines.original() }
+}
+
+fn ModelFile.shown(self) -> Text {
+  if @is_stale { @lines.original() } else { @lines.shown() }
+}
+
 fn ModelFile.size(self) -> Size { @lines.letters().size }
 
 fn ModelFile.contents(self) -> Text { @format.contents(@lines.letters()) }
@@ -133,6 +142,16 @@ fn ModelFile.saved(self, save: Save, letter: u8) -> ModelFile? {
   is_stale = @is_stale or turns_stale
   if lines.has_collision() and (is_stale or after == lines.without_hers()) { return none }
   ModelFile { format: @format, lines, is_stale }
+}
+
+// If they delete an unended last line below a blank one, what they save has a last ending.
+fn ModelFile.their_format(self) -> Format {
+  was_unended = Format.of(@format.contents(@lines.shown())).lacks_last_ending
+  if was_unended and @contents().ends_with("\n") {
+    Format { ..@format, lacks_last_ending: false }
+  } else {
+    @format
+  }
 }
 
 fn has_repeats(letters: Str) -> Bool { Set.of(letters.bytes).size < letters.size }
@@ -210,12 +229,15 @@ fn ModelFile.distance_to(self, version: [Text]) -> Int {
   row[version.size]
 }
 
-fn ModelFile.from_original(self) -> Int { @distance_to(@format.lines(@lines.original())) }
+fn ModelFile.from_original(self) -> Int { @distance_to(@format.lines(@original())) }
 
-fn ModelFile.from_shown(self) -> Int { @distance_to(@format.lines(@lines.shown())) }
+fn ModelFile.from_shown(self) -> Int { @distance_to(@format.lines(@shown())) }
 
 // A save that's more like the original is read as a change to that, so nothing is undone in it.
 fn ModelFile.touched(self) -> List<Patch> {
+  // A byte-order mark with nothing after it is like a line that her edits replaced, or wrote.
+  is_bare_mark = @format.has_mark and (@original().is_empty() or @shown().is_empty())
+  if is_bare_mark and @lines.places_changed() > 0 { return @lines.patches() }
   if not @lines.has_collision() { return [] }
   @lines.patches().filter(patch => @lines.is_touched(patch) or @from_original() < @from_shown())
 }
@@ -223,7 +245,7 @@ fn ModelFile.touched(self) -> List<Patch> {
 // Returns the edits that stay in each file: those that they touched, and those that hold a line
 // whose old place is in one that stays.
 fn Model.left(self) -> List<List<Patch>> {
-  var left = @files.map(file => file.touched())
+  var left = @files.map(file => if file.is_stale { List<Patch>() } else { file.touched() })
   loop {
     count = left.sum(patches => patches.size)
     missing = left.flat_map(patches => patches.flat_map(patch => patch.ids(:cut)))
@@ -247,16 +269,17 @@ fn Model.undo(edit self) {
   all_left = @left()
   ids_left =
     all_left.flat_map(patches => patches.flat_map(patch => patch.lines.map(line => line.id)))
-  if not ids_left.is_empty() {
+  if @files.any(file => not file.touched().is_empty()) {
     @undone_count = @handled.count(ids => not ids.any(id => ids_left.has(id)))
   }
 
   for index, left in all_left {
     name = File.all[index]
     edit file = @files[index]
-    if not left.is_empty() { @in_conflict.push(name) }
-    if file.lines.has_collision() or not left.all(is_only_moved_lines) {
-      @rescued.push("{name.name_in_folder}: {file.format.contents(file.lines.original())}")
+    is_touched = not file.touched().is_empty()
+    if is_touched or not left.is_empty() { @in_conflict.push(name) }
+    if is_touched or not left.all(is_only_moved_lines) {
+      @rescued.push("{name.name_in_folder}: {file.format.contents(file.original())}")
     }
 
     undone = if file.is_stale { file.lines.letters() } else { file.lines.leaving(left) }
@@ -264,7 +287,7 @@ fn Model.undo(edit self) {
       @merged.push((name, file.contents()))
     }
 
-    file = ModelFile(name, file.format, undone)
+    file = ModelFile(name, file.their_format(), undone)
   }
 
   @done.clear()
@@ -374,6 +397,35 @@ test "the files follow each guess, and end as if only finals and their saves had
   steps: Steps,
 ) with scenarios {
   set_time_limit(120s)
+  expect_model(formats, steps)
+}
+
+const plain = Format { has_mark: false, is_crlf: false, lacks_last_ending: false }
+
+fn guess_step(orders: Orders) -> Step {
+  Step { saves_before: [], event: :partial(Transcript { kept: 1, orders, last_words: none }) }
+}
+
+test "a last line ending that their save has stays" with scenarios {
+  save = Save { file: :a, change: :delete, at: 4, is_stale: false }
+  expect_model((Format { ..plain, lacks_last_ending: true }, plain), [
+    guess_step([:insert(4, :blank)]),
+    Step { saves_before: [save], event: :cancel },
+  ])
+}
+
+test "a line beside her first, in a file that had only a byte-order mark, touches it"
+    with scenarios {
+  emptying = Transcript { kept: 1, orders: [:delete(1, 2), :delete(1, 2)], last_words: none }
+  save = Save { file: :a, change: :insert, at: 1, is_stale: false }
+  expect_model((Format { ..plain, has_mark: true }, plain), [
+    Step { saves_before: [], event: :final(emptying) },
+    guess_step([:append(:p)]),
+    Step { saves_before: [save], event: :cancel },
+  ])
+}
+
+fn expect_model(formats: (Format, Format), steps: [Step]) {
   with_folder(() => {
     var model = Model { files: [ModelFile(:a, formats.0, "1234"), ModelFile(:b, formats.1, "xy")] }
     for file in File.all {
