@@ -89,7 +89,13 @@ fn cut_short(order: Order, word_count: Int, open: File) -> Order? {
   }
 }
 
-data ModelFile { format: Format, lines: Tracked, is_stale: Bool = false }
+data ModelFile {
+  format: Format,
+  lines: Tracked,
+  is_stale: Bool = false,
+  guessed: List<List<Text>> = [],   // the lines of each version that had edits of this utterance
+  first_original: List<Text> = [],  // what the first of those was made from
+}
 
 fn ModelFile.new(name: File, format: Format, letters: Str) -> ModelFile {
   // A file that has no line ending left can't say what kind it had.
@@ -141,7 +147,7 @@ fn ModelFile.saved(self, save: Save, letter: u8) -> ModelFile? {
   if same_lines != after.bytes.count(line => before.has(line)) { return none }
   is_stale = @is_stale or turns_stale
   if lines.has_collision() and (is_stale or after == lines.without_hers()) { return none }
-  ModelFile { format: @format, lines, is_stale }
+  ModelFile { ..self, lines, is_stale }
 }
 
 // If they delete an unended last line below a blank one, what they save has a last ending.
@@ -233,14 +239,31 @@ fn ModelFile.from_original(self) -> Int { @distance_to(@format.lines(@original()
 
 fn ModelFile.from_shown(self) -> Int { @distance_to(@format.lines(@shown())) }
 
+fn ModelFile.remember(edit self, version: List<Text>) {
+  if @guessed.is_empty() { @first_original = @format.lines(@original()) }
+  @guessed.retain(each => each != version)
+  @guessed = @guessed.last_items(8) + [version]
+}
+
+fn ModelFile.is_like_earlier_guess(self) -> Bool {
+  if @guessed.is_empty() { return false }
+  nearest = min(@distance_to(@first_original), min(@from_original(), @from_shown()))
+  earlier_count = @guessed.size - if @shown() == @original() { 0 } else { 1 }
+  @guessed[..earlier_count].any(version => @distance_to(version) < nearest)
+}
+
 // A save that's more like the original is read as a change to that, so nothing is undone in it.
 fn ModelFile.touched(self) -> List<Patch> {
+  if @is_like_earlier_guess() { return @lines.patches() }
+
   // A byte-order mark with nothing after it is like a line that her edits replaced, or wrote.
   is_bare_mark = @format.has_mark and (@original().is_empty() or @shown().is_empty())
   if is_bare_mark and @lines.places_changed() > 0 { return @lines.patches() }
   if not @lines.has_collision() { return [] }
   @lines.patches().filter(patch => @lines.is_touched(patch) or @from_original() < @from_shown())
 }
+
+fn ModelFile.is_conflict(self) -> Bool { @is_like_earlier_guess() or not @touched().is_empty() }
 
 // Returns the edits that stay in each file: those that they touched, and those that hold a line
 // whose old place is in one that stays.
@@ -269,16 +292,15 @@ fn Model.undo(edit self) {
   all_left = @left()
   ids_left =
     all_left.flat_map(patches => patches.flat_map(patch => patch.lines.map(line => line.id)))
-  if @files.any(file => not file.touched().is_empty()) {
+  if @files.any(file => file.is_conflict()) {
     @undone_count = @handled.count(ids => not ids.any(id => ids_left.has(id)))
   }
 
   for index, left in all_left {
     name = File.all[index]
     edit file = @files[index]
-    is_touched = not file.touched().is_empty()
-    if is_touched or not left.is_empty() { @in_conflict.push(name) }
-    if is_touched or not left.all(is_only_moved_lines) {
+    if file.is_conflict() or not left.is_empty() { @in_conflict.push(name) }
+    if file.is_conflict() or not left.all(is_only_moved_lines) {
       @rescued.push("{name.name_in_folder}: {file.format.contents(file.original())}")
     }
 
@@ -287,7 +309,8 @@ fn Model.undo(edit self) {
       @merged.push((name, file.contents()))
     }
 
-    file = ModelFile(name, file.their_format(), undone)
+    fresh = ModelFile(name, file.their_format(), undone)
+    file = ModelFile { ..fresh, guessed: file.guessed, first_original: file.first_original }
   }
 
   @done.clear()
@@ -298,6 +321,7 @@ fn Model.end_utterance(edit self) {
   @undo()
   @guess.clear()
   @in_conflict.clear()
+  for edit file in @files { file.guessed.clear() }
 }
 
 fn Model.keep(edit self) {
@@ -311,6 +335,7 @@ fn Model.keep(edit self) {
 // Follows a transcript from its start, as far as it can. Returns its words, and whether that was
 // all.
 fn Model.hear(edit self, transcript: Transcript) -> (Text, Bool) {
+  before = copy @files
   @undo()
   @guess = @guess.first_items(transcript.kept) + transcript.orders
   var clauses = List<Text>(), is_whole = true
@@ -328,7 +353,17 @@ fn Model.hear(edit self, transcript: Transcript) -> (Text, Bool) {
       is_whole and cut_short(order, word_count, @current_file()) is some(heard) and @follow(heard)
   }
 
-  for edit file in @files { file.show() }
+  for index, edit file in @files {
+    file.show()
+    found = before[index]
+    if file.contents() == found.contents() { continue }
+    if found.lines.letters() != file.original() {
+      file.remember(found.format.lines(found.lines.letters()))
+    }
+
+    if file.shown() != file.original() { file.remember(file.format.lines(file.shown())) }
+  }
+
   (clauses.join(" then "), is_whole)
 }
 
