@@ -5,10 +5,6 @@
   deletes line 2 and adds two lines, and they rewrite both. An editor that never saw the guess, and
   deleted line 2 itself, would save the same bytes. It's read that way, so it's a conflict, the file
   stays whole, and line 2 stays deleted. The other reading would risk rule 4.
-- **Should a save of an earlier guess be a conflict?** An editor loads the guess "delete line 2", the
-  guess becomes "delete line 5", and the editor saves. That deletion now counts as theirs, so the
-  final transcript takes out line 6 as well as line 2, with no warning and no copy, against rule 1.
-  Remembering the utterance's guesses would let it warn, at the cost of more conflicts.
 - **Does an unchanged command count as changed if an earlier one is revised?** Its line numbers may
   now mean other lines, so it's worked out again in memory. It isn't reported as undone, and never
   leaves the disk: a file goes straight to its new version, and isn't touched if that's the same.
@@ -59,7 +55,10 @@ the limits in README.md.
   then does it get a `conflict:` line and a rescued copy of its own.
 - After a conflict, the rest of that utterance can't use the file, or one that kept moved lines. Each
   recap lists the copies in .dictate/rescued until she removes them.
-- An editor that loads a guess, and saves it after that guess is gone, has made those edits its own.
+- The earlier guesses that a save is compared with are a file's last eight versions that had edits,
+  including their own saves of those. If they have saved before, the earlier text counts both with and
+  without those changes.
+- A file that the guess no longer edits isn't waited for, and removing it isn't a conflict.
 - While another program has a file open for writing, or keeps changing it, a guess waits 0.1 s and
   anything else 5 s. Then the guess is skipped, or the final transcript is refused. Linux only says
   who is writing for the user's own files on a local disk.

@@ -1,5 +1,6 @@
 // An editor loads one guess, and saves it once that has been revised.
-import server/scenarios { power_loss, read_file, run_command, write_file }
+import io
+import server/scenarios { power_loss, read_file, run_command, wait, write_file }
 import ./helpers { file_of, files, say, start_listening, with_folder }
 
 with scenarios
@@ -70,5 +71,78 @@ test "whichever guess their editor loaded, it's either taken out or reported" (
     expect read_file("w/.dictate/rescued/1/a") == if is_outdated { original } else { none }
     expect replies.starts_with(conflict_in_a) == is_outdated
     expect replies.contains("refused") == (is_outdated and ending.starts_with("final"))
+  })
+}
+
+test "guesses that come back to an earlier one cause no conflict" {
+  with_folder(() => {
+    write_file("w/a", file_of("123456789"))
+    listener = start_listening()
+    for line in [5, 6] { _ = say(listener, "partial open a then delete line {line}") }
+    expect say(listener, "partial open a then delete line 5")
+      == "undid delete line 6 of a\ndid delete line 5 of a\nshowing 1 edit"
+    expect say(listener, "final open a then delete line 5") == "kept utterance 1"
+  })
+}
+
+// Takes steps that are each a line for a guess to delete, or a save. Then it cancels.
+fn after_steps(steps: Str) -> Text {
+  write_file("w/a", file_of("123456789"))
+  listener = start_listening()
+  for step in steps.words() {
+    if step.size > 1 {
+      write_file("w/a", file_of(step))
+    } else {
+      _ = say(listener, "partial open a then delete line {step}")
+    }
+  }
+
+  _ = say(listener, "cancel")
+  "{files().cut(' ').0}{", conflict".repeat(listener.stdout().count("conflict:"))}"
+}
+
+test "a save is compared with the right versions, however many guesses and saves came before" {
+  (steps, expected) = each(
+    ("1 2 3 4 5 6 7 8 9 23456789T", "23456789T, conflict"),
+    ("1 2 3 2 3 2 3 2 3 2 3 23456789T", "23456789T, conflict"),
+    // The current guess doesn't become an earlier one when they save it.
+    ("5 12346789T 5 12346789U", "123456789U"),
+    // Their editor goes on from its own save of a guess that has since been revised.
+    ("5 12346789T 2 12346789TU", "12346789TU, conflict"),
+    ("5 2 13456789T 3 12346789U", "12346789U, conflict"),
+    ("5 12346789T 2 3 13456789TU", "13456789TU, conflict"),
+    // This editor saw neither the guesses nor the other's save.
+    ("5 12346789TUV 2 123456789W", "123456789W"),
+  )
+  with_folder(() => { expect after_steps(steps) == expected })
+}
+
+test "a file that the guess no longer edits holds nothing up, even if it's busy or gone" {
+  is_gone = each(false, true)
+  with_folder(() => {
+    listener = start_listening()
+    _ = say(listener, "partial open a then delete line 1")
+    _ = say(listener, "partial open sub/b")
+    _writer = io.open_to_write("w/a")
+    if is_gone { io.remove("w/a") }
+    start = Clock.monotonic()
+    expect say(listener, "final open sub/b then delete line 1")
+      == "did delete line 1 of sub/b\nkept utterance 1"
+    expect Clock.monotonic() - start < 4s
+  })
+}
+
+test "an earlier guess that's still being saved when the final names its file is a conflict" {
+  with_folder(() => {
+    listener = start_listening()
+    _ = say(listener, "partial open a then insert at the end n")
+    _ = say(listener, "partial open a")
+    writer = io.open_to_write("w/a")
+    listener.type_text("final open a then delete line 1\n")
+    wait(1s)
+    writer.add("n\nT\n")
+    _ = take writer
+    wait(10s)
+    expect files() == "1234nT xy" and listener.stdout().contains("{conflict_in_a}\nrefused: ")
   })
 }

@@ -43,6 +43,15 @@ pub fn read_if_regular(folder: io.Folder, path: Str, deadline: MonotonicTime) ->
   }
 }
 
+// Returns none, without waiting, if the file is being written, is gone or is no longer ours to
+// read.
+pub fn read_if_ready(folder: io.Folder, path: Str) -> List<u8>? {
+  read_finished(folder, path, Clock.monotonic()) catch e {
+    if is_gone(e) or e.reason is :busy | :denied { return none }
+    fail e
+  }
+}
+
 pub fn is_gone(failure: io.Error) -> Bool {
   failure.reason is :missing | :not_folder | :is_folder | :link | :not_file
 }

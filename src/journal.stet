@@ -3,13 +3,14 @@
 import bytes { Bytes }
 import io
 import ./commands { FileName, state_folder }
+import ./history { History }
 import ./patch { Hunk }
 import ./permissions { Permissions }
 
 // Where the finished utterances left off.
 pub data Progress { kept_count: Size = 0, last_kept: Text = "", open_file: FileName? = none }
 
-// A file that has, or is about to have, provisional edits.
+// A file that has, had or is about to have provisional edits.
 pub data Entry {
   file: FileName,
   original: List<u8>,  // what it would hold without them
@@ -20,6 +21,7 @@ pub data Entry {
   // Turns `shown` into `base()`. Among equal lines, comparing the two wouldn't say which were
   // edited.
   undo: List<Hunk> = [],
+  history: History = History {},
 }
 
 // The version that `shown` was made from.
@@ -27,6 +29,30 @@ pub fn Entry.base(self) -> [u8] { @outdated_original else @original }
 
 pub fn Entry.shown_with(self, hunks: [Hunk]) -> List<u8> {
   patch.apply(@shown, hunks) else panic("the hunks are at places that `undo` names")
+}
+
+pub fn Entry.set_original(edit self, take original: List<u8>) {
+  @history.outlive(@original)
+  @original = original
+}
+
+// Records that a staged version has replaced what was shown.
+pub fn Entry.advance_to(edit self, staged: Staged, take outdated_original: List<u8>?) {
+  // That's new to the history only if someone else saved it.
+  if @history.first_original is not none { @remember_shown() }
+  @shown = staged.contents
+  @undo = staged.undo
+  @outdated_original = outdated_original
+  @remember_shown()
+}
+
+pub fn Entry.is_like_earlier_guess(self, found: [u8]) -> Bool {
+  @history.has_source_of(found, @original, @shown, has_edits: @shown != @base())
+}
+
+fn Entry.remember_shown(edit self) {
+  if @shown == @base() { return }
+  @history.add(@original, @shown, if @outdated_original is none { @undo } else { none })
 }
 
 // A file's next version, which was written to a numbered slot to be swapped with the file. While

@@ -163,14 +163,14 @@ test "whatever fails, a line moved out of a file with a conflict stays, and is i
 }
 
 test "a crash doesn't bring back a guess that their save had already ended" {
-  (theirs, copies) = each(("1234", 0), ("A34", 1))
+  (theirs, copies) = each(("1234", 1), ("A34", 2))
   with_folder(() => {
     listener = start_listening()
     _ = say(listener, "partial open a then delete line 1")
     write_file("w/a", file_of(theirs))
     _ = say(listener, "partial open a")
 
-    // This looks just like the guess, but it's theirs.
+    // This looks just like the guess, which is now an earlier one. So it's a conflict, and stays.
     write_file("w/a", file_of("234"))
     power_loss()
     expect run_command("recover w").stdout.count("put aside") == copies

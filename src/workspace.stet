@@ -7,6 +7,7 @@ import io
 import ./commands { FileName, state_folder }
 import ./files
 import ./handover
+import ./history { History }
 import ./journal { Entry, Journal, Progress, Staged }
 import ./leftovers { Leftovers }
 import ./merge { Separated }
@@ -98,8 +99,13 @@ pub fn Workspace.refresh(edit self, deadline: MonotonicTime) {
 
   for edit entry in @journal.entries {
     _ = settle(@folder, edit entry, edit @findings, deadline)
-    if entry.shown == entry.original { continue }
-    found = files.read_if_regular(@folder, entry.file, deadline)
+    found: List<u8>? = if entry.shown != entry.original {
+      files.read_if_regular(@folder, entry.file, deadline)
+    } else {
+      // It has nothing to undo, so it holds nothing up, but it may be given an earlier guess.
+      files.read_if_ready(@folder, entry.file) else continue
+    }
+
     if found == entry.shown { continue }
 
     // We're about to rely on their version, so a power cut mustn't bring ours back.
@@ -110,7 +116,15 @@ pub fn Workspace.refresh(edit self, deadline: MonotonicTime) {
 
   @leave_stranded_lines()
   @copy_their_saves()
-  @journal.entries.retain(entry => entry.shown != entry.original)
+  for edit entry in @journal.entries {
+    if entry.shown != entry.original { continue }
+    entry.undo = []
+    entry.outdated_original = none
+  }
+
+  @journal.entries.retain(
+    entry => entry.shown != entry.original or not entry.history.versions.is_empty()
+  )
 }
 
 // Makes the moved lines that can't go back a part of the files that they're in.
@@ -139,14 +153,14 @@ fn Workspace.leave_stranded_lines(edit self) {
 fn leave(edit entry: Entry, indexes: Set<Size>) {
   base = entry.outdated_original else {
     entry.undo = without(entry.undo, indexes)
-    entry.original = entry.shown_with(entry.undo)
+    entry.set_original(entry.shown_with(entry.undo))
     return
   }
 
   // The original has a change that a swap displaced, which outranks an edit that it never saw.
   for index in indexes {
     edited = entry.shown_with(without(entry.undo, Set.of([index])))
-    entry.original = merge.in_sequence(base, entry.original, edited) else continue
+    entry.set_original(merge.in_sequence(base, entry.original, edited) else continue)
   }
 }
 
@@ -182,7 +196,8 @@ fn Workspace.copy_their_saves(edit self) {
 
 // Returns what a file would hold without the utterance under way.
 pub fn Workspace.original(self, file: FileName, deadline: MonotonicTime) -> List<u8> {
-  if @journal.entries.first_where(entry => entry.file == file) is some(entry) {
+  if @journal.entries.first_where(entry => entry.file == file) is some(entry)
+      and entry.shown != entry.original {
     return entry.original
   }
 
@@ -268,14 +283,15 @@ fn Workspace.write(
 fn Workspace.revise_undos(edit self, wanted: Map<FileName, Wanted>) {
   for edit entry in @journal.entries {
     version = wanted.get(entry.file) else continue
+    if version.contents == version.original { continue }
     if version.contents != entry.shown or version.original != entry.base() { continue }
     if version.undo != entry.undo { @needs_saving = true }
     entry.undo = version.undo
   }
 }
 
-// Writes the next version of each file that needs one to a slot. Stops at a file that's gone, and
-// returns it.
+// Writes the next version of each file that needs one to a slot. Stops at a file that's gone, or
+// was read after a save that hasn't been taken in, and returns it.
 fn Workspace.stage(edit self, wanted: Map<FileName, Wanted>) -> FileName? {
   proved require are_settled(@journal.entries)
   claim @journal.progress == old @journal.progress
@@ -297,6 +313,10 @@ fn Workspace.stage(edit self, wanted: Map<FileName, Wanted>) -> FileName? {
     invariant every at in index..@journal.entries.size { @journal.entries[at].staged is none }
     invariant every at in 0..index { is_ready(@journal.entries[at], wanted) }
     invariant every at in 0..index { is_written_to_slot(@journal.entries[at], wanted) }
+
+    if wanted.get(entry.file) is some(version) and version.original != entry.original {
+      return entry.file
+    }
 
     contents = wanted.get(entry.file)?.contents else entry.original
     if contents == entry.shown { continue }
@@ -442,11 +462,9 @@ fn settle(
     take_in(folder, edit entry, in_slot, edit findings)
   }
 
-  entry.shown = staged.contents
-  entry.undo = staged.undo
-  entry.outdated_original = outdated_original
+  entry.advance_to(staged, outdated_original)
   entry.staged = none  // This comes last, so that the slot is kept if anything above fails.
-  outdated_original is none
+  entry.outdated_original is none
 }
 
 // Someone removed the slot, so only the file can say whether the swap happened. If they changed
@@ -464,9 +482,7 @@ fn settle_without_slot(
   found = files.read_if_regular(folder, entry.file, deadline)
   files.sync_with_name(folder, entry.file)
   if found == staged.contents {
-    entry.shown = staged.contents
-    entry.undo = staged.undo
-    entry.outdated_original = none
+    entry.advance_to(staged, none)
   } else if found != entry.shown {
     take_in(folder, edit entry, none, edit findings)
   }
@@ -486,16 +502,17 @@ fn take_in(folder: io.Folder, edit entry: Entry, found: [u8]?, edit findings: Fi
   }
 
   theirs = found else []
-  if found is not none
+  is_left_whole = found is none or entry.is_like_earlier_guess(theirs)
+  if not is_left_whole
       and merge.without_provisional(entry.base(), entry.shown, entry.undo, theirs) is some(later)
       and merge.in_sequence(entry.base(), entry.original, later.original) is some(original) {
     entry.outdated_original = if later.original == original { none } else { later.original }
-    entry.original = original
+    entry.set_original(original)
     entry.undo = later.undo
   } else {
     put_aside(folder, entry, edit findings)
-    rest = if found is none {
-      Separated { original: [], left: entry.undo }
+    rest = if is_left_whole {
+      Separated { original: theirs, left: entry.undo }
     } else {
       merge.without_untouched(entry.base(), entry.shown, entry.undo, theirs)
     }
@@ -503,11 +520,12 @@ fn take_in(folder: io.Folder, edit entry: Entry, found: [u8]?, edit findings: Fi
     missing = patch.compare(entry.original, rest.original).flat_map(hunk => hunk.removed)
     findings.leftovers.add(rest.left, missing)
     entry.outdated_original = none
-    entry.original = rest.original
+    entry.set_original(rest.original)
     entry.undo = rest.undo
   }
 
   entry.shown = copy theirs
+  if found is none { entry.history = History {} }  // There's no text left to compare a save with.
   if not entry.undo.is_empty() {
     findings.uncopied.push(Save { file: entry.file, contents: theirs })
   }
