@@ -58,5 +58,24 @@ shown = (folder / "large").read_text().splitlines(keepends=True)
 say("cancel", "canceled")
 assert (folder / "large").read_text() == with_their_changes(before)
 
+# They rewrite the line after one of her 200 moves, so just that one stays.
+before = (folder / "large").read_text().splitlines(keepends=True)
+small = (folder / "small").read_text()
+moves = "".join(f" then move line {number} to the end" for number in range(800_000, 4000, -4000))
+say(f"partial open large{moves} then move line 4000 to the top of small", "showing 200 edits")
+(folder / "large").write_text((folder / "large").read_text().replace(before[4000], "theirs\n"))
+say("cancel", "canceled")
+assert (folder / "large").read_text() == "".join(before[:3999] + ["theirs\n"] + before[4001:])
+assert (folder / "small").read_text() == before[3999] + small
+
+# They save the first of nine guesses.
+say("partial open large then delete line 1", "showing 1 edit")
+saved = (folder / "large").read_text() + "more\n"
+for number in range(100_000, 900_000, 100_000):
+    say(f"partial open large then delete line {number}", "showing 1 edit")
+(folder / "large").write_text(saved)
+say("final open large then delete line 2", "refused: someone else changed the same part of large")
+assert (folder / "large").read_text() == saved
+
 listener.stdin.close()
 assert listener.wait(60) == 0
