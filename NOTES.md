@@ -41,9 +41,9 @@ the limits in README.md.
 - If someone changes a file during an utterance, its line numbers refer to the file with their change.
 - An undo reverses the lines that the commands named, even if other lines look the same. A move counts
   as a deletion and an insertion.
-- It's also a conflict if they remove the file, write between two provisional lines, or change a line
-  right beside a provisional deletion. So is adding or removing lines among equal ones, if that leaves
-  it in doubt which are hers or where hers go back.
+- They touch an edit if they remove the file, change a provisional line, write between two, or change
+  a line right beside a provisional deletion. So does adding or removing lines among equal ones, if
+  that leaves it in doubt which are hers or where hers go back.
 - Their save is read as the smallest change to the guess, or to the earlier text if it's more like that.
   One that's equally like both is a conflict, unless it makes no difference. Past 500 changed lines,
   the change that's found may not be the smallest.

@@ -66,7 +66,7 @@ fn Leftovers.has_missing_line(self, lines: [u8]) -> Bool {
 fn lines_of(bytes: [u8]) -> List<List<u8>> {
   if bytes.is_empty() { return [] }
   (bytes.strip_suffix("\n") else bytes).split('\n')
-    .map(line => { line.trim_chars("\r").replace("\u{feff}", "") })
+    .map(line => line.trim_chars("\r").replace("\u{feff}", ""))
 }
 
 fn positions(edits: Set<EditId>) -> List<Size> { edits.map(id => id.position) }

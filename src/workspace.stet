@@ -496,6 +496,11 @@ fn take_in(folder: io.Folder, edit entry: Entry, found: [u8]?, edit findings: Fi
   claim if succeeds { is_merged_or_put_aside(old entry, entry, findings) }
   claim if fails { identical(entry, old entry) }
 
+  // After a conflict, the file is to be what they saved, less the edits that can still be undone.
+  claim if succeeds and rescue.put_aside returned _ {
+    entry.shown == (found else []) and entry.original == patch.patched(entry.shown, entry.undo)
+  }
+
   // If anything is to be undone in their save, it's in line to be copied.
   claim if succeeds and not entry.undo.is_empty() {
     findings.uncopied.last() is some(save) and save.file == entry.file and found == save.contents
