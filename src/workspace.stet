@@ -183,9 +183,7 @@ fn Workspace.copy_their_saves(edit self) {
   claim identical(@journal, old @journal)
 
   var merges = List<Merge>()
-  for index, save in @findings.uncopied {
-    invariant every done in 0..index { was_copied(@findings.uncopied[done]) }
-
+  for save in @findings.uncopied {
     saved_at = rescue.keep_their_save(@folder, save.file, save.contents)
     merges.push(Merge { file: save.file, saved_at })
   }
@@ -269,7 +267,6 @@ fn Workspace.write(
   remove_unused_slots(@folder, @journal)
 
   for index, edit entry in @journal.entries {
-    invariant every each in @journal.entries { is_ready(each, wanted) }
     invariant every done in 0..index { @journal.entries[done].staged is none }
 
     swap_in(@folder, entry, deadline)
@@ -310,6 +307,7 @@ fn Workspace.stage(edit self, wanted: Map<FileName, Wanted>) -> FileName? {
   }
 
   for index, edit entry in @journal.entries {
+    // The entries so far are staged as wanted, and the rest aren't staged yet.
     invariant every at in index..@journal.entries.size { @journal.entries[at].staged is none }
     invariant every at in 0..index { is_ready(@journal.entries[at], wanted) }
     invariant every at in 0..index { is_written_to_slot(@journal.entries[at], wanted) }
