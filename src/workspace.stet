@@ -217,6 +217,7 @@ pub fn Workspace.show(
   proved require are_settled(@journal.entries), @has_copied_their_saves()
   claim if succeeds and result is none { are_showing(@journal.entries, wanted) }
   claim @journal.progress == old @journal.progress
+  claim never uses swap_in except [Workspace.write]
 
   givers = handover.givers(@journal.entries, wanted)
   if givers.size > 1 {
