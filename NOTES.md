@@ -1,13 +1,9 @@
 # Notes
 
 ## Open questions
-- **Should anything be undone in a save that's more like the earlier text than the guess?** The guess
-  deletes line 2 and adds two lines, and they rewrite both. An editor that never saw the guess, and
-  deleted line 2 itself, would save the same bytes. It's read that way, so it's a conflict, the file
-  stays whole, and line 2 stays deleted. The other reading would risk rule 4.
-- **Does an unchanged command count as changed if an earlier one is revised?** Its line numbers may
-  now mean other lines, so it's worked out again in memory. It isn't reported as undone, and never
-  leaves the disk: a file goes straight to its new version, and isn't touched if that's the same.
+- **Does one save get a second `merged:` line when a second step is scratched around it?** It doesn't.
+  By then the file is no longer what they saved, so a new copy would replace the only real one. The
+  line is repeated only if the scratch that made the copy wasn't kept, or the copy has been removed.
 
 ## Rules that must always hold
 The known exceptions are the edits that a conflict leaves, since rule 4 outranks rules 1 and 2, and
@@ -20,6 +16,11 @@ the limits in README.md.
 6. A command changes only the lines that it names, and nothing that I say reaches outside my folder.
 7. Nothing is undone in someone else's save until there's a durable copy of that save.
 8. An undo never takes a moved line from its new place and leaves it missing from its old one.
+9. If nobody else has changed them, a scratch gives a step's files exactly their earlier bytes, and a
+   redo exactly their later ones.
+10. After any crash, what can be scratched or redone agrees with my files: no step is reversed twice
+    or skipped.
+11. A scratch or redo never destroys what someone else wrote.
 
 ## Other rules
 - A final transcript with one command that can't be done is refused whole. One that's empty, or has
@@ -38,6 +39,9 @@ the limits in README.md.
 - Unless the program runs as root, a colleague's file becomes hers, and loses any set-ID bits.
 - A moved line takes the ending of the file that it goes to. In a file with mixed endings it keeps its
   own, and a new line gets LF.
+- An unchanged command that follows a revised one is worked out again in memory, since its numbers may
+  now mean other lines. It isn't reported as undone, and never leaves the disk: a file goes straight to
+  its new version, and isn't touched if that's the same.
 - If someone changes a file during an utterance, its line numbers refer to the file with their change.
 - An undo reverses the lines that the commands named, even if other lines look the same. A move counts
   as a deletion and an insertion.
@@ -46,7 +50,8 @@ the limits in README.md.
   that leaves it in doubt which are hers or where hers go back.
 - Their save is read as the smallest change to the guess, or to the earlier text if it's more like that.
   One that's equally like both is a conflict, unless it makes no difference. Past 500 changed lines,
-  the change that's found may not be the smallest.
+  the change that's found may not be the smallest. Nothing is undone, scratched or redone in a save
+  that's more like the text which that would bring back.
 - A save is copied to .dictate/merged by the first message that finds it, even if the final transcript
   then keeps those edits. If a file has become a folder, or the reverse, the copies in the way go.
 - If two or more files give up moved lines at once, those lines are first put in both places, for a
@@ -68,7 +73,20 @@ the limits in README.md.
 - Only one copy of the program can use a folder at a time. It holds an flock on that folder. A copy in
   a folder above or below counts as someone else.
 - If .dictate is removed during a run, as by `git clean -x`, the next message makes it again, without
-  its copies. Until then a crash would leave the guess in place. If a slot is removed after a
-  crash, and its file is changed too, that's a conflict.
+  its copies or its steps. Until then a crash would leave the guess in place. If a slot is removed
+  after a crash, and its file is changed too, that's a conflict.
 - The recap quotes the last 100 bytes of a transcript. It mentions an unfinished utterance only if
   that had changed a file.
+- A step's files are those whose bytes it changed. Each step keeps a whole copy of them in
+  .dictate/steps, and a final transcript is refused if there's no room for that.
+- If a step's record is removed, there's nothing to scratch or redo from there on. If it's damaged,
+  the refusal says so. Neither is skipped, and other commands still work.
+- A scratch or redo is refused like any other edit if one of its files is read-only, is busy, or had a
+  conflict in this utterance. A file that has become a folder or a link counts as missing.
+- `expected that` and `expected then` come before `scratch and redo must come before …`.
+- A scratch or redo makes its merged copy only when it's about to be shown, so a final transcript that
+  can't be followed makes none. A save from between two steps is copied when the earlier is scratched,
+  unless a later save has been.
+- If a conflict leaves lines that a guessed scratch or redo moved, it gets `conflict: did not undo
+  scratch utterance 3` or `conflict: only half undid …`, as a move does. If it leaves only other edits
+  of it, there's just the file's `conflict:` line.
