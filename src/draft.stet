@@ -79,22 +79,6 @@ pub fn Draft.revise(edit self, commands: [Command]) -> Misfit? {
   none
 }
 
-// Says which of a file's original lines each of its lines is, or none if a command put it there.
-pub fn Draft.origins(self, file: FileName) -> List<Size?> {
-  var origins = List<Size?>.filled_by(@originals[file].size, index => index)
-  for undo in @undos {
-    if undo.cut is some(cut) and cut.file == file {
-      origins.remove_range(cut.at, cut.at + cut.lines.size)
-    }
-
-    if undo.paste is some(paste) and paste.file == file {
-      origins.replace_range(paste.at, paste.at, List.filled(paste.count, none))
-    }
-  }
-
-  origins
-}
-
 pub fn Draft.trail(self) -> Trail {
   var followed = Trail {}, position = 0
   for file, lines in @originals {

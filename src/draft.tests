@@ -61,7 +61,7 @@ fn origins_after(transcript: Str) -> Text {
   _ = draft.hear(transcript)
   draft.files.keys()
     .map(file => {
-      draft.origins(file).map(origin => origin.map(index => "{index}") else "-").join("")
+      draft.trail().origins(file).map(origin => origin.map(index => "{index}") else "-").join("")
     })
     .join(" ")
 }
@@ -85,7 +85,8 @@ fn blame_after(transcript: Str) -> Text {
   layout = document.parse("").layout
   for file, lines in draft.files {
     contents = layout.render(lines)
-    var undo = patch.undoing(layout.render(draft.originals[file]), contents, draft.origins(file))
+    var undo =
+      patch.undoing(layout.render(draft.originals[file]), contents, draft.trail().origins(file))
     draft.trail().blame(file, contents, edit undo)
     for hunk in undo {
       patch.Blame { cut, moved, inserted } = hunk.blame

@@ -199,7 +199,7 @@ fn Session.version_of(self, file: FileName, followed: Trail) -> Wanted {
 
   source = @sources[file]
   contents = source.layout.render(@draft.files[file])
-  var undo = patch.undoing(source.contents, contents, @draft.origins(file))
+  var undo = patch.undoing(source.contents, contents, followed.origins(file))
   followed.blame(file, contents, edit undo)
   Wanted { original: source.contents, contents, undo }
 }

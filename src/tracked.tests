@@ -90,7 +90,7 @@ pub fn Tracked.show(edit self) {
   })
 }
 
-// The same as `Draft.origins`.
+// The same as `Trail.origins`.
 pub fn Tracked.origins(self) -> List<Size?> {
   var origins = List<Size?>(), index = 0
   for line in @lines {

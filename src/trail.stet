@@ -37,6 +37,19 @@ fn split_at(edit runs: List<Run>, line: Size) -> Size {
   index + 1
 }
 
+// Says which of a file's original lines each of its lines is, or none if an edit put it there.
+pub fn Trail.origins(self, file: FileName) -> List<Size?> {
+  var origins = List<Size?>()
+  origins.reserve(@files[file].sum(run => run.count))
+  for run in @files[file] {
+    for line in run.first..run.first + run.count {
+      origins.push(if run.edits.is_empty() { line } else { none })
+    }
+  }
+
+  origins
+}
+
 // Fills in the blame of the hunks that would turn a file's `contents` back into its original.
 pub fn Trail.blame(self, file: FileName, contents: [u8], edit undo: List<Hunk>) {
   (new_places, old_places) = places_of(contents, undo)
