@@ -6,9 +6,15 @@ import ./commands { FileName, state_folder }
 import ./history { History }
 import ./patch { Hunk }
 import ./permissions { Permissions }
+import ./steps { Steps }
 
 // Where the finished utterances left off.
-pub data Progress { kept_count: Size = 0, last_kept: Text = "", open_file: FileName? = none }
+pub data Progress {
+  kept_count: Size = 0,
+  last_kept: Text = "",
+  open_file: FileName? = none,
+  steps: Steps = Steps {},
+}
 
 // A file that has, had or is about to have provisional edits.
 pub data Entry {

@@ -1,9 +1,10 @@
 // Says briefly where she left off.
 import ./journal { Journal }
+import ./steps { Step }
 
 const max_quoted_bytes = 100
 
-pub fn lines(saved: Journal, rescued_copies: [Text]) -> List<Text> {
+pub fn lines(saved: Journal, next_scratch: Step?, rescued_copies: [Text]) -> List<Text> {
   progress = saved.progress
   var recap = List<Text>()
   recap.push(
@@ -13,6 +14,10 @@ pub fn lines(saved: Journal, rescued_copies: [Text]) -> List<Text> {
       "last kept: utterance {progress.kept_count}, {quote(progress.last_kept)}"
     }
   )
+
+  if next_scratch is some(step) and step.number != progress.kept_count {
+    recap.push("next scratch: utterance {step.number}, {step.quote}")
+  }
 
   if saved.unfinished is some(guess) {
     exception = if rescued_copies.is_empty() { "" } else { ", apart from any conflict" }
@@ -25,7 +30,7 @@ pub fn lines(saved: Journal, rescued_copies: [Text]) -> List<Text> {
 }
 
 // A long transcript keeps its end, since that's where she stopped.
-fn quote(transcript: Str) -> Text {
+pub fn quote(transcript: Str) -> Text {
   ending = transcript.last_bytes(max_quoted_bytes)
   if ending.size < transcript.size { "\"...{ending}\"" } else { "\"{ending}\"" }
 }

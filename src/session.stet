@@ -1,6 +1,7 @@
 // Answers the recognizer: applies each guess to the files, and says what that changed.
 import diff
 import io
+import ./change { Change, Edited }
 import ./commands { Command, FileName }
 import ./document { Layout }
 import ./draft { Draft }
@@ -82,7 +83,9 @@ pub fn Session.refuse(edit self, why: Str) -> Reply {
 pub fn Session.recover(edit self) { @undo(was_interrupted: true) }
 
 pub fn Session.recap(edit self) {
-  @notices.append(recap.lines(@workspace.journal, @workspace.rescued_copies()))
+  latest = @workspace.journal.progress.steps.done.last()
+  next_scratch = if latest is some(step) and @workspace.has_change(step) { latest } else { none }
+  @notices.append(recap.lines(@workspace.journal, next_scratch, @workspace.rescued_copies()))
 }
 
 fn Session.show_and_keep(edit self, transcript: Str) -> Text? {
@@ -101,7 +104,29 @@ fn Session.keep(edit self, transcript: Str) {
     if command is :open(file) { progress.open_file = file }
   }
 
-  @workspace.keep(progress)
+  var changes = Map<Size, Change>()
+  own = @own_change()
+  if not own.files.is_empty() {
+    progress.steps.add(progress.kept_count, recap.quote(transcript))
+    changes[progress.kept_count] = own
+  }
+
+  @workspace.keep(progress, changes)
+}
+
+// What the utterance's inserts, deletes and moves have done.
+fn Session.own_change(self) -> Change {
+  followed = @draft.trail()
+  var own = Change {}
+  for file in Set.of(@draft.done.flat_map(command => command.files())) {
+    source = @sources[file]
+    contents = source.layout.render(@draft.files[file])
+    if contents == source.contents { continue }
+    undo = patch.undoing(source.contents, contents, followed.origins(file))
+    own.files[file] = Edited { contents, undo }
+  }
+
+  own
 }
 
 // Brings the files to a transcript, and returns why it couldn't be followed to its end. A final one

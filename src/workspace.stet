@@ -4,6 +4,8 @@
 // Linux has no way to replace a file only if it's unchanged. But a swap leaves the replaced version
 // in the slot, so a change that someone makes at the last moment is found there, and not lost.
 import io
+import ./archive
+import ./change { Change }
 import ./commands { FileName, state_folder }
 import ./files
 import ./handover
@@ -14,6 +16,7 @@ import ./merge { Separated }
 import ./patch { Hunk }
 import ./permissions
 import ./rescue
+import ./steps { Step }
 
 const slots_folder = "{state_folder}/slots"
 const ignore_list = "{state_folder}/.gitignore"
@@ -65,6 +68,7 @@ pub fn Workspace.open(path: Path) -> Workspace {
   make_state_folder(folder)
   saved = journal.load(folder)
   remove_unused_slots(folder, saved)
+  archive.remove_all_but(folder, saved.progress.steps.all())
   Workspace { folder, lock, is_at_rest: saved.entries.is_empty(), journal: saved }
 }
 
@@ -85,6 +89,9 @@ pub fn Workspace.take_leftovers(edit self) -> Leftovers {
 }
 
 pub fn Workspace.rescued_copies(self) -> List<Text> { rescue.list(@folder) }
+
+// False if someone has removed the step's change, as `git clean` does.
+pub fn Workspace.has_change(self, step: Step) -> Bool { archive.has(@folder, step) }
 
 // Takes in what others have done to the files. Call it before `original` and `show`.
 pub fn Workspace.refresh(edit self, deadline: MonotonicTime) {
@@ -335,15 +342,27 @@ fn Workspace.stage(edit self, wanted: Map<FileName, Wanted>) -> FileName? {
   none
 }
 
-// Makes what's shown permanent, in all the files at once.
-pub fn Workspace.keep(edit self, progress: Progress) {
+// Makes what's shown permanent, in all the files at once, along with the steps in `progress`.
+// `changes` has what this utterance did for any of those, by number.
+pub fn Workspace.keep(edit self, progress: Progress, changes: Map<Size, Change>) {
   claim if succeeds {
     any journal.Journal.save(saved, _) returned _ {
       saved.entries.is_empty() and saved.progress == progress
     }
   }
 
-  @come_to_rest(Journal { progress, next_slot: @journal.next_slot })
+  {
+    for step in progress.steps.all() {
+      if changes.get(step.number) is some(change) { archive.save(@folder, step, change) }
+    }
+
+    @come_to_rest(Journal { progress, next_slot: @journal.next_slot })
+  } catch e {
+    // The undo may need the room, but either journal may be on the disk.
+    needed = @journal.progress.steps.all() + journal.load(@folder).progress.steps.all()
+    archive.remove_all_but(@folder, needed)
+    fail e
+  }
 }
 
 // Removes every provisional edit. If the utterance `was_interrupted`, the next recap mentions it.
@@ -382,7 +401,12 @@ fn Workspace.come_to_rest(edit self, take resting: Journal) {
   @is_at_rest = true
 
   // The utterance has ended whatever happens here, and the next save tries again.
-  remove_unused_slots(@folder, @journal) catch e { Log.line("dictate: couldn't tidy up: {e}") }
+  {
+    remove_unused_slots(@folder, @journal)
+    archive.remove_all_but(@folder, @journal.progress.steps.all())
+  } catch e {
+    Log.line("dictate: couldn't tidy up: {e}")
+  }
 }
 
 // Swaps in an entry's staged version, unless someone else is changing the file or has changed it.

@@ -35,7 +35,7 @@ fn dictate(is_kept: Bool) {
   var workspace = Workspace.open("w")
   workspace.append_to_both("1")
   workspace.append_to_both("2")
-  if is_kept { workspace.keep(Progress { kept_count: 1 }) }
+  if is_kept { workspace.keep(Progress { kept_count: 1 }, Map()) }
 }
 
 test "what was shown and never kept is undone by the next run" {

@@ -1,0 +1,26 @@
+// Keeps each step's change in a file of its own. One that a saved journal names is never rewritten,
+// so it's the journal alone that says what can be scratched or redone after a crash.
+import bytes
+import io
+import ./change { Change }
+import ./commands { state_folder }
+import ./steps { Step }
+
+const steps_folder = "{state_folder}/steps"
+
+pub fn save(folder: io.Folder, step: Step, change: Change) {
+  folder.make_folders(steps_folder, mode: 0o700)
+  folder.save(path_of(step), bytes.encode(change))
+}
+
+pub fn has(folder: io.Folder, step: Step) -> Bool { folder.exists(path_of(step)) }
+
+pub fn remove_all_but(folder: io.Folder, needed: [Step]) {
+  names = folder.list_names(steps_folder) catch io.Error { reason: :missing, .. } { return }
+  for name in names {
+    path = "{steps_folder}/{name}"
+    if not needed.any(step => path_of(step) == path) { folder.remove(path, durable: false) }
+  }
+}
+
+fn path_of(step: Step) -> Text { "{steps_folder}/{step.number}-{step.saved_by}" }
