@@ -13,6 +13,11 @@ pub fn save(folder: io.Folder, step: Step, change: Change) {
   folder.save(path_of(step), bytes.encode(change))
 }
 
+// Returns none if it's damaged.
+pub fn load(folder: io.Folder, step: Step) -> Change? {
+  bytes.try_decode<Change>(folder.read(path_of(step)))
+}
+
 pub fn has(folder: io.Folder, step: Step) -> Bool { folder.exists(path_of(step)) }
 
 pub fn remove_all_but(folder: io.Folder, needed: [Step]) {

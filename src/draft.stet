@@ -79,10 +79,11 @@ pub fn Draft.revise(edit self, commands: [Command]) -> Misfit? {
   none
 }
 
-pub fn Draft.trail(self) -> Trail {
-  var followed = Trail {}, position = 0
+// Goes on from the trail of any edits that come before the draft's.
+pub fn Draft.trail(self, take followed: Trail = Trail {}, edits_before: Size = 0) -> Trail {
+  var position = edits_before
   for file, lines in @originals {
-    followed.files[file] = [Run { source: file, count: lines.size }]
+    _ = followed.files.get_or_insert(file, [Run { source: file, count: lines.size }])
   }
 
   for index, undo in @undos {
@@ -92,7 +93,7 @@ pub fn Draft.trail(self) -> Trail {
       (none, none) => continue
     }
 
-    for edit run in runs { run.edits.push(EditId { position, serial: @serials[index] }) }
+    runs = trail.handled_by(EditId { position, serial: @serials[index] }, runs)
     position += 1
     if undo.paste is some(paste) {
       followed.paste(paste.file, paste.at, runs)

@@ -15,10 +15,10 @@ pub fn with_folder(scene: fn()) {
   )
 }
 
+pub fn letters_in(file: Str) -> Text { (read_file("w/{file}") else "missing").replace("\n", "") }
+
 // Shows both files, as in "1234 xy".
-pub fn files() -> Text {
-  ["w/a", "w/sub/b"].map(path => (read_file(path) else "missing").replace("\n", "")).join(" ")
-}
+pub fn files() -> Text { "{letters_in("a")} {letters_in("sub/b")}" }
 
 // Returns a file's mode, owner and group.
 pub fn permissions_of(path: Path) -> (Int, Int, Int)? {
@@ -41,4 +41,18 @@ pub fn say(listener: HostProcess, message: Str) -> Text {
   })
 
   listener.stdout()[printed..].trim_end()
+}
+
+// Runs the program once. The lines that start with "> " are its input, and the rest its output.
+pub fn expect_dialogue(dialogue: Str) {
+  var input = "", stdout = ""
+  for line in dialogue.lines() {
+    if line.strip_prefix("> ") is some(message) {
+      input.add("{message}\n")
+    } else {
+      stdout.add("{line}\n")
+    }
+  }
+
+  expect run_command("listen w", input: input) == scenarios.CommandResult { stdout }
 }

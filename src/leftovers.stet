@@ -1,6 +1,6 @@
 // What conflicts have left of a guess. If a moved line can't go back to its old place then it stays
 // in its new one, and that may keep other lines from going back in turn.
-import ./commands { Command, FileName }
+import ./commands { FileName }
 import ./journal { Entry }
 import ./patch { Blame, EditId, Hunk }
 
@@ -72,9 +72,9 @@ fn lines_of(bytes: [u8]) -> List<List<u8>> {
 fn positions(edits: Set<EditId>) -> List<Size> { edits.map(id => id.position) }
 
 // Says what became of an edit that's no longer wanted, unless its file's conflict covers that.
-pub fn Leftovers.outcome(self, position: Size, command: Command) -> Text? {
+pub fn Leftovers.outcome(self, position: Size, moves_lines: Bool) -> Text? {
   (is_cut, is_pasted) = (@in_old_place.has(position), @in_new_place.has(position))
-  if command is not :move(_, _) {
+  if not moves_lines {
     return if is_cut or is_pasted { none } else { "undid" }
   }
 

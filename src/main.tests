@@ -76,7 +76,7 @@ test "a final transcript with one bad command is refused whole" {
   (ending, why) = each(
     ("delete line 9", "a has 3 lines, so there is no line 9"),
     ("open c", "w/c: no such file or folder"),
-    ("um", `expected open, insert, delete or move, but heard "um"`),
+    ("um", `expected open, insert, delete, move, scratch or redo, but heard "um"`),
   )
   with_folder(() => {
     listener = start_listening()
@@ -342,7 +342,7 @@ test "a then that's beside a command, or literal, doesn't cancel" {
     expect say(listener, "partial then") == "showing 0 edits"
     expect say(listener, "final then open a then") == "kept utterance 1"
     expect say(listener, "final literal then")
-      == `refused: expected open, insert, delete or move, but heard "then"`
+      == `refused: expected open, insert, delete, move, scratch or redo, but heard "then"`
     expect say(listener, "final then insert at the end literal then then")
       == "did insert \"then\" at the end of a\nkept utterance 2"
   })

@@ -4,7 +4,12 @@ import ./steps { Step }
 
 const max_quoted_bytes = 100
 
-pub fn lines(saved: Journal, next_scratch: Step?, rescued_copies: [Text]) -> List<Text> {
+pub fn lines(
+  saved: Journal,
+  next_scratch: Step?,
+  next_redo: Step?,
+  rescued_copies: [Text],
+) -> List<Text> {
   progress = saved.progress
   var recap = List<Text>()
   recap.push(
@@ -17,6 +22,10 @@ pub fn lines(saved: Journal, next_scratch: Step?, rescued_copies: [Text]) -> Lis
 
   if next_scratch is some(step) and step.number != progress.kept_count {
     recap.push("next scratch: utterance {step.number}, {step.quote}")
+  }
+
+  if next_redo is some(step) {
+    recap.push("next redo: utterance {step.number}, {step.quote}")
   }
 
   if saved.unfinished is some(guess) {

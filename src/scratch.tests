@@ -1,7 +1,7 @@
 // Steps, and scratching and redoing them, while nobody else changes the files.
 import io
 import server/scenarios { main_host, power_loss, read_file, run_command, write_file }
-import ./helpers { file_of, files, say, start_listening, with_folder }
+import ./helpers { expect_dialogue, file_of, files, letters_in, say, start_listening, with_folder }
 
 with scenarios
 
@@ -62,5 +62,165 @@ test "a disk with no room for a step has its utterance refused, and gets the roo
     main_host().edit_disk(disk => disk.free_bytes = 1_000_000)
     _ = recap()
     expect files() == if is_kept { "34 xy" } else { "234 xy" }
+  })
+}
+
+test "steps can be scratched and redone over and over, until a new one comes" {
+  with_folder(() => {
+    write_file("w/a", file_of("12345"))
+    expect_dialogue("""
+      last kept: nothing
+      ready
+      > final open a then delete line 5
+      did delete line 5 of a
+      kept utterance 1
+      > final delete lines 1 through 4
+      did delete lines 1 to 4 of a
+      kept utterance 2
+      > partial scratch
+      showing 0 edits, waiting: expected that, but heard no more
+      > partial scratch that
+      did scratch utterance 2
+      showing 1 edit
+      > partial scratch that then delete line 2
+      did delete line 2 of a
+      showing 2 edits
+      > final Scratch That then delete line 3
+      undid delete line 2 of a
+      did delete line 3 of a
+      kept utterance 3
+      > final redo that
+      refused: nothing to redo
+      > final scratch that then scratch that
+      did scratch utterance 3
+      did scratch utterance 1
+      kept utterance 4
+      > final scratch that
+      refused: nothing to scratch
+      > final redo that then redo that
+      did redo utterance 1
+      did redo utterance 3
+      kept utterance 5
+      > final delete line 4
+      refused: a has 3 lines, so there is no line 4
+      """)
+    expect letters_in("a") == "124"
+  })
+}
+
+test "only a kept utterance changes the steps, and they outlast the run" {
+  with_folder(() => {
+    write_file("w/a", file_of("12345"))
+    write_file("w/b", file_of("xy"))
+    expect_dialogue("""
+      last kept: nothing
+      ready
+      > final open a then move line 2 to the end of b
+      did move line 2 of a to go at the end of b
+      kept utterance 1
+      > final delete line 1
+      did delete line 1 of a
+      kept utterance 2
+      > final scratch that
+      did scratch utterance 2
+      kept utterance 3
+      > final open b
+      kept utterance 4
+      > final insert at the top q then delete line 1
+      did insert "q" at the top of b
+      did delete line 1 of b
+      kept utterance 5
+      > partial redo that
+      did redo utterance 2
+      showing 1 edit
+      > cancel
+      undid redo utterance 2
+      canceled
+      > partial scratch that
+      did scratch utterance 1
+      showing 1 edit
+      undid scratch utterance 1
+      """)
+    expect letters_in("a") == "1345" and letters_in("b") == "xy2"
+
+    expect_dialogue("""
+      last kept: utterance 5, "insert at the top q then delete line 1"
+      next scratch: utterance 1, "open a then move line 2 to the end of b"
+      next redo: utterance 2, "delete line 1"
+      unfinished and undone: "scratch that"
+      open file: b
+      ready
+      > final scratch that then insert at the top z
+      did scratch utterance 1
+      did insert "z" at the top of b
+      kept utterance 6
+      > final redo that
+      refused: nothing to redo
+      > final delete line 4
+      refused: b has 3 lines, so there is no line 4
+      > final open a then delete line 6
+      refused: a has 5 lines, so there is no line 6
+      """)
+    expect letters_in("a") == "12345" and letters_in("b") == "zxy"
+  })
+}
+
+test "a scratch or redo that can't be followed is refused, and a guess at it waits" {
+  with_folder(() => {
+    write_file("w/a", file_of("12"))
+    expect_dialogue("""
+      last kept: nothing
+      ready
+      > final scratch that
+      refused: nothing to scratch
+      > partial redo that
+      showing 0 edits, waiting: nothing to redo
+      > final redo it
+      refused: expected that, but heard "it"
+      > final open a then delete line 1 then redo that
+      refused: scratch and redo must come before any insert, delete or move
+      > final open a then delete line 2
+      did delete line 2 of a
+      kept utterance 1
+      > final scratch that line
+      refused: expected then, but heard "line"
+      > partial delete line 1 then scratch that
+      did delete line 1 of a
+      showing 1 edit, waiting: scratch and redo must come before any insert, delete or move
+      > partial scratch that then scratch that
+      undid delete line 1 of a
+      did scratch utterance 1
+      showing 1 edit, waiting: nothing to scratch
+      > final scratch that then scratch that
+      undid scratch utterance 1
+      refused: nothing to scratch
+      > final insert at the end scratch that
+      did insert "scratch that" at the end of a
+      kept utterance 2
+      > final open a then scratch that
+      did scratch utterance 2
+      kept utterance 3
+      """)
+    expect letters_in("a") == "1"
+  })
+}
+
+test "the last 20 steps can be scratched, and no more" {
+  with_folder(() => {
+    write_file("w/a", file_of("0"))
+    listener = start_listening()
+    for letter in "abcdefghijklmnopqrstu".chars {
+      _ = say(listener, "final open a then insert at the end {letter}")
+    }
+
+    did = List.filled_by(20, index => "did scratch utterance {21 - index}\n").join("")
+    expect say(listener, "final scratch that{" then scratch that".repeat(19)}")
+      == "{did}kept utterance 22"
+    expect say(listener, "final scratch that") == "refused: nothing to scratch"
+    expect say(listener, "final delete line 3") == "refused: a has 2 lines, so there is no line 3"
+    expect letters_in("a") == "0a" and archived().size == 20
+
+    _ = say(listener, "final redo that then delete line 1")
+    expect letters_in("a") == "ab" and archived().size == 2
   })
 }

@@ -1,7 +1,7 @@
 // Answers the recognizer: applies each guess to the files, and says what that changed.
 import diff
 import io
-import ./change { Change, Edited }
+import ./change { Change, Edited, Touched }
 import ./commands { Command, FileName }
 import ./document { Layout }
 import ./draft { Draft }
@@ -10,7 +10,9 @@ import ./meaning { lines_in, replayed, source_of, target_of }
 import ./patch
 import ./recap
 import ./reply { Reply }
-import ./speech
+import ./rewind { Rewind, Turn }
+import ./speech { Parsed }
+import ./steps { Direction, Steps }
 import ./trail { Trail }
 import ./workspace { Conflict, Merge, Wanted, Workspace }
 
@@ -32,11 +34,24 @@ NotUndone is Shown {
 
 data Unavailable { why: Text }
 
+// What a `did` line reports.
+type Edit = turn(Turn) | command(Command)
+
+fn Edit.describe(self) -> Text {
+  match self {
+    :turn(turn) => turn.describe()
+    :command(command) => command.describe()
+  }
+}
+
+fn Edit.moves_lines(self) -> Bool { self is :command(:move(_, _)) }
+
 pub type Session {
   workspace: Workspace,
+  rewind: Rewind = Rewind(Steps {}, 0),
   draft: Draft = Draft.new(),
   sources: Map<FileName, Source> = Map(),
-  announced: List<Command> = [],  // the edits that she has been told are in the files
+  announced: List<Edit> = [],  // the edits that she has been told are in the files
   // Files that kept some of this utterance's edits in a conflict, each with the reason to give
   // for refusing it. More edits would be made on top of those.
   abandoned: Map<FileName, Text> = Map(),
@@ -83,9 +98,10 @@ pub fn Session.refuse(edit self, why: Str) -> Reply {
 pub fn Session.recover(edit self) { @undo(was_interrupted: true) }
 
 pub fn Session.recap(edit self) {
-  latest = @workspace.journal.progress.steps.done.last()
-  next_scratch = if latest is some(step) and @workspace.has_change(step) { latest } else { none }
-  @notices.append(recap.lines(@workspace.journal, next_scratch, @workspace.rescued_copies()))
+  saved = @workspace.journal
+  next_scratch = @workspace.next_step(saved.progress.steps, :scratch)
+  next_redo = @workspace.next_step(saved.progress.steps, :redo)
+  @notices.append(recap.lines(saved, next_scratch, next_redo, @workspace.rescued_copies()))
 }
 
 fn Session.show_and_keep(edit self, transcript: Str) -> Text? {
@@ -104,7 +120,8 @@ fn Session.keep(edit self, transcript: Str) {
     if command is :open(file) { progress.open_file = file }
   }
 
-  var changes = Map<Size, Change>()
+  progress.steps = @rewind.steps
+  var changes = copy @rewind.changes
   own = @own_change()
   if not own.files.is_empty() {
     progress.steps.add(progress.kept_count, recap.quote(transcript))
@@ -119,10 +136,9 @@ fn Session.own_change(self) -> Change {
   followed = @draft.trail()
   var own = Change {}
   for file in Set.of(@draft.done.flat_map(command => command.files())) {
-    source = @sources[file]
-    contents = source.layout.render(@draft.files[file])
-    if contents == source.contents { continue }
-    undo = patch.undoing(source.contents, contents, followed.origins(file))
+    (earlier, contents) = (@sources[file].contents[..], @rendered(file))
+    if contents == earlier { continue }
+    undo = patch.undoing(earlier, contents, followed.origins(file))
     own.files[file] = Edited { contents, undo }
   }
 
@@ -144,11 +160,13 @@ fn Session.show(edit self, transcript: Str, is_final: Bool) -> Text? {
   loop {
     @workspace.refresh(deadline)
     @note_their_changes()
-    problem = @revise(parsed.commands, deadline) else parsed.problem
+    obstacle = @take_turns(parsed, deadline)
+    heard: [Command] = if obstacle is none { parsed.commands } else { [] }
+    problem = @revise(heard, deadline) else obstacle else parsed.problem
     if is_final and problem is not none { return problem }
 
     contested = @workspace.show(@wanted(), transcript, deadline) else {
-      @announce(@draft.done.filter(command => command is not :open(_)))
+      @announce(@edits())
       return problem
     }
 
@@ -156,7 +174,68 @@ fn Session.show(edit self, transcript: Str, is_final: Bool) -> Text? {
   }
 }
 
-// Revises the draft from the files as they are now, up to the first command that can't be done.
+fn Session.edits(self) -> List<Edit> {
+  @rewind.turns.map(turn => Edit.turn(turn))
+    + @draft.done.filter(command => command is not :open(_)).map(command => Edit.command(command))
+}
+
+// Scratches and redoes steps in the files as they are now, up to the first that can't be.
+fn Session.take_turns(edit self, parsed: Parsed, deadline: MonotonicTime) -> Text? {
+  @forget_turns()
+  var opened_count = 0
+  for request in parsed.requests {
+    {
+      for command in parsed.commands[opened_count..request.commands_before] {
+        if command is :open(file) { _ = @read(file, deadline) }
+      }
+
+      opened_count = request.commands_before
+      @take_turn(request.direction, deadline)
+    } catch e {
+      return match e {
+        Unavailable(unavailable) => unavailable.why
+        io.Error(failure) => failure.unquoted()
+      }
+    }
+  }
+
+  none
+}
+
+fn Session.take_turn(edit self, direction: Direction, deadline: MonotonicTime) {
+  (step, change) = @next_change(direction)
+  for file in change.files.keys().sorted() {
+    if @rewind.files.has(file) { continue }
+    contents = @read(file, deadline) catch io.Error(e) {
+      if files.is_gone(e) { continue }
+      fail e
+    }
+
+    @rewind.load(file, contents)
+  }
+
+  @rewind.turn(direction, change) catch Touched { file } {
+    fail Unavailable { why: "someone else changed what utterance {step} did to {file}" }
+  }
+}
+
+// Returns the number of the next step in a direction, and what was last done for it.
+fn Session.next_change(self, direction: Direction) -> (Size, Change) {
+  if @rewind.steps.next(direction) is some(step)
+      and @rewind.changes.get(step.number) is some(change) {
+    return (step.number, change)
+  }
+
+  step = @workspace.next_step(@rewind.steps, direction)
+    else fail Unavailable { why: "nothing to {direction.name}" }
+
+  change = @workspace.change_of(step)
+    else fail Unavailable { why: "the record of utterance {step.number} is damaged" }
+
+  (step.number, change)
+}
+
+// Revises the draft from what the turns have left, up to the first command that can't be done.
 fn Session.revise(edit self, heard: [Command], deadline: MonotonicTime) -> Text? {
   claim if result is none { @draft.done == heard }
   claim every file: FileName {
@@ -192,41 +271,61 @@ fn Session.load(edit self, file: FileName, deadline: MonotonicTime) {
     (succeeds and other == file) or @sources.get(other) == (old @sources).get(other)
   }
 
-  if @abandoned.get(file) is some(why) { fail Unavailable { why } }
-  contents = @workspace.original(file, deadline)
-  if @workspace.reason_to_leave_alone(file, contents) is some(why) { fail Unavailable { why } }
+  contents: List<u8> = if @rewind.files.get(file) is some(turned) {
+    turned
+  } else {
+    @read(file, deadline)
+  }
+
   if @sources.get(file) is some(known) and known.contents == contents { return }
   parsed = document.parse(contents)
   @draft.load(file, parsed.lines)
   @sources[file] = Source { contents, layout: parsed.layout }
 }
 
+// Returns what a file holds without this utterance, if it may be edited.
+fn Session.read(self, file: FileName, deadline: MonotonicTime) -> List<u8> {
+  if @abandoned.get(file) is some(why) { fail Unavailable { why } }
+  contents = @workspace.original(file, deadline)
+  if @workspace.reason_to_leave_alone(file, contents) is some(why) { fail Unavailable { why } }
+  contents
+}
+
 fn Session.wanted(self) -> Map<FileName, Wanted> {
   claim every file: FileName { result.has(file) == names(@draft.done, file) }
   claim every file, version in result { @is_version_of(file, version) }
 
-  followed = @draft.trail()
+  followed = @draft.trail(@rewind.trail(), @rewind.turns.size)
   var wanted = Map<FileName, Wanted>()
   for index, command in @draft.done {
     invariant every file: FileName { wanted.has(file) == names(@draft.done[..index], file) }
     invariant every file, version in wanted { @is_version_of(file, version) }
 
     for file in command.files() {
-      if not wanted.has(file) { wanted[file] = @version_of(file, followed) }
+      if wanted.has(file) { continue }
+      original = @rewind.originals.get(file) else @sources[file].contents
+      wanted[file] = version_of(file, original, @rendered(file), followed)
     }
+  }
+
+  for file, contents in @rewind.files {
+    if wanted.has(file) { continue }
+    wanted[file] = version_of(file, @rewind.originals[file], contents, followed)
   }
 
   wanted
 }
 
-fn Session.version_of(self, file: FileName, followed: Trail) -> Wanted {
-  claim @is_version_of(file, result)
+fn Session.rendered(self, file: FileName) -> List<u8> {
+  @sources[file].layout.render(@draft.files[file])
+}
 
-  source = @sources[file]
-  contents = source.layout.render(@draft.files[file])
-  var undo = patch.undoing(source.contents, contents, followed.origins(file))
+fn version_of(file: FileName, original: [u8], take contents: List<u8>, followed: Trail) -> Wanted {
+  claim result.original == original and result.contents == contents
+
+  var undo = patch.undoing(original, contents, followed.origins(file))
   followed.blame(file, contents, edit undo)
-  Wanted { original: source.contents, contents, undo }
+  Wanted { original, contents, undo }
 }
 
 fn Session.note_their_changes(edit self) {
@@ -247,12 +346,12 @@ fn Session.note_their_changes(edit self) {
 }
 
 // Reports how the edits now in the files differ from those last reported.
-fn Session.announce(edit self, take edits: List<Command>) {
+fn Session.announce(edit self, take edits: List<Edit>) {
   leftovers = @workspace.take_leftovers()
   changes = diff.items(@announced, edits)
   for change in reverse changes {
     :removed(index) = change else continue
-    outcome = leftovers.outcome(index, @announced[index]) else continue
+    outcome = leftovers.outcome(index, @announced[index].moves_lines()) else continue
     @notices.push("{outcome} {@announced[index].describe()}")
   }
 
@@ -281,7 +380,13 @@ fn Session.undo(edit self, was_interrupted: Bool) {
   @forget_utterance()
 }
 
+fn Session.forget_turns(edit self) {
+  progress = @workspace.journal.progress
+  @rewind = Rewind(progress.steps, utterance: progress.kept_count + 1)
+}
+
 fn Session.forget_utterance(edit self) {
+  @forget_turns()
   @draft = Draft.new()
   @sources.clear()
   @announced.clear()

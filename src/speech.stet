@@ -1,9 +1,17 @@
 // Parses a transcript into commands. README.md has the grammar.
 import ./commands { Command, FileName, LineNumber, Place, Position, Span }
 import ./numbers
+import ./steps { Direction }
 
 // The commands up to the first one that couldn't be read, and what was wrong with that one.
-pub data Parsed { commands: List<Command> = [], problem: Text? = none }
+pub data Parsed {
+  requests: List<Request> = [],
+  commands: List<Command> = [],
+  problem: Text? = none,
+}
+
+// "Scratch that" or "redo that". Any commands before it only open files.
+pub data Request { direction: Direction, commands_before: Size }
 
 data NotUnderstood { why: Text }
 
@@ -14,12 +22,24 @@ type Clause { words: List<Text> = [], keys: List<Text> = [], at: Size = 0 }
 pub fn parse(transcript: Str, current: FileName?) -> Parsed {
   var parsed = Parsed {}, file = current, clauses = split_clauses(transcript)
   for edit clause in clauses {
-    command = clause.command(file) catch e { return Parsed { ..parsed, problem: e.why } }
-    if command is :open(opened) { file = opened }
-    parsed.commands.push(command)
+    parsed.add(edit clause, file) catch e { return Parsed { ..parsed, problem: e.why } }
+    if parsed.commands.last() is some(:open(opened)) { file = opened }
   }
 
   parsed
+}
+
+fn Parsed.add(edit self, edit clause: Clause, current: FileName?) {
+  if clause.words.any(word => word.bytes.any(byte => byte < ' ')) {
+    fail NotUnderstood { why: "the transcript has a control character" }
+  }
+
+  direction = clause.direction() else return @commands.push(clause.command(current))
+  if @commands.any(command => command is not :open(_)) {
+    fail NotUnderstood { why: "scratch and redo must come before any insert, delete or move" }
+  }
+
+  @requests.push(Request { direction, commands_before: @commands.size })
 }
 
 // Whether a transcript has no words but those that join commands.
@@ -43,11 +63,16 @@ fn split_clauses(transcript: Str) -> List<Clause> {
   clauses.into_filtered(each => not each.words.is_empty())
 }
 
-fn Clause.command(edit self, current: FileName?) -> Command {
-  if @words.any(word => word.bytes.any(byte => byte < ' ')) {
-    fail NotUnderstood { why: "the transcript has a control character" }
-  }
+// Returns none if the clause is neither a scratch nor a redo.
+fn Clause.direction(edit self) -> Direction? {
+  direction = try Direction.from_name(@keys[@at])
+  @at += 1
+  if not @accept("that") { fail @expected("that") }
+  @finish()
+  direction
+}
 
+fn Clause.command(edit self, current: FileName?) -> Command {
   if @accept("open") { return :open(@file_name()) }
   if @accept("insert") {
     place = Place { file: open_file(current), position: @position() }
@@ -60,7 +85,10 @@ fn Clause.command(edit self, current: FileName?) -> Command {
     return :delete(span)
   }
 
-  if not @accept("move") { fail @expected("open, insert, delete or move") }
+  if not @accept("move") {
+    fail @expected("open, insert, delete, move, scratch or redo")
+  }
+
   span = @span(open_file(current))
   position = @position()
   file = if @accept("in") or @accept("of") { @file_name() } else { span.file }

@@ -2,6 +2,10 @@
 fn heard(transcript: Str) -> Text {
   parsed = parse(transcript, "a")
   var parts = parsed.commands.map(command => command.describe())
+  for request in reverse parsed.requests {
+    parts.insert(request.commands_before, request.direction.name)
+  }
+
   if parsed.problem is some(problem) { parts.push("! {problem}") }
   parts.join("; ")
 }
@@ -26,6 +30,17 @@ test "then joins commands, and only open changes the current file" {
     == "delete line 1 of a; open b; delete line 2 of b"
   expect heard("move line 1 to the top of b then delete line 1")
     == "move line 1 of a to go at the top of b; delete line 1 of a"
+}
+
+test "scratch and redo join other commands, but only before any edit" {
+  expect heard("Scratch THAT then open b then redo that then delete line 1")
+    == "scratch; open b; redo; delete line 1 of b"
+  expect heard("delete line 1 then open b then redo that")
+    == "delete line 1 of a; open b; ! scratch and redo must come before any insert, delete or move"
+  expect heard("scratch") == "! expected that, but heard no more"
+  expect heard("redo literal that") == `! expected that, but heard "that"`
+  expect heard("redo that line") == `! expected then, but heard "line"`
+  expect parse("scratch that", none).problem is none
 }
 
 test "literal makes the next word plain text" {
@@ -57,7 +72,8 @@ test "her last word is never ignored, unless it only joins commands" (picks: Lis
 test "parsing stops at the first command that can't be read" {
   expect heard("delete line 1 then delete then delete line 2")
     == "delete line 1 of a; ! expected line, but heard no more"
-  expect heard("remove line 1") == `! expected open, insert, delete or move, but heard "remove"`
+  expect heard("remove line 1")
+    == `! expected open, insert, delete, move, scratch or redo, but heard "remove"`
   expect heard("delete line won") == `! expected a line number, but heard "won"`
   expect heard("delete line 0") == `! expected a line number, but heard "0"`
   expect heard("delete lines 1 through") == `! expected then, but heard "through"`

@@ -10,6 +10,8 @@ pub data Step {
   saved_by: Size,  // the utterance that last kept, scratched or redid it
 }
 
+pub type Direction = scratch | redo
+
 // In each list, the last is the next.
 pub data Steps { done: List<Step> = [], scratched: List<Step> = [] }
 
@@ -19,4 +21,29 @@ pub fn Steps.add(edit self, number: Size, quote: Str) {
   @scratched.clear()
   @done.push(Step { number, quote, saved_by: number })
   if @done.size > max_steps { @done.remove(0) }
+}
+
+pub fn Steps.next(self, direction: Direction) -> Step? {
+  match direction {
+    :scratch => @done.last()
+    :redo => @scratched.last()
+  }
+}
+
+// Records that an utterance scratches or redoes the next step, and returns that step's number.
+pub fn Steps.turn(edit self, direction: Direction, utterance: Size) -> Size {
+  next = @next(direction) else panic("the caller has looked for a next step")
+  step = Step { ..next, saved_by: utterance }
+  match direction {
+    :scratch => {
+      @done.pop()
+      @scratched.push(step)
+    }
+    :redo => {
+      @scratched.pop()
+      @done.push(step)
+    }
+  }
+
+  step.number
 }

@@ -22,6 +22,11 @@ pub fn Trail.paste(edit self, file: FileName, at: Size, take pasted: List<Run>) 
   runs.replace_range(index, index, pasted)
 }
 
+pub fn handled_by(id: EditId, take runs: List<Run>) -> List<Run> {
+  for edit run in runs { run.edits.push(id) }
+  runs
+}
+
 // Has a run start at a line, and returns its index.
 fn split_at(edit runs: List<Run>, line: Size) -> Size {
   var index = 0, left = line
@@ -80,10 +85,12 @@ fn blame_cuts(runs: [Run], file: FileName, old_places: [Place], edit undo: List<
 }
 
 // The lines from `start` up to `end`.
-data Place { start: Int, end: Int }
+pub data Place { start: Int, end: Int }
+
+pub fn Place.size(self) -> Int { @end - @start }
 
 // Returns the lines that each hunk removes from `contents`, and those that it adds to the original.
-fn places_of(contents: [u8], undo: [Hunk]) -> (List<Place>, List<Place>) {
+pub fn places_of(contents: [u8], undo: [Hunk]) -> (List<Place>, List<Place>) {
   var new_places = List<Place>(), old_places = List<Place>(), at = 0, line = 0, growth = 0
   for hunk in undo {
     line += line_count(contents[at..hunk.at])
@@ -97,7 +104,7 @@ fn places_of(contents: [u8], undo: [Hunk]) -> (List<Place>, List<Place>) {
   (new_places, old_places)
 }
 
-fn line_count(lines: [u8]) -> Int {
+pub fn line_count(lines: [u8]) -> Int {
   lines.count(byte => byte == '\n') + if lines.is_empty() or lines.ends_with("\n") { 0 } else { 1 }
 }
 

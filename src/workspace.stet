@@ -16,7 +16,7 @@ import ./merge { Separated }
 import ./patch { Hunk }
 import ./permissions
 import ./rescue
-import ./steps { Step }
+import ./steps { Direction, Step, Steps }
 
 const slots_folder = "{state_folder}/slots"
 const ignore_list = "{state_folder}/.gitignore"
@@ -90,8 +90,14 @@ pub fn Workspace.take_leftovers(edit self) -> Leftovers {
 
 pub fn Workspace.rescued_copies(self) -> List<Text> { rescue.list(@folder) }
 
-// False if someone has removed the step's change, as `git clean` does.
-pub fn Workspace.has_change(self, step: Step) -> Bool { archive.has(@folder, step) }
+// There's none if someone has removed the step's change, as `git clean` does.
+pub fn Workspace.next_step(self, among: Steps, direction: Direction) -> Step? {
+  step = try among.next(direction)
+  if archive.has(@folder, step) { step } else { none }
+}
+
+// Returns none if it's damaged.
+pub fn Workspace.change_of(self, step: Step) -> Change? { archive.load(@folder, step) }
 
 // Takes in what others have done to the files. Call it before `original` and `show`.
 pub fn Workspace.refresh(edit self, deadline: MonotonicTime) {

@@ -1,0 +1,64 @@
+// An utterance's scratches and redos, in memory. Its other edits start from what these leave.
+import ./change { Change }
+import ./commands { FileName }
+import ./patch { EditId }
+import ./steps { Direction, Steps }
+import ./trail { Run, Trail }
+
+// A scratch or a redo of the step with that number.
+pub data Turn { direction: Direction, step: Size }
+
+pub fn Turn.describe(self) -> Text { "{@direction.name} utterance {@step}" }
+
+pub type Rewind {
+  utterance: Size,            // the number that it will have if it's kept
+  pub readonly steps: Steps,  // as the turns leave them
+  pub readonly turns: List<Turn> = [],
+  pub readonly originals: Map<FileName, List<u8>> = Map(),
+  pub readonly files: Map<FileName, List<u8>> = Map(),
+  pub readonly changes: Map<Size, Change> = Map(),  // what each step's latest turn did
+}
+
+pub fn Rewind.new(steps: Steps, utterance: Size) -> Rewind { Rewind { steps, utterance } }
+
+// Says what a file holds without this utterance.
+pub fn Rewind.load(edit self, file: FileName, take contents: List<u8>) {
+  require not @files.has(file)
+
+  @originals[file] = contents
+  @files[file] = contents
+}
+
+// Reverses `change`, which is that of the next step in this direction, in all its files or in none.
+pub fn Rewind.turn(edit self, direction: Direction, change: Change) {
+  reversal = change.reversed_in(@files)
+  step = @steps.turn(direction, @utterance)
+  for file, edited in reversal.files { @files[file] = edited.contents }
+  @changes[step] = reversal
+  @turns.push(Turn { direction, step })
+}
+
+pub fn Rewind.trail(self) -> Trail {
+  var followed = Trail {}
+  for file, contents in @originals {
+    followed.files[file] = [Run { source: file, count: trail.line_count(contents) }]
+  }
+
+  for id in @lasting_turns() { @changes[id.serial].add_to(edit followed, id) }
+  followed
+}
+
+// Leaves out each turn that a later one takes back, and that one too. A turn always means the same
+// lines, so its serial is just its step's number.
+fn Rewind.lasting_turns(self) -> List<EditId> {
+  var lasting = List<EditId>()
+  for position, turn in @turns {
+    if lasting.last()?.serial == turn.step {
+      lasting.pop()
+    } else {
+      lasting.push(EditId { position, serial: turn.step })
+    }
+  }
+
+  lasting
+}
