@@ -2,6 +2,7 @@
 // another, so a redo is just the reversal of a scratch.
 import bytes { Bytes }
 import ./commands { FileName }
+import ./merge
 import ./patch { EditId, Hunk }
 import ./trail { Run, Trail }
 
@@ -27,8 +28,10 @@ pub fn Change.reversed_in(self, files: Map<FileName, List<u8>>) -> Change {
 }
 
 fn Edited.reversed_in(self, found: [u8]) -> Edited? {
-  if found != @contents { return none }
-  Edited { contents: try patch.apply(found, @undo), undo: patch.inverted(@undo) }
+  earlier = try patch.apply(@contents, @undo)
+  separated = try merge.without_provisional(earlier, @contents, @undo, found)
+  if separated.original == found { return none }  // They've reversed it themselves.
+  Edited { contents: separated.original, undo: patch.inverted(separated.undo) }
 }
 
 // Follows a trail's lines through this change.

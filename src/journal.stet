@@ -4,6 +4,7 @@ import bytes { Bytes }
 import io
 import ./commands { FileName, state_folder }
 import ./history { History }
+import ./lineage { Lineage }
 import ./patch { Hunk }
 import ./permissions { Permissions }
 import ./steps { Steps }
@@ -75,6 +76,7 @@ pub data Journal {
   unfinished: Text? = none,  // the latest guess that changed a file, until its utterance is ended
   entries: List<Entry> = [],
   next_slot: Size = 0,
+  lineage: Lineage = Lineage {},
 }
 
 pub Journal is Bytes { is_saved = true }

@@ -30,6 +30,10 @@ pub fn keep_their_save(folder: io.Folder, file: FileName, contents: [u8]) -> Tex
   path
 }
 
+pub fn has_their_save(folder: io.Folder, file: FileName) -> Bool {
+  folder.stat("{merged_folder}/{file}")?.kind is some(:file)
+}
+
 // An earlier copy is in the way if a file has since become a folder, or the other way round.
 fn make_way(folder: io.Folder, path: Str) {
   if folder.stat(path)?.kind is some(:folder) { folder.remove_tree(path) }

@@ -17,6 +17,8 @@ pub type Rewind {
   pub readonly originals: Map<FileName, List<u8>> = Map(),
   pub readonly files: Map<FileName, List<u8>> = Map(),
   pub readonly changes: Map<Size, Change> = Map(),  // what each step's latest turn did
+  // For each file, the first version that a turn found someone else's change in.
+  pub readonly their_saves: Map<FileName, List<u8>> = Map(),
 }
 
 pub fn Rewind.new(steps: Steps, utterance: Size) -> Rewind { Rewind { steps, utterance } }
@@ -33,7 +35,11 @@ pub fn Rewind.load(edit self, file: FileName, take contents: List<u8>) {
 pub fn Rewind.turn(edit self, direction: Direction, change: Change) {
   reversal = change.reversed_in(@files)
   step = @steps.turn(direction, @utterance)
-  for file, edited in reversal.files { @files[file] = edited.contents }
+  for file, edited in reversal.files {
+    found = replace(edit @files[file], edited.contents)
+    if found != change.files[file].contents { _ = @their_saves.get_or_insert(file, found) }
+  }
+
   @changes[step] = reversal
   @turns.push(Turn { direction, step })
 }

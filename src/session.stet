@@ -165,6 +165,7 @@ fn Session.show(edit self, transcript: Str, is_final: Bool) -> Text? {
     problem = @revise(heard, deadline) else obstacle else parsed.problem
     if is_final and problem is not none { return problem }
 
+    @copy_their_saves()
     contested = @workspace.show(@wanted(), transcript, deadline) else {
       @announce(@edits())
       return problem
@@ -233,6 +234,14 @@ fn Session.next_change(self, direction: Direction) -> (Size, Change) {
     else fail Unavailable { why: "the record of utterance {step.number} is damaged" }
 
   (step.number, change)
+}
+
+fn Session.copy_their_saves(edit self) {
+  for file, saved in @rewind.their_saves {
+    @workspace.copy_earlier_save(file, saved, @rewind.originals[file])
+  }
+
+  @note_their_changes()
 }
 
 // Revises the draft from what the turns have left, up to the first command that can't be done.

@@ -30,7 +30,8 @@ pub data Conflict { file: FileName, original_at: Text }
 // Someone else's save of a file, which had provisional edits to take out.
 pub data Merge { file: FileName, saved_at: Text }
 
-data Save { file: FileName, contents: List<u8> }
+// `original` is what the file would then hold without the utterance.
+data Save { file: FileName, contents: List<u8>, original: List<u8> }
 
 // What has come of other people's saves, and is yet to be acted on or reported.
 data Findings {
@@ -193,16 +194,26 @@ fn Workspace.copy_their_saves(edit self) {
     every save in old @findings.uncopied { was_copied(save) }
   }
 
-  claim identical(@journal, old @journal)
+  claim identical(@journal, Journal { ..old @journal, lineage: @journal.lineage })
 
   var merges = List<Merge>()
   for save in @findings.uncopied {
     saved_at = rescue.keep_their_save(@folder, save.file, save.contents)
     merges.push(Merge { file: save.file, saved_at })
+    @journal.lineage.set(save.file, save.original)
   }
 
   @findings.merges.append(merges)
   @findings.uncopied.clear()
+}
+
+// Copies a save that a step is about to be scratched or redone around, unless the file's `original`
+// was made from one that has its copy.
+pub fn Workspace.copy_earlier_save(edit self, file: FileName, saved: [u8], original: [u8]) {
+  if @journal.lineage.has(file, original) and rescue.has_their_save(@folder, file) { return }
+  saved_at = rescue.keep_their_save(@folder, file, saved)
+  @findings.merges.push(Merge { file, saved_at })
+  @journal.lineage.set(file, original, is_provisional: true)
 }
 
 // Returns what a file would hold without the utterance under way.
@@ -357,12 +368,16 @@ pub fn Workspace.keep(edit self, progress: Progress, changes: Map<Size, Change>)
     }
   }
 
+  var lineage = copy @journal.lineage
+  for entry in @journal.entries { lineage.follow(entry.file, entry.original, entry.shown) }
+  lineage.keep()
+
   {
     for step in progress.steps.all() {
       if changes.get(step.number) is some(change) { archive.save(@folder, step, change) }
     }
 
-    @come_to_rest(Journal { progress, next_slot: @journal.next_slot })
+    @come_to_rest(Journal { progress, next_slot: @journal.next_slot, lineage })
   } catch e {
     // The undo may need the room, but either journal may be on the disk.
     needed = @journal.progress.steps.all() + journal.load(@folder).progress.steps.all()
@@ -390,13 +405,19 @@ pub fn Workspace.undo(edit self, was_interrupted: Bool, deadline: MonotonicTime)
     if not files.can_retry(deadline) { fail @folder.error(contested, :busy) }
   }
 
+  @journal.lineage.undo()
   if @is_at_rest {
     @journal.entries.clear()
     return
   }
 
   unfinished = if was_interrupted { @journal.unfinished } else { none }
-  @come_to_rest(Journal { progress: @journal.progress, unfinished, next_slot: @journal.next_slot })
+  @come_to_rest(Journal {
+    progress: @journal.progress,
+    unfinished,
+    next_slot: @journal.next_slot,
+    lineage: @journal.lineage,
+  })
 }
 
 fn Workspace.come_to_rest(edit self, take resting: Journal) {
@@ -561,7 +582,7 @@ fn take_in(folder: io.Folder, edit entry: Entry, found: [u8]?, edit findings: Fi
   entry.shown = copy theirs
   if found is none { entry.history = History {} }  // There's no text left to compare a save with.
   if not entry.undo.is_empty() {
-    findings.uncopied.push(Save { file: entry.file, contents: theirs })
+    findings.uncopied.push(Save { file: entry.file, contents: theirs, original: entry.original })
   }
 }
 
