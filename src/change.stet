@@ -4,21 +4,77 @@ import bytes { Bytes }
 import ./commands { FileName }
 import ./merge
 import ./patch { EditId, Hunk }
-import ./trail { Run, Trail }
+import ./trail { Place, Run, Trail }
 
 // A file as it was left, and the way back.
 pub data Edited { contents: List<u8>, undo: List<Hunk> }
 
-pub data Change { files: Map<FileName, Edited> = Map() }
+// A line on one side of a hunk. Someone else's change may shift the hunk, but leaves this true.
+pub data Spot { file: FileName, hunk: Size, line: Size }
+
+// Lines that were there both before and after. If they weren't moved, they're in a hunk only
+// because they gained or lost an ending or the byte-order mark.
+pub data Carried { from: Spot, to: Spot, count: Size, is_moved: Bool }
+
+pub data Change { files: Map<FileName, Edited> = Map(), carried: List<Carried> = [] }
 
 pub Change is Bytes { is_saved = true }
+
+// `followed` is the trail of the edits that made the change.
+pub fn Change.new(take files: Map<FileName, Edited>, followed: Trail) -> Change {
+  (new_places, old_places) = places_in(files)
+  var carried = List<Carried>()
+  for file, places in new_places {
+    var line = 0
+    for run in followed.files[file] {
+      run_start = replace(edit line, line + run.count)
+      source = run.source else continue
+      sources = old_places.get(source) else continue
+      for hunk in places.partition_point(place => place.end <= run_start)..places.partition_point(
+        place => place.start < line
+      ) {
+        (start, end) = (max(places[hunk].start, run_start), min(places[hunk].end, line))
+        if start == end { continue }
+        origin = run.first + start - run_start
+        from = trail.find_place(sources, origin) else continue
+        carried.push(Carried {
+          from: Spot { file: source, hunk: from, line: origin - sources[from].start },
+          to: Spot { file, hunk, line: start - places[hunk].start },
+          count: end - start,
+          is_moved: not run.edits.is_empty(),
+        })
+      }
+    }
+  }
+
+  Change { files, carried }
+}
+
+type Places = Map<FileName, List<Place>>
+
+// Returns where each hunk's lines are after the change, and where they were before it.
+fn places_in(files: Map<FileName, Edited>) -> (Places, Places) {
+  var new_places: Places = Map(), old_places: Places = Map()
+  for file, edited in files {
+    (after, before) = trail.places_of(edited.contents, edited.undo)
+    new_places[file] = after
+    old_places[file] = before
+  }
+
+  (new_places, old_places)
+}
+
+fn Spot.line_in(self, places: Places) -> Int { places[@file][@hunk].start + @line }
 
 // Someone else has changed or removed what would be reversed in this file.
 pub data Touched { file: FileName }
 
 // `files` has what each holds now, unless it's missing.
 pub fn Change.reversed_in(self, files: Map<FileName, List<u8>>) -> Change {
-  var reversal = Change {}
+  var reversal = Change {
+    carried: @carried.map(lines => Carried { ..lines, from: lines.to, to: lines.from }),
+  }
+
   for file in @files.keys().sorted() {
     found = files.get(file) else fail Touched { file }
     reversal.files[file] = @files[file].reversed_in(found) else fail Touched { file }
@@ -36,15 +92,34 @@ fn Edited.reversed_in(self, found: [u8]) -> Edited? {
 
 // Follows a trail's lines through this change.
 pub fn Change.add_to(self, edit followed: Trail, id: EditId) {
-  for file, edited in @files {
-    (new_places, old_places) = trail.places_of(edited.contents, edited.undo)
-    for index, place in reverse old_places {
-      gone = followed.cut(file, place.start, place.size())
-      followed.deleted.append(trail.handled_by(id, gone))
-      count = new_places[index].size()
-      if count > 0 {
-        followed.paste(file, place.start, [Run { source: none, count, edits: [id] }])
-      }
+  (new_places, old_places) = places_in(@files)
+
+  // New lines stand in for the carried ones meanwhile, so that the places stay true.
+  lifted = @carried.map(lines => {
+    followed.replace(
+      lines.from.file,
+      lines.from.line_in(old_places),
+      lines.count,
+      new_lines(lines.count, id),
+    )
+  })
+
+  for file, places in old_places {
+    for hunk, place in reverse places {
+      added = new_lines(new_places[file][hunk].size(), id)
+      removed = followed.replace(file, place.start, place.size(), added)
+      followed.deleted.append(trail.handled_by(id, removed))
     }
   }
+
+  for index, lines in @carried {
+    var runs = lifted[index]
+    if lines.is_moved {
+      runs = trail.handled_by(EditId { ..id, part: :move(index) }, runs)
+    }
+
+    _ = followed.replace(lines.to.file, lines.to.line_in(new_places), lines.count, runs)
+  }
 }
+
+fn new_lines(count: Size, id: EditId) -> List<Run> { [Run { source: none, count, edits: [id] }] }

@@ -74,13 +74,53 @@ test "whatever she moves and they rewrite, an undo takes no line out of all the 
   })
 }
 
+// Each has her keep some utterances, and then guess. ORDERS stands for the drawn ones.
+const turn_guesses: List<Text> = [
+  "final ORDERS, partial scratch that",
+  "final ORDERS, final scratch that, partial redo that",
+  "final ORDERS, final ORDERS, partial scratch that then scratch that",
+  "final ORDERS, partial scratch that then open a then move lines 2 to 4 to the end of c",
+  "final ORDERS, partial scratch that then redo that then ORDERS",
+]
+
+test "whatever she scratches and they rewrite, an undo takes no line out of all the files" (
+  orders: Orders,
+  is_crash: Bool,
+  changed: File,
+) {
+  set_time_limit(120s)
+  (script, at) = (each(turn_guesses), each(0..7))
+  with_folder(() => {
+    for file in File.all { write_file("w/{file.path}", file_of(file.lines)) }
+    listener = start_listening()
+    var kept = all_letters()
+    for index, message in script.split_text(", ").list() {
+      words = orders.map(spoken).join(" then ").replace(" n", " {"NOP"[index..index + 1]}")
+      kept = all_letters()
+      _ = say(listener, message.replace("ORDERS", words))
+    }
+
+    shown = changed.letters()
+    if at >= shown.size { return }
+    write_file("w/{changed.path}", file_of("{shown[..at]}T{shown[at + 1..]}"))
+    needed = all_letters().bytes.filter(line => line == 'T' or kept.has(line))
+
+    if is_crash { power_loss() }
+    _ = if is_crash { run_command("recover w").stdout } else { say(listener, "cancel") }
+    after = all_letters()
+    expect needed.filter(line => not after.has(line)).utf8_lossy() == ""
+  })
+}
+
 // Shows a guess, has them save a and sub/b, and cancels. Returns both files, those that got a copy,
-// and how the line about each edit began. A recovery has to leave the same.
-fn canceled(originals: Str, guess: Str, saved: Str) -> Text {
+// and how the line about each edit began. A recovery has to leave the same. Any `step` is kept
+// first.
+fn canceled(originals: Str, guess: Str, saved: Str, step: Str? = none) -> Text {
   var results = List<Text>(), outcomes = List<Text>()
   for is_crash in [false, true] {
     write_both(originals)
     listener = start_listening()
+    if step is some(words) { _ = say(listener, "final open a then {words}") }
     _ = say(listener, "partial open a then {guess}")
     write_both(saved)
     if is_crash { power_loss() }
@@ -175,6 +215,46 @@ test "each move is undone as far as their change allows, within a file or betwee
     ),
   )
   with_folder(() => { expect canceled(originals, guess, saved) == expected })
+}
+
+test "the lines that a guessed scratch moves are undone as those of any move are" {
+  (step, saved, expected): (Text, Str, Str) = each(
+    (across, "1e234e5 xy", "1e34e5 xy2; undid scratch utterance 1"),
+    (
+      across,
+      "1e234e5 xT",
+      "1e234e5 xT, rescued/1/sub/b; conflict: did not undo scratch utterance 1",
+    ),
+    (
+      across,
+      "1eT34e5 xy",
+      "1eT34e5 xy2, rescued/1/a; conflict: only half undid scratch utterance 1",
+    ),
+    ("{across} then delete line 6", "1e234eT xy", "1e34eT xy2, merged/a, rescued/1/a; "),
+    // Of two equal lines, the one whose old place is clear goes back.
+    (
+      "move line 6 to the end of sub/b then move line 2 to the top of sub/b",
+      "1e234e5 xT",
+      "1234e5 exT, merged/sub/b, rescued/1/sub/b; conflict: did not undo scratch utterance 1",
+    ),
+    // A line that was deleted, and only equals a missing one, doesn't stay.
+    ("delete line 3 then insert at the end 2", "1e234eT xy", "1e34eT xy, merged/a, rescued/1/a; "),
+  )
+  with_folder(() => {
+    expect canceled("1e234e5 xy", "scratch that", saved, step) == expected
+  })
+}
+
+test "a line that a scratch only took the ending from is still hers when it's then moved" {
+  with_folder(() => {
+    write_file("w/a", "1\n2\n3")
+    listener = start_listening()
+    _ = say(listener, "final open a then insert at the end n")
+    _ = say(listener, "partial scratch that then move line 3 to the end of sub/b")
+    write_file("w/a", "1\nT")
+    _ = say(listener, "cancel")
+    expect files() == "1T xy3"
+  })
 }
 
 test "a moved line stays though it has another ending or a byte-order mark in its new file" {

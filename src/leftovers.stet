@@ -2,13 +2,15 @@
 // in its new one, and that may keep other lines from going back in turn.
 import ./commands { FileName }
 import ./journal { Entry }
-import ./patch { Blame, EditId, Hunk }
+import ./patch { Blame, EditId, Hunk, Part }
 
-// Edits are given by their position in the guess.
+// An edit, or a part of one, however often it has been worked out.
+pub data Piece { position: Size, part: Part }
+
 pub data Leftovers {
-  in_old_place: Set<Size> = Set(),  // edits that weren't undone where they cut lines
-  in_new_place: Set<Size> = Set(),  // edits that weren't undone where they put lines
-  missing: Set<Size> = Set(),       // those in `in_old_place` whose lines aren't back there anyway
+  in_old_place: Set<Piece> = Set(),  // edits that weren't undone where they cut lines
+  in_new_place: Set<Piece> = Set(),  // edits that weren't undone where they put lines
+  missing: Set<Piece> = Set(),       // those in `in_old_place` whose lines aren't back there anyway
   missing_lines: Set<List<u8>> = Set(),
 }
 
@@ -16,10 +18,10 @@ pub data Leftovers {
 pub fn Leftovers.add(edit self, left: [Hunk], missing: [u8]) {
   @missing_lines.extend(lines_of(missing))
   for hunk in left {
-    cuts = positions(hunk.blame.cut)
+    cuts = pieces(hunk.blame.cut)
     @in_old_place.extend(cuts)
     if @has_missing_line(hunk.added) { @missing.extend(cuts) }
-    @in_new_place.extend(positions(hunk.blame.moved) + positions(hunk.blame.inserted))
+    @in_new_place.extend(pieces(hunk.blame.moved) + pieces(hunk.blame.inserted))
   }
 }
 
@@ -54,7 +56,7 @@ pub fn Leftovers.add_stranded(edit self, entries: [Entry]) -> Map<FileName, Set<
 // two files with different guesses. Then any equal line that's missing is taken for the moved one.
 fn Leftovers.strands(self, hunk: Hunk, going_back: Set<EditId>) -> Bool {
   is_in_doubt = hunk.blame == Blame {}
-    or hunk.blame.moved.any(id => @missing.has(id.position) or not going_back.has(id))
+    or hunk.blame.moved.any(id => @missing.has(piece_of(id)) or not going_back.has(id))
   is_in_doubt and @has_missing_line(hunk.removed)
 }
 
@@ -69,15 +71,19 @@ fn lines_of(bytes: [u8]) -> List<List<u8>> {
     .map(line => line.trim_chars("\r").replace("\u{feff}", ""))
 }
 
-fn positions(edits: Set<EditId>) -> List<Size> { edits.map(id => id.position) }
+fn piece_of(id: EditId) -> Piece { Piece { position: id.position, part: id.part } }
+
+fn pieces(edits: Set<EditId>) -> List<Piece> { edits.map(piece_of) }
 
 // Says what became of an edit that's no longer wanted, unless its file's conflict covers that.
-pub fn Leftovers.outcome(self, position: Size, moves_lines: Bool) -> Text? {
-  (is_cut, is_pasted) = (@in_old_place.has(position), @in_new_place.has(position))
-  if not moves_lines {
-    return if is_cut or is_pasted { none } else { "undid" }
-  }
+pub fn Leftovers.outcome(self, position: Size, is_move: Bool) -> Text? {
+  left = (@in_old_place.keys() + @in_new_place.keys()).filter(piece => piece.position == position)
+  moves = left.filter(piece => is_move or piece.part is :move(_))
+  if moves.any(piece => @is_still_moved(piece)) { return "conflict: did not undo" }
+  if moves.any(piece => @in_new_place.has(piece)) { return "conflict: only half undid" }
+  if moves.size == left.size { "undid" } else { none }
+}
 
-  if @missing.has(position) or (is_cut and is_pasted) { return "conflict: did not undo" }
-  if is_pasted { "conflict: only half undid" } else { "undid" }
+fn Leftovers.is_still_moved(self, piece: Piece) -> Bool {
+  @missing.has(piece) or (@in_old_place.has(piece) and @in_new_place.has(piece))
 }

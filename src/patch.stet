@@ -15,7 +15,10 @@ pub data Blame {
 
 // `position` counts the edits before this one in its guess. `serial` changes whenever the edit is
 // worked out again, since it may then mean other lines.
-pub data EditId { position: Size, serial: Size }
+pub data EditId { position: Size, serial: Size, part: Part = :whole }
+
+// A scratch or redo is one edit, but each of its moves may be undone apart from the rest.
+pub type Part = whole | move(Size) | rest
 
 pub fn Hunk.end(self) -> Int { @at + @removed.size }
 

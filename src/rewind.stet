@@ -62,7 +62,7 @@ fn Rewind.lasting_turns(self) -> List<EditId> {
     if lasting.last()?.serial == turn.step {
       lasting.pop()
     } else {
-      lasting.push(EditId { position, serial: turn.step })
+      lasting.push(EditId { position, serial: turn.step, part: :rest })
     }
   }
 

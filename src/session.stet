@@ -44,8 +44,6 @@ fn Edit.describe(self) -> Text {
   }
 }
 
-fn Edit.moves_lines(self) -> Bool { self is :command(:move(_, _)) }
-
 pub type Session {
   workspace: Workspace,
   rewind: Rewind = Rewind(Steps {}, 0),
@@ -134,15 +132,15 @@ fn Session.keep(edit self, transcript: Str) {
 // What the utterance's inserts, deletes and moves have done.
 fn Session.own_change(self) -> Change {
   followed = @draft.trail()
-  var own = Change {}
+  var edited = Map<FileName, Edited>()
   for file in Set.of(@draft.done.flat_map(command => command.files())) {
     (earlier, contents) = (@sources[file].contents[..], @rendered(file))
     if contents == earlier { continue }
     undo = patch.undoing(earlier, contents, followed.origins(file))
-    own.files[file] = Edited { contents, undo }
+    edited[file] = Edited { contents, undo }
   }
 
-  own
+  Change(edited, followed)
 }
 
 // Brings the files to a transcript, and returns why it couldn't be followed to its end. A final one
@@ -360,7 +358,7 @@ fn Session.announce(edit self, take edits: List<Edit>) {
   changes = diff.items(@announced, edits)
   for change in reverse changes {
     :removed(index) = change else continue
-    outcome = leftovers.outcome(index, @announced[index].moves_lines()) else continue
+    outcome = leftovers.outcome(index, @announced[index] is :command(:move(_, _))) else continue
     @notices.push("{outcome} {@announced[index].describe()}")
   }
 

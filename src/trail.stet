@@ -22,6 +22,19 @@ pub fn Trail.paste(edit self, file: FileName, at: Size, take pasted: List<Run>) 
   runs.replace_range(index, index, pasted)
 }
 
+// Puts runs in the place of some lines, and returns those.
+pub fn Trail.replace(
+  edit self,
+  file: FileName,
+  at: Size,
+  count: Size,
+  take runs: List<Run>,
+) -> List<Run> {
+  taken = @cut(file, at, count)
+  @paste(file, at, runs.into_filtered(run => run.count > 0))
+  taken
+}
+
 pub fn handled_by(id: EditId, take runs: List<Run>) -> List<Run> {
   for edit run in runs { run.edits.push(id) }
   runs
@@ -109,7 +122,7 @@ pub fn line_count(lines: [u8]) -> Int {
 }
 
 // Edits that put back just what was there have no hunk.
-fn find_place(places: [Place], line: Int) -> Size? {
+pub fn find_place(places: [Place], line: Int) -> Size? {
   index = places.partition_point(place => place.end <= line)
   if (try places.get(index)).start <= line { index } else { none }
 }
