@@ -1,21 +1,28 @@
 // Keeps each step's change in a file of its own. One that a saved journal names is never rewritten,
 // so it's the journal alone that says what can be scratched or redone after a crash.
 import bytes
+import crc
 import io
 import ./change { Change }
 import ./commands { state_folder }
 import ./steps { Step }
 
 const steps_folder = "{state_folder}/steps"
+const checksum_size = 4
 
 pub fn save(folder: io.Folder, step: Step, change: Change) {
   folder.make_folders(steps_folder, mode: 0o700)
-  folder.save(path_of(step), bytes.encode(change))
+  var saved = bytes.encode(change)
+  saved.put_be32(crc.crc32(0, saved))
+  folder.save(path_of(step), saved)
 }
 
 // Returns none if it's damaged.
 pub fn load(folder: io.Folder, step: Step) -> Change? {
-  bytes.try_decode<Change>(folder.read(path_of(step)))
+  saved = folder.read(path_of(step))
+  encoded = try saved.slice(0, saved.size - checksum_size)
+  if saved.be32(encoded.size) != crc.crc32(0, encoded) { return none }
+  bytes.try_decode<Change>(encoded)
 }
 
 pub fn has(folder: io.Folder, step: Step) -> Bool { folder.exists(path_of(step)) }

@@ -224,3 +224,38 @@ test "the last 20 steps can be scratched, and no more" {
     expect letters_in("a") == "ab" and archived().size == 2
   })
 }
+
+const two_steps = "final open a then delete line 4\nfinal move line 1 to the end of sub/b\n"
+
+test "a step that's damaged anywhere is neither scratched nor skipped" {
+  (at, is_cut_short) = (each(0..200), each(false, true))
+  with_folder(() => {
+    _ = run_command("listen w", input: two_steps)
+    var saved = io.read("w/.dictate/steps/2-2")
+    expect saved.size <= 200
+    if at >= saved.size { return }
+    if is_cut_short { saved.truncate(at) } else { saved[at] ^= 1 }
+    io.save("w/.dictate/steps/2-2", saved)
+
+    listener = start_listening()
+    expect say(listener, "final scratch that") == "refused: the record of utterance 2 is damaged"
+    expect files() == "23 xy1"
+    expect say(listener, "final delete line 1").ends_with("kept utterance 3")
+  })
+}
+
+test "if the steps are removed, there's nothing to scratch until there's a new one" {
+  removed: Path = each("w/.dictate", "w/.dictate/steps", "w/.dictate/steps/2-2")
+  with_folder(() => {
+    _ = run_command("listen w", input: two_steps)
+    listener = start_listening()
+    _ = say(listener, "partial scratch that")
+    io.remove_tree(removed)
+    expect say(listener, "final scratch that")
+      == "undid scratch utterance 2\nrefused: nothing to scratch"
+    _ = say(listener, "final delete line 1")
+    expect say(listener, "final scratch that") == "did scratch utterance 3\nkept utterance 4"
+    power_loss()
+    expect not recap().contains("next scratch") and files() == "23 xy1"
+  })
+}
