@@ -1,7 +1,8 @@
 // Scratching and redoing steps in files that someone else changes.
 import io
-import server/scenarios { power_loss, read_file, remove_file, run_command, write_file }
+import server/scenarios { power_loss, write_file }
 import ./helpers { expect_dialogue, file_of, files, letters_in, say, start_listening, with_folder }
+import ./tracked { Tracked }
 
 with scenarios
 
@@ -150,4 +151,69 @@ test "a save is copied and reported once, and nothing that's made from it replac
     ("partial scratch, save 3456T, final scratch", "23456T 3456T 2"),
   )
   with_folder(() => { expect after(script) == expected })
+}
+
+type Line = Int where 1 <= it <= 12
+type Order = insert(after: Line) | delete(Line) | move(Line, below: Line)
+type Orders = List<Order> where 1 <= it.size <= 3
+type Save = List<(Line, Bool)> where it.size <= 2
+
+// Carries out an order in the model, and returns its words.
+fn follow(edit file: Tracked, order: Order, letter: u8) -> Text {
+  match order {
+    :insert(after) => {
+      file.insert(after, letter)
+      "insert after line {after} {Char(letter)}"
+    }
+    :delete(line) => {
+      _ = file.cut(line - 1, 2)
+      "delete lines {line} to {line + 1}"
+    }
+    :move(line, below) => {
+      moved = file.cut(line - 1, 1)
+      file.paste(line + below - 1, moved)
+      "move line {line} after line {line + below}"
+    }
+  }
+}
+
+test "whatever she did and they changed, it's reversed around that unless they touched it" (
+  orders: Orders,
+  save: Save,
+) {
+  direction = each("scratch", "redo")
+  with_folder(() => {
+    var file = Tracked("0123456789defghijklmnopqrstuvwxyz"), words = "final open a"
+    write_file("w/a", file_of(file.letters()))
+    for index, order in orders {
+      words.add(" then {follow(edit file, order, 'a' + u8(index))}")
+    }
+
+    file.show()
+    if file.letters() == file.original() { return }
+    listener = start_listening()
+    _ = say(listener, words)
+    if direction == "redo" {
+      _ = say(listener, "final scratch that")
+      file = file.unseen()
+    }
+
+    for index, (line, is_added) in save {
+      if is_added { file.add(line - 1, 'A' + u8(index)) } else { file.remove(line - 1) }
+    }
+
+    saved = file.letters()
+    write_file("w/a", file_of(saved))
+    replies = say(listener, "final {direction} that")
+    if file.has_collision() {
+      expect replies == "refused: someone else changed what utterance 1 did to a"
+    } else {
+      expect letters_in("a") == file.without_hers()
+      expect letters_in(".dictate/merged/a")
+        == if saved == file.shown() { "missing" } else { saved }
+      _ = say(listener, if direction == "redo" { "final scratch that" } else { "final redo that" })
+    }
+
+    expect letters_in("a") == saved
+  })
 }

@@ -484,3 +484,125 @@ fn expect_model(formats: (Format, Format), steps: [Step]) {
     }
   })
 }
+
+// A model of steps, which keeps all the files as they were before and after each.
+data Snapshots { number: Size, before: List<ModelFile>, after: List<ModelFile> }
+
+data Past {
+  model: Model,
+  kept_count: Size,
+  done: List<Snapshots> = [],
+  scratched: List<Snapshots> = [],
+}
+
+type Direction = scratch | redo
+type Directions = List<Direction> where it.size <= 3
+type Ending = keep | revise | cancel | kill | cut_power
+data Utterance { directions: Directions, orders: Orders, ending: Ending }
+type Utterances = List<Utterance> where it.size <= 10
+
+fn contents_of(files: [ModelFile]) -> List<Text> { files.map(file => file.contents()) }
+
+// Keeps as much of an utterance as can be followed, and returns whether that was all.
+fn Past.follow(edit self, utterance: Utterance) -> Bool {
+  for direction in utterance.directions {
+    if direction is :scratch {
+      step = @done.pop() else return false
+      @model.files = step.before
+      @scratched.push(step)
+    } else {
+      step = @scratched.pop() else return false
+      @model.files = step.after
+      @done.push(step)
+    }
+  }
+
+  before = copy @model.files
+  is_whole = utterance.orders.all(order => @model.follow(order))
+  @model.keep()
+  @model.end_utterance()
+  @kept_count += 1
+  if contents_of(before) != contents_of(@model.files) {
+    @done = @done.last_items(19) + [Snapshots { number: @kept_count, before, after: @model.files }]
+    @scratched.clear()
+  }
+
+  is_whole
+}
+
+fn Past.expect_files(self) {
+  expect File.all.map(file => read_file("w/{file.name_in_folder}") else "missing")
+    == contents_of(@model.files)
+}
+
+fn Past.expect_recap(self, recap: Str) {
+  var next = List<Text>()
+  if @done.last() is some(step) and step.number != @kept_count {
+    next.push("next scratch: utterance {step.number}")
+  }
+
+  if @scratched.last() is some(step) { next.push("next redo: utterance {step.number}") }
+  expect recap.lines().filter(line => line.starts_with("next")).map(line => copy line.cut(',').0)
+    == next
+}
+
+fn utter(edit listener: HostProcess, edit past: Past, utterance: Utterance) {
+  clauses =
+    utterance.directions.map(direction => "{direction.name} that") + utterance.orders.map(spoken)
+  words = "open {past.model.open.spoken} then {clauses.join(" then ")}"
+  var guessed = copy past
+  is_whole = guessed.follow(utterance)
+  if utterance.ending is :keep {
+    expect say(listener, "final {words}").contains("kept utterance") == is_whole
+    if is_whole { past = guessed }
+  } else {
+    expect say(listener, "partial {words}").contains("waiting") == not is_whole
+    guessed.expect_files()
+  }
+
+  match utterance.ending {
+    :keep => {}
+    :revise => return
+    :cancel => _ = say(listener, "cancel")
+    :kill | :cut_power => {
+      if utterance.ending is :kill { listener.signal(:kill) } else { power_loss() }
+      _ = listener.wait_for_exit(1m)
+      listener = start_listening()
+      past.expect_recap(listener.stdout())
+    }
+  }
+
+  past.expect_files()
+}
+
+test "a scratch gives exactly the earlier bytes, and a redo the later ones" (
+  formats: (Format, Format),
+  first_steps: (Orders, Orders, Orders),
+  utterances: Utterances,
+) with scenarios {
+  set_time_limit(120s)
+  with_folder(() => {
+    files: List<ModelFile> = [ModelFile(:a, formats.0, "1p3p5"), ModelFile(:b, formats.1, "xy")]
+    for file in File.all {
+      write_file("w/{file.name_in_folder}", files[Int(file)].contents())
+    }
+
+    var listener = start_listening(), past = Past { model: Model { files }, kept_count: 0 }
+    for orders in [first_steps.0, first_steps.1, first_steps.2] {
+      utter(edit listener, edit past, Utterance { directions: [], orders, ending: :keep })
+    }
+
+    for utterance in utterances { utter(edit listener, edit past, utterance) }
+    for direction in Direction.all {
+      for _ in 0..=past.done.size + past.scratched.size {
+        utter(edit listener, edit past, Utterance {
+          directions: [direction],
+          orders: [],
+          ending: :keep,
+        })
+      }
+    }
+
+    expect not io.exists("w/.dictate/merged") and not io.exists("w/.dictate/rescued")
+  })
+}

@@ -1,4 +1,5 @@
 // Steps, and scratching and redoing them, while nobody else changes the files.
+import file_details
 import io
 import server/scenarios { main_host, power_loss, read_file, run_command, write_file }
 import ./helpers { expect_dialogue, file_of, files, letters_in, say, start_listening, with_folder }
@@ -257,5 +258,40 @@ test "if the steps are removed, there's nothing to scratch until there's a new o
     expect say(listener, "final scratch that") == "did scratch utterance 3\nkept utterance 4"
     power_loss()
     expect not recap().contains("next scratch") and files() == "23 xy1"
+  })
+}
+
+test "a scratch brings back mixed endings, and the edits after it go by those" {
+  with_folder(() => {
+    write_file("w/a", "1\r\n2\n3")
+    listener = start_listening()
+    _ = say(listener, "final open a then delete lines 2 to 3")
+    _ = say(listener, "final scratch that then move line 1 after line 2")
+    expect read_file("w/a") == "2\n1\r\n3"
+  })
+}
+
+test "edits that just repeat the step that was scratched are still a step" {
+  with_folder(() => {
+    listener = start_listening()
+    _ = say(listener, "final open a then delete line 1")
+    _ = say(listener, "final scratch that then delete line 1")
+    expect say(listener, "final scratch that") == "did scratch utterance 2\nkept utterance 3"
+    expect files() == "1234 xy"
+  })
+}
+
+test "a scratch waits for the commands before it, and for a file that may be edited" {
+  with_folder(() => {
+    _ = run_command("listen w", input: two_steps)
+    listener = start_listening()
+    waiting = "waiting: w/c: no such file or folder"
+    expect say(listener, "partial open c then scratch that") == "showing 0 edits, {waiting}"
+    expect say(listener, "partial scratch that then open c")
+      == "did scratch utterance 2\nshowing 1 edit, {waiting}"
+    _ = say(listener, "cancel")
+    file_details.chmod("w/sub/b", 0o444)
+    expect say(listener, "final scratch that") == "refused: sub/b is read-only"
+    expect files() == "23 xy1"
   })
 }
