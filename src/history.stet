@@ -51,6 +51,20 @@ pub fn History.has_source_of(
   @versions[..earlier_count].any(version => distance(spliced(base, version), found) < nearest)
 }
 
+// Whether each version's splices are in order, and inside the text that they change.
+pub fn History.fits(self, original: [u8]) -> Bool {
+  size = (@first_original else original).size
+  for version in @versions {
+    var at = 0
+    for splice in version {
+      if not (at <= splice.start <= splice.end <= size) { return false }
+      at = splice.end
+    }
+  }
+
+  true
+}
+
 fn spliced(base: [u8], splices: [Splice]) -> List<u8> {
   var contents = List<u8>(), at = 0
   for splice in splices {

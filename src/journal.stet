@@ -90,8 +90,16 @@ pub fn load(folder: io.Folder) -> Journal {
   folder.sync(state_folder)
   saved = folder.read(journal_path) catch io.Error { reason: :missing, .. } { return Journal {} }
   var journal = bytes.try_decode<Journal>(saved) else fail Damaged {}
+  if not journal.entries.all(entry => entry.is_sound()) { fail Damaged {} }
   for edit entry in journal.entries { entry.fill_in_undo() }
   journal
+}
+
+// Damage can leave a journal that still decodes, with hunks that don't fit their text.
+fn Entry.is_sound(self) -> Bool {
+  patch.apply(@shown, @undo) is not none
+    and (@staged is not some(staged) or patch.apply(staged.contents, staged.undo) is not none)
+    and @history.fits(@original)
 }
 
 // The first version of the journal had no hunks, so a comparison has to do for one of those.

@@ -2,6 +2,7 @@ import file_details
 import unix
 import server/scenarios { CommandResult, main_host, power_loss, read_file, run_command, write_file }
 import ./helpers { files, permissions_of, say, start_listening, with_folder }
+import ./journal
 
 with scenarios
 
@@ -263,6 +264,27 @@ test "a damaged journal stops the program before it changes anything" {
     expect run_command("listen w", input: "final open a then delete line 1\n")
       == CommandResult { exit_code: 1, stderr }
     expect files() == "1234 xy" and read_file("w/.dictate/journal") == "damaged"
+  })
+}
+
+test "a journal that decodes, but whose edits don't fit their files, is damaged too" {
+  damage = each("undo", "staged undo", "history")
+  with_folder(() => {
+    listener = start_listening()
+    for line in 1..=2 { _ = say(listener, "partial open a then delete line {line}") }
+    power_loss()
+    folder = io.Folder.open_to_edit("w")
+    var saved = journal.load(folder)
+    edit entry = saved.entries[0]
+    match damage {
+      "undo" => entry.undo[0].at = 99
+      "history" => entry.history.versions[0][0].end = 99
+      else => if edit entry.staged is some(staged) { staged.undo[0].at = 99 }
+    }
+
+    saved.save(folder)
+    expect run_command("recover w").stderr.starts_with("dictate: .dictate/journal is damaged")
+    expect files() == "134 xy"
   })
 }
 
