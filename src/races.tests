@@ -418,3 +418,66 @@ test "if a crashed run's slots are removed, its guess is undone or else reported
     }
   })
 }
+
+test "a save at any moment of a scratch survives it, and the step is scratched whole or not at all" {
+  set_time_limit(120s)
+  (line, operation) = (each("4", "2"), each(1..=operations * 3 / 2))
+  with_folder(() => {
+    listener = start_listening()
+    _ = say(listener, "final open a then move line 1 to the end of sub/b")
+    (replies, saved) = sim.pause_at_file_operation(
+      operation,
+      1m,
+      () => say(listener, "final scratch that"),
+      _ => {
+        rewrite("w/a", line)
+        read_file("w/a") else ""
+      },
+    )
+
+    if operation == operations * 3 / 2 { expect saved is none }
+    theirs = saved else return
+    had_step = not theirs.contains("1")
+    is_refused = had_step and line == "2"
+    expect replies.ends_with(
+      if is_refused { "what utterance 1 did to a" } else { "kept utterance 2" }
+    )
+    expect files() == (if is_refused { "234 xy1" } else { "1234 xy" }).replace(line, "T")
+    expect read_file("w/.dictate/merged/a")
+      == if had_step and not is_refused { saved } else { none }
+    expect replies.count("merged: ") == if had_step and not is_refused { 1 } else { 0 }
+    expect not io.exists("w/.dictate/rescued")
+  })
+}
+
+test "no save or crash during the undo of a scratch loses a line that it moved" {
+  set_time_limit(120s)
+  (moves, (path, line)) = (each(moves_between_files), each(("w/a", "2"), ("w/sub/b", "x")))
+  (operation, is_crash) = (each(1..=operations * 3 / 2), each(false, true))
+  with_folder(() => {
+    listener = start_listening()
+    _ = say(listener, "final {moves}")
+    kept = files()
+    _ = say(listener, "partial scratch that")
+    was_interrupted = interrupt(
+      operation,
+      () => {
+        listener.type_text("cancel\n")
+        wait(10s)
+      },
+      () => {
+        if is_crash { power_loss() }
+        rewrite(path, line)
+      },
+    )
+
+    if operation == operations * 3 / 2 { expect not was_interrupted }
+    if not was_interrupted { return }
+    listener.signal(:kill)
+    _ = listener.wait_for_exit(1m)
+    recap = run_command("recover w").stdout
+    expected = kept.replace(line, "T")
+    expect expected.bytes.filter(letter => not files().has(letter)).utf8_lossy() == ""
+    if not recap.contains("put aside") { expect files() == expected }
+  })
+}

@@ -1,7 +1,8 @@
 // Steps, and scratching and redoing them, while nobody else changes the files.
 import file_details
 import io
-import server/scenarios { main_host, power_loss, read_file, run_command, write_file }
+import sim
+import server/scenarios { main_host, power_loss, read_file, run_command, wait, write_file }
 import ./helpers { expect_dialogue, file_of, files, letters_in, say, start_listening, with_folder }
 
 with scenarios
@@ -293,5 +294,74 @@ test "a scratch waits for the commands before it, and for a file that may be edi
     file_details.chmod("w/sub/b", 0o444)
     expect say(listener, "final scratch that") == "refused: sub/b is read-only"
     expect files() == "23 xy1"
+  })
+}
+
+// Redoes all that it can, and then lists the files as it scratches every step.
+fn every_version() -> Text {
+  listener = start_listening()
+  while say(listener, "final redo that") != "refused: nothing to redo" {
+    expect not listener.stdout().contains("someone else")
+  }
+
+  var versions: List<Text> = [files()]
+  while say(listener, "final scratch that") != "refused: nothing to scratch" {
+    expect not listener.stdout().contains("someone else")
+    versions.push(files())
+  }
+
+  versions.join(", ")
+}
+
+// Each follows the two steps, and has the files and the versions that it leaves if it's kept.
+const third_utterances: List<(Text, Text, Text)> = [
+  ("scratch that", "123 xy", "23 xy1, 123 xy, 1234 xy"),
+  ("scratch that then scratch that then redo that", "123 xy", "23 xy1, 123 xy, 1234 xy"),
+  ("scratch that then delete line 2", "13 xy", "13 xy, 123 xy, 1234 xy"),
+  ("delete line 2", "2 xy1", "2 xy1, 23 xy1, 123 xy, 1234 xy"),
+]
+
+fn expect_steps_agree(replies: Str, kept_files: Str, kept_versions: Str) {
+  is_kept = recap().starts_with("last kept: utterance 3")
+  expect not replies.contains(if is_kept { "refused" } else { "kept utterance" })
+  expect files() == if is_kept { kept_files } else { "23 xy1" }
+  versions = every_version()
+  expect versions == if is_kept { kept_versions } else { "23 xy1, 123 xy, 1234 xy" }
+
+  // A power cut can bring back a forgotten step's file, but only until the next run.
+  expect archived().size == versions.count(",")
+}
+
+test "whatever fails, the steps agree with the files" {
+  set_time_limit(120s)
+  (words, kept_files, kept_versions) = each(third_utterances)
+  with_folder(() => {
+    _ = run_command("listen w", input: two_steps)
+    replies = simulate(() => run_command("listen w", input: "final {words}\n")).stdout
+    _ = recap()
+    power_loss()
+    expect_steps_agree(replies, kept_files, kept_versions)
+  })
+}
+
+test "whenever the power fails, the steps agree with the files" {
+  set_time_limit(120s)
+  ((words, kept_files, kept_versions), operation) = (each(third_utterances), each(1..=400))
+  with_folder(() => {
+    _ = run_command("listen w", input: two_steps)
+    listener = start_listening()
+    (_, cut) = sim.pause_at_file_operation(
+      operation,
+      1m,
+      () => {
+        listener.type_text("final {words}\n")
+        wait(10s)
+      },
+      _ => power_loss(),
+    )
+
+    if operation == 400 { expect cut is none }  // So no operation was left out.
+    if cut is none { power_loss() }
+    expect_steps_agree(listener.stdout(), kept_files, kept_versions)
   })
 }

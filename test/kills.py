@@ -43,3 +43,22 @@ for attempt in range(30):
     assert (folder / "b").read_text() == "".join(LINES[:kept]), recap
     assert sorted(os.listdir(folder)) == [".dictate", "a", "b"]
     assert os.listdir(folder / ".dictate/slots") == []
+
+    # The steps agree with the files, even after a kill in the middle of scratching them.
+    listener = subprocess.Popen(
+        [PROGRAM, "listen", folder], stdin=subprocess.PIPE, stdout=subprocess.DEVNULL, text=True
+    )
+    listener.stdin.write("final scratch that then scratch that\nfinal redo that\n" * 100)
+    listener.stdin.flush()
+    time.sleep(random.uniform(0, 0.05))
+    listener.kill()
+    listener.wait()
+
+    for direction, moved in [("scratch", max(kept - 20, 0)), ("redo", kept)]:
+        replies = subprocess.check_output(
+            [PROGRAM, "listen", folder], input=f"final {direction} that\n" * 21, text=True
+        )
+        assert replies.endswith(f"refused: nothing to {direction}\n"), replies
+        assert (folder / "a").read_text() == "".join(LINES[moved:]), replies
+        assert (folder / "b").read_text() == "".join(LINES[:moved]), replies
+    assert len(list(folder.glob(".dictate/steps/*"))) == min(kept, 20)

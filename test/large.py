@@ -77,5 +77,25 @@ for number in range(100_000, 900_000, 100_000):
 say("final open large then delete line 2", "refused: someone else changed the same part of large")
 assert (folder / "large").read_text() == saved
 
+# She deletes half of it, and gets that back around their change.
+(folder / "large").write_text("".join(lines))
+say("final open large then delete lines 250001 to 750000", "kept utterance 3")
+for number in range(4, 23):
+    say("final delete line 1", f"kept utterance {number}")
+
+# A guess rewrites the journal, so it would slow down if that held the steps.
+say("partial open small then delete line 1", "showing 1 edit")
+assert (folder / ".dictate/journal").stat().st_size < 4 * (folder / "small").stat().st_size
+say("partial scratch that", "showing 1 edit")
+say("final " + "then scratch that " * 19, "kept utterance 23")
+with open(folder / "large", "a") as file:
+    file.write("theirs\n")
+say("final scratch that", "kept utterance 24")
+assert (folder / "large").read_text() == "".join(lines) + "theirs\n"
+say("final redo that", "kept utterance 25")
+assert (folder / "large").read_text() == "".join(lines[:250_000] + lines[750_000:]) + "theirs\n"
+say("final scratch that then open small then delete line 1", "kept utterance 26")
+assert len(os.listdir(folder / ".dictate/steps")) == 1
+
 listener.stdin.close()
 assert listener.wait(60) == 0
