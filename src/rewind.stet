@@ -20,6 +20,7 @@ pub type Rewind {
   // For each file, the first version that a turn found someone else's change in.
   pub readonly their_saves: Map<FileName, List<u8>> = Map(),
 }
+  claim every file: FileName { @files.has(file) == @originals.has(file) }
 
 pub fn Rewind.new(steps: Steps, utterance: Size) -> Rewind { Rewind { steps, utterance } }
 
@@ -33,6 +34,12 @@ pub fn Rewind.load(edit self, file: FileName, take contents: List<u8>) {
 
 // Reverses `change`, which is that of the next step in this direction, in all its files or in none.
 pub fn Rewind.turn(edit self, direction: Direction, change: Change) {
+  claim identical(@originals, old @originals)
+  claim if succeeds {
+    (old @steps).next(direction) is some(next)
+      and @turns == old @turns + [Turn { direction, step: next.number }]
+  }
+
   reversal = change.reversed_in(@files)
   step = @steps.turn(direction, @utterance)
   for file, edited in reversal.files {

@@ -11,7 +11,7 @@ import ./patch
 import ./recap
 import ./reply { Reply }
 import ./rewind { Rewind, Turn }
-import ./speech { Parsed }
+import ./speech { Parsed, Request }
 import ./steps { Direction, Steps }
 import ./trail { Trail }
 import ./workspace { Conflict, Merge, Wanted, Workspace }
@@ -180,9 +180,15 @@ fn Session.edits(self) -> List<Edit> {
 
 // Scratches and redoes steps in the files as they are now, up to the first that can't be.
 fn Session.take_turns(edit self, parsed: Parsed, deadline: MonotonicTime) -> Text? {
+  claim if result is none { @has_turns_of(parsed) }
+  claim @has_fresh_turns()
+
   @forget_turns()
   var opened_count = 0
-  for request in parsed.requests {
+  for index, request in parsed.requests {
+    invariant @has_fresh_turns() and are_turns_of(@rewind.turns, parsed.requests[..index])
+    invariant index > 0 or @rewind.files.is_empty()
+
     {
       for command in parsed.commands[opened_count..request.commands_before] {
         if command is :open(file) { _ = @read(file, deadline) }
@@ -202,6 +208,16 @@ fn Session.take_turns(edit self, parsed: Parsed, deadline: MonotonicTime) -> Tex
 }
 
 fn Session.take_turn(edit self, direction: Direction, deadline: MonotonicTime) {
+  claim every file, contents in @rewind.originals {
+    (old @rewind).originals.get(file) == contents or was_loaded(file, contents)
+  }
+
+  claim if succeeds {
+    @rewind.turns.last() is some(turn)
+      and turn.direction == direction
+      and @rewind.turns == (old @rewind).turns + [turn]
+  }
+
   (step, change) = @next_change(direction)
   for file in change.files.keys().sorted() {
     if @rewind.files.has(file) { continue }
@@ -249,19 +265,44 @@ fn Session.revise(edit self, heard: [Command], deadline: MonotonicTime) -> Text?
     if names(@draft.done, file) { @is_fresh(file) }
   }
 
+  claim all_start_from(@draft.done, @sources, @rewind.files)
+
+  (count, obstacle) = @load_files(heard, deadline)
+  @draft.revise(heard[..count])?.describe() else obstacle
+}
+
+// Returns how many of the commands have their files loaded, and why the next doesn't.
+fn Session.load_files(edit self, heard: [Command], deadline: MonotonicTime) -> (Size, Text?) {
+  claim result.0 <= heard.size and (result.0 == heard.size or result.1 is not none)
+  claim every at in 0..result.0 {
+    @is_fresh(source_of(heard[at])) and @is_fresh(target_of(heard[at]))
+  }
+
+  claim every at in 0..result.0 {
+    starts_from(source_of(heard[at]), @sources, @rewind.files)
+      and starts_from(target_of(heard[at]), @sources, @rewind.files)
+  }
+
   var loaded = Set<FileName>()
   for index, command in heard {
-    invariant every each in loaded { @is_fresh(each) }
+    invariant every each in loaded {
+      @is_fresh(each) and starts_from(each, @sources, @rewind.files)
+    }
+
     invariant every at in 0..index {
       loaded.has(source_of(heard[at])) and loaded.has(target_of(heard[at]))
     }
 
     for file in command.files() {
+      invariant every each in loaded {
+        @is_fresh(each) and starts_from(each, @sources, @rewind.files)
+      }
+
       if loaded.has(file) { continue }
       @load(file, deadline) catch e {
-        return @draft.revise(heard[..index])?.describe() else match e {
-          Unavailable(unavailable) => unavailable.why
-          io.Error(failure) => failure.unquoted()
+        return match e {
+          Unavailable(unavailable) => (index, unavailable.why)
+          io.Error(failure) => (index, failure.unquoted())
         }
       }
 
@@ -269,11 +310,15 @@ fn Session.revise(edit self, heard: [Command], deadline: MonotonicTime) -> Text?
     }
   }
 
-  @draft.revise(heard)?.describe()
+  (heard.size, none)
 }
 
 fn Session.load(edit self, file: FileName, deadline: MonotonicTime) {
-  claim if succeeds { @is_fresh(file) }
+  claim if succeeds {
+    @is_fresh(file) and starts_from(file, @sources, @rewind.files)
+  }
+
+  claim identical(@rewind, old @rewind)
   claim every other: FileName {
     (succeeds and other == file) or @sources.get(other) == (old @sources).get(other)
   }
@@ -299,7 +344,7 @@ fn Session.read(self, file: FileName, deadline: MonotonicTime) -> List<u8> {
 }
 
 fn Session.wanted(self) -> Map<FileName, Wanted> {
-  claim every file: FileName { result.has(file) == names(@draft.done, file) }
+  claim every file: FileName { result.has(file) == @involves(file) }
   claim every file, version in result { @is_version_of(file, version) }
 
   followed = @draft.trail(@rewind.trail(), @rewind.turns.size)
@@ -316,6 +361,13 @@ fn Session.wanted(self) -> Map<FileName, Wanted> {
   }
 
   for file, contents in @rewind.files {
+    invariant every each: FileName {
+      wanted.has(each)
+        == (names(@draft.done, each) or (@rewind.files.has(each) and not _rest.has(each)))
+    }
+
+    invariant every each, version in wanted { @is_version_of(each, version) }
+
     if wanted.has(file) { continue }
     wanted[file] = version_of(file, @rewind.originals[file], contents, followed)
   }
@@ -402,37 +454,86 @@ fn Session.forget_utterance(edit self) {
 
 // The rest is only for the proofs.
 
-// Whether all of a transcript was understood, the files that it names were last known to hold just
-// the bytes that it gives, and no other file has any edit left in it.
+// Whether all of a transcript was understood, the files that it involves were last known to hold
+// just the bytes that it gives, and no other file has any edit left in it.
 spec fn Session.is_showing(self, transcript: Str) -> Bool {
   parsed = speech.parse(transcript, @workspace.journal.progress.open_file)
   entries = @workspace.journal.entries
   parsed.problem is none
+    and @has_turns_of(parsed)
     and @draft.done == parsed.commands
     and workspace.are_settled(entries)
-    and (every entry in entries {
-      names(@draft.done, entry.file) or entry.shown == entry.original
-    })
+    and (every entry in entries { @involves(entry.file) or entry.shown == entry.original })
+    and all_start_from(@draft.done, @sources, @rewind.files)
     and every file: FileName {
-      if names(@draft.done, file) { @holds_edits(file) }
+      if @involves(file) { @holds_edits(file) }
     }
+}
+
+spec fn Session.has_turns_of(self, parsed: Parsed) -> Bool {
+  are_turns_of(@rewind.turns, parsed.requests)
+    and (not parsed.requests.is_empty() or @rewind.files.is_empty())
+}
+
+spec fn are_turns_of(turns: [Turn], requests: [Request]) -> Bool {
+  turns.size == requests.size
+    and every index, turn in turns { turn.direction == requests[index].direction }
+}
+
+spec fn Session.involves(self, file: FileName) -> Bool {
+  names(@draft.done, file) or @rewind.files.has(file)
 }
 
 // A file that has no entry still holds what was loaded.
 spec fn Session.holds_edits(self, file: FileName) -> Bool {
-  source = @sources.get(file) else return false
   entries = @workspace.journal.entries
-  (@edited(file, source) == source.contents or any entry in entries { entry.file == file })
-    and every entry in entries { entry.file != file or entry.shown == @edited(file, source) }
+  (@later(file) == @earlier(file) or any entry in entries { entry.file == file })
+    and every entry in entries { entry.file != file or entry.shown == @later(file) }
 }
 
 spec fn Session.is_version_of(self, file: FileName, version: Wanted) -> Bool {
-  source = @sources.get(file) else return false
-  version.original == source.contents and version.contents == @edited(file, source)
+  version.original == @earlier(file) and version.contents == @later(file)
+}
+
+// What a file that the utterance involves holds without it, and with it.
+spec fn Session.earlier(self, file: FileName) -> [u8] {
+  @rewind.originals.get(file) else @sources.get(file)?.contents else []
+}
+
+spec fn Session.later(self, file: FileName) -> [u8] {
+  if names(@draft.done, file) and @sources.get(file) is some(source) {
+    return @edited(file, source)
+  }
+
+  @rewind.files.get(file) else []
+}
+
+spec fn all_start_from(
+  heard: [Command],
+  sources: Map<FileName, Source>,
+  turned: Map<FileName, List<u8>>,
+) -> Bool {
+  every file: FileName {
+    if names(heard, file) { starts_from(file, sources, turned) }
+  }
+}
+
+// Whether the draft has loaded a file, and as any turns have left it.
+spec fn starts_from(
+  file: FileName,
+  sources: Map<FileName, Source>,
+  turned: Map<FileName, List<u8>>,
+) -> Bool {
+  opaque
+  sources.get(file) is some(source) and (not turned.has(file) or source.contents == turned[file])
 }
 
 spec fn Session.is_fresh(self, file: FileName) -> Bool {
-  @sources.get(file) is some(source) and was_loaded(file, source.contents)
+  @rewind.files.has(file) or was_loaded(file, @sources.get(file)?.contents else [])
+}
+
+spec fn Session.has_fresh_turns(self) -> Bool {
+  every file, contents in @rewind.originals { was_loaded(file, contents) }
 }
 
 spec fn Session.edited(self, file: FileName, source: Source) -> [u8] {
