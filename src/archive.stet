@@ -11,6 +11,12 @@ const steps_folder = "{state_folder}/steps"
 const checksum_size = 4
 
 pub fn save(folder: io.Folder, step: Step, change: Change) {
+  claim if succeeds {
+    any io.Folder.save(_, path, saved, _, durable) returned _ {
+      path == path_of(step) and saved.starts_with(bytes.encode(change)) and durable
+    }
+  }
+
   folder.make_folders(steps_folder, mode: 0o700)
   var saved = bytes.encode(change)
   saved.put_be32(crc.crc32(0, saved))

@@ -22,6 +22,8 @@ pub Change is Bytes { is_saved = true }
 
 // `followed` is the trail of the edits that made the change.
 pub fn Change.new(take files: Map<FileName, Edited>, followed: Trail) -> Change {
+  claim identical(result.files, files)
+
   (new_places, old_places) = places_in(files)
   var carried = List<Carried>()
   for file, places in new_places {
@@ -71,6 +73,16 @@ pub data Touched { file: FileName }
 
 // `files` has what each holds now, unless it's missing.
 pub fn Change.reversed_in(self, files: Map<FileName, List<u8>>) -> Change {
+  claim if succeeds {
+    every file: FileName { result.files.has(file) == @files.has(file) }
+  }
+
+  claim if succeeds {
+    every file, edited in result.files {
+      @files.has(file) and files.has(file) and @files[file].is_reversed_by(edited, files[file])
+    }
+  }
+
   var reversal = Change {
     carried: @carried.map(lines => Carried { ..lines, from: lines.to, to: lines.from }),
   }
@@ -84,9 +96,15 @@ pub fn Change.reversed_in(self, files: Map<FileName, List<u8>>) -> Change {
 }
 
 fn Edited.reversed_in(self, found: [u8]) -> Edited? {
+  claim if result is some(reversal) { @is_reversed_by(reversal, found) }
+  claim if found == @contents and @leads_back_to(patch.patched(@contents, @undo)) {
+    result is not none
+  }
+
   earlier = try patch.apply(@contents, @undo)
   separated = try merge.without_provisional(earlier, @contents, @undo, found)
   if separated.original == found { return none }  // They've reversed it themselves.
+  proof patch.takes_back(found, separated.undo, patch.inverted(separated.undo))
   Edited { contents: separated.original, undo: patch.inverted(separated.undo) }
 }
 
@@ -123,3 +141,22 @@ pub fn Change.add_to(self, edit followed: Trail, id: EditId) {
 }
 
 fn new_lines(count: Size, id: EditId) -> List<Run> { [Run { source: none, count, edits: [id] }] }
+
+// The rest is only for the proofs.
+
+pub spec fn Edited.leads_back_to(self, earlier: [u8]) -> Bool {
+  earlier != @contents
+    and patch.fit(@contents, @undo)
+    and patch.patched(@contents, @undo) == earlier
+}
+
+// Whether `reversal` takes just these edits out of `found`, and can itself be reversed exactly.
+pub spec fn Edited.is_reversed_by(self, reversal: Edited, found: [u8]) -> Bool {
+  opaque
+  reversal.leads_back_to(found)
+    and (found != @contents or reversal.contents == patch.patched(@contents, @undo))
+    and reversal.undo.size == @undo.size
+    and every index, hunk in reversal.undo {
+      hunk.added == @undo[index].removed and hunk.removed == @undo[index].added
+    }
+}

@@ -51,8 +51,15 @@ pub fn apply(contents: [u8], hunks: [Hunk]) -> List<u8>? {
 
 // Returns the hunks that take back what `hunks` did.
 pub fn inverted(hunks: [Hunk]) -> List<Hunk> {
+  claim are_inverse(result, hunks)
+  claim result.size == hunks.size and every index, hunk in result {
+    hunk.added == hunks[index].removed and hunk.removed == hunks[index].added
+  }
+
   var inverse = List<Hunk>(), growth = 0
-  for hunk in hunks {
+  for index, hunk in hunks {
+    invariant growth == growth_of(hunks[..index]) and are_inverse(inverse, hunks[..index])
+
     inverse.push(Hunk { at: hunk.at + growth, removed: hunk.added, added: hunk.removed })
     growth += hunk.growth()
   }
@@ -134,15 +141,20 @@ fn last_line(contents: [u8]) -> [u8] {
 // Returns the hunks that turn `edited` back into `original`. For each line of `edited`, `origins`
 // has its index in `original`, or none if it was inserted or moved.
 pub fn undoing(original: [u8], edited: [u8], origins: [Size?]) -> List<Hunk> {
-  tested claim apply(edited, result) == original
+  claim fit(edited, result) and patched(edited, result) == original
 
   var hunks = List<Hunk>(), at = 0, original_at = 0, lines_passed = 0
   for origin in origins {
+    invariant original_at <= original.size and fit_before(edited, hunks, at)
+    invariant patched_before(edited, hunks, at) == original[..original_at]
+
     line = first_lines(edited[at..], 1)
     if origin is some(index) {
       gone = first_lines(original[original_at..], index - lines_passed)
       if not gone.is_empty() { add_change(edit hunks, at, removed: [], added: gone) }
       original_at += gone.size
+      prove fit_before(edited, hunks, at)
+        and patched_before(edited, hunks, at) == original[..original_at]
 
       // A line that no command named may still gain or lose its ending, or the byte-order mark.
       earlier = first_lines(original[original_at..], 1)
@@ -157,10 +169,14 @@ pub fn undoing(original: [u8], edited: [u8], origins: [Size?]) -> List<Hunk> {
   }
 
   add_change(edit hunks, at, removed: edited[at..], added: original[original_at..])
+  prove fit(edited, hunks) and patched(edited, hunks) == original
+  proof without_idle_hunks(edited, hunks, edited.size)
   hunks.into_filtered(hunk => hunk.removed != hunk.added)
 }
 
 fn first_lines(contents: [u8], count: Int) -> [u8] {
+  claim result.is_prefix_of(contents)
+
   var size = 0
   for _ in 0..count {
     ending = contents[size..].find('\n') else return contents
@@ -172,6 +188,14 @@ fn first_lines(contents: [u8], count: Int) -> [u8] {
 
 // A change that touches the last hunk becomes a part of it.
 fn add_change(edit hunks: List<Hunk>, at: Size, removed: [u8], added: [u8]) {
+  claim every contents: List<u8> {
+    if fit_before(contents, old hunks, at) and appears_at(contents, removed, at) {
+      fit_before(contents, hunks, at + removed.size)
+        and patched_before(contents, hunks, at + removed.size)
+          == patched_before(contents, old hunks, at) + added
+    }
+  }
+
   if hunks.last()?.end() != at { return hunks.push(Hunk { at, removed, added }) }
   edit last = hunks[hunks.size - 1]
   last.removed.extend(removed)
@@ -205,4 +229,76 @@ spec fn end_of(hunks: [Hunk]) -> Int {
 
 spec fn between(contents: [u8], start: Int, end: Int) -> [u8] {
   if 0 <= start <= end <= contents.size { contents[start..end] } else { [] }
+}
+
+// These two are like `fit` and `patched`, for the part of `contents` that's before `end`.
+spec fn fit_before(contents: [u8], hunks: [Hunk], end: Int) -> Bool {
+  fit(contents, hunks) and end_of(hunks) <= end <= contents.size
+}
+
+spec fn patched_before(contents: [u8], hunks: [Hunk], end: Int) -> [u8] {
+  through_last(contents, hunks) + between(contents, end_of(hunks), end)
+}
+
+proof fn without_idle_hunks(contents: [u8], hunks: [Hunk], end: Int) {
+  require fit_before(contents, hunks, end)
+
+  spec rest = hunks.filter(hunk => hunk.removed != hunk.added)
+  claim fit_before(contents, rest, end)
+  claim patched_before(contents, rest, end) == patched_before(contents, hunks, end)
+
+  if hunks.last() is some(last) {
+    last_fits(contents, hunks)
+    without_idle_hunks(contents, hunks[..hunks.size - 1], last.at)
+    if last.removed != last.added { last_fits(contents, rest) }
+  }
+}
+
+spec fn growth_of(hunks: [Hunk]) -> Int {
+  last = hunks.last() else return 0
+  growth_of(hunks[..hunks.size - 1]) + last.added.size - last.removed.size
+}
+
+pub spec fn are_inverse(inverse: [Hunk], hunks: [Hunk]) -> Bool {
+  if inverse.size != hunks.size { return false }
+  last = hunks.last() else return true
+  count = hunks.size - 1
+  inverse[count].at == last.at + growth_of(hunks[..count])
+    and inverse[count].removed == last.added
+    and inverse[count].added == last.removed
+    and are_inverse(inverse[..count], hunks[..count])
+}
+
+// Applying some hunks and then their inverse gives back every byte.
+pub proof fn takes_back(contents: [u8], hunks: [Hunk], inverse: [Hunk]) {
+  require fit(contents, hunks), are_inverse(inverse, hunks)
+  claim fit(patched(contents, hunks), inverse)
+  claim patched(patched(contents, hunks), inverse) == contents
+
+  takes_back_start(contents, hunks, inverse, patched(contents, hunks))
+}
+
+proof fn takes_back_start(contents: [u8], hunks: [Hunk], inverse: [Hunk], changed: [u8]) {
+  require fit(contents, hunks), are_inverse(inverse, hunks)
+  require appears_at(changed, through_last(contents, hunks), 0)
+  claim end_of(inverse) == through_last(contents, hunks).size
+  claim end_of(inverse) == end_of(hunks) + growth_of(hunks)
+  claim fit(changed, inverse)
+  claim end_of(hunks) <= contents.size
+    and through_last(changed, inverse) == between(contents, 0, end_of(hunks))
+
+  if not hunks.is_empty() {
+    count = hunks.size - 1
+    last_fits(contents, hunks)
+    takes_back_start(contents, hunks[..count], inverse[..count], changed)
+    last_fits(changed, inverse)
+  }
+}
+
+proof fn last_fits(contents: [u8], hunks: [Hunk]) {
+  require not hunks.is_empty()
+  claim fit(contents, hunks)
+    == (fit(contents, hunks[..hunks.size - 1])
+      and end_of(hunks[..hunks.size - 1]) <= hunks[hunks.size - 1].at
+      and appears_at(contents, hunks[hunks.size - 1].removed, hunks[hunks.size - 1].at))
 }

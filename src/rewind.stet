@@ -40,9 +40,24 @@ pub fn Rewind.turn(edit self, direction: Direction, change: Change) {
       and @turns == old @turns + [Turn { direction, step: next.number }]
   }
 
+  claim if fails { identical(self, old self) }
+  claim if succeeds {
+    last Change.reversed_in(reversed, found) returned reversal
+      and identical(reversed, change)
+      and identical(found, old @files)
+      and every file, before in found {
+        @files.get(file) == (reversal.files.get(file)?.contents else before)
+      }
+  }
+
   reversal = change.reversed_in(@files)
   step = @steps.turn(direction, @utterance)
   for file, edited in reversal.files {
+    invariant every each, before in old @files {
+      @files.get(each)
+        == if _rest.has(each) { before } else { reversal.files.get(each)?.contents else before }
+    }
+
     found = replace(edit @files[file], edited.contents)
     if found != change.files[file].contents { _ = @their_saves.get_or_insert(file, found) }
   }

@@ -111,6 +111,18 @@ fn Session.show_and_keep(edit self, transcript: Str) -> Text? {
 fn Session.keep(edit self, transcript: Str) {
   proved require @is_showing(transcript)
 
+  // The steps that are saved are those that the turns left, with any new one.
+  claim before Workspace.keep(_, progress, changes) {
+    last Session.own_change returned own
+      and if own.files.is_empty() {
+        progress.steps == (old @rewind).steps and identical(changes, (old @rewind).changes)
+      } else {
+        progress.steps.done.last()?.number == progress.kept_count
+          and changes.get(progress.kept_count) is some(saved)
+          and identical(saved, own)
+      }
+  }
+
   var progress = copy @workspace.journal.progress
   progress.kept_count += 1
   progress.last_kept = transcript
@@ -131,9 +143,19 @@ fn Session.keep(edit self, transcript: Str) {
 
 // What the utterance's inserts, deletes and moves have done.
 fn Session.own_change(self) -> Change {
+  // It has each file that they changed, as they left it, and the way back to its earlier bytes.
+  claim every file, edited in result.files { @is_record_of(file, edited) }
+  claim every file: FileName {
+    if names(@draft.done, file) { result.files.has(file) or @is_as_loaded(file) }
+  }
+
   followed = @draft.trail()
   var edited = Map<FileName, Edited>()
-  for file in Set.of(@draft.done.flat_map(command => command.files())) {
+  named = files_named(@draft.done)
+  for index, file in named {
+    invariant every at in 0..index { edited.has(named[at]) or @is_as_loaded(named[at]) }
+    invariant every each, record in edited { @is_record_of(each, record) }
+
     (earlier, contents) = (@sources[file].contents[..], @rendered(file))
     if contents == earlier { continue }
     undo = patch.undoing(earlier, contents, followed.origins(file))
@@ -141,6 +163,19 @@ fn Session.own_change(self) -> Change {
   }
 
   Change(edited, followed)
+}
+
+fn files_named(heard: [Command]) -> List<FileName> {
+  claim every file: FileName { result.has(file) == names(heard, file) }
+
+  var named = Set<FileName>()
+  for index, command in heard {
+    invariant every file: FileName { named.has(file) == names(heard[..index], file) }
+
+    named.extend(command.files())
+  }
+
+  named.keys()
 }
 
 // Brings the files to a transcript, and returns why it couldn't be followed to its end. A final one
@@ -151,6 +186,12 @@ fn Session.show(edit self, transcript: Str, is_final: Bool) -> Text? {
   // Each file is edited from what it holds during this call, and not from an earlier copy.
   claim before Workspace.show(_, wanted) {
     every file, version in wanted { was_loaded(file, version.original) }
+  }
+
+  // No step is reversed around someone's save until that has its copy.
+  claim before Workspace.show(_, _) {
+    last Session.wanted(session) returned _
+      and every file, saved in session.rewind.their_saves { has_copy(file, saved) }
   }
 
   parsed = speech.parse(transcript, @workspace.journal.progress.open_file)
@@ -251,6 +292,10 @@ fn Session.next_change(self, direction: Direction) -> (Size, Change) {
 }
 
 fn Session.copy_their_saves(edit self) {
+  claim if succeeds {
+    every file, saved in @rewind.their_saves { has_copy(file, saved) }
+  }
+
   for file, saved in @rewind.their_saves {
     @workspace.copy_earlier_save(file, saved, @rewind.originals[file])
   }
@@ -349,15 +394,13 @@ fn Session.wanted(self) -> Map<FileName, Wanted> {
 
   followed = @draft.trail(@rewind.trail(), @rewind.turns.size)
   var wanted = Map<FileName, Wanted>()
-  for index, command in @draft.done {
-    invariant every file: FileName { wanted.has(file) == names(@draft.done[..index], file) }
-    invariant every file, version in wanted { @is_version_of(file, version) }
+  named = files_named(@draft.done)
+  for index, file in named {
+    invariant every each: FileName { wanted.has(each) == named[..index].has(each) }
+    invariant every each, version in wanted { @is_version_of(each, version) }
 
-    for file in command.files() {
-      if wanted.has(file) { continue }
-      original = @rewind.originals.get(file) else @sources[file].contents
-      wanted[file] = version_of(file, original, @rendered(file), followed)
-    }
+    original = @rewind.originals.get(file) else @sources[file].contents
+    wanted[file] = version_of(file, original, @rendered(file), followed)
   }
 
   for file, contents in @rewind.files {
@@ -542,6 +585,22 @@ spec fn Session.edited(self, file: FileName, source: Source) -> [u8] {
 
 spec fn names(heard: [Command], file: FileName) -> Bool {
   any command in heard { file == source_of(command) or file == target_of(command) }
+}
+
+spec fn Session.is_record_of(self, file: FileName, record: Edited) -> Bool {
+  @sources.get(file) is some(source)
+    and record.contents == @edited(file, source)
+    and record.leads_back_to(source.contents)
+}
+
+spec fn Session.is_as_loaded(self, file: FileName) -> Bool {
+  @sources.get(file) is some(source) and source.contents == @edited(file, source)
+}
+
+spec fn has_copy(file: FileName, saved: [u8]) -> Bool {
+  any Workspace.copy_earlier_save(_, named, contents, _) returned _ {
+    named == file and contents == saved
+  }
 }
 
 spec fn was_loaded(file: FileName, contents: [u8]) -> Bool {

@@ -18,6 +18,9 @@ pub data Steps { done: List<Step> = [], scratched: List<Step> = [] }
 pub fn Steps.all(self) -> List<Step> { @done + @scratched }
 
 pub fn Steps.add(edit self, number: Size, quote: Str) {
+  claim @scratched.is_empty() and @done.last() is some(step) and step.number == number
+  claim if (old @done).size <= 20 { @done[..@done.size - 1] == (old @done).last_items(19) }
+
   @scratched.clear()
   @done.push(Step { number, quote, saved_by: number })
   if @done.size > max_steps { @done.remove(0) }
@@ -32,6 +35,12 @@ pub fn Steps.next(self, direction: Direction) -> Step? {
 
 // Records that an utterance scratches or redoes the next step, and returns that step's number.
 pub fn Steps.turn(edit self, direction: Direction, utterance: Size) -> Size {
+  // It's the next step, and no step is lost, doubled or put out of order.
+  claim (old self).next(direction)?.number == result
+  claim @done.size == (old @done).size + if direction is :redo { 1 } else { -1 }
+  claim @done.size + @scratched.size == (old @done).size + (old @scratched).size
+  claim every at in 0..@done.size + @scratched.size { @number_at(at) == (old self).number_at(at) }
+
   next = @next(direction) else panic("the caller has looked for a next step")
   step = Step { ..next, saved_by: utterance }
   match direction {
@@ -46,4 +55,9 @@ pub fn Steps.turn(edit self, direction: Direction, utterance: Size) -> Size {
   }
 
   step.number
+}
+
+// Counts the steps from the oldest, whether they're scratched or not.
+spec fn Steps.number_at(self, at: Int) -> Size? {
+  (@done.get(at) else @scratched.get(@done.size + @scratched.size - 1 - at))?.number
 }

@@ -210,6 +210,12 @@ fn Workspace.copy_their_saves(edit self) {
 // Copies a save that a step is about to be scratched or redone around, unless the file's `original`
 // was made from one that has its copy.
 pub fn Workspace.copy_earlier_save(edit self, file: FileName, saved: [u8], original: [u8]) {
+  claim if succeeds {
+    was_copied(Save { file, contents: saved, original })
+      or ((old @journal).lineage.has(file, original)
+        and rescue.has_their_save(_, file) returned true)
+  }
+
   if @journal.lineage.has(file, original) and rescue.has_their_save(@folder, file) { return }
   saved_at = rescue.keep_their_save(@folder, file, saved)
   @findings.merges.push(Merge { file, saved_at })
@@ -368,12 +374,20 @@ pub fn Workspace.keep(edit self, progress: Progress, changes: Map<Size, Change>)
     }
   }
 
+  // The journal names a change only once that's durable.
+  claim before journal.Journal.save(_, _) {
+    every step in progress.steps.all() { is_archived(step, changes) }
+  }
+
   var lineage = copy @journal.lineage
   for entry in @journal.entries { lineage.follow(entry.file, entry.original, entry.shown) }
   lineage.keep()
 
   {
-    for step in progress.steps.all() {
+    all = progress.steps.all()
+    for index, step in all {
+      invariant every at in 0..index { is_archived(all[at], changes) }
+
       if changes.get(step.number) is some(change) { archive.save(@folder, step, change) }
     }
 
@@ -620,6 +634,11 @@ spec fn is_merged_or_put_aside(before: Entry, after: Entry, findings: Findings) 
         and contents == before.original
         and findings.conflicts.last() == Conflict { file, original_at }
     }
+}
+
+spec fn is_archived(step: Step, changes: Map<Size, Change>) -> Bool {
+  changes.get(step.number) is not some(change)
+    or any archive.save(_, named, saved) returned _ { named == step and identical(saved, change) }
 }
 
 spec fn was_copied(save: Save) -> Bool {
