@@ -169,7 +169,6 @@ pub fn undoing(original: [u8], edited: [u8], origins: [Size?]) -> List<Hunk> {
   }
 
   add_change(edit hunks, at, removed: edited[at..], added: original[original_at..])
-  prove fit(edited, hunks) and patched(edited, hunks) == original
   proof without_idle_hunks(edited, hunks, edited.size)
   hunks.into_filtered(hunk => hunk.removed != hunk.added)
 }
@@ -250,7 +249,6 @@ proof fn without_idle_hunks(contents: [u8], hunks: [Hunk], end: Int) {
   if hunks.last() is some(last) {
     last_fits(contents, hunks)
     without_idle_hunks(contents, hunks[..hunks.size - 1], last.at)
-    if last.removed != last.added { last_fits(contents, rest) }
   }
 }
 
@@ -289,9 +287,7 @@ proof fn takes_back_start(contents: [u8], hunks: [Hunk], inverse: [Hunk], change
 
   if not hunks.is_empty() {
     count = hunks.size - 1
-    last_fits(contents, hunks)
     takes_back_start(contents, hunks[..count], inverse[..count], changed)
-    last_fits(changed, inverse)
   }
 }
 

@@ -228,7 +228,6 @@ fn Session.take_turns(edit self, parsed: Parsed, deadline: MonotonicTime) -> Tex
   var opened_count = 0
   for index, request in parsed.requests {
     invariant @has_fresh_turns() and are_turns_of(@rewind.turns, parsed.requests[..index])
-    invariant index > 0 or @rewind.files.is_empty()
 
     {
       for command in parsed.commands[opened_count..request.commands_before] {

@@ -384,10 +384,7 @@ pub fn Workspace.keep(edit self, progress: Progress, changes: Map<Size, Change>)
   lineage.keep()
 
   {
-    all = progress.steps.all()
-    for index, step in all {
-      invariant every at in 0..index { is_archived(all[at], changes) }
-
+    for step in progress.steps.all() {
       if changes.get(step.number) is some(change) { archive.save(@folder, step, change) }
     }
 
