@@ -32,9 +32,8 @@ pub fn Change.new(take files: Map<FileName, Edited>, followed: Trail) -> Change 
       run_start = replace(edit line, line + run.count)
       source = run.source else continue
       sources = old_places.get(source) else continue
-      for hunk in places.partition_point(place => place.end <= run_start)..places.partition_point(
-        place => place.start < line
-      ) {
+      first_hunk = places.partition_point(place => place.end <= run_start)
+      for hunk in first_hunk..places.partition_point(place => place.start < line) {
         (start, end) = (max(places[hunk].start, run_start), min(places[hunk].end, line))
         if start == end { continue }
         origin = run.first + start - run_start
