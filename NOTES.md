@@ -4,6 +4,10 @@
 - **Does one save get a second `merged:` line when a second step is scratched around it?** It doesn't.
   By then the file is no longer what they saved, so a new copy would replace the only real one. The
   line is repeated only if the scratch that made the copy wasn't kept, or the copy has been removed.
+- **Is a symbolic link a match for a short name?** It isn't, and the search doesn't follow one. Only
+  regular files match, so a link to a file doesn't make that file's name unclear.
+- **Is a folder that the disk fails to read skipped, like one that I may not read?** It isn't. It may
+  hold a second match, so the name is refused with that error. A full path still works.
 
 ## Rules that must always hold
 The known exceptions are the edits that a conflict leaves, since rule 4 outranks rules 1 and 2, and
@@ -21,12 +25,23 @@ the limits in README.md.
 10. After any crash, what can be scratched or redone agrees with my files: no step is reversed twice
     or skipped.
 11. A scratch or redo never destroys what someone else wrote.
+12. A name that worked before still means the same file: the search never overrides an exact path.
+13. When a name could mean several files, none of them is picked for me.
 
 ## Other rules
 - A final transcript with one command that can't be done is refused whole. One that's empty, or has
   nothing but `then`s, cancels.
 - A last line of input with no line ending is ignored, since it may have been cut short.
-- The file that a kept utterance opened stays open, even across runs.
+- The file that a kept utterance opened stays open, even across runs. It's never searched for, so if
+  it's removed, no other file of that name takes its place.
+- Each message looks its names up afresh. A match that appears between a guess and its final
+  transcript counts, and the guess is undone.
+- A name isn't searched for if its exact path leads through a symbolic link or a folder that can't be
+  entered, since something may be there. It's refused for that reason.
+- The search also skips .dictate, at any depth and in any case. It skips .git and node_modules only in
+  lower case.
+- If a file is removed or renamed while a guess edits it, no name that matches it finds another file
+  in that utterance. It gets the conflict's refusal, since the other file may hold the guess already.
 - Keywords can be in any case. File names and text keep theirs, with one space between words.
 - Both numbers in a move count lines as they are before it.
 - Files are never created. One that's read-only, has a zero byte, has another hard link or is reached
