@@ -6,6 +6,7 @@ import ./commands { Command, FileName }
 import ./document { Layout }
 import ./draft { Draft }
 import ./files
+import ./lookup { Meanings }
 import ./meaning { lines_in, replayed, source_of, target_of }
 import ./patch
 import ./recap
@@ -46,6 +47,7 @@ fn Edit.describe(self) -> Text {
 
 pub type Session {
   workspace: Workspace,
+  meanings: Meanings = Map(),  // of the names in the latest transcript
   rewind: Rewind = Rewind(Steps {}, 0),
   draft: Draft = Draft.new(),
   sources: Map<FileName, Source> = Map(),
@@ -194,11 +196,13 @@ fn Session.show(edit self, transcript: Str, is_final: Bool) -> Text? {
       and every file, saved in session.rewind.their_saves { has_copy(file, saved) }
   }
 
-  parsed = speech.parse(transcript, @workspace.journal.progress.open_file)
+  said = speech.parse(transcript, @workspace.journal.progress.open_file)
   deadline = Clock.monotonic() + if is_final { ending_patience } else { guess_patience }
   loop {
     @workspace.refresh(deadline)
     @note_their_changes()
+    @meanings = @look_up(lookup.names_said(said.commands))
+    parsed = lookup.resolve(said, @meanings)
     obstacle = @take_turns(parsed, deadline)
     heard: [Command] = if obstacle is none { parsed.commands } else { [] }
     problem = @revise(heard, deadline) else obstacle else parsed.problem
@@ -212,6 +216,22 @@ fn Session.show(edit self, transcript: Str, is_final: Bool) -> Text? {
 
     if not files.can_retry(deadline) { return "{contested} keeps changing" }
   }
+}
+
+// Finds what the names mean that aren't exact paths, with one search for all of them.
+fn Session.look_up(self, said: [FileName]) -> Meanings {
+  inexact = said.filter(name => @workspace.lacks(name))
+  if inexact.is_empty() { return Map() }
+  candidates = @workspace.candidates(inexact) catch e {
+    return Map.of(inexact, name => (name, :refused(e.unquoted())))
+  }
+
+  var meanings: Meanings = Map()
+  for name in inexact {
+    meanings[name] = lookup.meaning_among(name, candidates) else continue
+  }
+
+  meanings
 }
 
 fn Session.edits(self) -> List<Edit> {
@@ -499,7 +519,8 @@ fn Session.forget_utterance(edit self) {
 // Whether all of a transcript was understood, the files that it involves were last known to hold
 // just the bytes that it gives, and no other file has any edit left in it.
 spec fn Session.is_showing(self, transcript: Str) -> Bool {
-  parsed = speech.parse(transcript, @workspace.journal.progress.open_file)
+  parsed =
+    lookup.resolve(speech.parse(transcript, @workspace.journal.progress.open_file), @meanings)
   entries = @workspace.journal.entries
   parsed.problem is none
     and @has_turns_of(parsed)

@@ -16,6 +16,7 @@ import ./merge { Separated }
 import ./patch { Hunk }
 import ./permissions
 import ./rescue
+import ./search
 import ./steps { Direction, Step, Steps }
 
 const slots_folder = "{state_folder}/slots"
@@ -220,6 +221,15 @@ pub fn Workspace.copy_earlier_save(edit self, file: FileName, saved: [u8], origi
   saved_at = rescue.keep_their_save(@folder, file, saved)
   @findings.merges.push(Merge { file, saved_at })
   @journal.lineage.set(file, original, is_provisional: true)
+}
+
+// Whether nothing at all has this path. If there's no telling, reading the file will say why.
+pub fn Workspace.lacks(self, path: FileName) -> Bool {
+  (@folder.stat(path) catch _ { return false }) is none
+}
+
+pub fn Workspace.candidates(self, names: [FileName]) -> List<FileName> {
+  search.candidates(@folder, names)
 }
 
 // Returns what a file would hold without the utterance under way.
