@@ -1,7 +1,9 @@
 // Naming a file without its full path or its capitals.
 import io
-import server/scenarios { write_file }
-import ./helpers { expect_dialogue, file_of, letters_in, with_folder }
+import sim
+import tasks
+import server/scenarios { power_loss, read_file, run_command, wait, write_file }
+import ./helpers { expect_dialogue, file_of, files, letters_in, say, start_listening, with_folder }
 
 with scenarios
 
@@ -157,5 +159,85 @@ test "guesses at a file that was found are revised, scratched and redone" {
       kept utterance 3
       """)
     expect letters_in("docs/Notes.txt") == "13"
+  })
+}
+
+test "the open file isn't searched for once it's gone, unless she names it again" {
+  with_folder(() => {
+    listener = start_listening()
+    _ = say(listener, "final open a")
+    io.rename("w/a", "w/sub/a")
+    for words in ["delete line 1", "insert at top n then open a", "move line 1 to the end of a"] {
+      expect say(listener, "final {words}") == "refused: w/a: no such file or folder"
+    }
+
+    expect say(listener, "final open a then delete line 1")
+      == "did delete line 1 of sub/a\nkept utterance 2"
+  })
+}
+
+test "a match that appears during an utterance counts, and the guess is undone" {
+  (added, ending) = each(
+    ("w/other/b", "refused: b could be other/b or sub/b"),
+    ("w/b", "did delete line 1 of b\nkept utterance 1"),
+  )
+  with_folder(() => {
+    listener = start_listening()
+    _ = say(listener, "partial open b then delete line 1")
+    expect files() == "1234 y"
+    write_file(added, file_of("n"))
+    expect say(listener, "final open b then delete line 1")
+      == "undid delete line 1 of sub/b\n{ending}"
+    expect files() == "1234 xy"
+  })
+}
+
+test "a file that they rename during a guess isn't found and edited a second time" {
+  name = each("sub/b", "b")
+  with_folder(() => {
+    listener = start_listening()
+    _ = say(listener, "partial open {name} then delete line 1")
+    io.make_folders("w/lib")
+    io.rename("w/sub", "w/lib/sub")
+    expect say(listener, "final open {name} then delete line 1")
+      .ends_with("refused: someone else changed the same part of sub/b")
+    expect letters_in("lib/sub/b") == "y"
+    expect say(listener, "final open {name}") == "kept utterance 1"
+  })
+}
+
+const operations = 200
+
+test "if they save a guess by removing it first, at any moment, its name means no other file" {
+  set_time_limit(120s)
+  operation = each(1..=operations)
+  with_folder(() => {
+    for folder in ["one", "two"] { write_file("w/{folder}/a", file_of("n")) }
+    listener = start_listening()
+    _ = say(listener, "partial open a then delete line 1")
+    (_, saved) = sim.pause_at_file_operation(
+      operation,
+      1m,
+      () => {
+        listener.type_text("final open a then delete line 1\n")
+        for _ in 0..100 {
+          wait(1ms)
+          if read_file("w/a") is none { break }
+        }
+
+        wait(20ms)
+        write_file("w/a", file_of("234"))
+      },
+      _ => io.remove("w/a"),
+    )
+
+    if operation == operations { expect saved is none }
+    wait(10s)
+
+    // Any final is refused if its file is missing just as its mode is checked.
+    is_kept = listener.stdout().ends_with("showing 1 edit\nkept utterance 1\n")
+    expect is_kept or listener.stdout().ends_with("refused: w/a: no such file or folder\n")
+    expect files() == if is_kept { "234 xy" } else { "1234 xy" }
+    expect letters_in("one/a") == "n" and letters_in("two/a") == "n"
   })
 }

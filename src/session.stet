@@ -228,10 +228,25 @@ fn Session.look_up(self, said: [FileName]) -> Meanings {
 
   var meanings: Meanings = Map()
   for name in inexact {
-    meanings[name] = lookup.meaning_among(name, candidates) else continue
+    meaning = lookup.meaning_among(name, candidates) else continue
+    meanings[name] = if meaning is :file(_) and @lost_match(name) is some(why) {
+      :refused(why)
+    } else {
+      meaning
+    }
   }
 
   meanings
+}
+
+// A file that went missing with a guess in it may have been renamed, and would be edited twice if
+// it were found again. Returns the reason for refusing such a file, if the name matches one.
+fn Session.lost_match(self, name: FileName) -> Text? {
+  for file, why in @abandoned {
+    if lookup.is_match(name, file) and @workspace.lacks(file) { return why }
+  }
+
+  none
 }
 
 fn Session.edits(self) -> List<Edit> {

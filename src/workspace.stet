@@ -225,6 +225,11 @@ pub fn Workspace.copy_earlier_save(edit self, file: FileName, saved: [u8], origi
 
 // Whether nothing at all has this path. If there's no telling, reading the file will say why.
 pub fn Workspace.lacks(self, path: FileName) -> Bool {
+  // `refresh` has just seen a file that has edits, though an editor may now be replacing it.
+  if @journal.entries.any(entry => entry.file == path and entry.shown != entry.original) {
+    return false
+  }
+
   (@folder.stat(path) catch _ { return false }) is none
 }
 
