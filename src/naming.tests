@@ -1,8 +1,10 @@
 // Naming a file without its full path or its capitals.
+import file_details
 import io
 import sim
+import system
 import tasks
-import server/scenarios { power_loss, read_file, run_command, wait, write_file }
+import server/scenarios { main_host, power_loss, read_file, run_command, wait, write_file }
 import ./helpers { expect_dialogue, file_of, files, letters_in, say, start_listening, with_folder }
 
 with scenarios
@@ -239,5 +241,150 @@ test "if they save a guess by removing it first, at any moment, its name means n
     expect is_kept or listener.stdout().ends_with("refused: w/a: no such file or folder\n")
     expect files() == if is_kept { "234 xy" } else { "1234 xy" }
     expect letters_in("one/a") == "n" and letters_in("two/a") == "n"
+  })
+}
+
+test "a file that mayn't be edited is still a match, and is refused under its real path" {
+  with_folder(() => {
+    file_details.chmod("w/sub/b", 0o444)
+    listener = start_listening()
+    expect say(listener, "final open B then delete line 1") == "refused: sub/b is read-only"
+    write_file("w/other/b", file_of("n"))
+    expect say(listener, "final open B then delete line 1")
+      == "refused: B could be other/b or sub/b"
+  })
+}
+
+test "whatever has the exact path, or may have it, is refused as it always was" {
+  (name, why) = each(
+    ("folder", "w/folder: it's a folder"),
+    ("link", "w/link: it's a symbolic link, which isn't followed"),
+    ("up/x", "w/up: it's a symbolic link, which isn't followed"),
+    ("closed/x", "w/closed/x: access is denied"),
+  )
+  with_folder(() => {
+    for path in ["folder/x", "closed/x", "sub/{name}"] { write_file("w/{path}", file_of("n")) }
+    file_details.make_symlink("nowhere", "w/link")
+    file_details.make_symlink("folder", "w/up")
+    file_details.chmod("w/closed", 0)
+    expect say(start_listening(), "final open {name}") == "refused: {why}"
+  })
+}
+
+test "a file in place of the name's first folder doesn't stop the search" {
+  with_folder(() => {
+    write_file("w/sub/a/c", file_of("n"))
+    expect say(start_listening(), "final open a slash c then delete line 1")
+      == "did delete line 1 of sub/a/c\nkept utterance 1"
+  })
+}
+
+test "two names for one file edit it as one" {
+  with_folder(() => {
+    words = "open b then insert at end z then move line 1 to the end of SUB/B then delete line 1"
+    expect say(start_listening(), "final {words}").ends_with("kept utterance 1")
+    expect files() == "1234 zx"
+  })
+}
+
+test "a scratch that comes before an unclear name is shown, and one after it waits" {
+  with_folder(() => {
+    write_file("w/other/b", file_of("n"))
+    listener = start_listening()
+    _ = say(listener, "final open a then delete line 1")
+    waiting = "waiting: b could be other/b or sub/b"
+    expect say(listener, "partial open b then scratch that") == "showing 0 edits, {waiting}"
+    expect say(listener, "partial scratch that then open b")
+      == "did scratch utterance 1\nshowing 1 edit, {waiting}"
+  })
+}
+
+test "a file in a folder whose name she couldn't say is edited, and recovered after a power cut" {
+  (folder, shown) =
+    each(("new\nline", "new\u{fffd}line/c"), (system.decode_file_name([0xff]), "\u{fffd}/c"))
+  with_folder(() => {
+    path: Path = "w/{folder}/c"
+    io.make_folders("w/{folder}")
+    io.save(path, file_of("123"))
+    listener = start_listening()
+    expect say(listener, "final open c then delete line 1")
+      == "did delete line 1 of {shown}\nkept utterance 1"
+    _ = say(listener, "partial delete line 1")
+    power_loss()
+    expect run_command("recover w").stdout.ends_with("open file: {shown}\n")
+    expect io.read_text(path) == file_of("23")
+  })
+}
+
+test "whichever call of the disk fails, neither of two matches is picked" {
+  call = each(0..=operations)
+  with_folder(() => {
+    write_file("w/other/b", file_of("n"))
+    listener = start_listening()
+    main_host().edit_disk(disk => disk.failing_calls = [call])
+    reply = say(listener, "partial open b then delete line 1")
+    expect reply.starts_with("showing 0 edits, waiting: ")
+    if call == operations { expect reply.ends_with("b could be other/b or sub/b") }
+    main_host().edit_disk(disk => disk.failing_calls = [])
+    expect files() == "1234 xy" and letters_in("other/b") == "n"
+  })
+}
+
+table Part | text: Str {
+  small    | "x"
+  capital  | "X"
+  longer   | "xx"
+  dotted   | "x.x"
+  git      | ".git"
+}
+
+type Parts = List<Part> where 1 <= it.size <= 3
+type Tree = List<Parts> where it.size <= 8
+
+fn path_of(parts: [Part]) -> Text { parts.map(part => part.text).join("/") }
+
+fn folded(parts: [Part]) -> List<Part> {
+  parts.map(part => if part is :capital { :small } else { part })
+}
+
+// What a name means, worked out a part at a time, as the first line of the reply to an edit.
+fn expected_reply(name: [Part], tree: [Parts]) -> Text {
+  said = path_of(name)
+  if tree.any(file => file == name) { return "did delete line 1 of {said}" }
+  if tree.any(file => file.starts_with(name)) { return "refused: w/{said}: it's a folder" }
+
+  var matches = tree.filter(file => {
+    folded(file.last_items(name.size)) == folded(name) and not file[..file.size - 1].has(:git)
+  })
+
+  if matches.any(file => file.size == name.size) { matches.retain(file => file.size == name.size) }
+  paths = matches.map(file => path_of(file)).sorted()
+  match paths[..] {
+    [] => "missing"
+    [only] => "did delete line 1 of {only}"
+    [first, second] => "refused: {said} could be {first} or {second}"
+    [first, second, ..] => "refused: {said} could be {first} or {second} or {paths.size - 2} more"
+  }
+}
+
+test "in any tree, a name means what a plain model says" (paths: Tree, any_name: Parts) {
+  // Few names would match by chance, so the ends of the paths are tried too.
+  var tree = List<Parts>(), names: List<List<Part>> = [any_name]
+  for path in paths {
+    if tree.any(file => path.starts_with(file) or file.starts_with(path)) { continue }
+    tree.push(path)
+    for size in 1..=path.size { names.push_unique(folded(path.last_items(size))) }
+  }
+
+  with_empty_folder(() => {
+    for file in tree { write_file("w/{path_of(file)}", file_of("n")) }
+    listener = start_listening()
+    for name in names {
+      replies = say(listener, "partial open {path_of(name)} then delete line 1")
+      reply = replies.lines()[0].replace("showing 0 edits, waiting", "refused")
+      is_missing = reply.ends_with("no such file or folder") or reply.ends_with("isn't a folder")
+      expect (if is_missing { "missing" } else { reply }) == expected_reply(name, tree)
+      _ = say(listener, "cancel")
+    }
   })
 }
