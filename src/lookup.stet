@@ -1,6 +1,7 @@
 // Decides which file a name means, when nothing has exactly that path.
 import system
 import ./commands { Command, FileName, Place, Span }
+import ./meaning { source_of }
 import ./speech { Parsed }
 
 pub type Meaning = file(FileName) | refused(why: Text)
@@ -10,6 +11,10 @@ pub type Meanings = Map<FileName, Meaning>
 
 // Leaves out a file that an earlier utterance left open, since no other may take its place.
 pub fn names_said(heard: [Command]) -> List<FileName> {
+  claim if heard.first() is some(first) and first is not :open(_) {
+    not result.has(source_of(first))
+  }
+
   var names = Set.of(heard.flat_map(command => command.files()))
   if heard.first() is some(first) and first is not :open(_) { names.swap_remove(first.files()[0]) }
   names.keys()
@@ -17,8 +22,24 @@ pub fn names_said(heard: [Command]) -> List<FileName> {
 
 // Puts each name's file in its place, and stops at the first command with a name that's refused.
 pub fn resolve(said: Parsed, meanings: Meanings) -> Parsed {
+  // With only exact paths, nothing changes.
+  claim if meanings.is_empty() { result == said }
+
+  // Each command is the one that she said, in the files that its names mean.
+  claim result.commands.size <= said.commands.size
+  claim every at, command in result.commands { stands_for(said.commands[at], command, meanings) }
+  claim if result.problem is none {
+    said.problem is none
+      and result.commands.size == said.commands.size
+      and result.requests == said.requests
+  }
+
   var resolved = List<Command>()
   for index, command in said.commands {
+    invariant resolved.size == index
+    invariant every at, each in resolved { stands_for(said.commands[at], each, meanings) }
+    invariant if meanings.is_empty() { resolved == said.commands[..index] }
+
     resolved.push(with_files(command, meanings) catch Refused { why } {
       requests = said.requests.filter(request => request.commands_before <= index)
       return Parsed { requests, commands: resolved, problem: why }
@@ -31,6 +52,9 @@ pub fn resolve(said: Parsed, meanings: Meanings) -> Parsed {
 data Refused { why: Text }
 
 fn with_files(command: Command, meanings: Meanings) -> Command {
+  claim if succeeds { stands_for(command, result, meanings) }
+  claim if meanings.is_empty() { succeeds and result == command }
+
   match command {
     :open(name) => :open(file_for(name, meanings))
     :insert(place, text) => :insert(Place { ..place, file: file_for(place.file, meanings) }, text)
@@ -52,6 +76,12 @@ fn file_for(name: FileName, meanings: Meanings) -> FileName {
 
 // Returns none if the name matches none of the files.
 pub fn meaning_among(name: FileName, files: [FileName]) -> Meaning? {
+  claim (result is none) == every file in files { not ends_in(file, name) }
+  claim (result is some(:file(_))) == (files.count(file => counts(file, name, files)) == 1)
+
+  // A file is picked only if the name couldn't mean any other.
+  claim if result is some(:file(picked)) { is_only_match(picked, name, files) }
+
   matches = files.filter(file => is_match(name, file))
   whole = matches.filter(file => file.size == name.size)
   best = if whole.is_empty() { matches } else { whole }
@@ -60,6 +90,8 @@ pub fn meaning_among(name: FileName, files: [FileName]) -> Meaning? {
 }
 
 pub fn is_match(name: FileName, file: FileName) -> Bool {
+  claim result == ends_in(file, name)
+
   start = file.size - name.size
   (start == 0 or (start > 0 and file[start - 1] == '/'))
     and file.bytes[start..].equals_no_case_ascii(name)
@@ -71,4 +103,55 @@ fn describe_choice(name: FileName, matches: [FileName]) -> Text {
   sorted = matches.sorted_by(file => system.raw_name_bytes(file))
   others = if sorted.size > 2 { " or {sorted.size - 2} more" } else { "" }
   "{name} could be {sorted[0]} or {sorted[1]}{others}"
+}
+
+// The rest is only for the proofs.
+
+// Whether a path's last whole parts are the name, apart from the case of A to Z.
+pub spec fn ends_in(path: [u8], name: [u8]) -> Bool {
+  name.size <= path.size
+    and (name.size == path.size or path[path.size - name.size - 1] == '/')
+    and every at in 0..name.size {
+      name[at].lower_ascii() == path[path.size - name.size + at].lower_ascii()
+    }
+}
+
+spec fn counts(file: FileName, name: FileName, files: [FileName]) -> Bool {
+  ends_in(file, name)
+    and (file.size == name.size
+      or not any other in files { other.size == name.size and ends_in(other, name) })
+}
+
+// Whether every other match is just the end of a path, while this one is a whole path.
+pub spec fn is_only_match(picked: FileName, name: FileName, files: [FileName]) -> Bool {
+  files.has(picked) and ends_in(picked, name) and every other in files {
+    other == picked or not ends_in(other, name) or picked.size == name.size < other.size
+  }
+}
+
+spec fn stands_for(said: Command, done: Command, meanings: Meanings) -> Bool {
+  match (said, done) {
+    (:open(name), :open(file)) => means(name, file, meanings)
+    (:insert(place, text), :insert(real, same)) => is_place(place, real, meanings) and text == same
+    (:delete(span), :delete(real)) => is_span(span, real, meanings)
+    (:move(span, place), :move(from, to)) =>
+      is_span(span, from, meanings) and is_place(place, to, meanings)
+    else => false
+  }
+}
+
+spec fn is_place(said: Place, real: Place, meanings: Meanings) -> Bool {
+  means(said.file, real.file, meanings) and said.position == real.position
+}
+
+spec fn is_span(said: Span, real: Span, meanings: Meanings) -> Bool {
+  means(said.file, real.file, meanings) and said.first == real.first and said.last == real.last
+}
+
+spec fn means(name: FileName, file: FileName, meanings: Meanings) -> Bool {
+  if meanings.get(name) is some(found) {
+    found is :file(only) and only == file
+  } else {
+    file == name
+  }
 }

@@ -185,6 +185,11 @@ fn files_named(heard: [Command]) -> List<FileName> {
 fn Session.show(edit self, transcript: Str, is_final: Bool) -> Text? {
   claim if succeeds and result is none { @is_showing(transcript) }
 
+  // The names mean what they were last found to, during this call.
+  claim if succeeds {
+    last Session.look_up returned found and identical(found, @meanings)
+  }
+
   // Each file is edited from what it holds during this call, and not from an earlier copy.
   claim before Workspace.show(_, wanted) {
     every file, version in wanted { was_loaded(file, version.original) }
@@ -220,7 +225,23 @@ fn Session.show(edit self, transcript: Str, is_final: Bool) -> Text? {
 
 // Finds what the names mean that aren't exact paths, with one search for all of them.
 fn Session.look_up(self, said: [FileName]) -> Meanings {
-  inexact = said.filter(name => @workspace.lacks(name))
+  // A name is searched for, and given another meaning, only if nothing has that exact path.
+  claim every name, _ in result { said.has(name) and was_lacking(name) }
+  claim before Workspace.candidates(_, _) { Workspace.lacks returned true }
+
+  claim every name, meant in result {
+    if meant is :file(file) {
+      last Workspace.candidates returned found and lookup.is_only_match(file, name, found)
+    }
+  }
+
+  var inexact = List<FileName>()
+  for name in said {
+    invariant every each in inexact { said.has(each) and was_lacking(each) }
+
+    if @workspace.lacks(name) { inexact.push(name) }
+  }
+
   if inexact.is_empty() { return Map() }
   candidates = @workspace.candidates(inexact) catch e {
     return Map.of(inexact, name => (name, :refused(e.unquoted())))
@@ -640,4 +661,8 @@ spec fn has_copy(file: FileName, saved: [u8]) -> Bool {
 
 spec fn was_loaded(file: FileName, contents: [u8]) -> Bool {
   any Workspace.original(_, asked) returned original { asked == file and original == contents }
+}
+
+spec fn was_lacking(name: FileName) -> Bool {
+  any Workspace.lacks(_, path) returned is_lacking { path == name and is_lacking }
 }

@@ -225,6 +225,10 @@ pub fn Workspace.copy_earlier_save(edit self, file: FileName, saved: [u8], origi
 
 // Whether nothing at all has this path. If there's no telling, reading the file will say why.
 pub fn Workspace.lacks(self, path: FileName) -> Bool {
+  claim if result {
+    any io.Folder.stat(_, asked) returned found { asked == path and found is none }
+  }
+
   // `refresh` has just seen a file that has edits, though an editor may now be replacing it.
   if @journal.entries.any(entry => entry.file == path and entry.shown != entry.original) {
     return false
