@@ -84,3 +84,113 @@ Neither page names these:
   odd line numbers, a default ACL, one project inside another, and piping the program into itself.
 
 I ran as root, so I didn't try unreadable folders or a colleague's files. Nor did I try power cuts.
+
+## 2027-01-08, a second review, at 7330add
+The code is as it was above, and the bugs are numbered on from there. All of this was seen in the built
+program. For an ordinary user's rights, I stayed root and started it without CAP_CHOWN, CAP_DAC_OVERRIDE,
+CAP_DAC_READ_SEARCH, CAP_FOWNER, CAP_FSETID and CAP_LEASE, by `prctl(PR_CAPBSET_DROP)`. Bugs 4, 5 and 7 were
+seen that way.
+
+### Bugs, worst first
+**3. Starting in a cloned repository can replace its .git/config with a file of the author's.** In a git
+repository, add a file cfg that has the lines `[demo]` and `planted = yes`. Send `partial open dot git slash
+config then delete line 2`, wait for the reply, and `kill -9` the program. Then run:
+
+    ln -sf ../cfg .dictate/slots/0 && git add -f . && git commit -m x
+    git clone . c && cd c && dictate recover .
+
+- Right: the clone's .git/config is left alone. She has said nothing in that folder, and a stranger's
+  commit mustn't be able to change her git settings, which can name commands for git to run.
+- Seen: .git/config is a link to ../cfg, `git config demo.planted` prints `yes`, and the remote is gone.
+  The exit code is 0. A `conflict:` line says only that the file may hold part of a guess. The rescued
+  copy had her settings.
+
+Like bug 2, this takes records that were altered by hand, but here they come with a plain `git clone`.
+
+**4. A file that she may not write is edited, and even a canceled guess takes it from its owner.** File a
+is `12345`, has mode 644, and belongs to user and group 1234. The folder is hers. `echo x >> a` is denied.
+
+    partial open a then delete line 2
+    cancel
+
+- Right: `showing 0 edits, waiting: a is read-only`, with the file untouched. NOTES.md says that a
+  read-only file is refused, and this one is read-only to her.
+- Seen: `did delete line 2 of a`, and the file is `1345`. After the cancel it's `12345`, but with her user
+  and group, so its owner can no longer write it. The same words as a final get `kept utterance 1`.
+
+NOTES.md does say that a colleague's file becomes hers, but not that she can edit one without the right to.
+
+**5. A guess takes a line out of all her files while it says `showing 0 edits`.** File a is `12345`, and
+ro/b is `xy`. Both have mode 644, and the folder ro has 555.
+
+    partial open a then move line 3 to the end of ro slash b
+
+- Right: a stays `12345` while the guess waits, as it does when ro/b itself is read-only.
+- Seen: `showing 0 edits, waiting: FOLDER/.dictate/slots/1: access is denied`, which names the wrong file.
+  There's no `did` line, but a is `1245` and ro/b is `xy`. Repeating the guess leaves them so.
+- A cancel or the refused final puts the line back. But if someone first saves a as `1T45`, the cancel
+  reports a conflict, and line 3 is only in the rescued copy. README.md allows that only when a crash or a
+  save stopped the move.
+
+It isn't just moves. I revised `open a then delete line 1` to `open a then delete line 5 then open b then
+delete line 1`. File a became `1234`, with no `undid` or `did`, and `cancel` said `undid delete line 1 of a`.
+
+**6. An edit that nobody touched isn't undone, at the end of a file with no last line ending.** File a is
+`12345`, with no ending after the 5.
+
+    partial open a then delete line 5
+        (someone changes line 3, and saves `12T4`, still with no last ending)
+    cancel
+
+- Right: `12T45`, with `merged:` and `undid` lines, as when the file has a last ending. Line 4 lies between
+  their change and the deletion, so by NOTES.md they didn't touch it.
+- Seen: a conflict, and the file stays `12T4`. Line 5 is only in the rescued copy. Recovery does the same.
+- If the deletion was kept, `scratch that` gets `refused: someone else changed what utterance 1 did to a`.
+
+The cancel and the scratch fail in the same way in these cases:
+- That file, `insert at the end x`, and a change to the line `4`.
+- A file with a byte-order mark, `delete line 1`, and a change to the line `3`.
+- A file with a byte-order mark, `insert at the top x`, and a change to the line `2`.
+
+**7. A canceled guess can lock a group out of her file.** File a is hers, with mode 640 and a group that
+she isn't in, as for a web server's settings. Send the two messages of bug 4.
+
+- Right: the same mode and group afterward, or else a refusal. NOTES.md says "A file keeps its permissions".
+- Seen: the usual replies, and the file has mode 600 and her own group. Standard error has `A saved file has
+  fewer permissions or fewer attributes than it had before. (said once an hour)`, which names no file.
+
+### For the owner to decide
+README.md or NOTES.md names these gaps, and the review above doesn't. I tried each.
+- **Should a colleague's file be edited, when there's no telling who is writing it?** I held one open for
+  appending, and wrote a line after a guess. After `cancel`, that line was gone, with no copy or warning.
+- **Should a save that equals the guess get a copy?** File a is `123`, the guess is `insert at the end }`,
+  and an editor that never saw it replaces the file with `123}`. `cancel` removes their `}`. README.md says
+  that such a line is in the merged copy, but there's no copy and no `merged:` line.
+- **Should adding a last line ending count as touching?** I kept the deletion of the last line of a file that
+  had none, and ran just `:wq` in Vim, which adds one. The scratch was then refused.
+- **Is a conflict acceptable for a large change that's far away?** A file had 200,000 lines, drawn from 1,000
+  values. She deleted line 50, and they removed a tenth of the last 40,000. The cancel was a conflict that left
+  line 50 deleted, and a scratch was refused.
+
+Neither page names these:
+- A search and replace over the whole folder can reach .dictate/journal, which holds her last transcript. After
+  one `sed -i`, the program wouldn't start, though nothing was unfinished. The error doesn't say what to do, and
+  removing the journal also discards every step.
+- A rescued copy doesn't have its file's mode. Moving one back made a file of mode 600 into one of 644.
+- `insert after line one twenty x` puts `twenty x` after line 1, and `after line 2 hundred x` puts `hundred x`
+  after line 2. The `did` line does say so.
+
+### What else I tried, with no other bug found
+- 12,000 random sessions in which their saves touch no edit, each compared with the exact bytes that it should
+  end with, after a cancel, a kill, a scratch or a canceled scratch. The 174 that differed all had a conflict or
+  a refusal, and a file with a byte-order mark or no last ending, as in bug 6.
+- 2,211 runs with `strace` set to fail one system call, two in a row, or all from some point on: syncs, writes,
+  renames, opens and others. The files and the steps always agreed with the utterances that were kept.
+- 8,000 large changes to real source files, half of them by an editor that never saw the guess. All came out
+  exactly. Of 5,000 in files of repeated values, 50 were conflicts, and none was wrong without a warning.
+- Searches past folders of mode 000, 111, 333 and 444, an unreadable match, and a chmod during a guess.
+- Vim's two ways of saving, and `git stash`, `git checkout` and `git clean` during a guess. A terminal that
+  hangs up, a name of 255 bytes in a merge and a conflict, and text that isn't ASCII.
+- 40,000 messages in one run, which stayed under 5 MB and leaked no open files, and a guess of 1,400 moves.
+
+I didn't try real power cuts, a real second user, or a folder that spans two disks.
