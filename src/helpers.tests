@@ -31,6 +31,11 @@ pub fn start_listening() -> HostProcess {
   listener
 }
 
+pub fn kill(listener: HostProcess) {
+  listener.signal(:kill)
+  _ = listener.wait_for_exit(1m)
+}
+
 // Sends a message, and returns the reply.
 pub fn say(listener: HostProcess, message: Str) -> Text {
   printed = listener.stdout().size
