@@ -1,8 +1,9 @@
 // Records that came with the folder, and weren't made in it.
 import file_details
 import io
-import server/scenarios { CommandResult, read_file, run_command, write_file }
-import ./helpers { file_of, kill, say, start_listening, with_folder }
+import sim
+import server/scenarios { CommandResult, power_loss, read_file, run_command, write_file }
+import ./helpers { file_of, files, kill, say, start_listening, with_folder }
 
 with scenarios
 
@@ -39,5 +40,96 @@ test "the author's unfinished utterance doesn't reach the git settings of her cl
     expect_refused(result)
     io.remove_tree("c/.dictate")
     expect run_command("recover c") == CommandResult { stdout: "last kept: nothing\n" }
+  })
+}
+
+table Message | text: Str {
+  guess       | "partial open a then delete line 1"
+  moving      | "partial open a then move line 1 to the end of sub/b"
+  keep        | "final open sub/b then insert at the top n"
+  scratch     | "final scratch that"
+  cancel      | "cancel"
+}
+
+type Messages = List<Message> where it.size <= 4
+
+fn dictate_until_killed(messages: Messages) {
+  listener = start_listening()
+  for message in messages { _ = say(listener, message.text) }
+  kill(listener)
+}
+
+type Doctoring = nothing | linked_slot | stray_step | linked_folder | plain_file
+
+fn doctor(how: Doctoring) {
+  match how {
+    :nothing => {}
+    :linked_slot => {
+      io.make_folders("c/.dictate/slots")
+      io.remove("c/.dictate/slots/0")
+      file_details.make_symlink("sub/b", "c/.dictate/slots/0")
+    }
+    :stray_step => write_file("c/.dictate/steps/9-9", "")
+    :linked_folder => {
+      io.remove_tree("c/.dictate")
+      file_details.make_symlink("../w/.dictate", "c/.dictate")
+    }
+    :plain_file => {
+      io.remove_tree("c/.dictate")
+      io.save_private("c/.dictate", "")
+    }
+  }
+}
+
+fn all_of_clone() -> List<(Text, io.Stat)> {
+  io.Folder.open_to_read("c").walk("", _ => true).map(entry => (entry.name, entry.stat))
+}
+
+test "whatever records come in a clone, nothing in it changes" (
+  messages: Messages,
+  how: Doctoring,
+) {
+  (command, umask) = (each("listen c", "recover c"), each(0o022, 0o002, 0o027))
+  with_folder(() => {
+    dictate_until_killed(messages)
+    clone(umask)
+    doctor(how)
+    before = all_of_clone()
+    result = run_command(command, input: "final scratch that\nfinal delete line 1\n")
+    expect all_of_clone() == before
+    expect_refused(result)
+  })
+}
+
+test "her own records work after a power cut and a rename of her folder" (messages: Messages) {
+  with_folder(() => {
+    dictate_until_killed(messages)
+    power_loss()
+    io.rename("w", "c")
+    expect run_command("listen c", input: "final scratch that\n".repeat(4)).exit_code == 0
+    io.rename("c", "w")
+    expect files() == "1234 xy"
+  })
+}
+
+const operations = 400
+
+test "records that are made again, whenever they were removed, are still her own" {
+  set_time_limit(120s)
+  (theirs, operation) = (each("23T", "T34"), each(1..=operations))
+  with_folder(() => {
+    listener = start_listening()
+    _ = say(listener, Message.guess.text)
+    write_file("w/a", file_of(theirs))
+    (_, removed) = sim.pause_at_file_operation(
+      operation,
+      1m,
+      () => say(listener, "cancel"),
+      _ => io.remove_tree("w/.dictate"),
+    )
+
+    if operation == operations { expect removed is none }  // So no operation was left out.
+    kill(listener)
+    expect run_command("recover w").exit_code == 0
   })
 }
