@@ -27,6 +27,7 @@ the limits in README.md.
 11. A scratch or redo never destroys what someone else wrote.
 12. A name that worked before still means the same file: the search never overrides an exact path.
 13. When a name could mean several files, none of them is picked for me.
+14. Records that came in a clone never change my files.
 
 ## Other rules
 - A final transcript with one command that can't be done is refused whole. One that's empty, or has

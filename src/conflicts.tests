@@ -331,6 +331,7 @@ test "a journal that doesn't say which lines were moved still loses none" {
     + "3120746f2074686520656e64"
   (theirs, expected) = each(("T341", "T341 xy"), ("234T", "1234T xy"), ("2T41", "12T4 xy"))
   with_folder(() => {
+    io.make_private_folders("w/.dictate")
     write_file("w/.dictate/journal", codec.from_hex(saved) else panic("it's hex"))
     write_file("w/.dictate/slots/0", file_of("1234"))
     write_file("w/a", file_of(theirs))

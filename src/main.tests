@@ -259,6 +259,7 @@ test "a link to a folder doesn't lead outside, or into the program's own" {
 
 test "a damaged journal stops the program before it changes anything" {
   with_folder(() => {
+    io.make_private_folders("w/.dictate")
     write_file("w/.dictate/journal", "damaged")
     stderr = "dictate: .dictate/journal is damaged, so there's no telling what to undo\n"
     expect run_command("listen w", input: "final open a then delete line 1\n")

@@ -58,6 +58,7 @@ test "a journal from before hunks were saved is still undone around their change
     + "0ae048310a320a330a340a48310a320a330a340a416158196f70656e2061207468656e2064656c657465206c"
     + "696e652031"
   with_folder(() => {
+    io.make_private_folders("w/.dictate")
     write_file("w/.dictate/journal", codec.from_hex(saved) else panic("it's hex"))
     write_file("w/.dictate/slots/0", file_of("1234"))
     write_file("w/a", file_of("23A"))

@@ -14,7 +14,7 @@ pub fn put_aside(folder: io.Folder, file: FileName, contents: [u8]) -> Text {
   while folder.exists("{rescued_folder}/{number}") { number += 1 }
 
   path = "{rescued_folder}/{number}/{file}"
-  folder.make_folders(path.cut_last('/').0)
+  make_parents(folder, path)
   folder.save(path, contents)
   path
 }
@@ -25,13 +25,18 @@ pub fn keep_their_save(folder: io.Folder, file: FileName, contents: [u8]) -> Tex
 
   path = "{merged_folder}/{file}"
   make_way(folder, path)
-  folder.make_folders(path.cut_last('/').0)
+  make_parents(folder, path)
   folder.save(path, contents)
   path
 }
 
 pub fn has_their_save(folder: io.Folder, file: FileName) -> Bool {
   folder.stat("{merged_folder}/{file}")?.kind is some(:file)
+}
+
+// These include the program's own folder if it has just been removed, and that has to be private.
+fn make_parents(folder: io.Folder, path: Str) {
+  folder.make_folders(path.cut_last('/').0, mode: 0o700)
 }
 
 // An earlier copy is in the way if a file has since become a folder, or the other way round.

@@ -3,6 +3,7 @@
 //
 // Linux has no way to replace a file only if it's unchanged. But a swap leaves the replaced version
 // in the slot, so a change that someone makes at the last moment is found there, and not lost.
+import file_details
 import io
 import ./archive
 import ./change { Change }
@@ -60,18 +61,37 @@ InUse is Shown {
   fn text(self) -> LogLine { "another dictate is using this folder" }
 }
 
+pub data Foreign {}
+
+Foreign is Shown {
+  fn text(self) -> LogLine {
+    ".dictate isn't a private folder, so it may be from a clone: remove .dictate to start afresh"
+  }
+}
+
 pub fn Workspace.open(path: Path) -> Workspace {
+  // No record is read or made until any that are there have been found to be her own.
+  claim before make_state_folder(_) { has_foreign_records returned false }
+  claim before journal.load(_) { has_foreign_records returned false }
+
   folder = io.Folder.open_to_edit(path)
 
   // The system releases the lock however this process ends, so it's never left stale. It isn't on
   // the program's own folder, since someone may remove that.
   lock = folder.lock(0s) catch io.Error { reason: :busy, .. } { fail InUse {} }
 
+  if has_foreign_records(folder) { fail Foreign {} }
   make_state_folder(folder)
   saved = journal.load(folder)
   remove_unused_slots(folder, saved)
   archive.remove_all_but(folder, saved.progress.steps.all())
   Workspace { folder, lock, is_at_rest: saved.entries.is_empty(), journal: saved }
+}
+
+// The program makes its folder private. Git keeps no folder's mode, so an author can't forge that.
+fn has_foreign_records(folder: io.Folder) -> Bool {
+  found = file_details.metadata_in(folder, state_folder) else return false
+  found.kind is not :folder or (found.mode & 0o077) != 0
 }
 
 fn make_state_folder(folder: io.Folder) {
