@@ -1,7 +1,10 @@
 // The records are damaged after a crash.
+import bytes
 import io
-import server/scenarios { read_file, run_command, write_file }
+import sim
+import server/scenarios { read_file, run_command, wait, write_file }
 import ./helpers { kill, say, start_listening, with_folder }
+import ./journal
 
 with scenarios
 
@@ -44,5 +47,116 @@ test "a letter that changes in the journal doesn't change in her file" {
     result = run_command("recover w")
     expect read_file("w/a") == "bravo\ncharlie\ndelta\n"
     expect result == scenarios.CommandResult { exit_code: 1, stderr: damaged }
+  })
+}
+
+const some_guesses: List<Text> = [
+  "delete line 1",
+  "delete line 4",
+  "insert at the end echo",
+  "delete line 2, move line 1 to the end",
+]
+
+const max_journal_size = 500
+
+// Flips a bit of the journal, or with none cuts it off there. Returns false if it isn't that long.
+fn damage_journal(at: Size, bit: u8?) -> Bool {
+  var saved = io.read(journal_path)
+  expect saved.size <= max_journal_size
+  if at >= saved.size { return false }
+  if bit is some(mask) { saved[at] ^= mask } else { saved.truncate(at) }
+  io.save(journal_path, saved)
+  true
+}
+
+test "damage anywhere in the journal stops recovery before it changes her file" {
+  set_time_limit(120s)
+  (guesses, at) = (each(some_guesses), each(0..max_journal_size))
+  bit: u8? = each(1, 4, none)
+  with_folder(() => {
+    guess_until_killed(guesses)
+    shown = read_file("w/a")
+    if not damage_journal(at, bit) { return }
+    expect run_command("recover w") == scenarios.CommandResult { exit_code: 1, stderr: damaged }
+    expect read_file("w/a") == shown
+  })
+}
+
+test "a damaged journal from before checksums gives her lines back, or leaves her file alone" {
+  set_time_limit(120s)
+  (guesses, at) = (each(some_guesses), each(0..max_journal_size))
+  bit: u8? = each(1, 4, none)
+  with_folder(() => {
+    guess_until_killed(guesses)
+    shown = read_file("w/a")
+    io.save(journal_path, bytes.encode(journal.load(io.Folder.open_to_edit("w"))))
+    is_damaged = damage_journal(at, bit)
+
+    result = run_command("recover w")
+    if read_file("w/a") == four_lines { return }
+    expect is_damaged and read_file("w/a") == shown
+    expect result.stderr == damaged or result.stdout.starts_with("conflict: ")
+  })
+}
+
+type Damage = emptied | first_line_lost | last_line_lost | misspelled | extended
+
+fn damage_slots(damage: Damage) {
+  slots = io.Folder.open_to_edit("w/.dictate/slots")
+  for name in slots.list_names() {
+    had = slots.read_text(name)
+    lines = had.lines().map(line => "{line}\n")
+    slots.save(name, match damage {
+      :emptied => ""
+      :first_line_lost => lines.last_items(max(lines.size - 1, 0)).join("")
+      :last_line_lost => lines.first_items(max(lines.size - 1, 0)).join("")
+      :misspelled => had.replace("charlie", "chXrlie")
+      :extended => "{had}junk"
+    })
+  }
+}
+
+test "once a guess has had its reply, no damage to a slot matters" {
+  (guesses, damage) = (each(some_guesses), each(Damage.all))
+  with_folder(() => {
+    guess_until_killed(guesses)
+    damage_slots(damage)
+    expect run_command("recover w").stdout.starts_with("last kept: ")
+    expect read_file("w/a") == four_lines
+  })
+}
+
+const operations = 450
+
+test "whenever the crash came, a damaged slot costs her no line without a warning and a copy" {
+  set_time_limit(120s)
+  (guesses, damage, operation) = (each(some_guesses), each(Damage.all), each(1..=operations))
+  with_folder(() => {
+    write_file("w/a", four_lines)
+    listener = start_listening()
+    (_, killed) = sim.pause_at_file_operation(
+      operation,
+      1m,
+      () => {
+        for guess in guesses.split_text(", ") {
+          listener.type_text("partial open a then {guess}\n")
+        }
+
+        listener.type_text("cancel\n")
+        wait(10s)
+      },
+      _ => listener.signal(:kill),
+    )
+
+    if operation == operations { expect killed is none }  // So no operation was left out.
+    if killed is none { return }
+    kill(listener)
+    damage_slots(damage)
+
+    result = run_command("recover w")
+    expect result.exit_code == 0 and result.stdout.count("conflict: a may") <= 1
+    if read_file("w/a") == four_lines { return }
+    expect result.stdout.contains("its earlier text is in .dictate/rescued/1/a\n")
+    expect read_file("w/.dictate/rescued/1/a") == four_lines
   })
 }
