@@ -95,7 +95,7 @@ test "a damaged journal from before checksums gives her lines back, or leaves he
     result = run_command("recover w")
     if read_file("w/a") == four_lines { return }
     expect is_damaged and read_file("w/a") == shown
-    expect result.stderr == damaged or result.stdout.starts_with("conflict: ")
+    if not result.stdout.starts_with("conflict: ") { expect result.stderr == damaged }
   })
 }
 

@@ -1,6 +1,7 @@
 // What has to outlast a crash: the progress so far, and how to undo the utterance under way. It's
 // one file that's replaced whole, so saving it without entries commits an utterance in one step.
 import bytes { Bytes }
+import crc
 import io
 import ./commands { FileName, state_folder }
 import ./history { History }
@@ -84,15 +85,46 @@ pub Journal is Bytes { is_saved = true }
 pub data Damaged {}
 
 const journal_path = "{state_folder}/journal"
+const checksum_size = 4
 
 pub fn load(folder: io.Folder) -> Journal {
   // A run that was killed may have left a journal that can be read but isn't durable yet.
   folder.sync(state_folder)
   saved = folder.read(journal_path) catch io.Error { reason: :missing, .. } { return Journal {} }
-  var journal = bytes.try_decode<Journal>(saved) else fail Damaged {}
+  journal = decode(saved) else decode_older(saved) else fail Damaged {}
   if not journal.entries.all(entry => entry.is_sound()) { fail Damaged {} }
-  for edit entry in journal.entries { entry.fill_in_undo() }
   journal
+}
+
+// The checksum comes first, so that no damage further on can pass this off as an older journal.
+fn Journal.encode(self) -> List<u8> {
+  claim result.slice(4, result.size) == bytes.encode(self)
+
+  encoded = bytes.encode(self)
+  concat([crc.crc32(0, encoded).be_bytes(), encoded])
+}
+
+fn decode(saved: [u8]) -> Journal? {
+  encoded = try saved.slice(checksum_size, saved.size)
+  if saved.be32(0) != crc.crc32(0, encoded) { return none }
+  bytes.try_decode<Journal>(encoded)
+}
+
+// An older journal has no checksum. But it holds each line at least twice, and those have to agree.
+fn decode_older(saved: [u8]) -> Journal? {
+  var journal = try bytes.try_decode<Journal>(saved)
+  for edit entry in journal.entries {
+    entry.fill_in_undo()
+    if not entry.leads_back() { return none }
+    if entry.staged is some(staged) and staged.slot >= journal.next_slot { return none }
+  }
+
+  journal
+}
+
+fn Entry.leads_back(self) -> Bool {
+  patch.apply(@shown, @undo) == @base()
+    and (@staged is not some(staged) or patch.apply(staged.contents, staged.undo) == @original)
 }
 
 // Damage can leave a journal that still decodes, with hunks that don't fit their text.
@@ -104,26 +136,24 @@ fn Entry.is_sound(self) -> Bool {
 
 // The first version of the journal had no hunks, so a comparison has to do for one of those.
 fn Entry.fill_in_undo(edit self) {
-  if @undo.is_empty() { @undo = patch.compare(@shown, @base()) }
-  if edit @staged is some(staged) and staged.undo.is_empty() {
-    staged.undo = patch.compare(staged.contents, @original)
-  }
+  if not (@undo.is_empty() and @history.versions.is_empty()) { return }
+  if @staged is some(staged) and not staged.undo.is_empty() { return }
+  @undo = patch.compare(@shown, @base())
+  if edit @staged is some(staged) { staged.undo = patch.compare(staged.contents, @original) }
 }
 
 pub fn Journal.save(self, folder: io.Folder) {
   claim if succeeds {
-    any io.Folder.save(_, path, saved) returned _ {
-      path == journal_path and saved == bytes.encode(self)
-    }
+    any io.Folder.save(_, path, saved) returned _ { path == journal_path and saved == @encode() }
   }
 
   claim before io.Folder.save(_, _, _, _, durable) { durable }
 
-  folder.save(journal_path, bytes.encode(self))
+  folder.save(journal_path, @encode())
 }
 
 Damaged is Shown {
   fn text(self) -> LogLine {
-    ".dictate/journal is damaged, so there's no telling what to undo"
+    ".dictate/journal is damaged, so there's no telling what to undo: remove .dictate to start afresh"
   }
 }

@@ -261,7 +261,8 @@ test "a damaged journal stops the program before it changes anything" {
   with_folder(() => {
     io.make_private_folders("w/.dictate")
     write_file("w/.dictate/journal", "damaged")
-    stderr = "dictate: .dictate/journal is damaged, so there's no telling what to undo\n"
+    stderr = "dictate: .dictate/journal is damaged, so there's no telling what to undo: "
+      + "remove .dictate to start afresh\n"
     expect run_command("listen w", input: "final open a then delete line 1\n")
       == CommandResult { exit_code: 1, stderr }
     expect files() == "1234 xy" and read_file("w/.dictate/journal") == "damaged"
