@@ -27,7 +27,8 @@ the limits in README.md.
 11. A scratch or redo never destroys what someone else wrote.
 12. A name that worked before still means the same file: the search never overrides an exact path.
 13. When a name could mean several files, none of them is picked for me.
-14. Records that came in a clone never change my files.
+14. Records that came in a clone never change my files, and damaged ones never do so without a
+    warning and a copy.
 
 ## Other rules
 - A final transcript with one command that can't be done is refused whole. One that's empty, or has
@@ -89,8 +90,10 @@ the limits in README.md.
 - Only one copy of the program can use a folder at a time. It holds an flock on that folder. A copy in
   a folder above or below counts as someone else.
 - If .dictate is removed during a run, as by `git clean -x`, the next message makes it again, without
-  its copies or its steps. Until then a crash would leave the guess in place. If a slot is removed
-  after a crash, and its file is changed too, that's a conflict.
+  its copies or its steps. Until then a crash would leave the guess in place. If a slot and its
+  receipt are removed after a crash, and its file is changed too, that's a conflict.
+- A save that a swap displaced just before a crash stays in the file, but gets a `conflict:` line and
+  a rescued copy, since it may be damage.
 - The recap quotes the last 100 bytes of a transcript. It mentions an unfinished utterance only if
   that had changed a file.
 - A step's files are those whose bytes it changed. Each step keeps a whole copy of them in

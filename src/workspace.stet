@@ -44,6 +44,10 @@ data Findings {
   stranded_in: List<FileName> = [],  // files that keep moved lines which can't go back
 }
 
+fn Findings.has_conflict_in(self, file: FileName) -> Bool {
+  @conflicts.any(conflict => conflict.file == file)
+}
+
 pub type Workspace {
   folder: io.Folder,
   lock: io.Lock,
@@ -53,6 +57,7 @@ pub type Workspace {
   // Whether the saved journal is gone, or lacks a change to an entry, which would mislead recovery.
   needs_saving: Bool = false,
   findings: Findings = Findings {},
+  tried_slot: Size? = none,  // the latest that this run has tried to swap in
 }
 
 pub data InUse {}
@@ -133,7 +138,12 @@ pub fn Workspace.refresh(edit self, deadline: MonotonicTime) {
   }
 
   for edit entry in @journal.entries {
-    _ = settle(@folder, edit entry, edit @findings, deadline)
+    if entry.staged?.slot == @tried_slot {
+      _ = settle(@folder, edit entry, edit @findings, deadline)
+    } else {
+      settle_warily(@folder, edit entry, edit @findings, deadline)
+    }
+
     found: List<u8>? = if entry.shown != entry.original {
       files.read_if_regular(@folder, entry.file, deadline)
     } else {
@@ -171,7 +181,7 @@ fn Workspace.leave_stranded_lines(edit self) {
 
     // An edit that adjoins those lines stays with them.
     if indexes.any(index => not entry.undo[index].is_only_moved_lines())
-        and not @findings.conflicts.any(conflict => conflict.file == entry.file) {
+        and not @findings.has_conflict_in(entry.file) {
       put_aside(@folder, entry, edit @findings)
     }
 
@@ -339,8 +349,13 @@ fn Workspace.write(
   for index, edit entry in @journal.entries {
     invariant every done in 0..index { @journal.entries[done].staged is none }
 
+    slot = entry.staged?.slot else continue
+    @tried_slot = slot
     swap_in(@folder, entry, deadline)
     if not settle(@folder, edit entry, edit @findings, deadline) { return entry.file }
+
+    // Recovery can do without a receipt, so that's no reason to give up on the swap.
+    leave_receipt(@folder, slot) catch _ {}
   }
 
   none
@@ -567,6 +582,46 @@ fn settle(
   entry.outdated_original is none
 }
 
+// Tells recovery that a swap is durable and displaced nobody's change, whatever its slot holds by
+// then. There's no such promise if a program may still be writing to the slot.
+fn leave_receipt(folder: io.Folder, slot: Size) {
+  if folder.is_open_for_writing(slot_path(slot)) != false { return }
+  _ = folder.create_new(receipt_path(slot), replacing: none)
+}
+
+// Is like `settle`, for a slot that has lain unwatched, as after a crash. Damage to it would look
+// like a save that the swap displaced, or like a swap that never happened.
+fn settle_warily(
+  folder: io.Folder,
+  edit entry: Entry,
+  edit findings: Findings,
+  deadline: MonotonicTime,
+) {
+  claim if succeeds { entry.staged is none }
+
+  // Nothing in the slot changes what an undo gives her, unless a conflict is reported.
+  claim entry.original == old entry.original or findings.has_conflict_in(entry.file)
+
+  staged = entry.staged else return
+  if folder.exists(receipt_path(staged.slot)) {
+    entry.advance_to(staged, none)
+    entry.staged = none
+    return
+  }
+
+  var settled = copy entry
+  _ = settle(folder, edit settled, edit findings, deadline)
+  keeps_guess = staged.contents != settled.shown
+    and staged.contents != settled.original
+    and files.read_if_regular(folder, entry.file, deadline) == staged.contents
+  if (keeps_guess or settled.original != entry.original)
+      and not findings.has_conflict_in(entry.file) {
+    put_aside(folder, entry, edit findings)
+  }
+
+  entry = settled
+}
+
 // Someone removed the slot, so only the file can say whether the swap happened. If they changed
 // that too, there's no telling which edits it has, and it's left alone like one that's gone.
 fn settle_without_slot(
@@ -643,13 +698,17 @@ fn put_aside(folder: io.Folder, entry: Entry, edit findings: Findings) {
 
 // `saved` has to be the journal that's on the disk, since recovery reads the slots that it names.
 fn remove_unused_slots(folder: io.Folder, saved: Journal) {
+  used = saved.entries.filter_map(entry => entry.staged?.slot)
   for name in folder.list_names(slots_folder) {
-    is_used = saved.entries.any(entry => entry.staged is some(staged) and "{staged.slot}" == name)
-    if not is_used { folder.remove("{slots_folder}/{name}", durable: false) }
+    path = "{slots_folder}/{name}"
+    if used.any(slot => path == slot_path(slot) or path == receipt_path(slot)) { continue }
+    folder.remove(path, durable: false)
   }
 }
 
 fn slot_path(slot: Size) -> Text { "{slots_folder}/{slot}" }
+
+fn receipt_path(slot: Size) -> Text { "{slot_path(slot)}.swapped" }
 
 // The rest is only for the proofs.
 
