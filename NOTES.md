@@ -26,6 +26,7 @@ the limits in README.md.
     or skipped.
 11. A scratch or redo never destroys what someone else wrote.
 12. A name that worked before still means the same file: the search never overrides an exact path.
+    One that may lead to a renamed guess is refused for the rest of that utterance.
 13. When a name could mean several files, none of them is picked for me.
 14. Records that came in a clone never change my files, and damaged ones never do so without a
     warning and a copy.
@@ -42,8 +43,11 @@ the limits in README.md.
   entered, since something may be there. It's refused for that reason.
 - The search also skips .dictate, at any depth and in any case. It skips .git and node_modules only in
   lower case.
-- If a file is removed or renamed while a guess edits it, no name that matches it finds another file
-  in that utterance. It gets the conflict's refusal, since the other file may hold the guess already.
+- If someone renames, removes or changes a file while a guess edits it, another file may hold that guess.
+  So for the rest of the utterance, a name that matches the first but finds another gets the conflict's
+  refusal in three cases: it meant the first, which has had a conflict; it isn't an exact path, and the
+  first is missing; or the other is new to that name, has at least half of the guess's lines, and is
+  more like the guess than the earlier text.
 - Keywords can be in any case. File names and text keep theirs, with one space between words.
 - Both numbers in a move count lines as they are before it.
 - Files are never created. One that's read-only, has a zero byte, has another hard link or is reached

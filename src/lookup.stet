@@ -66,6 +66,11 @@ fn with_files(command: Command, meanings: Meanings) -> Command {
   }
 }
 
+// Returns none if the name is refused.
+pub fn file_meant(name: FileName, meanings: Meanings) -> FileName? {
+  file_for(name, meanings) catch _ { return none }
+}
+
 fn file_for(name: FileName, meanings: Meanings) -> FileName {
   match meanings.get(name) {
     none => name

@@ -48,6 +48,7 @@ fn Edit.describe(self) -> Text {
 pub type Session {
   workspace: Workspace,
   meanings: Meanings = Map(),  // of the names in the latest transcript
+  shown_as: Map<FileName, FileName> = Map(),  // each name's file, when a guess last had that name
   rewind: Rewind = Rewind(Steps {}, 0),
   draft: Draft = Draft.new(),
   sources: Map<FileName, Source> = Map(),
@@ -185,9 +186,9 @@ fn files_named(heard: [Command]) -> List<FileName> {
 fn Session.show(edit self, transcript: Str, is_final: Bool) -> Text? {
   claim if succeeds and result is none { @is_showing(transcript) }
 
-  // The names mean what they were last found to, during this call.
+  // The names mean what they were last found to, during this call, unless they're refused.
   claim if succeeds {
-    last Session.look_up returned found and identical(found, @meanings)
+    last Session.look_up returned found and refuses_at_most(@meanings, found)
   }
 
   // Each file is edited from what it holds during this call, and not from an earlier copy.
@@ -202,11 +203,12 @@ fn Session.show(edit self, transcript: Str, is_final: Bool) -> Text? {
   }
 
   said = speech.parse(transcript, @workspace.journal.progress.open_file)
+  names_said = lookup.names_said(said.commands)
   deadline = Clock.monotonic() + if is_final { ending_patience } else { guess_patience }
   loop {
     @workspace.refresh(deadline)
     @note_their_changes()
-    @meanings = @look_up(lookup.names_said(said.commands))
+    @meanings = @refuse_renamed(names_said, @look_up(names_said), deadline)
     parsed = lookup.resolve(said, @meanings)
     obstacle = @take_turns(parsed, deadline)
     heard: [Command] = if obstacle is none { parsed.commands } else { [] }
@@ -215,6 +217,7 @@ fn Session.show(edit self, transcript: Str, is_final: Bool) -> Text? {
 
     @copy_their_saves()
     contested = @workspace.show(@wanted(), transcript, deadline) else {
+      for name in names_said { @shown_as[name] = lookup.file_meant(name, @meanings) else continue }
       @announce(@edits())
       return problem
     }
@@ -249,26 +252,50 @@ fn Session.look_up(self, said: [FileName]) -> Meanings {
 
   var meanings: Meanings = Map()
   for name in inexact {
-    meaning = lookup.meaning_among(name, candidates) else continue
-    meanings[name] = if meaning is :file(_) and @lost_match(name) is some(why) {
-      :refused(why)
-    } else {
-      meaning
-    }
+    meanings[name] = lookup.meaning_among(name, candidates) else continue
   }
 
   meanings
 }
 
-// A file that went missing with a guess in it may have been renamed, and would be edited twice if
-// it were found again. Returns the reason for refusing such a file, if the name matches one.
-fn Session.lost_match(self, name: FileName) -> Text? {
-  for file, why in @abandoned {
-    if lookup.is_match(name, file) and @workspace.lacks(file) { return why }
+// A file that was renamed with a guess in it would be edited twice if it were found again.
+fn Session.refuse_renamed(
+  self,
+  said: [FileName],
+  found: Meanings,
+  deadline: MonotonicTime,
+) -> Meanings {
+  claim refuses_at_most(result, found)
+
+  var meanings = copy found
+  for name in said {
+    file = lookup.file_meant(name, found) else continue
+    refusal = @lost_match(name, file, deadline) catch io.Error(e) { e.unquoted() }
+    if refusal is some(why) { meanings[name] = :refused(why) }
+  }
+
+  meanings
+}
+
+// Returns the reason for refusing a name, if the file that it finds may be another that it matched.
+fn Session.lost_match(self, name: FileName, file: FileName, deadline: MonotonicTime) -> Text? {
+  meant = @shown_as.get(name)
+  for lost in @workspace.departed() {
+    if lost == file or not lookup.is_match(name, lost) or @workspace.lacks(file) { continue }
+    if @abandoned.get(lost) is some(why)
+        and (meant == lost or (name != file and @workspace.lacks(lost))) {
+      return why
+    }
+
+    if meant != file and @workspace.has_guess_from(file, lost, deadline) {
+      return same_part_changed(lost)
+    }
   }
 
   none
 }
+
+fn same_part_changed(file: FileName) -> Text { "someone else changed the same part of {file}" }
 
 fn Session.edits(self) -> List<Edit> {
   @rewind.turns.map(turn => Edit.turn(turn))
@@ -495,7 +522,7 @@ fn Session.note_their_changes(edit self) {
   }
 
   for Conflict { file, original_at } in @workspace.take_conflicts() {
-    @abandoned[file] = "someone else changed the same part of {file}"
+    @abandoned[file] = same_part_changed(file)
     @notices.push(
       "conflict: {file} may still hold part of a guess, and its earlier text is in {original_at}"
     )
@@ -548,6 +575,8 @@ fn Session.forget_utterance(edit self) {
   @sources.clear()
   @announced.clear()
   @abandoned.clear()
+  @shown_as.clear()
+  @workspace.forget_departed()
 }
 
 // The rest is only for the proofs.
@@ -661,6 +690,12 @@ spec fn has_copy(file: FileName, saved: [u8]) -> Bool {
 
 spec fn was_loaded(file: FileName, contents: [u8]) -> Bool {
   any Workspace.original(_, asked) returned original { asked == file and original == contents }
+}
+
+spec fn refuses_at_most(meanings: Meanings, found: Meanings) -> Bool {
+  every name: FileName {
+    meanings.get(name) == found.get(name) or meanings.get(name) is some(:refused(_))
+  }
 }
 
 spec fn was_lacking(name: FileName) -> Bool {

@@ -14,7 +14,7 @@ import ./history { History }
 import ./journal { Entry, Journal, Progress, Staged }
 import ./leftovers { Leftovers }
 import ./merge { Separated }
-import ./patch { Hunk }
+import ./patch { Hunk, distance }
 import ./permissions
 import ./rescue
 import ./search
@@ -35,6 +35,9 @@ pub data Merge { file: FileName, saved_at: Text }
 // `original` is what the file would then hold without the utterance.
 data Save { file: FileName, contents: List<u8>, original: List<u8> }
 
+// A version with provisional edits that someone took from its path, and what it was made from.
+data Departed { original: List<u8>, shown: List<u8> }
+
 // What has come of other people's saves, and is yet to be acted on or reported.
 data Findings {
   uncopied: List<Save> = [],
@@ -42,6 +45,7 @@ data Findings {
   conflicts: List<Conflict> = [],
   leftovers: Leftovers = Leftovers {},
   stranded_in: List<FileName> = [],  // files that keep moved lines which can't go back
+  departed: Map<FileName, Departed> = Map(),  // each file's latest, until the utterance ends
 }
 
 fn Findings.has_conflict_in(self, file: FileName) -> Bool {
@@ -114,6 +118,8 @@ pub fn Workspace.take_stranded_in(edit self) -> List<FileName> { @findings.stran
 pub fn Workspace.take_leftovers(edit self) -> Leftovers {
   replace(edit @findings.leftovers, Leftovers {})
 }
+
+pub fn Workspace.forget_departed(edit self) { @findings.departed.clear() }
 
 pub fn Workspace.rescued_copies(self) -> List<Text> { rescue.list(@folder) }
 
@@ -265,6 +271,23 @@ pub fn Workspace.lacks(self, path: FileName) -> Bool {
   }
 
   (@folder.stat(path) catch _ { return false }) is none
+}
+
+// Lists the files that someone has changed or removed while they had provisional edits.
+pub fn Workspace.departed(self) -> List<FileName> { @findings.departed.keys() }
+
+// Whether a file is more like the guess that left one of those than like its earlier text, and
+// shares at least half of its lines.
+pub fn Workspace.has_guess_from(
+  self,
+  file: FileName,
+  source: FileName,
+  deadline: MonotonicTime,
+) -> Bool {
+  Departed { original, shown } = @findings.departed[source]
+  found = @original(file, deadline)
+  from_shown = distance(shown, found)
+  from_shown < distance(original, found) and from_shown <= distance([], found)
 }
 
 pub fn Workspace.candidates(self, names: [FileName]) -> List<FileName> {
@@ -659,6 +682,10 @@ fn take_in(folder: io.Folder, edit entry: Entry, found: [u8]?, edit findings: Fi
   // If anything is to be undone in their save, it's in line to be copied.
   claim if succeeds and not entry.undo.is_empty() {
     findings.uncopied.last() is some(save) and save.file == entry.file and found == save.contents
+  }
+
+  if entry.shown != entry.base() {
+    findings.departed[entry.file] = Departed { original: entry.base(), shown: entry.shown }
   }
 
   theirs = found else []
