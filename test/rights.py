@@ -49,3 +49,15 @@ before = state_of(a)
 replies = say("partial open a then delete line 2", "cancel", "final open a then delete line 2")
 assert state_of(a) == before, state_of(a)
 assert replies == ["showing 0 edits, waiting: a is read-only", "canceled", "refused: a is read-only"]
+
+# Each of the owner, the group and the others may have the right to write, and she may be any.
+for user, group, her_bit in [(0, 0, 0o200), (COLLEAGUE, 0, 0o020), (COLLEAGUE, COLLEAGUE, 0o002)]:
+    for mode in (0o444, 0o644, 0o464, 0o664, 0o466, 0o666):
+        a.write_text("1\n2\n")
+        give(a, user, group, mode)
+        before = state_of(a)
+        reply = say("final open a then delete line 1")[-1]
+        if mode & her_bit:
+            assert reply.startswith("kept") and a.read_text() == "2\n", (before, reply)
+        else:
+            assert reply == "refused: a is read-only" and state_of(a) == before, (before, reply)
