@@ -1,6 +1,9 @@
 # Notes
 
 ## Open questions
+- **Is a guess undone in a file that I've lost the right to write since?** It is, as after a chmod or a
+  colleague's save. Rules 1 and 2 outrank rule 15 there. If the file was a colleague's by then, the undo
+  makes it mine.
 - **Does one save get a second `merged:` line when a second step is scratched around it?** It doesn't.
   By then the file is no longer what they saved, so a new copy would replace the only real one. The
   line is repeated only if the scratch that made the copy wasn't kept, or the copy has been removed.
@@ -30,6 +33,7 @@ the limits in README.md.
 13. When a name could mean several files, none of them is picked for me.
 14. Records that came in a clone never change my files, and damaged ones never do so without a
     warning and a copy.
+15. A file that I may not write is never changed, except to undo a guess from when I could.
 
 ## Other rules
 - A final transcript with one command that can't be done is refused whole. One that's empty, or has
@@ -53,11 +57,14 @@ the limits in README.md.
 - Files are never created. One that's read-only, has a zero byte, has another hard link or is reached
   through a symbolic link is refused. So is one on another disk than .dictate, or on a disk that can't
   swap two files in one step, such as NFS.
+- A file is read-only if the system won't let her write it or its folder, or, even for root, if its
+  mode lets nobody write it.
 - A file keeps its permissions, line endings, byte-order mark and lack of a last line ending. Each
   change, and each undo, gives it a new inode and a new modification time.
 - A chmod or chown by someone else stays, whenever it comes. ACLs and extended attributes are copied
   as each version is written, so a change to those in the moment before its swap is lost.
-- Unless the program runs as root, a colleague's file becomes hers, and loses any set-ID bits.
+- Unless the program runs as root, a colleague's file that she may write becomes hers once it's edited,
+  and loses any set-ID bits.
 - A moved line takes the ending of the file that it goes to. In a file with mixed endings it keeps its
   own, and a new line gets LF.
 - An unchanged command that follows a revised one is worked out again in memory, since its numbers may

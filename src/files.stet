@@ -2,7 +2,9 @@
 import file_changes
 import file_details
 import io
+import system
 import tasks
+import unix { FileControl }
 
 const poll_interval = 10ms
 
@@ -59,12 +61,28 @@ pub fn is_gone(failure: io.Error) -> Bool {
 // Says why a file shouldn't be replaced by an edited copy, if there's a reason.
 pub fn reason_to_leave_alone(folder: io.Folder, path: Str, contents: [u8]) -> Text? {
   metadata = file_details.metadata_in(folder, path) else fail folder.error(path, :missing)
-  if (metadata.mode & 0o222) == 0 { return "{path} is read-only" }
+  if (metadata.mode & 0o222) == 0 or not may_write(folder, path) { return "{path} is read-only" }
 
   // Even a guess that's undone would part it from its other names.
   if metadata.links > 1 { return "{path} has other hard links" }
   if contents.has(0) { return "{path} isn't a text file" }
   none
+}
+
+// A swap only needs the right to write the file's folder, so the system has to be asked about the
+// file itself.
+pub fn may_write(folder: io.Folder, path: Str) -> Bool {
+  folder.with_parent(path, (parent, name) => {
+    match FileControl.check_write_access_in(parent.handle, system.raw_name_bytes(name), true) {
+      :done => {}
+      :unsupported => _ = parent.open_to_write(name, create: false)
+      :failed(reason) => fail reason
+    }
+  }) catch io.Error { reason: :denied | :read_only, .. } {
+    return false
+  }
+
+  true
 }
 
 // Gives other programs a moment, unless the deadline has passed.

@@ -47,7 +47,7 @@ fn Edit.describe(self) -> Text {
 
 pub type Session {
   workspace: Workspace,
-  meanings: Meanings = Map(),  // of the names in the latest transcript
+  meanings: Meanings = Map(),                 // of the names in the latest transcript
   shown_as: Map<FileName, FileName> = Map(),  // each name's file, when a guess last had that name
   rewind: Rewind = Rewind(Steps {}, 0),
   draft: Draft = Draft.new(),
@@ -217,7 +217,10 @@ fn Session.show(edit self, transcript: Str, is_final: Bool) -> Text? {
 
     @copy_their_saves()
     contested = @workspace.show(@wanted(), transcript, deadline) else {
-      for name in names_said { @shown_as[name] = lookup.file_meant(name, @meanings) else continue }
+      for name in names_said {
+        @shown_as[name] = lookup.file_meant(name, @meanings) else continue
+      }
+
       @announce(@edits())
       return problem
     }

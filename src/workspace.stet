@@ -44,7 +44,7 @@ data Findings {
   merges: List<Merge> = [],
   conflicts: List<Conflict> = [],
   leftovers: Leftovers = Leftovers {},
-  stranded_in: List<FileName> = [],  // files that keep moved lines which can't go back
+  stranded_in: List<FileName> = [],           // files that keep moved lines which can't go back
   departed: Map<FileName, Departed> = Map(),  // each file's latest, until the utterance ends
 }
 
@@ -353,7 +353,7 @@ fn Workspace.write(
 
   {
     @revise_undos(wanted)
-    if @stage(wanted) is some(gone) { return gone }
+    if @stage(wanted, is_guess: guess is not none) is some(gone) { return gone }
     is_staged = @journal.entries.any(entry => entry.staged is not none)
     if not is_staged and not @needs_saving { return none }
     if is_staged and guess is some(text) { @journal.unfinished = text }
@@ -395,9 +395,9 @@ fn Workspace.revise_undos(edit self, wanted: Map<FileName, Wanted>) {
   }
 }
 
-// Writes the next version of each file that needs one to a slot. Stops at a file that's gone, or
-// was read after a save that hasn't been taken in, and returns it.
-fn Workspace.stage(edit self, wanted: Map<FileName, Wanted>) -> FileName? {
+// Writes the next version of each file that needs one to a slot. Stops at a file that's gone, has
+// become read-only, or was read after a save that hasn't been taken in, and returns it.
+fn Workspace.stage(edit self, wanted: Map<FileName, Wanted>, is_guess: Bool) -> FileName? {
   proved require are_settled(@journal.entries)
   claim @journal.progress == old @journal.progress
   claim if succeeds and result is none {
@@ -427,6 +427,10 @@ fn Workspace.stage(edit self, wanted: Map<FileName, Wanted>) -> FileName? {
     contents = wanted.get(entry.file)?.contents else entry.original
     if contents == entry.shown { continue }
     had = permissions.of(@folder, entry.file) else return entry.file
+
+    // An undo goes ahead even so, or her file would be left with a guess in it.
+    is_edit = is_guess and contents != entry.original
+    if is_edit and not files.may_write(@folder, entry.file) { return entry.file }
     slot = @journal.next_slot
     @journal.next_slot += 1
     @folder.stage(entry.file, contents, at: slot_path(slot)) catch e {
