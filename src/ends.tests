@@ -1,4 +1,5 @@
 // Edits at the top of a file that has a byte-order mark, or the end of one with no last ending.
+import io
 import server/scenarios { power_loss, read_file, run_command, write_file }
 import ./helpers { expect_dialogue, say, start_listening, with_folder }
 
@@ -106,4 +107,136 @@ test "at the end of a file too, they can change a line beside an insertion but n
       """)
     expect read_file("w/a") == "1\n2\n3\n4\nT" and read_file("w/b") == "1\n2\n3\nT"
   })
+}
+
+data Format { mark: Text = "", ending: Text = "\n", is_unended: Bool = false }
+
+const formats: List<Format> = [
+  Format { is_unended: true },
+  Format { mark: "\u{feff}" },
+  Format { mark: "\u{feff}", ending: "\r\n", is_unended: true },
+]
+
+fn Format.contents(self, lines: [Text]) -> Text {
+  ended = lines.map(line => "{line}{@ending}").join("")
+  @mark + if @is_unended and lines.last() != "" { ended.trim_suffix(@ending) } else { ended }
+}
+
+fn lines_in(file: Str) -> List<Text> {
+  (read_file("w/{file}") else "").trim_prefix("\u{feff}").lines().map(line => copy line)
+}
+
+table Line | text: Str {
+  fresh    | "n"
+  equal    | "4"
+  blank    | ""
+}
+
+type Number = Int where 1 <= it <= 4
+type Place = top | end | after(Number)
+
+type Order =
+  | insert(Place, Line)
+  | delete(Number)
+  | move(Number, Place)
+  | move_out(Number, is_to_top: Bool)
+  | move_in(Place)
+
+type Orders = List<Order> where 1 <= it.size <= 3
+
+fn Place.spoken(self) -> Text {
+  match self {
+    :top => "at the top"
+    :end => "at the end"
+    :after(line) => "after line {line}"
+  }
+}
+
+fn spoken(order: Order) -> Text {
+  match order {
+    :insert(place, :blank) => "open a then insert {place.spoken()}"
+    :insert(place, line) => "open a then insert {place.spoken()} literal {line.text}"
+    :delete(line) => "open a then delete line {line}"
+    :move(line, place) => "open a then move line {line} {place.spoken()}"
+    :move_out(line, is_to_top) =>
+      "open a then move line {line} to the {if is_to_top { "top" } else { "end" }} of b"
+    :move_in(place) => "open b then move line 2 {place.spoken()} of a"
+  }
+}
+
+type Change = add(at: u8) | add_blank(at: u8) | remove(at: u8) | rewrite(at: u8)
+type Changes = List<Change> where 1 <= it.size <= 2
+
+fn changed(take lines: List<Text>, changes: Changes) -> List<Text> {
+  for change in changes {
+    size = lines.size
+    match change {
+      :add(at) => lines.insert(Int(at) % (size + 1), "T")
+      :add_blank(at) => lines.insert(Int(at) % (size + 1), "")
+      :remove(at) => if size > 0 { lines.remove(Int(at) % size) }
+      :rewrite(at) => if size > 0 { lines[Int(at) % size] = "U" }
+    }
+  }
+
+  lines
+}
+
+const scripts: List<Text> = [
+  "partial ORDERS, save, cancel",
+  "partial ORDERS, save, crash",
+  "partial ORDERS, save, final ORDERS",
+  "partial open a then delete line 2, partial ORDERS, save, cancel",
+  "final ORDERS, save, final scratch that, final redo that",
+  "final ORDERS, final scratch that, save, final redo that",
+  "final ORDERS, partial scratch that, save, cancel",
+  "final ORDERS, save, final scratch that, partial redo that, save, cancel",
+]
+
+// Returns the replies and the lines of both files, after each step of a script.
+fn play(script: Str, orders: Orders, changes: Changes, format: Format) -> List<Text> {
+  write_file("w/a", format.contents(["1", "2", "3", "4"]))
+  write_file("w/b", format.contents(["x", "y"]))
+  var listener = start_listening(), seen = List<Text>(), shows_format = true
+  for step in script.replace("ORDERS", orders.map(spoken).join(" then ")).split_text(", ") {
+    match step {
+      "save" => write_file("w/a", format.contents(changed(lines_in("a"), changes)))
+      "crash" => {
+        power_loss()
+        listener = start_listening()
+        seen.push(listener.stdout())
+      }
+      else => seen.push(say(listener, step))
+    }
+
+    for file in ["a", "b"] {
+      lines = lines_in(file)
+      seen.push("{file}: {lines}")
+      if shows_format { expect read_file("w/{file}") == format.contents(lines) }
+
+      // A save that's empty or ends in a blank line doesn't say that it lacks a last ending.
+      if step == "save" and format.is_unended and (lines.last() else "") == "" {
+        shows_format = false
+      }
+    }
+  }
+
+  power_loss()
+  io.remove_tree("w/.dictate")
+  seen
+}
+
+fn expect_as_in_plain_file(orders: Orders, changes: Changes) {
+  script = each(scripts)
+  with_folder(() => {
+    expected = play(script, orders, changes, Format {})
+    for format in formats { expect play(script, orders, changes, format) == expected }
+  })
+}
+
+test "a mark or a missing last ending changes no reply and no line, and the files keep both" (
+  orders: Orders,
+  changes: Changes,
+) {
+  set_time_limit(120s)
+  expect_as_in_plain_file(orders, changes)
 }

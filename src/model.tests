@@ -93,8 +93,8 @@ data ModelFile {
   format: Format,
   lines: Tracked,
   is_stale: Bool = false,
-  guessed: List<List<Text>> = [],   // the lines of each version that had edits of this utterance
-  first_original: List<Text> = [],  // what the first of those was made from
+  guessed: List<Text> = [],   // the lines of each version that had edits of this utterance
+  first_original: Text = "",  // what the first of those was made from
 }
 
 fn ModelFile.new(name: File, format: Format, letters: Str) -> ModelFile {
@@ -118,19 +118,6 @@ fn ModelFile.size(self) -> Size { @lines.letters().size }
 
 fn ModelFile.contents(self) -> Text { @format.contents(@lines.letters()) }
 
-// A line also counts as hers if her edits gave or took its ending or the byte-order mark.
-fn ModelFile.show(edit self) {
-  (original, shown) = (@format.lines(@lines.without_hers()), @format.lines(@lines.letters()))
-  for at, origin in @lines.origins() {
-    if origin is some(index) and shown[at] != original[index] {
-      line = @lines.cut(at, 1)
-      @lines.paste(at, line)
-    }
-  }
-
-  @lines.show()
-}
-
 // Returns none for a save that the program could read in more than one way. merge.tests has those.
 fn ModelFile.saved(self, save: Save, letter: u8) -> ModelFile? {
   if has_repeats(@lines.letters()) or has_repeats(@lines.without_hers()) { return none }
@@ -143,8 +130,6 @@ fn ModelFile.saved(self, save: Save, letter: u8) -> ModelFile? {
   if save.change is not :delete { lines.add(at, letter) }
 
   after = lines.letters()
-  same_lines = @format.lines(after).count(line => @format.lines(before).has(line))
-  if same_lines != after.bytes.count(line => before.has(line)) { return none }
   is_stale = @is_stale or turns_stale
   if lines.has_collision() and (is_stale or after == lines.without_hers()) { return none }
   ModelFile { ..self, lines, is_stale }
@@ -221,11 +206,11 @@ fn Model.follow(edit self, order: Order) -> Bool {
 }
 
 // How many lines have to be removed or added to turn the file into another version.
-fn ModelFile.distance_to(self, version: [Text]) -> Int {
+fn ModelFile.distance_to(self, version: Str) -> Int {
   var row = List.filled_by(version.size + 1, count => Int(count))
-  for line in @format.lines(@lines.letters()) {
+  for line in @lines.letters().bytes {
     var next: List<Int> = [row[0] + 1]
-    for at, other in version {
+    for at, other in version.bytes {
       next.push(if line == other { row[at] } else { min(row[at + 1], next[at]) + 1 })
     }
 
@@ -235,12 +220,12 @@ fn ModelFile.distance_to(self, version: [Text]) -> Int {
   row[version.size]
 }
 
-fn ModelFile.from_original(self) -> Int { @distance_to(@format.lines(@original())) }
+fn ModelFile.from_original(self) -> Int { @distance_to(@original()) }
 
-fn ModelFile.from_shown(self) -> Int { @distance_to(@format.lines(@shown())) }
+fn ModelFile.from_shown(self) -> Int { @distance_to(@shown()) }
 
-fn ModelFile.remember(edit self, version: List<Text>) {
-  if @guessed.is_empty() { @first_original = @format.lines(@original()) }
+fn ModelFile.remember(edit self, version: Text) {
+  if @guessed.is_empty() { @first_original = @original() }
   @guessed.retain(each => each != version)
   @guessed = @guessed.last_items(8) + [version]
 }
@@ -255,10 +240,6 @@ fn ModelFile.is_like_earlier_guess(self) -> Bool {
 // A save that's more like the original is read as a change to that, so nothing is undone in it.
 fn ModelFile.touched(self) -> List<Patch> {
   if @is_like_earlier_guess() { return @lines.patches() }
-
-  // A byte-order mark with nothing after it is like a line that her edits replaced, or wrote.
-  is_bare_mark = @format.has_mark and (@original().is_empty() or @shown().is_empty())
-  if is_bare_mark and @lines.places_changed() > 0 { return @lines.patches() }
   if not @lines.has_collision() { return [] }
   @lines.patches().filter(patch => @lines.is_touched(patch) or @from_original() < @from_shown())
 }
@@ -354,14 +335,12 @@ fn Model.hear(edit self, transcript: Transcript) -> (Text, Bool) {
   }
 
   for index, edit file in @files {
-    file.show()
+    file.lines.show()
     found = before[index]
     if file.contents() == found.contents() { continue }
-    if found.lines.letters() != file.original() {
-      file.remember(found.format.lines(found.lines.letters()))
-    }
+    if found.lines.letters() != file.original() { file.remember(found.lines.letters()) }
 
-    if file.shown() != file.original() { file.remember(file.format.lines(file.shown())) }
+    if file.shown() != file.original() { file.remember(file.shown()) }
   }
 
   (clauses.join(" then "), is_whole)
@@ -449,7 +428,7 @@ test "a last line ending that their save has stays" with scenarios {
   ])
 }
 
-test "a line beside her first, in a file that had only a byte-order mark, touches it"
+test "a line beside her first, in a file that had only a byte-order mark, is no conflict"
     with scenarios {
   emptying = Transcript { kept: 1, orders: [:delete(1, 2), :delete(1, 2)], last_words: none }
   save = Save { file: :a, change: :insert, at: 1, is_stale: false }
