@@ -14,6 +14,13 @@ pub data Document { layout: Layout, lines: List<Line> }
 
 const byte_order_mark: [u8; 3] = [0xef, 0xbb, 0xbf]
 
+// Returns the byte-order mark that a file starts with, or no bytes.
+pub fn mark_of(contents: [u8]) -> [u8] {
+  claim result.is_prefix_of(contents)
+
+  contents[..if contents.starts_with(byte_order_mark) { byte_order_mark.size } else { 0 }]
+}
+
 pub fn parse(contents: [u8]) -> Document {
   claim written(result.layout, result.lines) == contents
   claim every line in result.lines { not line.text.has('\n') }

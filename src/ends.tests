@@ -240,3 +240,44 @@ test "a mark or a missing last ending changes no reply and no line, and the file
   set_time_limit(120s)
   expect_as_in_plain_file(orders, changes)
 }
+
+table Piece | text: Str {
+  mark      | "\u{feff}"
+  lf        | "\n"
+  cr        | "\r"
+  letter    | "4"
+}
+
+type Pieces = List<Piece> where it.size <= 3
+
+fn text_of(pieces: Pieces) -> Text { pieces.map(piece => piece.text).join("") }
+
+// Lines that go both ways are put in both places on their way back.
+const exchange =
+  "open a then move line 2 to the top of b then open b then move line 3 after line 2 of a"
+
+fn expect_exact_undo(start: Str, end: Str, orders: Orders) {
+  (first, last) = each(("partial", "cancel"), ("final", "final scratch that"))
+  with_folder(() => {
+    (a, b) = ("{start}1\n2\r\n3\n4\n5\n6\n7\n8\n9\nK\nl\nm\n{end}", "{start}v\nw\nx\ny\nz\n{end}")
+    write_file("w/a", a)
+    write_file("w/b", b)
+    listener = start_listening()
+    _ = say(listener, "{first} {exchange} then {orders.map(spoken).join(" then ")}")
+    write_file("w/a", (read_file("w/a") else "").replace("K", "T"))
+    _ = say(listener, last)
+    expect read_file("w/a") == a.replace("K", "T") and read_file("w/b") == b
+  })
+}
+
+test "whatever bytes a file starts and ends with, they come back around a distant change" (
+  start: Pieces,
+  end: Pieces,
+  orders: Orders,
+) {
+  expect_exact_undo(text_of(start), text_of(end), orders)
+}
+
+test "a CR at the very end of a file isn't taken for a part of an ending" {
+  expect_exact_undo("", each("\r", "4\r"), [:insert(:end, each(Line.all))])
+}

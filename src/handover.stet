@@ -1,6 +1,7 @@
 // Files are swapped one at a time, and a crash or someone's save can come between two swaps. So a
 // file gives up lines that were moved to it only after the file that they came from has them again.
 import ./commands { FileName }
+import ./edges { Plain }
 import ./journal { Entry }
 import ./patch { EditId, Hunk }
 import ./workspace { Wanted }
@@ -39,20 +40,22 @@ pub fn in_both_places(
 }
 
 fn with_lines_back(entry: Entry, moves: Set<EditId>) -> Wanted {
-  steps = entry.undo.map(hunk => {
+  plain = entry.plain()
+  steps = plain.undo.map(hunk => {
     Hunk {
       ..hunk,
       added: if hunk.blame.cut.has_any(moves) { both_sides(hunk) } else { hunk.removed },
     }
   })
 
-  contents = entry.shown_with(steps)
+  contents = entry.shown_with(plain.with_edges(steps))
   var undo = List<Hunk>()
   for index, step in patch.inverted(steps) {
-    hunk = Hunk { ..entry.undo[index], at: step.at, removed: step.removed }
+    hunk = Hunk { ..plain.undo[index], at: step.at, removed: step.removed }
     if hunk.removed != hunk.added { undo.push(hunk) }
   }
 
+  undo = Plain(entry.base(), entry.shown, entry.undo, found: contents).with_edges(undo)
   if entry.outdated_original is not none { undo = patch.compare(contents, entry.original) }
   Wanted { original: entry.original, contents, undo }
 }

@@ -1,6 +1,7 @@
 // The versions that an utterance's guesses have given a file. An editor may have loaded any of
 // them.
-import ./patch { Hunk, distance }
+import ./edges { distance }
+import ./patch { Hunk }
 
 const max_versions = 9  // the latest, and the eight before it
 

@@ -4,6 +4,7 @@ import bytes { Bytes }
 import crc
 import io
 import ./commands { FileName, state_folder }
+import ./edges { Plain }
 import ./history { History }
 import ./lineage { Lineage }
 import ./patch { Hunk }
@@ -34,6 +35,9 @@ pub data Entry {
 
 // The version that `shown` was made from.
 pub fn Entry.base(self) -> [u8] { @outdated_original else @original }
+
+// Only hunks of whole lines can be looked at or applied apart from the rest.
+pub fn Entry.plain(self) -> Plain { Plain(@base(), @shown, @undo, found: @shown) }
 
 pub fn Entry.shown_with(self, hunks: [Hunk]) -> List<u8> {
   patch.apply(@shown, hunks) else panic("the hunks are at places that `undo` names")

@@ -34,10 +34,11 @@ pub fn Leftovers.add_stranded(edit self, entries: [Entry]) -> Map<FileName, Set<
     for hunk in entry.undo { going_back.add_all(hunk.blame.cut) }
   }
 
+  undos = entries.map(entry => entry.plain().undo)
   loop {
     var has_spread = false
-    for entry in entries {
-      for index, hunk in entry.undo {
+    for at, entry in entries {
+      for index, hunk in undos[at] {
         if stranded.get(entry.file)?.has(index) == true or not @strands(hunk, going_back) {
           continue
         }

@@ -1,8 +1,9 @@
 // Takes provisional edits out of a file that someone else has changed since.
+import ./edges { Plain }
 import ./patch { Hunk, SlidingHunk, compare, distance }
 
 // What a file would hold without the provisional edits, and the hunks that would take them out.
-// After a conflict, it still has those that are `left`.
+// After a conflict, it still has those that are `left`, which are given as whole lines.
 pub data Separated { original: List<u8>, undo: List<Hunk> = [], left: List<Hunk> = [] }
 
 // A file held `shown`, which `undo` would have turned back into `original`, and now holds `found`.
@@ -16,11 +17,50 @@ pub fn without_provisional(original: [u8], shown: [u8], undo: [Hunk], found: [u8
   claim if found != shown and result is some(separated) {
     patch.fit(found, separated.undo)
       and separated.original == patch.patched(found, separated.undo)
-      and (separated.undo.is_empty() or are_same_edits(separated.undo, undo))
+      and (separated.undo.is_empty()
+        or are_same_edits(separated.undo, undo, has_edges(original, shown)))
   }
 
   if found == shown { return Separated { original, undo } }
   if found == original or shown == original { return Separated { original: found } }
+  if not has_edges(original, shown) { return all_undone(original, shown, undo, found) }
+
+  plain = Plain(original, shown, undo, found)
+  separated = try all_undone(plain.original, plain.shown, plain.undo, plain.found)
+  hunks = plain.with_edges(separated.undo)
+  if not hunks.is_empty() and not are_same_edits(hunks, undo, at_edges: true) { return none }
+  Separated { original: try patch.apply(found, hunks), undo: hunks }
+}
+
+// For a conflict, takes out just the provisional edits that their change doesn't touch.
+pub fn without_untouched(original: [u8], shown: [u8], undo: [Hunk], found: [u8]) -> Separated {
+  // Nothing is taken out of what they saved but some of our edits.
+  claim patch.fit(found, result.undo) and result.original == patch.patched(found, result.undo)
+  claim are_among(result.undo, undo, has_edges(original, shown))
+
+  if not has_edges(original, shown) { return untouched_undone(original, shown, undo, found) }
+
+  plain = Plain(original, shown, undo, found)
+  rest = untouched_undone(plain.original, plain.shown, plain.undo, plain.found)
+  hunks = plain.with_edges(rest.undo)
+  if are_among(hunks, undo, at_edges: true) and patch.apply(found, hunks) is some(undone) {
+    Separated { original: undone, undo: hunks, left: rest.left }
+  } else {
+    Separated { original: found, left: plain.undo }
+  }
+}
+
+pub fn has_edges(original: [u8], shown: [u8]) -> Bool {
+  edges.has_any(original) or edges.has_any(shown)
+}
+
+// This and the next do that work on plain versions, whose hunks are whole lines.
+fn all_undone(original: [u8], shown: [u8], undo: [Hunk], found: [u8]) -> Separated? {
+  claim if result is some(separated) {
+    patch.fit(found, separated.undo)
+      and separated.original == patch.patched(found, separated.undo)
+      and (separated.undo.is_empty() or are_same_edits(separated.undo, undo, at_edges: false))
+  }
 
   // They started from whichever version theirs is more like.
   (from_shown, from_original) = (distance(shown, found), distance(original, found))
@@ -33,13 +73,9 @@ pub fn without_provisional(original: [u8], shown: [u8], undo: [Hunk], found: [u8
   if never_had_edits(found, original, undo) { Separated { original: found } } else { none }
 }
 
-// For a conflict, takes out just the provisional edits that their change doesn't touch.
-pub fn without_untouched(original: [u8], shown: [u8], undo: [Hunk], found: [u8]) -> Separated {
-  // Nothing is taken out of what they saved but some of our edits.
+fn untouched_undone(original: [u8], shown: [u8], undo: [Hunk], found: [u8]) -> Separated {
   claim patch.fit(found, result.undo) and result.original == patch.patched(found, result.undo)
-  claim every hunk in result.undo {
-    any ours in undo { is_same_edit(hunk, ours) }
-  }
+  claim are_among(result.undo, undo, at_edges: false)
 
   whole = Separated { original: found, left: undo }
   (from_shown, from_original) = (distance(shown, found), distance(original, found))
@@ -85,6 +121,12 @@ fn has_new_line_of_ours(found: [u8], original: [u8], undo: [Hunk]) -> Bool {
 
 // Applies our hunks to `found`, where their changes have shifted them.
 fn undone_around(found: [u8], ours: [Hunk], theirs: [SlidingHunk]) -> Separated? {
+  claim if result is some(separated) {
+    patch.fit(found, separated.undo)
+      and separated.original == patch.patched(found, separated.undo)
+      and are_same_edits(separated.undo, ours, at_edges: false)
+  }
+
   if any_collide(ours, theirs) { return none }
   undo = ours.map(mine => shifted(mine, theirs.filter(other => other.latest < mine.end())))
   original = try apply_by_lines(found, undo)
@@ -148,10 +190,34 @@ fn is_mid_line(contents: [u8], at: Int) -> Bool {
   0 < at < contents.size and contents[at - 1] != '\n'
 }
 
-spec fn are_same_edits(ones: [Hunk], others: [Hunk]) -> Bool {
-  ones.size == others.size and every index, hunk in ones { is_same_edit(hunk, others[index]) }
+fn are_same_edits(ones: [Hunk], others: [Hunk], at_edges: Bool) -> Bool {
+  claim result
+    == (ones.size == others.size
+      and every index, hunk in ones { is_same_edit(hunk, others[index], at_edges) })
+
+  if ones.size != others.size { return false }
+  for index, hunk in ones {
+    if not is_same_edit(hunk, others[index], at_edges) { return false }
+  }
+
+  true
 }
 
-spec fn is_same_edit(one: Hunk, other: Hunk) -> Bool {
-  one.removed == other.removed and one.added == other.added
+fn are_among(hunks: [Hunk], ours: [Hunk], at_edges: Bool) -> Bool {
+  hunks.all(hunk => ours.any(mine => is_same_edit(hunk, mine, at_edges)))
+}
+
+fn is_same_edit(one: Hunk, other: Hunk, at_edges: Bool) -> Bool {
+  are_same_lines(one.removed, other.removed, at_edges)
+    and are_same_lines(one.added, other.added, at_edges)
+}
+
+// In a file with edges, lines may differ by a mark or one ending before them, and one after them.
+pub fn are_same_lines(one: [u8], other: [u8], at_edges: Bool) -> Bool {
+  one == other or (at_edges and trimmings(one).any(text => trimmings(other).has(text)))
+}
+
+fn trimmings(lines: [u8]) -> [[u8]; 4] {
+  rest = lines.strip_prefix("\r\n") else lines.strip_prefix("\n") else edges.unmarked(lines)
+  [lines, patch.unended(lines), rest, patch.unended(rest)]
 }

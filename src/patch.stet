@@ -1,8 +1,10 @@
 // Describes a change to a file as the lines that it replaces.
 import diff
+import ./document { mark_of }
 
-// Replaces `removed`, which starts at byte `at`, with `added`. Both are whole lines. The hunks in a
-// list are in order, and all count bytes as they are before any of them.
+// Replaces `removed`, which starts at byte `at`, with `added`. The hunks in a list are in order,
+// and all count bytes as they are before any of them. Both sides are whole lines, except that lines
+// which come or go below an unended last line begin with that line's ending.
 pub data Hunk { at: Size, removed: List<u8>, added: List<u8>, blame: Blame = Blame {} }
 
 // The edits that a hunk undoes: all that handled the lines which it adds back, the lines which it
@@ -133,7 +135,7 @@ fn shared_end(one: [u8], other: [u8]) -> Size {
   }
 }
 
-fn last_line(contents: [u8]) -> [u8] {
+pub fn last_line(contents: [u8]) -> [u8] {
   ending_above = (contents.strip_suffix("\n") else contents).find_last('\n') else return contents
   contents[ending_above + 1..]
 }
@@ -143,7 +145,12 @@ fn last_line(contents: [u8]) -> [u8] {
 pub fn undoing(original: [u8], edited: [u8], origins: [Size?]) -> List<Hunk> {
   claim fit(edited, result) and patched(edited, result) == original
 
-  var hunks = List<Hunk>(), at = 0, original_at = 0, lines_passed = 0
+  (mark, earlier_mark) = (mark_of(edited), mark_of(original))
+  var hunks = List<Hunk>(), at = mark.size, original_at = earlier_mark.size, lines_passed = 0
+  if mark != earlier_mark {
+    add_change(edit hunks, 0, removed: mark, added: earlier_mark)
+  }
+
   for origin in origins {
     invariant original_at <= original.size and fit_before(edited, hunks, at)
     invariant patched_before(edited, hunks, at) == original[..original_at]
@@ -156,9 +163,13 @@ pub fn undoing(original: [u8], edited: [u8], origins: [Size?]) -> List<Hunk> {
       prove fit_before(edited, hunks, at)
         and patched_before(edited, hunks, at) == original[..original_at]
 
-      // A line that no command named may still gain or lose its ending, or the byte-order mark.
+      // A line that no command named may still gain or lose its ending.
       earlier = first_lines(original[original_at..], 1)
-      if earlier != line { add_change(edit hunks, at, removed: line, added: earlier) }
+      if earlier != line {
+        same = shared_text(line, earlier).size
+        add_change(edit hunks, at + same, removed: line[same..], added: earlier[same..])
+      }
+
       original_at += earlier.size
       lines_passed = index + 1
     } else {
@@ -173,7 +184,7 @@ pub fn undoing(original: [u8], edited: [u8], origins: [Size?]) -> List<Hunk> {
   hunks.into_filtered(hunk => hunk.removed != hunk.added)
 }
 
-fn first_lines(contents: [u8], count: Int) -> [u8] {
+pub fn first_lines(contents: [u8], count: Int) -> [u8] {
   claim result.is_prefix_of(contents)
 
   var size = 0
@@ -183,6 +194,20 @@ fn first_lines(contents: [u8], count: Int) -> [u8] {
   }
 
   contents[..size]
+}
+
+// Returns the text of two lines if just one of them has an ending, and otherwise no bytes.
+fn shared_text(one: [u8], other: [u8]) -> [u8] {
+  claim result.is_prefix_of(one) and result.is_prefix_of(other)
+
+  if unended(one) == other { other } else if unended(other) == one { one } else { [] }
+}
+
+// Takes off a last line ending, if there is one.
+pub fn unended(lines: [u8]) -> [u8] {
+  claim result.is_prefix_of(lines)
+
+  lines.strip_suffix("\r\n") else lines.strip_suffix("\n") else lines
 }
 
 // A change that touches the last hunk becomes a part of it.

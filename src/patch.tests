@@ -44,6 +44,6 @@ test undo_of {
   "1\n2\n3\n", "3\n1\n2\n", [2, none, none] => "0-+1\n2\n 2-1\n2\n+"
   "1\n2\n3\n", "1\nn\n3\n", [0, none, 2]    => "2-n\n+2\n"
   "1\n2\n", "1\n2\n", [none, 1]             => ""
-  "1\n2", "1\n2\nn", [0, 1, none]           => "2-2\nn+2"
-  "\u{feff}1\n", "\u{feff}", []             => "0-\u{feff}+\u{feff}1\n"
+  "1\n2", "1\n2\nn", [0, 1, none]           => "3-\nn+"
+  "\u{feff}1\n", "\u{feff}", []             => "3-+1\n"
 }

@@ -1,5 +1,6 @@
 // Follows lines through a guess's edits, and from file to file, to say which edits made each hunk.
 import ./commands { FileName }
+import ./edges
 import ./patch { EditId, Hunk }
 
 // Lines that have stayed together. They began at line `first` of `source`, unless they're new.
@@ -105,10 +106,11 @@ pub fn Place.size(self) -> Int { @end - @start }
 // Returns the lines that each hunk removes from `contents`, and those that it adds to the original.
 pub fn places_of(contents: [u8], undo: [Hunk]) -> (List<Place>, List<Place>) {
   var new_places = List<Place>(), old_places = List<Place>(), at = 0, line = 0, growth = 0
-  for hunk in undo {
-    line += line_count(contents[at..hunk.at])
-    at = hunk.at
-    (removed, added) = (line_count(hunk.removed), line_count(hunk.added))
+  for hunk in edges.whole_lines(contents, undo, "\n", "\n") {
+    start = min(hunk.at, contents.size)  // It may be past an ending that the file lacks.
+    line += line_count(contents[at..start], at)
+    at = start
+    (removed, added) = (line_count(hunk.removed, at), line_count(hunk.added, at))
     new_places.push(Place { start: line, end: line + removed })
     old_places.push(Place { start: line + growth, end: line + growth + added })
     growth += added - removed
@@ -117,7 +119,9 @@ pub fn places_of(contents: [u8], undo: [Hunk]) -> (List<Place>, List<Place>) {
   (new_places, old_places)
 }
 
-pub fn line_count(lines: [u8]) -> Int {
+// Counts the lines in a part of a file that starts at byte `at`.
+pub fn line_count(part: [u8], at: Size = 0) -> Int {
+  lines = if at == 0 { edges.unmarked(part) } else { part }
   lines.count(byte => byte == '\n') + if lines.is_empty() or lines.ends_with("\n") { 0 } else { 1 }
 }
 

@@ -8,13 +8,14 @@ import io
 import ./archive
 import ./change { Change }
 import ./commands { FileName, state_folder }
+import ./edges { Plain, distance }
 import ./files
 import ./handover
 import ./history { History }
 import ./journal { Entry, Journal, Progress, Staged }
 import ./leftovers { Leftovers }
 import ./merge { Separated }
-import ./patch { Hunk, distance }
+import ./patch { Hunk }
 import ./permissions
 import ./rescue
 import ./search
@@ -202,15 +203,16 @@ fn Workspace.leave_stranded_lines(edit self) {
 
 // Keeps some of an entry's hunks from being undone.
 fn leave(edit entry: Entry, indexes: Set<Size>) {
+  plain = entry.plain()
   base = entry.outdated_original else {
-    entry.undo = without(entry.undo, indexes)
+    entry.undo = plain.with_edges(without(plain.undo, indexes))
     entry.set_original(entry.shown_with(entry.undo))
     return
   }
 
   // The original has a change that a swap displaced, which outranks an edit that it never saw.
   for index in indexes {
-    edited = entry.shown_with(without(entry.undo, Set.of([index])))
+    edited = entry.shown_with(plain.with_edges(without(plain.undo, Set.of([index]))))
     entry.set_original(merge.in_sequence(base, entry.original, edited) else continue)
   }
 }
@@ -703,12 +705,13 @@ fn take_in(folder: io.Folder, edit entry: Entry, found: [u8]?, edit findings: Fi
   } else {
     put_aside(folder, entry, edit findings)
     rest = if is_left_whole {
-      Separated { original: theirs, left: entry.undo }
+      Separated { original: theirs, left: entry.plain().undo }
     } else {
       merge.without_untouched(entry.base(), entry.shown, entry.undo, theirs)
     }
 
-    missing = patch.compare(entry.original, rest.original).flat_map(hunk => hunk.removed)
+    plain = Plain(entry.original, entry.original, undo: [], found: rest.original)
+    missing = patch.compare(plain.original, plain.found).flat_map(hunk => hunk.removed)
     findings.leftovers.add(rest.left, missing)
     entry.outdated_original = none
     entry.set_original(rest.original)

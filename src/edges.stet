@@ -1,0 +1,181 @@
+// A file's edges are its byte-order mark and its lack of a last line ending. They belong to the
+// file, and not to the lines that happen to be first and last, so versions are compared without
+// them.
+import ./document { mark_of }
+import ./patch { Hunk }
+
+// Three versions of a file, with no mark and with every line ended. An edge that someone else has
+// added or removed stays, since that's a change of theirs.
+pub type Plain {
+  pub readonly original: List<u8>,
+  pub readonly shown: List<u8>,
+  pub readonly undo: List<Hunk>,  // turns `shown` into `original`, by whole lines
+  pub readonly found: List<u8>,
+  mark_size: Size,
+  found_ending: List<u8>,  // what the last line of `found` was given
+  stays_unended: Bool,     // whether a line that becomes the last is to lose its ending
+}
+
+// A file held `shown`, which `undo` would have turned back into `original`, and now holds `found`.
+pub fn Plain.new(original: [u8], shown: [u8], undo: [Hunk], found: [u8]) -> Plain {
+  is_marked = mark_of(original) == mark_of(shown) == mark_of(found)
+  mark_size = if is_marked { mark_of(found).size } else { 0 }
+  var plain = Plain {
+    original: original[mark_size..],
+    shown: shown[mark_size..],
+    undo,
+    found: found[mark_size..],
+    mark_size,
+    found_ending: [],
+    stays_unended: false,
+  }
+
+  they_ended_it = is_ended(found) and not is_ended(shown) and not is_ended(original)
+  if (is_unended(original) or is_unended(shown)) and not they_ended_it {
+    shown_ending = ending_from(undo, shown) else ending_for(shown, found)
+    plain.shown.extend(shown_ending)
+    plain.found_ending = ending_for(found, plain.shown)
+    plain.found.extend(plain.found_ending)
+    original_ending = if undo.last()?.end() == shown.size {
+      ending_from(patch.inverted(undo), original) else ending_for(original, plain.found)
+    } else {
+      copy shown_ending
+    }
+
+    plain.original.extend(original_ending)
+    plain.undo = whole_lines(shown, undo, shown_ending, original_ending)
+    is_as_shown = is_unended(found) == is_unended(shown)
+    plain.stays_unended = if is_as_shown { not is_ended(original) } else { is_unended(found) }
+  }
+
+  plain.undo = without_mark(plain.undo, mark_size)
+  plain
+}
+
+// Takes whole-line hunks for `found`, and returns those that do the same to the real file.
+pub fn Plain.with_edges(self, hunks: [Hunk]) -> List<Hunk> {
+  text = @found[..@found.size - @found_ending.size]
+  var real = copy hunks
+  if hunks.last() is some(last) and last.end() >= text.size {
+    real = without_ending(real, text.size, @found_ending)
+    changed = patch.apply(text, real) else panic("the hunks are for what was found")
+    if @stays_unended and ends_in_full_line(changed) {
+      end = patch.unended(changed).size
+      inverse = without_ending(patch.inverted(real), end, changed[end..])
+      real = patch.inverted(inverse)
+    }
+  }
+
+  for index, edit hunk in real {
+    hunk.at += @mark_size
+    hunk.blame = hunks[index].blame
+  }
+
+  real
+}
+
+pub fn has_any(contents: [u8]) -> Bool { not mark_of(contents).is_empty() or is_unended(contents) }
+
+pub fn unmarked(contents: [u8]) -> [u8] { contents[mark_of(contents).size..] }
+
+// Is like `patch.distance`, but the edges don't count.
+pub fn distance(one: [u8], other: [u8]) -> Size {
+  if not is_unended(one) and not is_unended(other) {
+    return patch.distance(unmarked(one), unmarked(other))
+  }
+
+  ended = concat([unmarked(one), ending_for(one, other)])
+  patch.distance(ended, concat([unmarked(other), ending_for(other, ended)]))
+}
+
+// A file that's empty or ends in a blank line is neither of these, since it can't show which.
+fn is_unended(contents: [u8]) -> Bool { ends_mid_line(unmarked(contents)) }
+
+fn is_ended(contents: [u8]) -> Bool { ends_in_full_line(unmarked(contents)) }
+
+fn ends_in_full_line(text: [u8]) -> Bool {
+  text.ends_with("\n") and ends_mid_line(patch.unended(text))
+}
+
+fn ends_mid_line(text: [u8]) -> Bool { not text.is_empty() and not text.ends_with("\n") }
+
+// The ending that some hunks give to an unended last line, if they add lines below it.
+fn ending_from(hunks: [Hunk], contents: [u8]) -> List<u8>? {
+  hunk = try hunks.first_where(each => each.end() == contents.size)
+  if not is_unended(contents) or not hunk.removed.is_empty() { return none }
+  copy patch.first_lines(hunk.added, 1)
+}
+
+// The ending that makes an unended last line equal to the same line in another version. If there's
+// no such line, it's like the last in either.
+fn ending_for(contents: [u8], other: [u8]) -> List<u8> {
+  if not is_unended(contents) { return [] }
+  line = patch.last_line(unmarked(contents))
+  var above = unmarked(other)
+  while not above.is_empty() {
+    candidate = patch.last_line(above)
+    if candidate != line and patch.unended(candidate) == line { return copy candidate[line.size..] }
+    above = above[..above.size - candidate.size]
+  }
+
+  sample = if contents.has('\n') { contents } else { other }
+  is_crlf = sample.cut_last('\n') is (before, some(_)) and before.ends_with("\r")
+
+  // After a CR that's a part of the line, a lone LF would make that look like a part of the ending.
+  copy (if is_crlf or line.ends_with("\r") { "\r\n" } else { "\n" }).bytes
+}
+
+// Returns the hunks as they'd be if `contents` had the first of these endings added, and what they
+// make of it had the second.
+pub fn whole_lines(contents: [u8], hunks: [Hunk], ending: [u8], later_ending: [u8]) -> List<Hunk> {
+  var whole = List<Hunk>()
+  for index, hunk in hunks {
+    var lines = copy hunk
+    if index > 0 and hunks[index - 1].end() == hunk.at {
+      lines.at = whole[index - 1].end()
+    } else if is_unended(contents[..hunk.at]) {
+      // One side is empty, and the other begins with the ending of the line above.
+      edit side = if hunk.removed.is_empty() { lines.added } else { lines.removed }
+      size = patch.first_lines(side, 1).size
+      side.remove_range(0, size)
+      lines.at += size
+    }
+
+    if needs_ending(lines.removed, lines.at) { lines.removed.extend(ending) }
+    if needs_ending(lines.added, lines.at) { lines.added.extend(later_ending) }
+    whole.push(lines)
+  }
+
+  whole
+}
+
+fn needs_ending(side: [u8], at: Size) -> Bool {
+  if at == 0 { is_unended(side) } else { ends_mid_line(side) }
+}
+
+// Returns hunks that give the same result from a text that has lost its last ending, at `end`.
+fn without_ending(take hunks: List<Hunk>, end: Size, ending: [u8]) -> List<Hunk> {
+  var is_first = true
+  for edit hunk in hunks {
+    if hunk.end() <= end { continue }
+    if hunk.at > end and is_first { hunk.added = concat([ending, hunk.added]) }
+    hunk.at = min(hunk.at, end)
+    hunk.removed.truncate(end - hunk.at)
+    is_first = false
+  }
+
+  hunks
+}
+
+fn without_mark(take hunks: List<Hunk>, mark_size: Size) -> List<Hunk> {
+  for edit hunk in hunks {
+    if hunk.at >= mark_size {
+      hunk.at -= mark_size
+    } else {
+      // A comparison, or an older record, has the mark as a part of the first line.
+      hunk = Hunk { ..hunk, removed: unmarked(hunk.removed), added: unmarked(hunk.added) }
+    }
+  }
+
+  hunks
+}
