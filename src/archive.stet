@@ -28,7 +28,7 @@ pub fn load(folder: io.Folder, step: Step) -> Change? {
   saved = folder.read(path_of(step))
   encoded = try saved.slice(0, saved.size - checksum_size)
   if saved.be32(encoded.size) != crc.crc32(0, encoded) { return none }
-  bytes.try_decode<Change>(encoded)
+  (try bytes.try_decode<Change>(encoded)).narrowed()
 }
 
 pub fn has(folder: io.Folder, step: Step) -> Bool { folder.exists(path_of(step)) }

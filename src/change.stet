@@ -13,7 +13,7 @@ pub data Edited { contents: List<u8>, undo: List<Hunk> }
 pub data Spot { file: FileName, hunk: Size, line: Size }
 
 // Lines that were there both before and after. If they weren't moved, they're in a hunk only
-// because they gained or lost an ending or the byte-order mark.
+// because they gained or lost an ending or the byte-order mark, as in older records.
 pub data Carried { from: Spot, to: Spot, count: Size, is_moved: Bool }
 
 pub data Change { files: Map<FileName, Edited> = Map(), carried: List<Carried> = [] }
@@ -49,6 +49,25 @@ pub fn Change.new(take files: Map<FileName, Edited>, followed: Trail) -> Change 
   }
 
   Change { files, carried }
+}
+
+// Works out the hunks again, if any has a line that no edit handled.
+pub fn Change.narrowed(take self) -> Change {
+  if @carried.all(lines => lines.is_moved) { return self }
+  var followed = Trail {}, originals = Map<FileName, List<u8>>()
+  for file, edited in @files {
+    original = patch.apply(edited.contents, edited.undo) else panic("a step's hunks fit its text")
+    followed.files[file] = [Run { source: file, count: trail.line_count(original) }]
+    originals[file] = original
+  }
+
+  @add_to(edit followed, EditId { position: 0, serial: 0 })
+  var files = take @files
+  for file, edit edited in files {
+    edited.undo = patch.undoing(originals[file], edited.contents, followed.origins(file))
+  }
+
+  Change(files, followed)
 }
 
 type Places = Map<FileName, List<Place>>
@@ -110,6 +129,9 @@ fn Edited.reversed_in(self, found: [u8]) -> Edited? {
 // Follows a trail's lines through this change.
 pub fn Change.add_to(self, edit followed: Trail, id: EditId) {
   (new_places, old_places) = places_in(@files)
+
+  // An older record may count a mark with nothing after it as a line. A spare one does no harm.
+  for file, _ in @files { followed.files[file].append(new_lines(1, id)) }
 
   // New lines stand in for the carried ones meanwhile, so that the places stay true.
   lifted = @carried.map(lines => {

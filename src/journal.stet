@@ -121,6 +121,10 @@ fn decode_older(saved: [u8]) -> Journal? {
     entry.fill_in_undo()
     if not entry.leads_back() { return none }
     if entry.staged is some(staged) and staged.slot >= journal.next_slot { return none }
+    entry.undo = edges.narrowed(entry.base(), entry.shown, entry.undo)
+    if edit entry.staged is some(staged) {
+      staged.undo = edges.narrowed(entry.original, staged.contents, staged.undo)
+    }
   }
 
   journal
