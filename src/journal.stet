@@ -104,8 +104,11 @@ pub fn load(folder: io.Folder) -> Journal {
 fn Journal.encode(self) -> List<u8> {
   claim result.slice(4, result.size) == bytes.encode(self)
 
-  encoded = bytes.encode(self)
-  concat([crc.crc32(0, encoded).be_bytes(), encoded])
+  var saved = List.filled(checksum_size, u8(0))
+  bytes.encode_to(self, edit saved)
+  checksum = crc.crc32(0, saved[checksum_size..])
+  saved[..checksum_size].copy_from(checksum.be_bytes())
+  saved
 }
 
 fn decode(saved: [u8]) -> Journal? {
