@@ -97,5 +97,20 @@ assert (folder / "large").read_text() == "".join(lines[:250_000] + lines[750_000
 say("final scratch that then open small then delete line 1", "kept utterance 26")
 assert len(os.listdir(folder / ".dictate/steps")) == 1
 
+# She deletes both ends of a file with a byte-order mark and no last ending, and they change lines
+# that are nearly beside those.
+marked = "\ufeff" + "".join(lines).rstrip()
+(folder / "large").write_bytes(marked.encode())
+say("partial open large then delete line 1000000 then delete line 1", "showing 2 edits")
+
+
+def with_near_changes(contents):
+    return contents.replace(lines[2].encode(), b"T\n").replace(lines[-3].encode(), b"U\n")
+
+
+(folder / "large").write_bytes(with_near_changes((folder / "large").read_bytes()))
+say("cancel", "canceled")
+assert (folder / "large").read_bytes() == with_near_changes(marked.encode())
+
 listener.stdin.close()
 assert listener.wait(60) == 0
