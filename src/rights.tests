@@ -30,6 +30,15 @@ test "no command changes a file that she may not write, whoever else may" (bits:
   })
 }
 
+test "a move to a file in a read-only folder takes nothing from its old file" {
+  with_folder(() => {
+    file_details.chmod("w/sub", 0o555)
+    expect say(start_listening(), "partial open a then move line 3 to the end of sub/b")
+      == "showing 0 edits, waiting: sub/b is read-only"
+    expect files() == "1234 xy"
+  })
+}
+
 const operations = 200
 
 test "a right that she loses before the edit is staged stops that edit" {
