@@ -1,4 +1,5 @@
 # Reviews
+Bugs 1, 2, 3, 4 and 6 have since been fixed, and so has bug 5 for a read-only folder. Bug 7 is open.
 
 ## 2027-01-08, at 7eb065a
 All of this was seen in the built program. In a file such as `12345`, each character is one line.
