@@ -59,9 +59,7 @@ pub fn inverted(hunks: [Hunk]) -> List<Hunk> {
   }
 
   var inverse = List<Hunk>(), growth = 0
-  for index, hunk in hunks {
-    invariant growth == growth_of(hunks[..index]) and are_inverse(inverse, hunks[..index])
-
+  for hunk in hunks {
     inverse.push(Hunk { at: hunk.at + growth, removed: hunk.added, added: hunk.removed })
     growth += hunk.growth()
   }

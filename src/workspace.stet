@@ -417,9 +417,13 @@ fn Workspace.stage(edit self, wanted: Map<FileName, Wanted>, is_guess: Bool) -> 
   }
 
   for index, edit entry in @journal.entries {
-    // The entries so far are staged as wanted, and the rest aren't staged yet.
+    // The entries from here on aren't staged yet.
     invariant every at in index..@journal.entries.size { @journal.entries[at].staged is none }
+
+    // Those so far are staged as wanted.
     invariant every at in 0..index { is_ready(@journal.entries[at], wanted) }
+
+    // And their slots have been written.
     invariant every at in 0..index { is_written_to_slot(@journal.entries[at], wanted) }
 
     if wanted.get(entry.file) is some(version) and version.original != entry.original {
