@@ -77,8 +77,8 @@ the limits in README.md.
   a line right beside a provisional deletion. So does adding or removing lines among equal ones, if
   that leaves it in doubt which are hers or where hers go back.
 - A byte-order mark or a missing last ending makes no difference to that. If their save adds or removes
-  one, that's a change to the first or last line. A save that ends in a blank line has a last ending,
-  and keeps it.
+  one, that's a change to the first or last line. A file that comes to end in a blank line, in their
+  save or once the guess is taken out of it, has a last ending from then on.
 - Their save is read as the smallest change to the guess, or to the earlier text if it's more like that.
   One that's equally like both is a conflict, unless it makes no difference. Past 500 changed lines,
   the change that's found may not be the smallest. Nothing is undone, scratched or redone in a save

@@ -222,10 +222,12 @@ fn changed(take lines: List<Text>, changes: Changes) -> List<Text> {
   lines
 }
 
+const save_then_final = "partial ORDERS, save, final ORDERS"
+
 const scripts: List<Text> = [
   "partial ORDERS, save, cancel",
   "partial ORDERS, save, crash",
-  "partial ORDERS, save, final ORDERS",
+  save_then_final,
   "partial open a then delete line 2, partial ORDERS, save, cancel",
   "final ORDERS, save, final scratch that, final redo that",
   "final ORDERS, final scratch that, save, final redo that",
@@ -233,8 +235,15 @@ const scripts: List<Text> = [
   "final ORDERS, save, final scratch that, partial redo that, save, cancel",
 ]
 
-// Returns the replies and the lines of both files, after each step of a script.
-fn play(script: Str, orders: Orders, changes: Changes, format: Format) -> List<Text> {
+// Returns the replies and the lines of both files, after each step of a script. If it `ends_a`, a
+// final gives that file a last ending.
+fn play(
+  script: Str,
+  orders: Orders,
+  changes: Changes,
+  format: Format,
+  ends_a: Bool = false,
+) -> List<Text> {
   write_file("w/a", format.contents(["1", "2", "3", "4"]))
   write_file("w/b", format.contents(["x", "y"]))
   var listener = start_listening(), seen = List<Text>(), shows_format = true
@@ -252,7 +261,9 @@ fn play(script: Str, orders: Orders, changes: Changes, format: Format) -> List<T
     for file in ["a", "b"] {
       lines = lines_in(file)
       seen.push("{file}: {lines}")
-      if shows_format { expect read_file("w/{file}") == format.contents(lines) }
+      is_ended = ends_a and file == "a" and step.starts_with("final")
+      expected = Format { ..format, is_unended: format.is_unended and not is_ended }
+      if shows_format { expect read_file("w/{file}") == expected.contents(lines) }
 
       // A save that's empty or ends in a blank line doesn't say that it lacks a last ending.
       if step == "save" and format.is_unended and (lines.last() else "") == "" {
@@ -270,7 +281,13 @@ fn expect_as_in_plain_file(orders: Orders, changes: Changes) {
   script = each(scripts)
   with_folder(() => {
     expected = play(script, orders, changes, Format {})
-    for format in formats { expect play(script, orders, changes, format) == expected }
+
+    // A final starts from the file without the guess, whose last line has an ending if it's blank.
+    if script == save_then_final { _ = play(scripts[0], orders, changes, Format {}) }
+    ends_a = script == save_then_final and lines_in("a").last() == ""
+    for format in formats {
+      expect play(script, orders, changes, format, ends_a) == expected
+    }
   })
 }
 
@@ -280,6 +297,10 @@ test "a mark or a missing last ending changes no reply and no line, and the file
 ) {
   set_time_limit(120s)
   expect_as_in_plain_file(orders, changes)
+}
+
+test "a final goes by the last ending of a blank line that they add above her last" {
+  expect_as_in_plain_file([:move_in(:end)], [:add_blank(4)])
 }
 
 table Piece | text: Str {
