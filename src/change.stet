@@ -174,7 +174,8 @@ pub spec fn Edited.leads_back_to(self, earlier: [u8]) -> Bool {
 // Whether `reversal` takes just these edits out of `found`, and can itself be reversed exactly.
 pub spec fn Edited.is_reversed_by(self, reversal: Edited, found: [u8]) -> Bool {
   opaque
-  at_edges = patch.apply(@contents, @undo) is some(earlier) and merge.has_edges(earlier, @contents)
+  at_edges =
+    patch.apply(@contents, @undo) is some(earlier) and merge.has_edges(earlier, @contents, found)
   reversal.leads_back_to(found)
     and (found != @contents or reversal.contents == patch.patched(@contents, @undo))
     and reversal.undo.size == @undo.size

@@ -31,7 +31,8 @@ pub fn Plain.new(original: [u8], shown: [u8], undo: [Hunk], found: [u8]) -> Plai
   }
 
   they_ended_it = is_ended(found) and not is_ended(shown) and not is_ended(original)
-  if (is_unended(original) or is_unended(shown)) and not they_ended_it {
+  they_unended_it = is_unended(found) and is_ended(shown) and not is_unended(original)
+  if not they_ended_it and not they_unended_it {
     shown_ending = ending_from(undo, shown) else ending_for(shown, found)
     plain.shown.extend(shown_ending)
     plain.found_ending = ending_for(found, plain.shown)
@@ -45,7 +46,8 @@ pub fn Plain.new(original: [u8], shown: [u8], undo: [Hunk], found: [u8]) -> Plai
     plain.original.extend(original_ending)
     plain.undo = whole_lines(shown, undo, shown_ending, original_ending)
     is_as_shown = is_unended(found) == is_unended(shown)
-    plain.stays_unended = if is_as_shown { not is_ended(original) } else { is_unended(found) }
+    was_unended = is_unended(original) or (is_unended(shown) and not is_ended(original))
+    plain.stays_unended = if is_as_shown { was_unended } else { is_unended(found) }
   }
 
   plain.undo = without_mark(plain.undo, mark_size)

@@ -13,6 +13,7 @@ const merged_b = "merged: someone else changed b, and what they saved is in .dic
 const near_misses: List<(Text, Text, Text, Text)> = [
   ("1\n2\n3\n4\n5", "delete line 5", "1\n2\nT\n4", "1\n2\nT\n4\n5"),
   ("1\n2\n3\n4\n5", "insert at the end x", "1\n2\n3\nT\n5\nx", "1\n2\n3\nT\n5"),
+  ("1\n2\n3\n\n", "insert after line 3 x", "1\n2\n3\nx", "1\n2\n3"),
   ("\u{feff}1\n2\n3\n", "delete line 1", "\u{feff}2\nT\n", "\u{feff}1\n2\nT\n"),
   ("\u{feff}1\n2\n3\n", "insert at the top x", "\u{feff}x\n1\nT\n3\n", "\u{feff}1\nT\n3\n"),
 ]

@@ -18,12 +18,12 @@ pub fn without_provisional(original: [u8], shown: [u8], undo: [Hunk], found: [u8
     patch.fit(found, separated.undo)
       and separated.original == patch.patched(found, separated.undo)
       and (separated.undo.is_empty()
-        or are_same_edits(separated.undo, undo, has_edges(original, shown)))
+        or are_same_edits(separated.undo, undo, has_edges(original, shown, found)))
   }
 
   if found == shown { return Separated { original, undo } }
   if found == original or shown == original { return Separated { original: found } }
-  if not has_edges(original, shown) { return all_undone(original, shown, undo, found) }
+  if not has_edges(original, shown, found) { return all_undone(original, shown, undo, found) }
 
   plain = Plain(original, shown, undo, found)
   separated = try all_undone(plain.original, plain.shown, plain.undo, plain.found)
@@ -36,9 +36,9 @@ pub fn without_provisional(original: [u8], shown: [u8], undo: [Hunk], found: [u8
 pub fn without_untouched(original: [u8], shown: [u8], undo: [Hunk], found: [u8]) -> Separated {
   // Nothing is taken out of what they saved but some of our edits.
   claim patch.fit(found, result.undo) and result.original == patch.patched(found, result.undo)
-  claim are_among(result.undo, undo, has_edges(original, shown))
+  claim are_among(result.undo, undo, has_edges(original, shown, found))
 
-  if not has_edges(original, shown) { return untouched_undone(original, shown, undo, found) }
+  if not has_edges(original, shown, found) { return untouched_undone(original, shown, undo, found) }
 
   plain = Plain(original, shown, undo, found)
   rest = untouched_undone(plain.original, plain.shown, plain.undo, plain.found)
@@ -50,8 +50,8 @@ pub fn without_untouched(original: [u8], shown: [u8], undo: [Hunk], found: [u8])
   }
 }
 
-pub fn has_edges(original: [u8], shown: [u8]) -> Bool {
-  edges.has_any(original) or edges.has_any(shown)
+pub fn has_edges(original: [u8], shown: [u8], found: [u8]) -> Bool {
+  edges.has_any(original) or edges.has_any(shown) or edges.has_any(found)
 }
 
 // This and the next do that work on plain versions, whose hunks are whole lines.
