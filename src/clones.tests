@@ -43,6 +43,16 @@ test "the author's unfinished utterance doesn't reach the git settings of her cl
   })
 }
 
+test "a plain file in the place of .dictate is taken to have come in a clone" {
+  with_folder(() => {
+    write_file("w/.dictate", "x\n")
+    result = run_command("listen w", input: "final open a then delete line 1\n")
+    expect_refused(result)
+    expect result.stderr.contains("clone")
+    expect files() == "1234 xy" and read_file("w/.dictate") == "x\n"
+  })
+}
+
 table Message | text: Str {
   guess       | "partial open a then delete line 1"
   moving      | "partial open a then move line 1 to the end of sub/b"

@@ -1,7 +1,9 @@
 import file_details
 import unix
 import server/scenarios { CommandResult, main_host, power_loss, read_file, run_command, write_file }
-import ./helpers { files, permissions_of, say, start_listening, with_folder }
+import ./helpers {
+  expect_dialogue, file_of, files, letters_in, permissions_of, say, start_listening, with_folder,
+}
 import ./journal
 
 with scenarios
@@ -425,5 +427,109 @@ test "a tab that's revised to a real backslash and t is still reported" {
     listener = start_listening()
     _ = say(listener, "partial open a then insert at the top tab")
     expect say(listener, `partial open a then insert at the top \t`).count("did insert") == 2
+  })
+}
+
+fn numbered(first: Int, last: Int) -> Text {
+  List.filled_by(last - first + 1, index => "{first + index}\n").join("")
+}
+
+test "a number in words takes all the words that it can, up to a literal" {
+  with_folder(() => {
+    write_file("w/a", numbered(1, 120))
+    expect_dialogue("""
+      last kept: nothing
+      ready
+      > final open a then delete line one hundred and four
+      did delete line 104 of a
+      kept utterance 1
+      > final insert before line one hundred four indent x
+      did insert "    x" before line 104 of a
+      kept utterance 2
+      > partial insert after line twenty one more
+      did insert "more" after line 21 of a
+      showing 1 edit
+      > partial insert after line twenty-one more
+      showing 1 edit
+      > final insert after line twenty literal one more
+      undid insert "more" after line 21 of a
+      did insert "one more" after line 20 of a
+      kept utterance 3
+      > final delete line two thousand
+      refused: a has 121 lines, so there is no line 2000
+      """)
+    expect read_file("w/a")
+      == "{numbered(1, 20)}one more\n{numbered(21, 103)}    x\n{numbered(105, 120)}"
+  })
+}
+
+test "a malformed line is ignored, and leaves the guess as it is" {
+  with_folder(() => {
+    input = "partial open a then delete line 2\nhello\ncancel that\nfinal open a then delete line 1"
+    stdout = """
+      last kept: nothing
+      ready
+      did delete line 2 of a
+      showing 1 edit
+      ignored: expected partial, final or cancel
+      ignored: expected partial, final or cancel
+      ignored: the last line has no ending
+      undid delete line 2 of a
+
+      """
+    expect run_command("listen w", input: input) == CommandResult { exit_code: 2, stdout }
+    expect files() == "1234 xy"
+  })
+}
+
+test "a command with impossible lines or an unusable name is refused, and says why" {
+  with_folder(() => {
+    write_file("w/picture", "1\0\n")
+    write_file("outside", "o\n")
+    expect_dialogue("""
+      last kept: nothing
+      ready
+      > final delete line 1
+      refused: no file is open
+      > final open a then delete lines 3 to 2
+      refused: lines 3 to 2 run backward
+      > final open a then delete line 0
+      refused: expected a line number, but heard "0"
+      > final open a then move lines 1 to 3 after line 2
+      refused: lines can't be moved into the middle of themselves
+      > final open dot dot slash outside then delete line 1
+      refused: ../outside isn't a name inside the folder
+      > final open dot dictate slash journal
+      refused: .dictate/journal isn't a name inside the folder
+      > final open a then move line 1 to the end of picture
+      refused: picture isn't a text file
+      > final open sub
+      refused: w/sub: it's a folder
+      """)
+    expect files() == "1234 xy"
+    expect read_file("w/picture") == "1\0\n" and read_file("outside") == "o\n"
+  })
+}
+
+test "a name can have a space, an underscore and a dash" {
+  with_folder(() => {
+    write_file("w/a", file_of("123"))
+    write_file("w/my notes_old-1.txt", file_of("xy"))
+    open_notes = "open my space notes underscore old dash 1 dot txt"
+    expect_dialogue("""
+      last kept: nothing
+      ready
+      > partial open a then delete line 1 then {open_notes} then delete line 1
+      did delete line 1 of a
+      did delete line 1 of my notes_old-1.txt
+      showing 2 edits
+      > final open a then delete line 2 then {open_notes} then delete line one
+      undid delete line 1 of a
+      did delete line 2 of a
+      kept utterance 1
+      > final delete line 2
+      refused: my notes_old-1.txt has 1 line, so there is no line 2
+      """)
+    expect letters_in("a") == "13" and letters_in("my notes_old-1.txt") == "y"
   })
 }

@@ -246,6 +246,41 @@ test "a step that's damaged anywhere is neither scratched nor skipped" {
   })
 }
 
+test "a damaged step holds up an utterance that scratches a later one first" {
+  with_folder(() => {
+    write_file("w/a", file_of("12"))
+    words = List.filled_by(12, index => "word{(index + 1).zero_pad(5)}")
+    line = words.join(" ")
+    expect_dialogue("""
+      last kept: nothing
+      ready
+      > final open a then insert at the end {line}
+      did insert "{line}" at the end of a
+      kept utterance 1
+      """)
+    last_kept = "last kept: utterance 1, \"... {words[2..].join(" ")}\""
+    expect run_command("recover w")
+      == scenarios.CommandResult { stdout: "{last_kept}\nopen file: a\n" }
+
+    write_file("w/.dictate/steps/1-1", "not a step")
+    expect_dialogue("""
+      {last_kept}
+      open file: a
+      ready
+      > final scratch that
+      refused: the record of utterance 1 is damaged
+      > final delete line 1
+      did delete line 1 of a
+      kept utterance 2
+      > final scratch that then scratch that
+      refused: the record of utterance 1 is damaged
+      > final delete line 3
+      refused: a has 2 lines, so there is no line 3
+      """)
+    expect read_file("w/a") == "2\n{line}\n"
+  })
+}
+
 test "if the steps are removed, there's nothing to scratch until there's a new one" {
   removed: Path = each("w/.dictate", "w/.dictate/steps", "w/.dictate/steps/2-2")
   with_folder(() => {
