@@ -3,11 +3,10 @@
 //
 // Linux has no way to replace a file only if it's unchanged. But a swap leaves the replaced version
 // in the slot, so a change that someone makes at the last moment is found there, and not lost.
-import file_details
 import io
 import ./archive
 import ./change { Change }
-import ./commands { FileName, state_folder }
+import ./commands { FileName }
 import ./edges { Plain, distance }
 import ./files
 import ./handover
@@ -17,12 +16,10 @@ import ./leftovers { Leftovers }
 import ./merge { Separated }
 import ./patch { Hunk }
 import ./permissions
+import ./records { slots_folder }
 import ./rescue
 import ./search
 import ./steps { Direction, Step, Steps }
-
-const slots_folder = "{state_folder}/slots"
-const ignore_list = "{state_folder}/.gitignore"
 
 // What a file holds without the utterance, what it should hold with it, and the way back.
 pub data Wanted { original: List<u8>, contents: List<u8>, undo: List<Hunk> }
@@ -71,18 +68,10 @@ InUse is Shown {
   fn text(self) -> LogLine { "another dictate is using this folder" }
 }
 
-pub data Foreign {}
-
-Foreign is Shown {
-  fn text(self) -> LogLine {
-    ".dictate isn't a private folder, so it may be from a clone: remove .dictate to start afresh"
-  }
-}
-
 pub fn Workspace.open(path: Path) -> Workspace {
   // No record is read or made until any that are there have been found to be her own.
-  claim before make_state_folder(_) { has_foreign_records returned false }
-  claim before journal.load(_) { has_foreign_records returned false }
+  claim before records.set_up(_) { records.are_foreign returned false }
+  claim before journal.load(_) { records.are_foreign returned false }
 
   folder = io.Folder.open_to_edit(path)
 
@@ -90,23 +79,12 @@ pub fn Workspace.open(path: Path) -> Workspace {
   // the program's own folder, since someone may remove that.
   lock = folder.lock(0s) catch io.Error { reason: :busy, .. } { fail InUse {} }
 
-  if has_foreign_records(folder) { fail Foreign {} }
-  make_state_folder(folder)
+  if records.are_foreign(folder) { fail records.Foreign {} }
+  records.set_up(folder)
   saved = journal.load(folder)
   remove_unused_slots(folder, saved)
   archive.remove_all_but(folder, saved.progress.steps.all())
   Workspace { folder, lock, is_at_rest: saved.entries.is_empty(), journal: saved }
-}
-
-// The program makes its folder private. Git keeps no folder's mode, so an author can't forge that.
-fn has_foreign_records(folder: io.Folder) -> Bool {
-  found = file_details.metadata_in(folder, state_folder) else return false
-  found.kind is not :folder or (found.mode & 0o077) != 0
-}
-
-fn make_state_folder(folder: io.Folder) {
-  folder.make_folders(slots_folder, mode: 0o700)
-  if not folder.exists(ignore_list) { folder.save(ignore_list, "*\n") }
 }
 
 // These return what has been found since they were last called.
@@ -139,9 +117,9 @@ pub fn Workspace.refresh(edit self, deadline: MonotonicTime) {
   claim @journal.progress == old @journal.progress
 
   // `git clean` removes the program's own folder, but all that an undo needs is still in memory.
-  if not (@folder.exists(slots_folder) and @folder.exists(ignore_list)) {
+  if not records.are_set_up(@folder) {
     @needs_saving = true
-    make_state_folder(@folder)
+    records.set_up(@folder)
   }
 
   for edit entry in @journal.entries {
