@@ -12,10 +12,11 @@ import ./patch
 import ./recap
 import ./reply { Reply }
 import ./rewind { Rewind, Turn }
+import ./saves { Conflict, Findings, Merge }
 import ./speech { Parsed, Request }
 import ./steps { Direction, Steps }
 import ./trail { Trail }
-import ./workspace { Conflict, Merge, Wanted, Workspace }
+import ./workspace { Wanted, Workspace }
 
 // How long to wait for another program that's writing a file. A guess will soon be replaced anyway.
 const guess_patience = 100ms
@@ -215,7 +216,7 @@ fn Session.show(edit self, transcript: Str, is_final: Bool) -> Text? {
     problem = @revise(heard, deadline) else obstacle else parsed.problem
     if is_final and problem is not none { return problem }
 
-    @copy_their_saves()
+    @copy_saves_for_turns()
     contested = @workspace.show(@wanted(), transcript, deadline) else {
       for name in names_said {
         @shown_as[name] = lookup.file_meant(name, @meanings) else continue
@@ -376,13 +377,14 @@ fn Session.next_change(self, direction: Direction) -> (Size, Change) {
   (step.number, change)
 }
 
-fn Session.copy_their_saves(edit self) {
+// Copies the saves that this utterance scratches or redoes steps around.
+fn Session.copy_saves_for_turns(edit self) {
   claim if succeeds {
     every file, saved in @rewind.their_saves { has_copy(file, saved) }
   }
 
   for file, saved in @rewind.their_saves {
-    @workspace.copy_earlier_save(file, saved, @rewind.originals[file])
+    @workspace.copy_save_for_turn(file, saved, @rewind.originals[file])
   }
 
   @note_their_changes()
@@ -686,7 +688,7 @@ spec fn Session.is_as_loaded(self, file: FileName) -> Bool {
 }
 
 spec fn has_copy(file: FileName, saved: [u8]) -> Bool {
-  any Workspace.copy_earlier_save(_, named, contents, _) returned _ {
+  any Findings.copy_once(_, _, _, named, contents, _) returned _ {
     named == file and contents == saved
   }
 }

@@ -7,48 +7,21 @@ import io
 import ./archive
 import ./change { Change }
 import ./commands { FileName }
-import ./edges { Plain, distance }
+import ./edges { distance }
 import ./files
 import ./handover
-import ./history { History }
 import ./journal { Entry, Journal, Progress, Staged }
 import ./leftovers { Leftovers }
-import ./merge { Separated }
 import ./patch { Hunk }
 import ./permissions
 import ./records { slots_folder }
 import ./rescue
+import ./saves { Conflict, Departed, Findings, Merge }
 import ./search
 import ./steps { Direction, Step, Steps }
 
 // What a file holds without the utterance, what it should hold with it, and the way back.
 pub data Wanted { original: List<u8>, contents: List<u8>, undo: List<Hunk> }
-
-// A file that may be left with provisional edits, because someone else's change touched them.
-pub data Conflict { file: FileName, original_at: Text }
-
-// Someone else's save of a file, which had provisional edits to take out.
-pub data Merge { file: FileName, saved_at: Text }
-
-// `original` is what the file would then hold without the utterance.
-data Save { file: FileName, contents: List<u8>, original: List<u8> }
-
-// A version with provisional edits that someone took from its path, and what it was made from.
-data Departed { original: List<u8>, shown: List<u8> }
-
-// What has come of other people's saves, and is yet to be acted on or reported.
-data Findings {
-  uncopied: List<Save> = [],
-  merges: List<Merge> = [],
-  conflicts: List<Conflict> = [],
-  leftovers: Leftovers = Leftovers {},
-  stranded_in: List<FileName> = [],           // files that keep moved lines which can't go back
-  departed: Map<FileName, Departed> = Map(),  // each file's latest, until the utterance ends
-}
-
-fn Findings.has_conflict_in(self, file: FileName) -> Bool {
-  @conflicts.any(conflict => conflict.file == file)
-}
 
 pub type Workspace {
   folder: io.Folder,
@@ -113,7 +86,7 @@ pub fn Workspace.change_of(self, step: Step) -> Change? { archive.load(@folder, 
 
 // Takes in what others have done to the files. Call it before `original` and `show`.
 pub fn Workspace.refresh(edit self, deadline: MonotonicTime) {
-  claim if succeeds { are_settled(@journal.entries) and @has_copied_their_saves() }
+  claim if succeeds { are_settled(@journal.entries) and @has_no_queued_saves() }
   claim @journal.progress == old @journal.progress
 
   // `git clean` removes the program's own folder, but all that an undo needs is still in memory.
@@ -140,12 +113,12 @@ pub fn Workspace.refresh(edit self, deadline: MonotonicTime) {
 
     // We're about to rely on their version, so a power cut mustn't bring ours back.
     files.sync_with_name(@folder, entry.file)
-    take_in(@folder, edit entry, found, edit @findings)
+    saves.take_in(@folder, edit entry, found, edit @findings)
     @needs_saving = true
   }
 
   @leave_stranded_lines()
-  @copy_their_saves()
+  @findings.copy_queued_saves(@folder, edit @journal.lineage)
   for edit entry in @journal.entries {
     if entry.shown != entry.original { continue }
     entry.undo = []
@@ -157,86 +130,15 @@ pub fn Workspace.refresh(edit self, deadline: MonotonicTime) {
   )
 }
 
-// Makes the moved lines that can't go back a part of the files that they're in.
 fn Workspace.leave_stranded_lines(edit self) {
-  if @findings.leftovers.missing_lines.is_empty() { return }
-  stranded = @findings.leftovers.add_stranded(@journal.entries)
-  for edit entry in @journal.entries {
-    indexes = stranded.get(entry.file) else continue
-
-    // An edit that adjoins those lines stays with them.
-    if indexes.any(index => not entry.undo[index].is_only_moved_lines())
-        and not @findings.has_conflict_in(entry.file) {
-      put_aside(@folder, entry, edit @findings)
-    }
-
-    leave(edit entry, indexes)
-    @findings.stranded_in.push(entry.file)
-    @findings.uncopied.retain(save => save.file != entry.file or save.contents != entry.original)
-    @needs_saving = true
-  }
-
-  @findings.leftovers.missing_lines.clear()
+  stranded = @findings.find_stranded(@journal.entries)
+  if not stranded.is_empty() { @needs_saving = true }
+  @findings.leave_stranded(@folder, edit @journal.entries, stranded)
 }
 
-// Keeps some of an entry's hunks from being undone.
-fn leave(edit entry: Entry, indexes: Set<Size>) {
-  plain = entry.plain()
-  base = entry.outdated_original else {
-    entry.undo = plain.with_edges(without(plain.undo, indexes))
-    entry.set_original(entry.shown_with(entry.undo))
-    return
-  }
-
-  // The original has a change that a swap displaced, which outranks an edit that it never saw.
-  for index in indexes {
-    edited = entry.shown_with(plain.with_edges(without(plain.undo, Set.of([index]))))
-    entry.set_original(merge.in_sequence(base, entry.original, edited) else continue)
-  }
-}
-
-fn without(hunks: [Hunk], indexes: Set<Size>) -> List<Hunk> {
-  var rest = List<Hunk>()
-  for index, hunk in hunks {
-    if not indexes.has(index) { rest.push(hunk) }
-  }
-
-  rest
-}
-
-// Bytes don't say who wrote them, so a line that an undo takes for hers may be theirs.
-fn Workspace.copy_their_saves(edit self) {
-  claim if succeeds { @has_copied_their_saves() }
-  claim if succeeds {
-    every save in old @findings.uncopied { was_copied(save) }
-  }
-
-  claim identical(@journal, Journal { ..old @journal, lineage: @journal.lineage })
-
-  var merges = List<Merge>()
-  for save in @findings.uncopied {
-    saved_at = rescue.keep_their_save(@folder, save.file, save.contents)
-    merges.push(Merge { file: save.file, saved_at })
-    @journal.lineage.set(save.file, save.original)
-  }
-
-  @findings.merges.append(merges)
-  @findings.uncopied.clear()
-}
-
-// Copies a save that a step is about to be scratched or redone around, unless the file's `original`
-// was made from one that has its copy.
-pub fn Workspace.copy_earlier_save(edit self, file: FileName, saved: [u8], original: [u8]) {
-  claim if succeeds {
-    was_copied(Save { file, contents: saved, original })
-      or ((old @journal).lineage.has(file, original)
-        and rescue.has_their_save(_, file) returned true)
-  }
-
-  if @journal.lineage.has(file, original) and rescue.has_their_save(@folder, file) { return }
-  saved_at = rescue.keep_their_save(@folder, file, saved)
-  @findings.merges.push(Merge { file, saved_at })
-  @journal.lineage.set(file, original, is_provisional: true)
+// Call this before a step is scratched or redone around someone's save.
+pub fn Workspace.copy_save_for_turn(edit self, file: FileName, saved: [u8], original: [u8]) {
+  @findings.copy_once(@folder, edit @journal.lineage, file, saved, original)
 }
 
 // Whether nothing at all has this path. If there's no telling, reading the file will say why.
@@ -296,7 +198,7 @@ pub fn Workspace.show(
   guess: Str?,
   deadline: MonotonicTime,
 ) -> FileName? {
-  proved require are_settled(@journal.entries), @has_copied_their_saves()
+  proved require are_settled(@journal.entries), @has_no_queued_saves()
   claim if succeeds and result is none { are_showing(@journal.entries, wanted) }
   claim @journal.progress == old @journal.progress
   claim never uses swap_in except [Workspace.write]
@@ -318,9 +220,9 @@ fn Workspace.write(
   guess: Str?,
   deadline: MonotonicTime,
 ) -> FileName? {
-  proved require are_settled(@journal.entries), @has_copied_their_saves()
+  proved require are_settled(@journal.entries), @has_no_queued_saves()
   claim if succeeds and result is none { are_showing(@journal.entries, wanted) }
-  claim if succeeds and result is none { @has_copied_their_saves() }
+  claim if succeeds and result is none { @has_no_queued_saves() }
   claim @journal.progress == old @journal.progress
 
   // No edit reaches a file before the journal that can undo it is durable.
@@ -585,7 +487,7 @@ fn settle(
   var outdated_original: List<u8>? = none
   if in_slot != entry.shown {
     outdated_original = entry.original
-    take_in(folder, edit entry, in_slot, edit findings)
+    saves.take_in(folder, edit entry, in_slot, edit findings)
   }
 
   entry.advance_to(staged, outdated_original)
@@ -627,7 +529,7 @@ fn settle_warily(
     and files.read_if_regular(folder, entry.file, deadline) == staged.contents
   if (keeps_guess or settled.original != entry.original)
       and not findings.has_conflict_in(entry.file) {
-    put_aside(folder, entry, edit findings)
+    saves.put_aside(folder, entry, edit findings)
   }
 
   entry = settled
@@ -650,66 +552,10 @@ fn settle_without_slot(
   if found == staged.contents {
     entry.advance_to(staged, none)
   } else if found != entry.shown {
-    take_in(folder, edit entry, none, edit findings)
+    saves.take_in(folder, edit entry, none, edit findings)
   }
 
   entry.staged = none
-}
-
-// Updates an entry, now that someone else has left `found` in its file. In a conflict, the edits
-// that they touched become a part of the original, so no undo will change those lines.
-fn take_in(folder: io.Folder, edit entry: Entry, found: [u8]?, edit findings: Findings) {
-  claim if succeeds { is_merged_or_put_aside(old entry, entry, findings) }
-  claim if fails { identical(entry, old entry) }
-
-  // After a conflict, the file is to be what they saved, less the edits that can still be undone.
-  claim if succeeds and rescue.put_aside returned _ {
-    entry.shown == (found else []) and entry.original == patch.patched(entry.shown, entry.undo)
-  }
-
-  // If anything is to be undone in their save, it's in line to be copied.
-  claim if succeeds and not entry.undo.is_empty() {
-    findings.uncopied.last() is some(save) and save.file == entry.file and found == save.contents
-  }
-
-  if entry.shown != entry.base() {
-    findings.departed[entry.file] = Departed { original: entry.base(), shown: entry.shown }
-  }
-
-  theirs = found else []
-  is_left_whole = found is none or entry.is_like_earlier_guess(theirs)
-  if not is_left_whole
-      and merge.without_provisional(entry.base(), entry.shown, entry.undo, theirs) is some(later)
-      and merge.in_sequence(entry.base(), entry.original, later.original) is some(original) {
-    entry.outdated_original = if later.original == original { none } else { later.original }
-    entry.set_original(original)
-    entry.undo = later.undo
-  } else {
-    put_aside(folder, entry, edit findings)
-    rest = if is_left_whole {
-      Separated { original: theirs, left: entry.plain().undo }
-    } else {
-      merge.without_untouched(entry.base(), entry.shown, entry.undo, theirs)
-    }
-
-    plain = Plain(entry.original, entry.original, undo: [], found: rest.original)
-    missing = patch.compare(plain.original, plain.found).flat_map(hunk => hunk.removed)
-    findings.leftovers.add(rest.left, missing)
-    entry.outdated_original = none
-    entry.set_original(rest.original)
-    entry.undo = rest.undo
-  }
-
-  entry.shown = copy theirs
-  if found is none { entry.history = History {} }  // There's no text left to compare a save with.
-  if not entry.undo.is_empty() {
-    findings.uncopied.push(Save { file: entry.file, contents: theirs, original: entry.original })
-  }
-}
-
-fn put_aside(folder: io.Folder, entry: Entry, edit findings: Findings) {
-  original_at = rescue.put_aside(folder, entry.file, entry.original)
-  findings.conflicts.push(Conflict { file: entry.file, original_at })
 }
 
 // `saved` has to be the journal that's on the disk, since recovery reads the slots that it names.
@@ -735,27 +581,11 @@ pub spec fn are_showing(entries: [Entry], wanted: Map<FileName, Wanted>) -> Bool
     and every entry in entries { is_ready(entry, wanted) }
 }
 
-pub spec fn Workspace.has_copied_their_saves(self) -> Bool { @findings.uncopied.is_empty() }
-
-// Whether her earlier text was either merged with theirs, or put aside and reported.
-spec fn is_merged_or_put_aside(before: Entry, after: Entry, findings: Findings) -> Bool {
-  (last merge.in_sequence returned some(merged) and after.original == merged)
-    or any rescue.put_aside(_, file, contents) returned original_at {
-      file == after.file
-        and contents == before.original
-        and findings.conflicts.last() == Conflict { file, original_at }
-    }
-}
+pub spec fn Workspace.has_no_queued_saves(self) -> Bool { @findings.has_no_queued_saves() }
 
 spec fn is_archived(step: Step, changes: Map<Size, Change>) -> Bool {
   changes.get(step.number) is not some(change)
     or any archive.save(_, named, saved) returned _ { named == step and identical(saved, change) }
-}
-
-spec fn was_copied(save: Save) -> Bool {
-  any rescue.keep_their_save(_, file, contents) returned _ {
-    file == save.file and contents == save.contents
-  }
 }
 
 pub spec fn are_settled(entries: [Entry]) -> Bool {
