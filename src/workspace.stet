@@ -1,8 +1,5 @@
 // The real files. Each change to one is staged in a slot, recorded in the journal, and only then
 // swapped in, so a file is never half written and recovery can always tell what happened.
-//
-// Linux has no way to replace a file only if it's unchanged. But a swap leaves the replaced version
-// in the slot, so a change that someone makes at the last moment is found there, and not lost.
 import io
 import ./archive
 import ./change { Change }
@@ -14,10 +11,11 @@ import ./journal { Entry, Journal, Progress, Staged }
 import ./leftovers { Leftovers }
 import ./patch { Hunk }
 import ./permissions
-import ./records { slots_folder }
+import ./records
 import ./rescue
 import ./saves { Conflict, Departed, Findings, Merge }
 import ./search
+import ./slots { next_version, slot_path }
 import ./steps { Direction, Step, Steps }
 
 // What a file holds without the utterance, what it should hold with it, and the way back.
@@ -55,7 +53,7 @@ pub fn Workspace.open(path: Path) -> Workspace {
   if records.are_foreign(folder) { fail records.Foreign {} }
   records.set_up(folder)
   saved = journal.load(folder)
-  remove_unused_slots(folder, saved)
+  slots.remove_unused(folder, saved)
   archive.remove_all_but(folder, saved.progress.steps.all())
   Workspace { folder, lock, is_at_rest: saved.entries.is_empty(), journal: saved }
 }
@@ -96,12 +94,7 @@ pub fn Workspace.refresh(edit self, deadline: MonotonicTime) {
   }
 
   for edit entry in @journal.entries {
-    if entry.staged?.slot == @tried_slot {
-      _ = settle(@folder, edit entry, edit @findings, deadline)
-    } else {
-      settle_warily(@folder, edit entry, edit @findings, deadline)
-    }
-
+    slots.settle_unfinished(@folder, edit entry, @tried_slot, edit @findings, deadline)
     found: List<u8>? = if entry.shown != entry.original {
       files.read_if_regular(@folder, entry.file, deadline)
     } else {
@@ -201,7 +194,7 @@ pub fn Workspace.show(
   proved require are_settled(@journal.entries), @has_no_queued_saves()
   claim if succeeds and result is none { are_showing(@journal.entries, wanted) }
   claim @journal.progress == old @journal.progress
-  claim never uses swap_in except [Workspace.write]
+  claim never uses slots.swap_in except [Workspace.write]
 
   givers = handover.givers(@journal.entries, wanted)
   if givers.size > 1 {
@@ -226,12 +219,12 @@ fn Workspace.write(
   claim @journal.progress == old @journal.progress
 
   // No edit reaches a file before the journal that can undo it is durable.
-  claim before swap_in(_, entry, _) {
+  claim before slots.swap_in(_, entry, _) {
     any journal.Journal.save(saved, _) returned _ { saved.entries.has(entry) }
   }
 
   // The slot that's swapped with a file was written for that file, with the bytes wanted of it.
-  claim before swap_in(_, entry, _) { is_written_to_slot(entry, wanted) }
+  claim before slots.swap_in(_, entry, _) { is_written_to_slot(entry, wanted) }
 
   {
     @revise_undos(wanted)
@@ -245,22 +238,22 @@ fn Workspace.write(
   } catch e {
     // If the disk is full, what was staged may be taking the room that an undo needs.
     for edit entry in @journal.entries { entry.staged = none }
-    remove_unused_slots(@folder, journal.load(@folder))
+    slots.remove_unused(@folder, journal.load(@folder))
     fail e
   }
 
-  remove_unused_slots(@folder, @journal)
+  slots.remove_unused(@folder, @journal)
 
   for index, edit entry in @journal.entries {
     invariant every done in 0..index { @journal.entries[done].staged is none }
 
     slot = entry.staged?.slot else continue
     @tried_slot = slot
-    swap_in(@folder, entry, deadline)
-    if not settle(@folder, edit entry, edit @findings, deadline) { return entry.file }
+    slots.swap_in(@folder, entry, deadline)
+    if not slots.settle(@folder, edit entry, edit @findings, deadline) { return entry.file }
 
     // Recovery can do without a receipt, so that's no reason to give up on the swap.
-    leave_receipt(@folder, slot) catch _ {}
+    slots.leave_receipt(@folder, slot) catch _ {}
   }
 
   none
@@ -407,170 +400,12 @@ fn Workspace.come_to_rest(edit self, take resting: Journal) {
 
   // The utterance has ended whatever happens here, and the next save tries again.
   {
-    remove_unused_slots(@folder, @journal)
+    slots.remove_unused(@folder, @journal)
     archive.remove_all_but(@folder, @journal.progress.steps.all())
   } catch e {
     Log.line("dictate: couldn't tidy up: {e}")
   }
 }
-
-// Swaps in an entry's staged version, unless someone else is changing the file or has changed it.
-fn swap_in(folder: io.Folder, entry: Entry, deadline: MonotonicTime) {
-  claim before io.Folder.swap(_, slot, file, _) {
-    file == entry.file and entry.staged is some(staged) and slot == slot_path(staged.slot)
-  }
-
-  claim before io.Folder.swap(_, _, file, _) {
-    last files.read_if_regular(_, file, _) returned found and found == entry.shown
-  }
-
-  staged = entry.staged else return
-
-  // If a power cut tore the version in the slot, recovery would take that for someone's change.
-  files.sync_with_name(folder, entry.file)
-  if files.read_if_regular(folder, entry.file, deadline) != entry.shown { return }
-  if permissions.of(folder, entry.file) != staged.permissions { return }
-  was_swapped = folder.swap(slot_path(staged.slot), entry.file, durable: false) catch e {
-    if e.reason is :busy or files.is_gone(e) { return }
-    fail e
-  }
-
-  if not was_swapped { fail folder.error(entry.file, :unsupported) }
-}
-
-// Finds out what became of an entry's staged version, in this run or in one that crashed. Returns
-// false if it wasn't swapped in, or if it replaced someone else's change.
-fn settle(
-  folder: io.Folder,
-  edit entry: Entry,
-  edit findings: Findings,
-  deadline: MonotonicTime,
-) -> Bool {
-  claim entry.file == old entry.file
-  claim if succeeds { entry.staged is none }
-  claim if succeeds and result {
-    entry.original == old entry.original and entry.shown == next_version(old entry)
-  }
-
-  // A swap only counts if the slot is then seen to hold what the file did.
-  claim if succeeds and result and (old entry).staged is some(staged) {
-    last files.read_finished(_, slot, _) returned found
-      and slot == slot_path(staged.slot)
-      and found == old entry.shown
-  }
-
-  staged = entry.staged else return true
-  slot = slot_path(staged.slot)
-
-  stat = folder.stat(slot) else {
-    settle_without_slot(folder, edit entry, staged, edit findings, deadline)
-    return false
-  }
-
-  // Someone put a link or a folder in the file's place just before the swap, so it goes back.
-  if stat.kind is not :file and not folder.swap(slot, entry.file, durable: false) {
-    fail folder.error(slot, :unsupported)
-  }
-
-  files.sync_with_name(folder, entry.file)
-  folder.sync(slots_folder)
-
-  // A program that opened the file just before the swap is now writing to the slot.
-  in_slot = files.read_finished(folder, slot, deadline)
-  if in_slot == staged.contents {
-    entry.staged = none
-    return false
-  }
-
-  if staged.permissions is some(had) { permissions.pass_on(folder, slot, entry.file, had) }
-
-  var outdated_original: List<u8>? = none
-  if in_slot != entry.shown {
-    outdated_original = entry.original
-    saves.take_in(folder, edit entry, in_slot, edit findings)
-  }
-
-  entry.advance_to(staged, outdated_original)
-  entry.staged = none  // This comes last, so that the slot is kept if anything above fails.
-  entry.outdated_original is none
-}
-
-// Tells recovery that a swap is durable and displaced nobody's change, whatever its slot holds by
-// then. There's no such promise if a program may still be writing to the slot.
-fn leave_receipt(folder: io.Folder, slot: Size) {
-  if folder.is_open_for_writing(slot_path(slot)) != false { return }
-  _ = folder.create_new(receipt_path(slot), replacing: none)
-}
-
-// Is like `settle`, for a slot that has lain unwatched, as after a crash. Damage to it would look
-// like a save that the swap displaced, or like a swap that never happened.
-fn settle_warily(
-  folder: io.Folder,
-  edit entry: Entry,
-  edit findings: Findings,
-  deadline: MonotonicTime,
-) {
-  claim if succeeds { entry.staged is none }
-
-  // Nothing in the slot changes what an undo gives her, unless a conflict is reported.
-  claim entry.original == old entry.original or findings.has_conflict_in(entry.file)
-
-  staged = entry.staged else return
-  if folder.exists(receipt_path(staged.slot)) {
-    entry.advance_to(staged, none)
-    entry.staged = none
-    return
-  }
-
-  var settled = copy entry
-  _ = settle(folder, edit settled, edit findings, deadline)
-  keeps_guess = staged.contents != settled.shown
-    and staged.contents != settled.original
-    and files.read_if_regular(folder, entry.file, deadline) == staged.contents
-  if (keeps_guess or settled.original != entry.original)
-      and not findings.has_conflict_in(entry.file) {
-    saves.put_aside(folder, entry, edit findings)
-  }
-
-  entry = settled
-}
-
-// Someone removed the slot, so only the file can say whether the swap happened. If they changed
-// that too, there's no telling which edits it has, and it's left alone like one that's gone.
-fn settle_without_slot(
-  folder: io.Folder,
-  edit entry: Entry,
-  staged: Staged,
-  edit findings: Findings,
-  deadline: MonotonicTime,
-) {
-  claim entry.file == old entry.file
-  claim if succeeds { entry.staged is none }
-
-  found = files.read_if_regular(folder, entry.file, deadline)
-  files.sync_with_name(folder, entry.file)
-  if found == staged.contents {
-    entry.advance_to(staged, none)
-  } else if found != entry.shown {
-    saves.take_in(folder, edit entry, none, edit findings)
-  }
-
-  entry.staged = none
-}
-
-// `saved` has to be the journal that's on the disk, since recovery reads the slots that it names.
-fn remove_unused_slots(folder: io.Folder, saved: Journal) {
-  used = saved.entries.filter_map(entry => entry.staged?.slot)
-  for name in folder.list_names(slots_folder) {
-    path = "{slots_folder}/{name}"
-    if used.any(slot => path == slot_path(slot) or path == receipt_path(slot)) { continue }
-    folder.remove(path, durable: false)
-  }
-}
-
-fn slot_path(slot: Size) -> Text { "{slots_folder}/{slot}" }
-
-fn receipt_path(slot: Size) -> Text { "{slot_path(slot)}.swapped" }
 
 // The rest is only for the proofs.
 
@@ -606,10 +441,6 @@ spec fn is_written_to_slot(entry: Entry, wanted: Map<FileName, Wanted>) -> Bool 
   entry.staged is not some(staged) or any io.Folder.stage(_, file, contents, slot) returned _ {
     file == entry.file and contents == wanted_of(entry, wanted) and slot == slot_path(staged.slot)
   }
-}
-
-spec fn next_version(entry: Entry) -> [u8] {
-  if entry.staged is some(staged) { staged.contents } else { entry.shown }
 }
 
 spec fn wanted_of(entry: Entry, wanted: Map<FileName, Wanted>) -> [u8] {
