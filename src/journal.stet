@@ -33,6 +33,8 @@ pub data Entry {
   history: History = History {},
 }
 
+pub fn Entry.needs_undo(self) -> Bool { @shown != @original }
+
 // The version that `shown` was made from.
 pub fn Entry.base(self) -> [u8] { @outdated_original else @original }
 
@@ -85,6 +87,17 @@ pub data Journal {
 }
 
 pub Journal is Bytes { is_saved = true }
+
+// An entry with nothing to undo is only kept for its history.
+pub fn Journal.trim_idle_entries(edit self) {
+  for edit entry in @entries {
+    if entry.needs_undo() { continue }
+    entry.undo = []
+    entry.outdated_original = none
+  }
+
+  @entries.retain(entry => entry.needs_undo() or not entry.history.versions.is_empty())
+}
 
 pub data Damaged {}
 

@@ -3,6 +3,7 @@
 import io
 import ./commands { FileName }
 import ./edges { Plain }
+import ./files
 import ./history { History }
 import ./journal { Entry }
 import ./leftovers { Leftovers }
@@ -37,6 +38,28 @@ pub fn Findings.has_conflict_in(self, file: FileName) -> Bool {
   @conflicts.any(conflict => conflict.file == file)
 }
 
+// Takes in any change to an entry's file since it was last seen. Returns whether there was one.
+pub fn look_for_save(
+  folder: io.Folder,
+  edit entry: Entry,
+  edit findings: Findings,
+  deadline: MonotonicTime,
+) -> Bool {
+  found: List<u8>? = if entry.needs_undo() {
+    files.read_if_regular(folder, entry.file, deadline)
+  } else {
+    // It has nothing to undo, so it holds nothing up, but it may be given an earlier guess.
+    files.read_if_ready(folder, entry.file) else return false
+  }
+
+  if found == entry.shown { return false }
+
+  // We're about to rely on their version, so a power cut mustn't bring ours back.
+  files.sync_with_name(folder, entry.file)
+  take_in(folder, edit entry, found, edit findings)
+  true
+}
+
 // Updates an entry, now that someone else has left `found` in its file. In a conflict, the edits
 // that they touched become a part of the original, so no undo will change those lines.
 pub fn take_in(folder: io.Folder, edit entry: Entry, found: [u8]?, edit findings: Findings) {
@@ -59,26 +82,10 @@ pub fn take_in(folder: io.Folder, edit entry: Entry, found: [u8]?, edit findings
 
   theirs = found else []
   is_left_whole = found is none or entry.is_like_earlier_guess(theirs)
-  if not is_left_whole
-      and merge.without_provisional(entry.base(), entry.shown, entry.undo, theirs) is some(later)
-      and merge.in_sequence(entry.base(), entry.original, later.original) is some(original) {
-    entry.outdated_original = if later.original == original { none } else { later.original }
-    entry.set_original(original)
-    entry.undo = later.undo
-  } else {
+  is_merged = not is_left_whole and merge_in(edit entry, theirs)
+  if not is_merged {
     put_aside(folder, entry, edit findings)
-    rest = if is_left_whole {
-      Separated { original: theirs, left: entry.plain().undo }
-    } else {
-      merge.without_untouched(entry.base(), entry.shown, entry.undo, theirs)
-    }
-
-    plain = Plain(entry.original, entry.original, undo: [], found: rest.original)
-    missing = patch.compare(plain.original, plain.found).flat_map(hunk => hunk.removed)
-    findings.leftovers.add(rest.left, missing)
-    entry.outdated_original = none
-    entry.set_original(rest.original)
-    entry.undo = rest.undo
+    leave_touched_edits(edit entry, theirs, is_left_whole, edit findings.leftovers)
   }
 
   entry.shown = copy theirs
@@ -88,6 +95,39 @@ pub fn take_in(folder: io.Folder, edit entry: Entry, found: [u8]?, edit findings
   }
 }
 
+// Makes their change a part of the original, with all of the edits still to be undone. Returns
+// false, and changes nothing, if the two can't be told apart.
+fn merge_in(edit entry: Entry, theirs: [u8]) -> Bool {
+  later = merge.without_provisional(entry.base(), entry.shown, entry.undo, theirs) else return false
+  original = merge.in_sequence(entry.base(), entry.original, later.original) else return false
+  entry.outdated_original = if later.original == original { none } else { later.original }
+  entry.set_original(original)
+  entry.undo = later.undo
+  true
+}
+
+// Gives up on undoing the edits that they touched, or on all of them if their save `is_left_whole`.
+fn leave_touched_edits(
+  edit entry: Entry,
+  theirs: [u8],
+  is_left_whole: Bool,
+  edit leftovers: Leftovers,
+) {
+  rest = if is_left_whole {
+    Separated { original: theirs, left: entry.plain().undo }
+  } else {
+    merge.without_untouched(entry.base(), entry.shown, entry.undo, theirs)
+  }
+
+  plain = Plain(entry.original, entry.original, undo: [], found: rest.original)
+  missing = patch.compare(plain.original, plain.found).flat_map(hunk => hunk.removed)
+  leftovers.add(rest.left, missing)
+  entry.outdated_original = none
+  entry.set_original(rest.original)
+  entry.undo = rest.undo
+}
+
+// Makes a durable copy of her earlier text, and reports a conflict.
 pub fn put_aside(folder: io.Folder, entry: Entry, edit findings: Findings) {
   original_at = rescue.put_aside(folder, entry.file, entry.original)
   findings.conflicts.push(Conflict { file: entry.file, original_at })

@@ -87,40 +87,22 @@ pub fn Workspace.refresh(edit self, deadline: MonotonicTime) {
   claim if succeeds { are_settled(@journal.entries) and @has_no_queued_saves() }
   claim @journal.progress == old @journal.progress
 
-  // `git clean` removes the program's own folder, but all that an undo needs is still in memory.
-  if not records.are_set_up(@folder) {
-    @needs_saving = true
-    records.set_up(@folder)
-  }
-
+  @restore_records()
   for edit entry in @journal.entries {
     slots.settle_unfinished(@folder, edit entry, @tried_slot, edit @findings, deadline)
-    found: List<u8>? = if entry.shown != entry.original {
-      files.read_if_regular(@folder, entry.file, deadline)
-    } else {
-      // It has nothing to undo, so it holds nothing up, but it may be given an earlier guess.
-      files.read_if_ready(@folder, entry.file) else continue
-    }
-
-    if found == entry.shown { continue }
-
-    // We're about to rely on their version, so a power cut mustn't bring ours back.
-    files.sync_with_name(@folder, entry.file)
-    saves.take_in(@folder, edit entry, found, edit @findings)
-    @needs_saving = true
+    if saves.look_for_save(@folder, edit entry, edit @findings, deadline) { @needs_saving = true }
   }
 
   @leave_stranded_lines()
   @findings.copy_queued_saves(@folder, edit @journal.lineage)
-  for edit entry in @journal.entries {
-    if entry.shown != entry.original { continue }
-    entry.undo = []
-    entry.outdated_original = none
-  }
+  @journal.trim_idle_entries()
+}
 
-  @journal.entries.retain(
-    entry => entry.shown != entry.original or not entry.history.versions.is_empty()
-  )
+// `git clean` removes the program's own folder, but all that an undo needs is still in memory.
+fn Workspace.restore_records(edit self) {
+  if records.are_set_up(@folder) { return }
+  @needs_saving = true
+  records.set_up(@folder)
 }
 
 fn Workspace.leave_stranded_lines(edit self) {
@@ -141,9 +123,7 @@ pub fn Workspace.lacks(self, path: FileName) -> Bool {
   }
 
   // `refresh` has just seen a file that has edits, though an editor may now be replacing it.
-  if @journal.entries.any(entry => entry.file == path and entry.shown != entry.original) {
-    return false
-  }
+  if @journal.entries.any(entry => entry.file == path and entry.needs_undo()) { return false }
 
   (@folder.stat(path) catch _ { return false }) is none
 }
@@ -172,7 +152,7 @@ pub fn Workspace.candidates(self, names: [FileName]) -> List<FileName> {
 // Returns what a file would hold without the utterance under way.
 pub fn Workspace.original(self, file: FileName, deadline: MonotonicTime) -> List<u8> {
   if @journal.entries.first_where(entry => entry.file == file) is some(entry)
-      and entry.shown != entry.original {
+      and entry.needs_undo() {
     return entry.original
   }
 
@@ -185,10 +165,11 @@ pub fn Workspace.reason_to_leave_alone(self, file: FileName, contents: [u8]) -> 
 
 // Provisionally gives each file what's wanted of it, and every other file its original. Returns a
 // file that someone else got to first, if there was one. Then refresh, and try again.
+// `transcript` is the partial or final one that asks for this, or none for an undo.
 pub fn Workspace.show(
   edit self,
   wanted: Map<FileName, Wanted>,
-  guess: Str?,
+  transcript: Str?,
   deadline: MonotonicTime,
 ) -> FileName? {
   proved require are_settled(@journal.entries), @has_no_queued_saves()
@@ -203,14 +184,14 @@ pub fn Workspace.show(
   }
 
   @journal.entries.sort_by(entry => givers.has(entry.file))
-  @write(wanted, guess, deadline)
+  @write(wanted, transcript, deadline)
 }
 
 // Changes the files in the order of their entries, each durably, up to one that's contested.
 fn Workspace.write(
   edit self,
   wanted: Map<FileName, Wanted>,
-  guess: Str?,
+  transcript: Str?,
   deadline: MonotonicTime,
 ) -> FileName? {
   proved require are_settled(@journal.entries), @has_no_queued_saves()
@@ -228,10 +209,10 @@ fn Workspace.write(
 
   {
     @revise_undos(wanted)
-    if @stage(wanted, is_guess: guess is not none) is some(gone) { return gone }
+    if @stage(wanted, is_undo: transcript is none) is some(gone) { return gone }
     is_staged = @journal.entries.any(entry => entry.staged is not none)
     if not is_staged and not @needs_saving { return none }
-    if is_staged and guess is some(text) { @journal.unfinished = text }
+    if is_staged and transcript is some(text) { @journal.unfinished = text }
     @is_at_rest = false
     @journal.save(@folder)
     @needs_saving = false
@@ -272,7 +253,7 @@ fn Workspace.revise_undos(edit self, wanted: Map<FileName, Wanted>) {
 
 // Writes the next version of each file that needs one to a slot. Stops at a file that's gone, has
 // become read-only, or was read after a save that hasn't been taken in, and returns it.
-fn Workspace.stage(edit self, wanted: Map<FileName, Wanted>, is_guess: Bool) -> FileName? {
+fn Workspace.stage(edit self, wanted: Map<FileName, Wanted>, is_undo: Bool) -> FileName? {
   proved require are_settled(@journal.entries)
   claim @journal.progress == old @journal.progress
   claim if succeeds and result is none {
@@ -308,7 +289,7 @@ fn Workspace.stage(edit self, wanted: Map<FileName, Wanted>, is_guess: Bool) -> 
     had = permissions.of(@folder, entry.file) else return entry.file
 
     // An undo goes ahead even so, or her file would be left with a guess in it.
-    is_edit = is_guess and contents != entry.original
+    is_edit = not is_undo and contents != entry.original
     if is_edit and not files.may_write(@folder, entry.file) { return entry.file }
     slot = @journal.next_slot
     @journal.next_slot += 1
