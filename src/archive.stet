@@ -5,7 +5,7 @@ import crc
 import io
 import ./change { Change }
 import ./commands { state_folder }
-import ./steps { Step }
+import ./steps { Direction, Step, Steps }
 
 const steps_folder = "{state_folder}/steps"
 const checksum_size = 4
@@ -31,7 +31,11 @@ pub fn load(folder: io.Folder, step: Step) -> Change? {
   (try bytes.try_decode<Change>(encoded)).narrowed()
 }
 
-pub fn has(folder: io.Folder, step: Step) -> Bool { folder.exists(path_of(step)) }
+// There's none if someone has removed the step's change, as `git clean` does.
+pub fn next_step(folder: io.Folder, among: Steps, direction: Direction) -> Step? {
+  step = try among.next(direction)
+  if folder.exists(path_of(step)) { step } else { none }
+}
 
 pub fn remove_all_but(folder: io.Folder, needed: [Step]) {
   names = folder.list_names(steps_folder) catch io.Error { reason: :missing, .. } { return }

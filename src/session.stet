@@ -1,6 +1,7 @@
 // Answers the recognizer: applies each guess to the files, and says what that changed.
 import diff
 import io
+import ./archive
 import ./change { Change, Edited, Touched }
 import ./commands { Command, FileName }
 import ./document { Layout }
@@ -8,9 +9,11 @@ import ./draft { Draft }
 import ./files
 import ./lookup { Meanings }
 import ./meaning { lines_in, replayed, source_of, target_of }
+import ./naming
 import ./patch
 import ./recap
 import ./reply { Reply }
+import ./rescue
 import ./rewind { Rewind, Turn }
 import ./saves { Conflict, Findings, Merge }
 import ./speech { Parsed, Request }
@@ -101,9 +104,9 @@ pub fn Session.recover(edit self) { @undo(was_interrupted: true) }
 
 pub fn Session.recap(edit self) {
   saved = @workspace.journal
-  next_scratch = @workspace.next_step(saved.progress.steps, :scratch)
-  next_redo = @workspace.next_step(saved.progress.steps, :redo)
-  @notices.append(recap.lines(saved, next_scratch, next_redo, @workspace.rescued_copies()))
+  next_scratch = archive.next_step(@workspace.folder, saved.progress.steps, :scratch)
+  next_redo = archive.next_step(@workspace.folder, saved.progress.steps, :redo)
+  @notices.append(recap.lines(saved, next_scratch, next_redo, rescue.list(@workspace.folder)))
 }
 
 fn Session.show_and_keep(edit self, transcript: Str) -> Text? {
@@ -189,7 +192,7 @@ fn Session.show(edit self, transcript: Str, is_final: Bool) -> Text? {
 
   // The names mean what they were last found to, during this call, unless they're refused.
   claim if succeeds {
-    last Session.look_up returned found and refuses_at_most(@meanings, found)
+    last naming.look_up returned found and refuses_at_most(@meanings, found)
   }
 
   // Each file is edited from what it holds during this call, and not from an earlier copy.
@@ -209,7 +212,7 @@ fn Session.show(edit self, transcript: Str, is_final: Bool) -> Text? {
   loop {
     @workspace.refresh(deadline)
     @note_their_changes()
-    @meanings = @refuse_renamed(names_said, @look_up(names_said), deadline)
+    @meanings = @refuse_renamed(names_said, naming.look_up(@workspace, names_said), deadline)
     parsed = lookup.resolve(said, @meanings)
     obstacle = @take_turns(parsed, deadline)
     heard: [Command] = if obstacle is none { parsed.commands } else { [] }
@@ -228,38 +231,6 @@ fn Session.show(edit self, transcript: Str, is_final: Bool) -> Text? {
 
     if not files.can_retry(deadline) { return "{contested} keeps changing" }
   }
-}
-
-// Finds what the names mean that aren't exact paths, with one search for all of them.
-fn Session.look_up(self, said: [FileName]) -> Meanings {
-  // A name is searched for, and given another meaning, only if nothing has that exact path.
-  claim every name, _ in result { said.has(name) and was_lacking(name) }
-  claim before Workspace.candidates(_, _) { Workspace.lacks returned true }
-
-  claim every name, meant in result {
-    if meant is :file(file) {
-      last Workspace.candidates returned found and lookup.is_only_match(file, name, found)
-    }
-  }
-
-  var inexact = List<FileName>()
-  for name in said {
-    invariant every each in inexact { said.has(each) and was_lacking(each) }
-
-    if @workspace.lacks(name) { inexact.push(name) }
-  }
-
-  if inexact.is_empty() { return Map() }
-  candidates = @workspace.candidates(inexact) catch e {
-    return Map.of(inexact, name => (name, :refused(e.unquoted())))
-  }
-
-  var meanings: Meanings = Map()
-  for name in inexact {
-    meanings[name] = lookup.meaning_among(name, candidates) else continue
-  }
-
-  meanings
 }
 
 // A file that was renamed with a guess in it would be edited twice if it were found again.
@@ -285,9 +256,12 @@ fn Session.refuse_renamed(
 fn Session.lost_match(self, name: FileName, file: FileName, deadline: MonotonicTime) -> Text? {
   meant = @shown_as.get(name)
   for lost in @workspace.departed() {
-    if lost == file or not lookup.is_match(name, lost) or @workspace.lacks(file) { continue }
+    if lost == file or not lookup.is_match(name, lost) or naming.is_missing(@workspace, file) {
+      continue
+    }
+
     if @abandoned.get(lost) is some(why)
-        and (meant == lost or (name != file and @workspace.lacks(lost))) {
+        and (meant == lost or (name != file and naming.is_missing(@workspace, lost))) {
       return why
     }
 
@@ -368,10 +342,10 @@ fn Session.next_change(self, direction: Direction) -> (Size, Change) {
     return (step.number, change)
   }
 
-  step = @workspace.next_step(@rewind.steps, direction)
+  step = archive.next_step(@workspace.folder, @rewind.steps, direction)
     else fail Unavailable { why: "nothing to {direction.name}" }
 
-  change = @workspace.change_of(step)
+  change = archive.load(@workspace.folder, step)
     else fail Unavailable { why: "the record of utterance {step.number} is damaged" }
 
   (step.number, change)
@@ -471,7 +445,10 @@ fn Session.load(edit self, file: FileName, deadline: MonotonicTime) {
 fn Session.read(self, file: FileName, deadline: MonotonicTime) -> List<u8> {
   if @abandoned.get(file) is some(why) { fail Unavailable { why } }
   contents = @workspace.original(file, deadline)
-  if @workspace.reason_to_leave_alone(file, contents) is some(why) { fail Unavailable { why } }
+  if files.reason_to_leave_alone(@workspace.folder, file, contents) is some(why) {
+    fail Unavailable { why }
+  }
+
   contents
 }
 
@@ -701,8 +678,4 @@ spec fn refuses_at_most(meanings: Meanings, found: Meanings) -> Bool {
   every name: FileName {
     meanings.get(name) == found.get(name) or meanings.get(name) is some(:refused(_))
   }
-}
-
-spec fn was_lacking(name: FileName) -> Bool {
-  any Workspace.lacks(_, path) returned is_lacking { path == name and is_lacking }
 }

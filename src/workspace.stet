@@ -12,17 +12,15 @@ import ./leftovers { Leftovers }
 import ./patch { Hunk }
 import ./permissions
 import ./records
-import ./rescue
 import ./saves { Conflict, Departed, Findings, Merge }
-import ./search
 import ./slots { next_version, slot_path }
-import ./steps { Direction, Step, Steps }
+import ./steps { Step }
 
 // What a file holds without the utterance, what it should hold with it, and the way back.
 pub data Wanted { original: List<u8>, contents: List<u8>, undo: List<Hunk> }
 
 pub type Workspace {
-  folder: io.Folder,
+  pub readonly folder: io.Folder,  // for reading: only this module may change her files
   lock: io.Lock,
   pub readonly journal: Journal,
   // False while the saved journal may say anything but that no utterance is under way.
@@ -71,17 +69,6 @@ pub fn Workspace.take_leftovers(edit self) -> Leftovers {
 
 pub fn Workspace.forget_departed(edit self) { @findings.departed.clear() }
 
-pub fn Workspace.rescued_copies(self) -> List<Text> { rescue.list(@folder) }
-
-// There's none if someone has removed the step's change, as `git clean` does.
-pub fn Workspace.next_step(self, among: Steps, direction: Direction) -> Step? {
-  step = try among.next(direction)
-  if archive.has(@folder, step) { step } else { none }
-}
-
-// Returns none if it's damaged.
-pub fn Workspace.change_of(self, step: Step) -> Change? { archive.load(@folder, step) }
-
 // Takes in what others have done to the files. Call it before `original` and `show`.
 pub fn Workspace.refresh(edit self, deadline: MonotonicTime) {
   claim if succeeds { are_settled(@journal.entries) and @has_no_queued_saves() }
@@ -116,18 +103,6 @@ pub fn Workspace.copy_save_for_turn(edit self, file: FileName, saved: [u8], orig
   @findings.copy_once(@folder, edit @journal.lineage, file, saved, original)
 }
 
-// Whether nothing at all has this path. If there's no telling, reading the file will say why.
-pub fn Workspace.lacks(self, path: FileName) -> Bool {
-  claim if result {
-    any io.Folder.stat(_, asked) returned found { asked == path and found is none }
-  }
-
-  // `refresh` has just seen a file that has edits, though an editor may now be replacing it.
-  if @journal.entries.any(entry => entry.file == path and entry.needs_undo()) { return false }
-
-  (@folder.stat(path) catch _ { return false }) is none
-}
-
 // Lists the files that someone has changed or removed while they had provisional edits.
 pub fn Workspace.departed(self) -> List<FileName> { @findings.departed.keys() }
 
@@ -145,10 +120,6 @@ pub fn Workspace.has_guess_from(
   from_shown < distance(original, found) and from_shown <= distance([], found)
 }
 
-pub fn Workspace.candidates(self, names: [FileName]) -> List<FileName> {
-  search.candidates(@folder, names)
-}
-
 // Returns what a file would hold without the utterance under way.
 pub fn Workspace.original(self, file: FileName, deadline: MonotonicTime) -> List<u8> {
   if @journal.entries.first_where(entry => entry.file == file) is some(entry)
@@ -157,10 +128,6 @@ pub fn Workspace.original(self, file: FileName, deadline: MonotonicTime) -> List
   }
 
   files.read_finished(@folder, file, deadline)
-}
-
-pub fn Workspace.reason_to_leave_alone(self, file: FileName, contents: [u8]) -> Text? {
-  files.reason_to_leave_alone(@folder, file, contents)
 }
 
 // Provisionally gives each file what's wanted of it, and every other file its original. Returns a
