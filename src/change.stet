@@ -4,7 +4,7 @@ import bytes { Bytes }
 import ./commands { FileName }
 import ./merge
 import ./patch { EditId, Hunk }
-import ./trail { Place, Run, Trail }
+import ./trail { LineRange, Run, Trail }
 
 // A file as it was left, and the way back.
 pub data Edited { contents: List<u8>, undo: List<Hunk> }
@@ -24,23 +24,23 @@ pub Change is Bytes { is_saved = true }
 pub fn Change.new(take files: Map<FileName, Edited>, followed: Trail) -> Change {
   claim identical(result.files, files)
 
-  (new_places, old_places) = places_in(files)
+  (new_ranges, old_ranges) = ranges_in(files)
   var carried = List<Carried>()
-  for file, places in new_places {
+  for file, ranges in new_ranges {
     var line = 0
     for run in followed.files[file] {
       run_start = replace(edit line, line + run.count)
       source = run.source else continue
-      sources = old_places.get(source) else continue
-      first_hunk = places.partition_point(place => place.end <= run_start)
-      for hunk in first_hunk..places.partition_point(place => place.start < line) {
-        (start, end) = (max(places[hunk].start, run_start), min(places[hunk].end, line))
+      sources = old_ranges.get(source) else continue
+      first_hunk = ranges.partition_point(range => range.end <= run_start)
+      for hunk in first_hunk..ranges.partition_point(range => range.start < line) {
+        (start, end) = (max(ranges[hunk].start, run_start), min(ranges[hunk].end, line))
         if start == end { continue }
         origin = run.first + start - run_start
-        from = trail.find_place(sources, origin) else continue
+        from = trail.find_range(sources, origin) else continue
         carried.push(Carried {
           from: Spot { file: source, hunk: from, line: origin - sources[from].start },
-          to: Spot { file, hunk, line: start - places[hunk].start },
+          to: Spot { file, hunk, line: start - ranges[hunk].start },
           count: end - start,
           is_moved: not run.edits.is_empty(),
         })
@@ -70,21 +70,21 @@ pub fn Change.narrowed(take self) -> Change {
   Change(files, followed)
 }
 
-type Places = Map<FileName, List<Place>>
+type LineRanges = Map<FileName, List<LineRange>>
 
 // Returns where each hunk's lines are after the change, and where they were before it.
-fn places_in(files: Map<FileName, Edited>) -> (Places, Places) {
-  var new_places: Places = Map(), old_places: Places = Map()
+fn ranges_in(files: Map<FileName, Edited>) -> (LineRanges, LineRanges) {
+  var new_ranges: LineRanges = Map(), old_ranges: LineRanges = Map()
   for file, edited in files {
-    (after, before) = trail.places_of(edited.contents, edited.undo)
-    new_places[file] = after
-    old_places[file] = before
+    (after, before) = trail.ranges_of(edited.contents, edited.undo)
+    new_ranges[file] = after
+    old_ranges[file] = before
   }
 
-  (new_places, old_places)
+  (new_ranges, old_ranges)
 }
 
-fn Spot.line_in(self, places: Places) -> Int { places[@file][@hunk].start + @line }
+fn Spot.line_in(self, ranges: LineRanges) -> Int { ranges[@file][@hunk].start + @line }
 
 // Someone else has changed or removed what would be reversed in this file.
 pub data Touched { file: FileName }
@@ -128,25 +128,25 @@ fn Edited.reversed_in(self, found: [u8]) -> Edited? {
 
 // Follows a trail's lines through this change.
 pub fn Change.add_to(self, edit followed: Trail, id: EditId) {
-  (new_places, old_places) = places_in(@files)
+  (new_ranges, old_ranges) = ranges_in(@files)
 
   // An older record may count a mark with nothing after it as a line. A spare one does no harm.
   for file, _ in @files { followed.files[file].append(new_lines(1, id)) }
 
-  // New lines stand in for the carried ones meanwhile, so that the places stay true.
+  // New lines stand in for the carried ones meanwhile, so that the ranges stay true.
   lifted = @carried.map(lines => {
     followed.replace(
       lines.from.file,
-      lines.from.line_in(old_places),
+      lines.from.line_in(old_ranges),
       lines.count,
       new_lines(lines.count, id),
     )
   })
 
-  for file, places in old_places {
-    for hunk, place in reverse places {
-      added = new_lines(new_places[file][hunk].size(), id)
-      removed = followed.replace(file, place.start, place.size(), added)
+  for file, ranges in old_ranges {
+    for hunk, range in reverse ranges {
+      added = new_lines(new_ranges[file][hunk].size(), id)
+      removed = followed.replace(file, range.start, range.size(), added)
       followed.deleted.append(trail.handled_by(id, removed))
     }
   }
@@ -157,7 +157,7 @@ pub fn Change.add_to(self, edit followed: Trail, id: EditId) {
       runs = trail.handled_by(EditId { ..id, part: :move(index) }, runs)
     }
 
-    _ = followed.replace(lines.to.file, lines.to.line_in(new_places), lines.count, runs)
+    _ = followed.replace(lines.to.file, lines.to.line_in(new_ranges), lines.count, runs)
   }
 }
 

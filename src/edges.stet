@@ -98,7 +98,7 @@ pub fn has_any(contents: [u8]) -> Bool { not mark_of(contents).is_empty() or is_
 pub fn unmarked(contents: [u8]) -> [u8] { contents[mark_of(contents).size..] }
 
 // Is like `patch.distance`, but the edges don't count.
-pub fn distance(one: [u8], other: [u8]) -> Size {
+pub fn plain_distance(one: [u8], other: [u8]) -> Size {
   if not is_unended(one) and not is_unended(other) {
     return patch.distance(unmarked(one), unmarked(other))
   }

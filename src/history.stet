@@ -1,6 +1,6 @@
 // The versions that an utterance's guesses have given a file. An editor may have loaded any of
 // them.
-import ./edges { distance }
+import ./edges { plain_distance }
 import ./patch { Hunk }
 
 const max_versions = 9  // the latest, and the eight before it
@@ -46,10 +46,10 @@ pub fn History.has_source_of(
 ) -> Bool {
   earlier_count = if has_edits { @versions.size - 1 } else { @versions.size }
   if earlier_count <= 0 { return false }
-  var nearest = min(distance(original, found), distance(shown, found))
-  if @first_original is some(first) { nearest = min(nearest, distance(first, found)) }
+  var nearest = min(plain_distance(original, found), plain_distance(shown, found))
+  if @first_original is some(first) { nearest = min(nearest, plain_distance(first, found)) }
   base = @first_original else original
-  @versions[..earlier_count].any(version => distance(spliced(base, version), found) < nearest)
+  @versions[..earlier_count].any(version => plain_distance(spliced(base, version), found) < nearest)
 }
 
 // Whether each version's splices are in order, and inside the text that they change.

@@ -4,10 +4,10 @@ import ./commands { Command, FileName, Place, Span }
 import ./meaning { source_of }
 import ./speech { Parsed }
 
-pub type Meaning = file(FileName) | refused(why: Text)
+pub type Resolution = file(FileName) | refused(why: Text)
 
 // A name that isn't here stands for itself.
-pub type Meanings = Map<FileName, Meaning>
+pub type Resolutions = Map<FileName, Resolution>
 
 // Leaves out a file that an earlier utterance left open, since no other may take its place.
 pub fn names_said(heard: [Command]) -> List<FileName> {
@@ -21,13 +21,13 @@ pub fn names_said(heard: [Command]) -> List<FileName> {
 }
 
 // Puts each name's file in its place, and stops at the first command with a name that's refused.
-pub fn resolve(said: Parsed, meanings: Meanings) -> Parsed {
+pub fn resolve(said: Parsed, resolutions: Resolutions) -> Parsed {
   // With only exact paths, nothing changes.
-  claim if meanings.is_empty() { result == said }
+  claim if resolutions.is_empty() { result == said }
 
   // Each command is the one that she said, in the files that its names mean.
   claim result.commands.size <= said.commands.size
-  claim every at, command in result.commands { stands_for(said.commands[at], command, meanings) }
+  claim every at, command in result.commands { stands_for(said.commands[at], command, resolutions) }
   claim if result.problem is none {
     said.problem is none
       and result.commands.size == said.commands.size
@@ -37,10 +37,10 @@ pub fn resolve(said: Parsed, meanings: Meanings) -> Parsed {
   var resolved = List<Command>()
   for index, command in said.commands {
     invariant resolved.size == index
-    invariant every at, each in resolved { stands_for(said.commands[at], each, meanings) }
-    invariant if meanings.is_empty() { resolved == said.commands[..index] }
+    invariant every at, each in resolved { stands_for(said.commands[at], each, resolutions) }
+    invariant if resolutions.is_empty() { resolved == said.commands[..index] }
 
-    resolved.push(with_files(command, meanings) catch Refused { why } {
+    resolved.push(with_files(command, resolutions) catch Refused { why } {
       requests = said.requests.filter(request => request.commands_before <= index)
       return Parsed { requests, commands: resolved, problem: why }
     })
@@ -51,28 +51,29 @@ pub fn resolve(said: Parsed, meanings: Meanings) -> Parsed {
 
 data Refused { why: Text }
 
-fn with_files(command: Command, meanings: Meanings) -> Command {
-  claim if succeeds { stands_for(command, result, meanings) }
-  claim if meanings.is_empty() { succeeds and result == command }
+fn with_files(command: Command, resolutions: Resolutions) -> Command {
+  claim if succeeds { stands_for(command, result, resolutions) }
+  claim if resolutions.is_empty() { succeeds and result == command }
 
   match command {
-    :open(name) => :open(file_for(name, meanings))
-    :insert(place, text) => :insert(Place { ..place, file: file_for(place.file, meanings) }, text)
-    :delete(span) => :delete(Span { ..span, file: file_for(span.file, meanings) })
+    :open(name) => :open(file_for(name, resolutions))
+    :insert(place, text) =>
+      :insert(Place { ..place, file: file_for(place.file, resolutions) }, text)
+    :delete(span) => :delete(Span { ..span, file: file_for(span.file, resolutions) })
     :move(span, place) => :move(
-      Span { ..span, file: file_for(span.file, meanings) },
-      Place { ..place, file: file_for(place.file, meanings) },
+      Span { ..span, file: file_for(span.file, resolutions) },
+      Place { ..place, file: file_for(place.file, resolutions) },
     )
   }
 }
 
 // Returns none if the name is refused.
-pub fn file_meant(name: FileName, meanings: Meanings) -> FileName? {
-  file_for(name, meanings) catch _ { return none }
+pub fn file_meant(name: FileName, resolutions: Resolutions) -> FileName? {
+  file_for(name, resolutions) catch _ { return none }
 }
 
-fn file_for(name: FileName, meanings: Meanings) -> FileName {
-  match meanings.get(name) {
+fn file_for(name: FileName, resolutions: Resolutions) -> FileName {
+  match resolutions.get(name) {
     none => name
     some(:file(file)) => file
     some(:refused(why)) => fail Refused { why }
@@ -80,7 +81,7 @@ fn file_for(name: FileName, meanings: Meanings) -> FileName {
 }
 
 // Returns none if the name matches none of the files.
-pub fn meaning_among(name: FileName, files: [FileName]) -> Meaning? {
+pub fn resolve_among(name: FileName, files: [FileName]) -> Resolution? {
   claim (result is none) == every file in files { not ends_in(file, name) }
   claim (result is some(:file(_))) == (files.count(file => counts(file, name, files)) == 1)
 
@@ -134,27 +135,28 @@ pub spec fn is_only_match(picked: FileName, name: FileName, files: [FileName]) -
   }
 }
 
-spec fn stands_for(said: Command, done: Command, meanings: Meanings) -> Bool {
+spec fn stands_for(said: Command, done: Command, resolutions: Resolutions) -> Bool {
   match (said, done) {
-    (:open(name), :open(file)) => means(name, file, meanings)
-    (:insert(place, text), :insert(real, same)) => is_place(place, real, meanings) and text == same
-    (:delete(span), :delete(real)) => is_span(span, real, meanings)
+    (:open(name), :open(file)) => means(name, file, resolutions)
+    (:insert(place, text), :insert(real, same)) =>
+      is_place(place, real, resolutions) and text == same
+    (:delete(span), :delete(real)) => is_span(span, real, resolutions)
     (:move(span, place), :move(from, to)) =>
-      is_span(span, from, meanings) and is_place(place, to, meanings)
+      is_span(span, from, resolutions) and is_place(place, to, resolutions)
     else => false
   }
 }
 
-spec fn is_place(said: Place, real: Place, meanings: Meanings) -> Bool {
-  means(said.file, real.file, meanings) and said.position == real.position
+spec fn is_place(said: Place, real: Place, resolutions: Resolutions) -> Bool {
+  means(said.file, real.file, resolutions) and said.position == real.position
 }
 
-spec fn is_span(said: Span, real: Span, meanings: Meanings) -> Bool {
-  means(said.file, real.file, meanings) and said.first == real.first and said.last == real.last
+spec fn is_span(said: Span, real: Span, resolutions: Resolutions) -> Bool {
+  means(said.file, real.file, resolutions) and said.first == real.first and said.last == real.last
 }
 
-spec fn means(name: FileName, file: FileName, meanings: Meanings) -> Bool {
-  if meanings.get(name) is some(found) {
+spec fn means(name: FileName, file: FileName, resolutions: Resolutions) -> Bool {
+  if resolutions.get(name) is some(found) {
     found is :file(only) and only == file
   } else {
     file == name

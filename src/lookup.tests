@@ -1,5 +1,5 @@
 fn meant(name: FileName, files: [FileName]) -> Text {
-  match meaning_among(name, files) else return "nothing" {
+  match resolve_among(name, files) else return "nothing" {
     :file(file) => file
     :refused(why) => why
   }

@@ -1,13 +1,13 @@
 // Finds the files in her folder that a transcript's names mean.
 import io
 import ./commands { FileName }
-import ./lookup { Meanings }
+import ./lookup { Resolutions }
 import ./search
 import ./workspace { Workspace }
 
 // Finds what the names mean that aren't exact paths, with one search for all of them.
-pub fn look_up(workspace: Workspace, said: [FileName]) -> Meanings {
-  // A name is searched for, and given another meaning, only if nothing has that exact path.
+pub fn look_up(workspace: Workspace, said: [FileName]) -> Resolutions {
+  // A name is searched for, and resolved to anything else, only if nothing has that exact path.
   claim every name, _ in result { said.has(name) and was_missing(name) }
   claim before search.candidates(_, _) { is_missing returned true }
 
@@ -29,12 +29,12 @@ pub fn look_up(workspace: Workspace, said: [FileName]) -> Meanings {
     return Map.of(inexact, name => (name, :refused(e.unquoted())))
   }
 
-  var meanings: Meanings = Map()
+  var resolutions: Resolutions = Map()
   for name in inexact {
-    meanings[name] = lookup.meaning_among(name, candidates) else continue
+    resolutions[name] = lookup.resolve_among(name, candidates) else continue
   }
 
-  meanings
+  resolutions
 }
 
 // Whether nothing at all has this path. If there's no telling, reading the file will say why.

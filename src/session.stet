@@ -7,7 +7,7 @@ import ./commands { Command, FileName }
 import ./document { Layout }
 import ./draft { Draft }
 import ./files
-import ./lookup { Meanings }
+import ./lookup { Resolutions }
 import ./meaning { lines_in, replayed, source_of, target_of }
 import ./naming
 import ./patch
@@ -51,7 +51,7 @@ fn Edit.describe(self) -> Text {
 
 pub type Session {
   workspace: Workspace,
-  meanings: Meanings = Map(),                 // of the names in the latest transcript
+  resolutions: Resolutions = Map(),           // of the names in the latest transcript
   shown_as: Map<FileName, FileName> = Map(),  // each name's file, when a guess last had that name
   rewind: Rewind = Rewind(Steps {}, 0),
   draft: Draft = Draft.new(),
@@ -192,7 +192,7 @@ fn Session.show(edit self, transcript: Str, is_final: Bool) -> Text? {
 
   // The names mean what they were last found to, during this call, unless they're refused.
   claim if succeeds {
-    last naming.look_up returned found and refuses_at_most(@meanings, found)
+    last naming.look_up returned found and refuses_at_most(@resolutions, found)
   }
 
   // Each file is edited from what it holds during this call, and not from an earlier copy.
@@ -212,8 +212,8 @@ fn Session.show(edit self, transcript: Str, is_final: Bool) -> Text? {
   loop {
     @workspace.refresh(deadline)
     @note_their_changes()
-    @meanings = @refuse_renamed(names_said, naming.look_up(@workspace, names_said), deadline)
-    parsed = lookup.resolve(said, @meanings)
+    @resolutions = @refuse_renamed(names_said, naming.look_up(@workspace, names_said), deadline)
+    parsed = lookup.resolve(said, @resolutions)
     obstacle = @take_turns(parsed, deadline)
     heard: [Command] = if obstacle is none { parsed.commands } else { [] }
     problem = @revise(heard, deadline) else obstacle else parsed.problem
@@ -222,7 +222,7 @@ fn Session.show(edit self, transcript: Str, is_final: Bool) -> Text? {
     @copy_saves_for_turns()
     contested = @workspace.show(@wanted(), transcript, deadline) else {
       for name in names_said {
-        @shown_as[name] = lookup.file_meant(name, @meanings) else continue
+        @shown_as[name] = lookup.file_meant(name, @resolutions) else continue
       }
 
       @announce(@edits())
@@ -237,19 +237,19 @@ fn Session.show(edit self, transcript: Str, is_final: Bool) -> Text? {
 fn Session.refuse_renamed(
   self,
   said: [FileName],
-  found: Meanings,
+  found: Resolutions,
   deadline: MonotonicTime,
-) -> Meanings {
+) -> Resolutions {
   claim refuses_at_most(result, found)
 
-  var meanings = copy found
+  var resolutions = copy found
   for name in said {
     file = lookup.file_meant(name, found) else continue
     refusal = @lost_match(name, file, deadline) catch io.Error(e) { e.unquoted() }
-    if refusal is some(why) { meanings[name] = :refused(why) }
+    if refusal is some(why) { resolutions[name] = :refused(why) }
   }
 
-  meanings
+  resolutions
 }
 
 // Returns the reason for refusing a name, if the file that it finds may be another that it matched.
@@ -567,7 +567,7 @@ fn Session.forget_utterance(edit self) {
 // just the bytes that it gives, and no other file has any edit left in it.
 spec fn Session.is_showing(self, transcript: Str) -> Bool {
   parsed =
-    lookup.resolve(speech.parse(transcript, @workspace.journal.progress.open_file), @meanings)
+    lookup.resolve(speech.parse(transcript, @workspace.journal.progress.open_file), @resolutions)
   entries = @workspace.journal.entries
   parsed.problem is none
     and @has_turns_of(parsed)
@@ -674,8 +674,8 @@ spec fn was_loaded(file: FileName, contents: [u8]) -> Bool {
   any Workspace.original(_, asked) returned original { asked == file and original == contents }
 }
 
-spec fn refuses_at_most(meanings: Meanings, found: Meanings) -> Bool {
+spec fn refuses_at_most(resolutions: Resolutions, found: Resolutions) -> Bool {
   every name: FileName {
-    meanings.get(name) == found.get(name) or meanings.get(name) is some(:refused(_))
+    resolutions.get(name) == found.get(name) or resolutions.get(name) is some(:refused(_))
   }
 }

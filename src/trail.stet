@@ -71,10 +71,10 @@ pub fn Trail.origins(self, file: FileName) -> List<Size?> {
 
 // Fills in the blame of the hunks that would turn a file's `contents` back into its original.
 pub fn Trail.blame(self, file: FileName, contents: [u8], edit undo: List<Hunk>) {
-  (new_places, old_places) = places_of(contents, undo)
+  (new_ranges, old_ranges) = ranges_of(contents, undo)
   var line = 0
   for run in @files[file] {
-    if find_place(new_places, line) is some(index) {
+    if find_range(new_ranges, line) is some(index) {
       edit blame = undo[index].blame
       if run.source is none {
         blame.inserted.extend(run.edits)
@@ -86,37 +86,37 @@ pub fn Trail.blame(self, file: FileName, contents: [u8], edit undo: List<Hunk>) 
     line += run.count
   }
 
-  for _, runs in @files { blame_cuts(runs, file, old_places, edit undo) }
-  blame_cuts(@deleted, file, old_places, edit undo)
+  for _, runs in @files { blame_cuts(runs, file, old_ranges, edit undo) }
+  blame_cuts(@deleted, file, old_ranges, edit undo)
 }
 
-fn blame_cuts(runs: [Run], file: FileName, old_places: [Place], edit undo: List<Hunk>) {
+fn blame_cuts(runs: [Run], file: FileName, old_ranges: [LineRange], edit undo: List<Hunk>) {
   for run in runs {
-    if run.source == file and find_place(old_places, run.first) is some(index) {
+    if run.source == file and find_range(old_ranges, run.first) is some(index) {
       undo[index].blame.cut.extend(run.edits)
     }
   }
 }
 
 // The lines from `start` up to `end`.
-pub data Place { start: Int, end: Int }
+pub data LineRange { start: Int, end: Int }
 
-pub fn Place.size(self) -> Int { @end - @start }
+pub fn LineRange.size(self) -> Int { @end - @start }
 
 // Returns the lines that each hunk removes from `contents`, and those that it adds to the original.
-pub fn places_of(contents: [u8], undo: [Hunk]) -> (List<Place>, List<Place>) {
-  var new_places = List<Place>(), old_places = List<Place>(), at = 0, line = 0, growth = 0
+pub fn ranges_of(contents: [u8], undo: [Hunk]) -> (List<LineRange>, List<LineRange>) {
+  var new_ranges = List<LineRange>(), old_ranges = List<LineRange>(), at = 0, line = 0, growth = 0
   for hunk in edges.whole_lines(contents, undo, "\n", "\n") {
     start = min(hunk.at, contents.size)  // It may be past an ending that the file lacks.
     line += line_count(contents[at..start], at)
     at = start
     (removed, added) = (line_count(hunk.removed, at), line_count(hunk.added, at))
-    new_places.push(Place { start: line, end: line + removed })
-    old_places.push(Place { start: line + growth, end: line + growth + added })
+    new_ranges.push(LineRange { start: line, end: line + removed })
+    old_ranges.push(LineRange { start: line + growth, end: line + growth + added })
     growth += added - removed
   }
 
-  (new_places, old_places)
+  (new_ranges, old_ranges)
 }
 
 // Counts the lines in a part of a file that starts at byte `at`.
@@ -126,7 +126,7 @@ pub fn line_count(part: [u8], at: Size = 0) -> Int {
 }
 
 // Edits that put back just what was there have no hunk.
-pub fn find_place(places: [Place], line: Int) -> Size? {
-  index = places.partition_point(place => place.end <= line)
-  if (try places.get(index)).start <= line { index } else { none }
+pub fn find_range(ranges: [LineRange], line: Int) -> Size? {
+  index = ranges.partition_point(range => range.end <= line)
+  if (try ranges.get(index)).start <= line { index } else { none }
 }

@@ -4,7 +4,7 @@ import io
 import ./archive
 import ./change { Change }
 import ./commands { FileName }
-import ./edges { distance }
+import ./edges { plain_distance }
 import ./files
 import ./handover
 import ./journal { Entry, Journal, Progress, Staged }
@@ -116,8 +116,8 @@ pub fn Workspace.has_guess_from(
 ) -> Bool {
   Departed { original, shown } = @findings.departed[source]
   found = @original(file, deadline)
-  from_shown = distance(shown, found)
-  from_shown < distance(original, found) and from_shown <= distance([], found)
+  from_shown = plain_distance(shown, found)
+  from_shown < plain_distance(original, found) and from_shown <= plain_distance([], found)
 }
 
 // Returns what a file would hold without the utterance under way.
