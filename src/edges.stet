@@ -18,8 +18,8 @@ pub type Plain {
 
 // A file held `shown`, which `undo` would have turned back into `original`, and now holds `found`.
 pub fn Plain.new(original: [u8], shown: [u8], undo: [Hunk], found: [u8]) -> Plain {
-  is_marked = mark_of(original) == mark_of(shown) == mark_of(found)
-  mark_size = if is_marked { mark_of(found).size } else { 0 }
+  is_same_mark = mark_of(original) == mark_of(shown) == mark_of(found)
+  mark_size = if is_same_mark { mark_of(found).size } else { 0 }
   var plain = Plain {
     original: original[mark_size..],
     shown: shown[mark_size..],
@@ -30,28 +30,55 @@ pub fn Plain.new(original: [u8], shown: [u8], undo: [Hunk], found: [u8]) -> Plai
     stays_unended: false,
   }
 
-  they_ended_it = is_ended(found) and not is_ended(shown) and not is_ended(original)
-  they_unended_it = is_unended(found) and is_ended(shown) and not is_unended(original)
-  if not they_ended_it and not they_unended_it {
-    shown_ending = ending_from(undo, shown) else ending_for(shown, found)
-    plain.shown.extend(shown_ending)
-    plain.found_ending = ending_for(found, plain.shown)
-    plain.found.extend(plain.found_ending)
-    original_ending = if undo.last()?.end() == shown.size {
-      ending_from(patch.inverted(undo), original) else ending_for(original, plain.found)
-    } else {
-      copy shown_ending
-    }
-
-    plain.original.extend(original_ending)
-    plain.undo = whole_lines(shown, undo, shown_ending, original_ending)
-    is_as_shown = is_unended(found) == is_unended(shown)
-    was_unended = is_unended(original) or (is_unended(shown) and not is_ended(original))
-    plain.stays_unended = if is_as_shown { was_unended } else { is_unended(found) }
+  if not they_changed_ending(last_ending(original), last_ending(shown), last_ending(found)) {
+    plain.end_last_lines(original, shown, undo, found)
   }
 
   plain.undo = without_mark(plain.undo, mark_size)
   plain
+}
+
+// A file that's empty or ends in a blank line can't show whether it lacks a last ending.
+type LastEnding = present | missing | unknown
+
+fn last_ending(contents: [u8]) -> LastEnding {
+  if is_unended(contents) { return :missing }
+  if ends_in_full_line(unmarked(contents)) { :present } else { :unknown }
+}
+
+// Whether their save added or removed the last ending.
+table they_changed_ending(original: LastEnding, shown: LastEnding, found: LastEnding) -> Bool {
+  :missing or :unknown | :missing or :unknown | :present => true
+  :present or :unknown | :present             | :missing => true
+  _                    | _                    | _        => false
+}
+
+// Whether the file is to lack a last ending once the guess is undone.
+table is_left_unended(original: LastEnding, shown: LastEnding, found: LastEnding) -> Bool {
+  // Where their save differs from the guess, the save decides.
+  _        | :present or :unknown | :missing             => true
+  _        | :missing             | :present or :unknown => false
+  // Otherwise the original does, if it can.
+  :missing | _                    | _                    => true
+  :unknown | :missing             | _                    => true
+  _        | _                    | _                    => false
+}
+
+// Gives each version's last line any ending that it lacks, so that equal lines compare as equal.
+fn Plain.end_last_lines(edit self, original: [u8], shown: [u8], undo: [Hunk], found: [u8]) {
+  shown_ending = ending_from(undo, shown) else ending_for(shown, found)
+  @shown.extend(shown_ending)
+  @found_ending = ending_for(found, @shown)
+  @found.extend(@found_ending)
+  original_ending = if undo.last()?.end() == shown.size {
+    ending_from(patch.inverted(undo), original) else ending_for(original, @found)
+  } else {
+    copy shown_ending
+  }
+
+  @original.extend(original_ending)
+  @undo = whole_lines(shown, undo, shown_ending, original_ending)
+  @stays_unended = is_left_unended(last_ending(original), last_ending(shown), last_ending(found))
 }
 
 // Takes whole-line hunks for `found`, and returns those that do the same to the real file.
@@ -107,10 +134,7 @@ pub fn plain_distance(one: [u8], other: [u8]) -> Size {
   patch.distance(ended, concat([unmarked(other), ending_for(other, ended)]))
 }
 
-// A file that's empty or ends in a blank line is neither of these, since it can't show which.
 fn is_unended(contents: [u8]) -> Bool { ends_mid_line(unmarked(contents)) }
-
-fn is_ended(contents: [u8]) -> Bool { ends_in_full_line(unmarked(contents)) }
 
 fn ends_in_full_line(text: [u8]) -> Bool {
   text.ends_with("\n") and ends_mid_line(patch.unended(text))
