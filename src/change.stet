@@ -2,6 +2,7 @@
 // another, so a redo is just the reversal of a scratch.
 import bytes { Bytes }
 import ./commands { FileName }
+import ./edges
 import ./merge
 import ./patch { EditId, Hunk }
 import ./trail { LineRange, Run, Trail }
@@ -57,7 +58,7 @@ pub fn Change.narrowed(take self) -> Change {
   var followed = Trail {}, originals = Map<FileName, List<u8>>()
   for file, edited in @files {
     original = patch.apply(edited.contents, edited.undo) else panic("a step's hunks fit its text")
-    followed.files[file] = [Run { source: file, count: trail.line_count(original) }]
+    followed.files[file] = [Run { source: file, count: edges.line_count(original) }]
     originals[file] = original
   }
 
@@ -175,12 +176,12 @@ pub spec fn Edited.leads_back_to(self, earlier: [u8]) -> Bool {
 pub spec fn Edited.is_reversed_by(self, reversal: Edited, found: [u8]) -> Bool {
   opaque
   at_edges =
-    patch.apply(@contents, @undo) is some(earlier) and merge.has_edges(earlier, @contents, found)
+    patch.apply(@contents, @undo) is some(earlier) and edges.has_edges(earlier, @contents, found)
   reversal.leads_back_to(found)
     and (found != @contents or reversal.contents == patch.patched(@contents, @undo))
     and reversal.undo.size == @undo.size
     and every index, hunk in reversal.undo {
-      merge.are_same_lines(hunk.added, @undo[index].removed, at_edges)
-        and merge.are_same_lines(hunk.removed, @undo[index].added, at_edges)
+      edges.are_same_lines(hunk.added, @undo[index].removed, at_edges)
+        and edges.are_same_lines(hunk.removed, @undo[index].added, at_edges)
     }
 }

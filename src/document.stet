@@ -12,7 +12,7 @@ pub data Layout { has_byte_order_mark: Bool, endings: Endings, lacks_last_ending
 
 pub data Document { layout: Layout, lines: List<Line> }
 
-const byte_order_mark: [u8; 3] = [0xef, 0xbb, 0xbf]
+pub const byte_order_mark: [u8; 3] = [0xef, 0xbb, 0xbf]
 
 // Returns the byte-order mark that a file starts with, or no bytes.
 pub fn mark_of(contents: [u8]) -> [u8] {

@@ -1,7 +1,7 @@
 // A file's edges are its byte-order mark and its lack of a last line ending. They belong to the
 // file, and not to the lines that happen to be first and last, so versions are compared without
 // them.
-import ./document { mark_of }
+import ./document { byte_order_mark, mark_of }
 import ./patch { Hunk }
 
 // Three versions of a file, with no mark and with every line ended. An edge that someone else has
@@ -122,7 +122,41 @@ pub fn narrowed(original: [u8], shown: [u8], undo: [Hunk]) -> List<Hunk> {
 
 pub fn has_any(contents: [u8]) -> Bool { not mark_of(contents).is_empty() or is_unended(contents) }
 
+pub fn has_edges(original: [u8], shown: [u8], found: [u8]) -> Bool {
+  has_any(original) or has_any(shown) or has_any(found)
+}
+
 pub fn unmarked(contents: [u8]) -> [u8] { contents[mark_of(contents).size..] }
+
+// Counts the lines in a part of a file that starts at byte `at`.
+pub fn line_count(part: [u8], at: Size = 0) -> Int {
+  lines = if at == 0 { unmarked(part) } else { part }
+  lines.count(byte => byte == '\n') + if lines.is_empty() or lines.ends_with("\n") { 0 } else { 1 }
+}
+
+// Returns what stays the same of each line, wherever it's moved. All of its marks and outer CRs go,
+// since those of its own can pass for its new file's mark, or for a part of an ending.
+pub fn bare_lines(lines: [u8]) -> List<List<u8>> {
+  if lines.is_empty() { return [] }
+  (lines.strip_suffix("\n") else lines).split('\n')
+    .map(line => line.trim_chars("\r").replace(byte_order_mark, ""))
+}
+
+// In a file with edges, lines may differ by a mark or one ending before them, and one after them.
+pub fn are_same_lines(one: [u8], other: [u8], at_edges: Bool) -> Bool {
+  one == other or (at_edges and trimmings(one).any(text => trimmings(other).has(text)))
+}
+
+fn trimmings(lines: [u8]) -> [[u8]; 4] {
+  rest = lines.strip_prefix("\r\n") else lines.strip_prefix("\n") else unmarked(lines)
+  [lines, patch.unended(lines), rest, patch.unended(rest)]
+}
+
+// Returns the lines that a smallest change from one version to the other removes.
+pub fn removed_lines(before: [u8], after: [u8]) -> List<u8> {
+  plain = Plain(before, before, undo: [], found: after)
+  patch.compare(plain.original, plain.found).flat_map(hunk => hunk.removed)
+}
 
 // Is like `patch.distance`, but the edges don't count.
 pub fn plain_distance(one: [u8], other: [u8]) -> Size {

@@ -313,7 +313,7 @@ table Piece | text: Str {
 
 type Pieces = List<Piece> where it.size <= 3
 
-fn text_of(pieces: Pieces) -> Text { pieces.map(piece => piece.text).join("") }
+fn text_of(pieces: [Piece]) -> Text { pieces.map(piece => piece.text).join("") }
 
 // Lines that go both ways are put in both places on their way back.
 const exchange =
@@ -343,4 +343,18 @@ test "whatever bytes a file starts and ends with, they come back around a distan
 
 test "a CR at the very end of a file isn't taken for a part of an ending" {
   expect_exact_undo("", each("\r", "4\r"), [:insert(:end, each(Line.all))])
+}
+
+fn bare(lines: Str) -> Text {
+  bare_lines(lines).map(line => "<{line.utf8_lossy()}>").join("")
+}
+
+test bare {
+  ""                        => ""
+  "\u{feff}1\r\n\n2"        => "<1><><2>"
+  "\u{feff}\u{feff}1\r\r\n" => "<1>"
+}
+
+test "a file has as many lines as it takes to make it from nothing" (pieces: List<Piece>) {
+  expect line_count(text_of(pieces)) == plain_distance("", text_of(pieces))
 }

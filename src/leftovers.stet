@@ -1,6 +1,7 @@
 // What conflicts have left of a guess. If a moved line can't go back to its old place then it stays
 // in its new one, and that may keep other lines from going back in turn.
 import ./commands { FileName }
+import ./edges
 import ./journal { Entry }
 import ./patch { Blame, EditId, Hunk, Part }
 
@@ -16,7 +17,7 @@ pub data Leftovers {
 
 // Notes that some hunks won't be applied, and that their file will lack the lines in `missing`.
 pub fn Leftovers.add(edit self, left: [Hunk], missing: [u8]) {
-  @missing_lines.extend(lines_of(missing))
+  @missing_lines.extend(edges.bare_lines(missing))
   for hunk in left {
     cuts = pieces(hunk.blame.cut)
     @in_old_place.extend(cuts)
@@ -62,14 +63,7 @@ fn Leftovers.strands(self, hunk: Hunk, going_back: Set<EditId>) -> Bool {
 }
 
 fn Leftovers.has_missing_line(self, lines: [u8]) -> Bool {
-  lines_of(lines).any(line => @missing_lines.has(line))
-}
-
-// A line that's moved may gain or lose its ending, and a byte-order mark.
-fn lines_of(bytes: [u8]) -> List<List<u8>> {
-  if bytes.is_empty() { return [] }
-  (bytes.strip_suffix("\n") else bytes).split('\n')
-    .map(line => line.trim_chars("\r").replace("\u{feff}", ""))
+  edges.bare_lines(lines).any(line => @missing_lines.has(line))
 }
 
 fn piece_of(id: EditId) -> Piece { Piece { position: id.position, part: id.part } }

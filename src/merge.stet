@@ -1,5 +1,5 @@
 // Takes provisional edits out of a file that someone else has changed since.
-import ./edges { Plain }
+import ./edges { Plain, are_same_lines, has_edges }
 import ./patch { Hunk, SlidingHunk, compare, distance }
 
 // What a file would hold without the provisional edits, and the hunks that would take them out.
@@ -48,10 +48,6 @@ pub fn without_untouched(original: [u8], shown: [u8], undo: [Hunk], found: [u8])
   } else {
     Separated { original: found, left: plain.undo }
   }
-}
-
-pub fn has_edges(original: [u8], shown: [u8], found: [u8]) -> Bool {
-  edges.has_any(original) or edges.has_any(shown) or edges.has_any(found)
 }
 
 // This and the next do that work on plain versions, whose hunks are whole lines.
@@ -210,14 +206,4 @@ fn are_among(hunks: [Hunk], ours: [Hunk], at_edges: Bool) -> Bool {
 fn is_same_edit(one: Hunk, other: Hunk, at_edges: Bool) -> Bool {
   are_same_lines(one.removed, other.removed, at_edges)
     and are_same_lines(one.added, other.added, at_edges)
-}
-
-// In a file with edges, lines may differ by a mark or one ending before them, and one after them.
-pub fn are_same_lines(one: [u8], other: [u8], at_edges: Bool) -> Bool {
-  one == other or (at_edges and trimmings(one).any(text => trimmings(other).has(text)))
-}
-
-fn trimmings(lines: [u8]) -> [[u8]; 4] {
-  rest = lines.strip_prefix("\r\n") else lines.strip_prefix("\n") else edges.unmarked(lines)
-  [lines, patch.unended(lines), rest, patch.unended(rest)]
 }

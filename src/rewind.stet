@@ -1,6 +1,7 @@
 // An utterance's scratches and redos, in memory. Its other edits start from what these leave.
 import ./change { Change }
 import ./commands { FileName }
+import ./edges
 import ./patch { EditId }
 import ./steps { Direction, Steps }
 import ./trail { Run, Trail }
@@ -69,7 +70,7 @@ pub fn Rewind.turn(edit self, direction: Direction, change: Change) {
 pub fn Rewind.trail(self) -> Trail {
   var followed = Trail {}
   for file, contents in @originals {
-    followed.files[file] = [Run { source: file, count: trail.line_count(contents) }]
+    followed.files[file] = [Run { source: file, count: edges.line_count(contents) }]
   }
 
   for id in @lasting_turns() { @changes[id.serial].add_to(edit followed, id) }

@@ -2,7 +2,7 @@
 // undo may then leave out.
 import io
 import ./commands { FileName }
-import ./edges { Plain }
+import ./edges
 import ./files
 import ./history { History }
 import ./journal { Entry }
@@ -119,9 +119,7 @@ fn leave_touched_edits(
     merge.without_untouched(entry.base(), entry.shown, entry.undo, theirs)
   }
 
-  plain = Plain(entry.original, entry.original, undo: [], found: rest.original)
-  missing = patch.compare(plain.original, plain.found).flat_map(hunk => hunk.removed)
-  leftovers.add(rest.left, missing)
+  leftovers.add(rest.left, missing: edges.removed_lines(entry.original, rest.original))
   entry.outdated_original = none
   entry.set_original(rest.original)
   entry.undo = rest.undo

@@ -1,6 +1,6 @@
 // Follows lines through a guess's edits, and from file to file, to say which edits made each hunk.
 import ./commands { FileName }
-import ./edges
+import ./edges { line_count }
 import ./patch { EditId, Hunk }
 
 // Lines that have stayed together. They began at line `first` of `source`, unless they're new.
@@ -117,12 +117,6 @@ pub fn ranges_of(contents: [u8], undo: [Hunk]) -> (List<LineRange>, List<LineRan
   }
 
   (new_ranges, old_ranges)
-}
-
-// Counts the lines in a part of a file that starts at byte `at`.
-pub fn line_count(part: [u8], at: Size = 0) -> Int {
-  lines = if at == 0 { edges.unmarked(part) } else { part }
-  lines.count(byte => byte == '\n') + if lines.is_empty() or lines.ends_with("\n") { 0 } else { 1 }
 }
 
 // Edits that put back just what was there have no hunk.
