@@ -23,13 +23,7 @@ pub fn without_provisional(original: [u8], shown: [u8], undo: [Hunk], found: [u8
 
   if found == shown { return Separated { original, undo } }
   if found == original or shown == original { return Separated { original: found } }
-  if not has_edges(original, shown, found) { return all_undone(original, shown, undo, found) }
-
-  plain = Plain(original, shown, undo, found)
-  separated = try all_undone(plain.original, plain.shown, plain.undo, plain.found)
-  hunks = plain.with_edges(separated.undo)
-  if not hunks.is_empty() and not are_same_edits(hunks, undo, at_edges: true) { return none }
-  Separated { original: try patch.apply(found, hunks), undo: hunks }
+  separate(:all, original, shown, undo, found)
 }
 
 // For a conflict, takes out just the provisional edits that their change doesn't touch.
@@ -38,19 +32,45 @@ pub fn without_untouched(original: [u8], shown: [u8], undo: [Hunk], found: [u8])
   claim patch.fit(found, result.undo) and result.original == patch.patched(found, result.undo)
   claim are_among(result.undo, undo, has_edges(original, shown, found))
 
-  if not has_edges(original, shown, found) { return untouched_undone(original, shown, undo, found) }
+  separate(:untouched, original, shown, undo, found)
+    else Separated { original: found, left: Plain(original, shown, undo, found).undo }
+}
+
+// Which of the provisional edits to take out.
+type Extent = all | untouched
+
+// Takes any edges off the versions, undoes the edits, and puts the edges back.
+fn separate(extent: Extent, original: [u8], shown: [u8], undo: [Hunk], found: [u8]) -> Separated? {
+  if not has_edges(original, shown, found) {
+    return separate_plain(extent, original, shown, undo, found)
+  }
 
   plain = Plain(original, shown, undo, found)
-  rest = untouched_undone(plain.original, plain.shown, plain.undo, plain.found)
-  hunks = plain.with_edges(rest.undo)
-  if are_among(hunks, undo, at_edges: true) and patch.apply(found, hunks) is some(undone) {
-    Separated { original: undone, undo: hunks, left: rest.left }
-  } else {
-    Separated { original: found, left: plain.undo }
+  separated = try separate_plain(extent, plain.original, plain.shown, plain.undo, plain.found)
+  hunks = plain.with_edges(separated.undo)
+  are_ours = match extent {
+    :all => hunks.is_empty() or are_same_edits(hunks, undo, at_edges: true)
+    :untouched => are_among(hunks, undo, at_edges: true)
+  }
+
+  if not are_ours { return none }
+  Separated { original: try patch.apply(found, hunks), undo: hunks, left: separated.left }
+}
+
+// Does that work on plain versions, whose hunks are whole lines.
+fn separate_plain(
+  extent: Extent,
+  original: [u8],
+  shown: [u8],
+  undo: [Hunk],
+  found: [u8],
+) -> Separated? {
+  match extent {
+    :all => all_undone(original, shown, undo, found)
+    :untouched => untouched_undone(original, shown, undo, found)
   }
 }
 
-// This and the next do that work on plain versions, whose hunks are whole lines.
 fn all_undone(original: [u8], shown: [u8], undo: [Hunk], found: [u8]) -> Separated? {
   claim if result is some(separated) {
     patch.fit(found, separated.undo)
