@@ -123,3 +123,14 @@ test "a file that the guess already names isn't taken for another, however alike
     expect letters_in("a") == "123" and letters_in("sub/a") == "1234T"
   })
 }
+
+fn is_like(original: Str, shown: Str, found: Str) -> Bool {
+  guess = Guess { original: file_of(original).bytes, shown: file_of(shown).bytes }
+  looks_like(guess, file_of(found))
+}
+
+test "a file looks like a guess if it has half of its lines, and is less like the earlier text" {
+  expect is_like("12345", "1345", each("1345", "13", "13TUVWXYZ"))
+  expect not is_like("12345", "1345", each("", "1", "1TUV", "12345", "123"))
+  expect is_like("123456", "13456", "134") and not is_like("123456", "13456", "13")
+}

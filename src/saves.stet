@@ -15,27 +15,36 @@ import ./rescue
 // A file that may be left with provisional edits, because someone else's change touched them.
 pub data Conflict { file: FileName, original_at: Text }
 
+// The reason to give for refusing such a file.
+pub fn same_part_changed(file: FileName) -> Text { "someone else changed the same part of {file}" }
+
 // Someone else's save of a file, which had provisional edits to take out.
 pub data Merge { file: FileName, saved_at: Text }
 
 // `original` is what the file would then hold without the utterance.
 pub data Save { file: FileName, contents: List<u8>, original: List<u8> }
 
-// A version with provisional edits that someone took from its path, and what it was made from.
-pub data Departed { original: List<u8>, shown: List<u8> }
+// A file's version with provisional edits, and what that was made from.
+pub data Guess { original: List<u8>, shown: List<u8> }
+
+// What the session has to be told of other people's saves.
+pub data Report {
+  merges: List<Merge> = [],
+  conflicts: List<Conflict> = [],
+  stranded_in: List<FileName> = [],  // files that keep moved lines which can't go back
+  // The guess that each file last had when someone saved, removed or renamed it.
+  disturbed: Map<FileName, Guess> = Map(),
+}
 
 // What has come of other people's saves, and is yet to be acted on or reported.
 pub data Findings {
   uncopied: List<Save> = [],
-  merges: List<Merge> = [],
-  conflicts: List<Conflict> = [],
   leftovers: Leftovers = Leftovers {},
-  stranded_in: List<FileName> = [],           // files that keep moved lines which can't go back
-  departed: Map<FileName, Departed> = Map(),  // each file's latest, until the utterance ends
+  report: Report = Report {},
 }
 
 pub fn Findings.has_conflict_in(self, file: FileName) -> Bool {
-  @conflicts.any(conflict => conflict.file == file)
+  @report.conflicts.any(conflict => conflict.file == file)
 }
 
 // Takes in any change to an entry's file since it was last seen. Returns whether there was one.
@@ -77,7 +86,7 @@ pub fn take_in(folder: io.Folder, edit entry: Entry, found: [u8]?, edit findings
   }
 
   if entry.shown != entry.base() {
-    findings.departed[entry.file] = Departed { original: entry.base(), shown: entry.shown }
+    findings.report.disturbed[entry.file] = Guess { original: entry.base(), shown: entry.shown }
   }
 
   theirs = found else []
@@ -128,7 +137,7 @@ fn leave_touched_edits(
 // Makes a durable copy of her earlier text, and reports a conflict.
 pub fn put_aside(folder: io.Folder, entry: Entry, edit findings: Findings) {
   original_at = rescue.put_aside(folder, entry.file, entry.original)
-  findings.conflicts.push(Conflict { file: entry.file, original_at })
+  findings.report.conflicts.push(Conflict { file: entry.file, original_at })
 }
 
 // For each file, the indexes of the hunks that would remove moved lines which can't go back.
@@ -155,7 +164,7 @@ pub fn Findings.leave_stranded(
     }
 
     leave(edit entry, indexes)
-    @stranded_in.push(entry.file)
+    @report.stranded_in.push(entry.file)
     @uncopied.retain(save => save.file != entry.file or save.contents != entry.original)
   }
 
@@ -202,7 +211,7 @@ pub fn Findings.copy_queued_saves(edit self, folder: io.Folder, edit lineage: Li
     lineage.set(save.file, save.original)
   }
 
-  @merges.append(merges)
+  @report.merges.append(merges)
   @uncopied.clear()
 }
 
@@ -222,7 +231,7 @@ pub fn Findings.copy_once(
 
   if lineage.has(file, original) and rescue.has_their_save(folder, file) { return }
   saved_at = rescue.keep_their_save(folder, file, saved)
-  @merges.push(Merge { file, saved_at })
+  @report.merges.push(Merge { file, saved_at })
   lineage.set(file, original, is_provisional: true)
 }
 
@@ -236,7 +245,7 @@ spec fn is_merged_or_put_aside(before: Entry, after: Entry, findings: Findings) 
     or any rescue.put_aside(_, file, contents) returned original_at {
       file == after.file
         and contents == before.original
-        and findings.conflicts.last() == Conflict { file, original_at }
+        and findings.report.conflicts.last() == Conflict { file, original_at }
     }
 }
 

@@ -12,10 +12,11 @@ import ./meaning { lines_in, replayed, source_of, target_of }
 import ./naming
 import ./patch
 import ./recap
+import ./renames { Renames }
 import ./reply { Reply }
 import ./rescue
 import ./rewind { Rewind, Turn }
-import ./saves { Conflict, Findings, Merge }
+import ./saves { Conflict, Findings, Merge, Report }
 import ./speech { Parsed, Request }
 import ./steps { Direction, Steps }
 import ./trail { Trail }
@@ -51,8 +52,8 @@ fn Edit.describe(self) -> Text {
 
 pub type Session {
   workspace: Workspace,
-  resolutions: Resolutions = Map(),           // of the names in the latest transcript
-  shown_as: Map<FileName, FileName> = Map(),  // each name's file, when a guess last had that name
+  resolutions: Resolutions = Map(),  // of the names in the latest transcript
+  renames: Renames = Renames.new(),
   rewind: Rewind = Rewind(Steps {}, 0),
   draft: Draft = Draft.new(),
   sources: Map<FileName, Source> = Map(),
@@ -192,7 +193,7 @@ fn Session.show(edit self, transcript: Str, is_final: Bool) -> Text? {
 
   // The names mean what they were last found to, during this call, unless they're refused.
   claim if succeeds {
-    last naming.look_up returned found and refuses_at_most(@resolutions, found)
+    last naming.look_up returned found and renames.refuses_at_most(@resolutions, found)
   }
 
   // Each file is edited from what it holds during this call, and not from an earlier copy.
@@ -212,7 +213,8 @@ fn Session.show(edit self, transcript: Str, is_final: Bool) -> Text? {
   loop {
     @workspace.refresh(deadline)
     @note_their_changes()
-    @resolutions = @refuse_renamed(names_said, naming.look_up(@workspace, names_said), deadline)
+    found = naming.look_up(@workspace, names_said)
+    @resolutions = @renames.with_refusals(@workspace, @abandoned, names_said, found, deadline)
     parsed = lookup.resolve(said, @resolutions)
     obstacle = @take_turns(parsed, deadline)
     heard: [Command] = if obstacle is none { parsed.commands } else { [] }
@@ -221,10 +223,7 @@ fn Session.show(edit self, transcript: Str, is_final: Bool) -> Text? {
 
     @copy_saves_for_turns()
     contested = @workspace.show(@wanted(), transcript, deadline) else {
-      for name in names_said {
-        @shown_as[name] = lookup.file_meant(name, @resolutions) else continue
-      }
-
+      @renames.note_shown(names_said, @resolutions)
       @announce(@edits())
       return problem
     }
@@ -232,48 +231,6 @@ fn Session.show(edit self, transcript: Str, is_final: Bool) -> Text? {
     if not files.can_retry(deadline) { return "{contested} keeps changing" }
   }
 }
-
-// A file that was renamed with a guess in it would be edited twice if it were found again.
-fn Session.refuse_renamed(
-  self,
-  said: [FileName],
-  found: Resolutions,
-  deadline: MonotonicTime,
-) -> Resolutions {
-  claim refuses_at_most(result, found)
-
-  var resolutions = copy found
-  for name in said {
-    file = lookup.file_meant(name, found) else continue
-    refusal = @lost_match(name, file, deadline) catch io.Error(e) { e.unquoted() }
-    if refusal is some(why) { resolutions[name] = :refused(why) }
-  }
-
-  resolutions
-}
-
-// Returns the reason for refusing a name, if the file that it finds may be another that it matched.
-fn Session.lost_match(self, name: FileName, file: FileName, deadline: MonotonicTime) -> Text? {
-  meant = @shown_as.get(name)
-  for lost in @workspace.departed() {
-    if lost == file or not lookup.is_match(name, lost) or naming.is_missing(@workspace, file) {
-      continue
-    }
-
-    if @abandoned.get(lost) is some(why)
-        and (meant == lost or (name != file and naming.is_missing(@workspace, lost))) {
-      return why
-    }
-
-    if meant != file and @workspace.has_guess_from(file, lost, deadline) {
-      return same_part_changed(lost)
-    }
-  }
-
-  none
-}
-
-fn same_part_changed(file: FileName) -> Text { "someone else changed the same part of {file}" }
 
 fn Session.edits(self) -> List<Edit> {
   @rewind.turns.map(turn => Edit.turn(turn))
@@ -495,16 +452,18 @@ fn version_of(file: FileName, original: [u8], take contents: List<u8>, followed:
 }
 
 fn Session.note_their_changes(edit self) {
-  for Merge { file, saved_at } in @workspace.take_merges() {
+  Report { merges, conflicts, stranded_in, disturbed } = @workspace.take_report()
+  @renames.note_disturbed(disturbed)
+  for Merge { file, saved_at } in merges {
     @notices.push("merged: someone else changed {file}, and what they saved is in {saved_at}")
   }
 
-  for file in @workspace.take_stranded_in() {
+  for file in stranded_in {
     _ = @abandoned.get_or_insert(file, "a conflict left moved lines in {file}")
   }
 
-  for Conflict { file, original_at } in @workspace.take_conflicts() {
-    @abandoned[file] = same_part_changed(file)
+  for Conflict { file, original_at } in conflicts {
+    @abandoned[file] = saves.same_part_changed(file)
     @notices.push(
       "conflict: {file} may still hold part of a guess, and its earlier text is in {original_at}"
     )
@@ -557,8 +516,7 @@ fn Session.forget_utterance(edit self) {
   @sources.clear()
   @announced.clear()
   @abandoned.clear()
-  @shown_as.clear()
-  @workspace.forget_departed()
+  @renames = Renames.new()
 }
 
 // The rest is only for the proofs.
@@ -672,10 +630,4 @@ spec fn has_copy(file: FileName, saved: [u8]) -> Bool {
 
 spec fn was_loaded(file: FileName, contents: [u8]) -> Bool {
   any Workspace.original(_, asked) returned original { asked == file and original == contents }
-}
-
-spec fn refuses_at_most(resolutions: Resolutions, found: Resolutions) -> Bool {
-  every name: FileName {
-    resolutions.get(name) == found.get(name) or resolutions.get(name) is some(:refused(_))
-  }
 }

@@ -4,7 +4,6 @@ import io
 import ./archive
 import ./change { Change }
 import ./commands { FileName }
-import ./edges { plain_distance }
 import ./files
 import ./handover
 import ./journal { Entry, Journal, Progress, Staged }
@@ -12,7 +11,7 @@ import ./leftovers { Leftovers }
 import ./patch { Hunk }
 import ./permissions
 import ./records
-import ./saves { Conflict, Departed, Findings, Merge }
+import ./saves { Findings, Report }
 import ./slots { next_version, slot_path }
 import ./steps { Step }
 
@@ -57,17 +56,11 @@ pub fn Workspace.open(path: Path) -> Workspace {
 }
 
 // These return what has been found since they were last called.
-pub fn Workspace.take_merges(edit self) -> List<Merge> { @findings.merges.take() }
-
-pub fn Workspace.take_conflicts(edit self) -> List<Conflict> { @findings.conflicts.take() }
-
-pub fn Workspace.take_stranded_in(edit self) -> List<FileName> { @findings.stranded_in.take() }
+pub fn Workspace.take_report(edit self) -> Report { replace(edit @findings.report, Report {}) }
 
 pub fn Workspace.take_leftovers(edit self) -> Leftovers {
   replace(edit @findings.leftovers, Leftovers {})
 }
-
-pub fn Workspace.forget_departed(edit self) { @findings.departed.clear() }
 
 // Takes in what others have done to the files. Call it before `original` and `show`.
 pub fn Workspace.refresh(edit self, deadline: MonotonicTime) {
@@ -101,23 +94,6 @@ fn Workspace.leave_stranded_lines(edit self) {
 // Call this before a step is scratched or redone around someone's save.
 pub fn Workspace.copy_save_for_turn(edit self, file: FileName, saved: [u8], original: [u8]) {
   @findings.copy_once(@folder, edit @journal.lineage, file, saved, original)
-}
-
-// Lists the files that someone has changed or removed while they had provisional edits.
-pub fn Workspace.departed(self) -> List<FileName> { @findings.departed.keys() }
-
-// Whether a file is more like the guess that left one of those than like its earlier text, and
-// shares at least half of its lines.
-pub fn Workspace.has_guess_from(
-  self,
-  file: FileName,
-  source: FileName,
-  deadline: MonotonicTime,
-) -> Bool {
-  Departed { original, shown } = @findings.departed[source]
-  found = @original(file, deadline)
-  from_shown = plain_distance(shown, found)
-  from_shown < plain_distance(original, found) and from_shown <= plain_distance([], found)
 }
 
 // Returns what a file would hold without the utterance under way.
