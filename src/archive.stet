@@ -1,14 +1,13 @@
 // Keeps each step's change in a file of its own. One that a saved journal names is never rewritten,
 // so it's the journal alone that says what can be scratched or redone after a crash.
 import bytes
-import crc
 import io
 import ./change { Change }
+import ./checksum
 import ./commands { state_folder }
 import ./steps { Direction, Step, Steps }
 
 const steps_folder = "{state_folder}/steps"
-const checksum_size = 4
 
 pub fn save(folder: io.Folder, step: Step, change: Change) {
   claim if succeeds {
@@ -18,17 +17,13 @@ pub fn save(folder: io.Folder, step: Step, change: Change) {
   }
 
   folder.make_folders(steps_folder, mode: 0o700)
-  var saved = bytes.encode(change)
-  saved.put_be32(crc.crc32(0, saved))
-  folder.save(path_of(step), saved)
+  folder.save(path_of(step), checksum.encode(change, :back))
 }
 
 // Returns none if it's damaged.
 pub fn load(folder: io.Folder, step: Step) -> Change? {
   saved = folder.read(path_of(step))
-  encoded = try saved.slice(0, saved.size - checksum_size)
-  if saved.be32(encoded.size) != crc.crc32(0, encoded) { return none }
-  (try bytes.try_decode<Change>(encoded)).narrowed()
+  (try checksum.decode<Change>(saved, :back)).narrowed()
 }
 
 // There's none if someone has removed the step's change, as `git clean` does.

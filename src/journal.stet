@@ -1,8 +1,8 @@
 // What has to outlast a crash: the progress so far, and how to undo the utterance under way. It's
 // one file that's replaced whole, so saving it without entries commits an utterance in one step.
 import bytes { Bytes }
-import crc
 import io
+import ./checksum
 import ./commands { FileName, state_folder }
 import ./edges { Plain }
 import ./history { History }
@@ -102,13 +102,12 @@ pub fn Journal.trim_idle_entries(edit self) {
 pub data Damaged {}
 
 const journal_path = "{state_folder}/journal"
-const checksum_size = 4
 
 pub fn load(folder: io.Folder) -> Journal {
   // A run that was killed may have left a journal that can be read but isn't durable yet.
   folder.sync(state_folder)
   saved = folder.read(journal_path) catch io.Error { reason: :missing, .. } { return Journal {} }
-  journal = decode(saved) else decode_older(saved) else fail Damaged {}
+  journal = checksum.decode<Journal>(saved, :front) else decode_older(saved) else fail Damaged {}
   if not journal.entries.all(entry => entry.is_sound()) { fail Damaged {} }
   journal
 }
@@ -117,17 +116,7 @@ pub fn load(folder: io.Folder) -> Journal {
 fn Journal.encode(self) -> List<u8> {
   claim result.slice(4, result.size) == bytes.encode(self)
 
-  var saved = List.filled(checksum_size, u8(0))
-  bytes.encode_to(self, edit saved)
-  checksum = crc.crc32(0, saved[checksum_size..])
-  saved[..checksum_size].copy_from(checksum.be_bytes())
-  saved
-}
-
-fn decode(saved: [u8]) -> Journal? {
-  encoded = try saved.slice(checksum_size, saved.size)
-  if saved.be32(0) != crc.crc32(0, encoded) { return none }
-  bytes.try_decode<Journal>(encoded)
+  checksum.encode(self, :front)
 }
 
 // An older journal has no checksum. But it holds each line at least twice, and those have to agree.
