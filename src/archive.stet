@@ -5,6 +5,7 @@ import io
 import ./change { Change }
 import ./checksum
 import ./commands { state_folder }
+import ./older
 import ./steps { Direction, Step, Steps }
 
 const steps_folder = "{state_folder}/steps"
@@ -23,7 +24,7 @@ pub fn save(folder: io.Folder, step: Step, change: Change) {
 // Returns none if it's damaged.
 pub fn load(folder: io.Folder, step: Step) -> Change? {
   saved = folder.read(path_of(step))
-  (try checksum.decode<Change>(saved, :back)).narrowed()
+  older.narrowed_step(try checksum.decode<Change>(saved, :back))
 }
 
 // There's none if someone has removed the step's change, as `git clean` does.

@@ -52,25 +52,6 @@ pub fn Change.new(take files: Map<FileName, Edited>, followed: Trail) -> Change 
   Change { files, carried }
 }
 
-// Works out the hunks again, if any has a line that no edit handled.
-pub fn Change.narrowed(take self) -> Change {
-  if @carried.all(lines => lines.is_moved) { return self }
-  var followed = Trail {}, originals = Map<FileName, List<u8>>()
-  for file, edited in @files {
-    original = patch.apply(edited.contents, edited.undo) else panic("a step's hunks fit its text")
-    followed.files[file] = [Run { source: file, count: edges.line_count(original) }]
-    originals[file] = original
-  }
-
-  @add_to(edit followed, EditId { position: 0, serial: 0 })
-  var files = take @files
-  for file, edit edited in files {
-    edited.undo = patch.undoing(originals[file], edited.contents, followed.origins(file))
-  }
-
-  Change(files, followed)
-}
-
 type LineRanges = Map<FileName, List<LineRange>>
 
 // Returns where each hunk's lines are after the change, and where they were before it.

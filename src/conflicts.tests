@@ -1,5 +1,4 @@
 // What an undo leaves when someone else's change touches her edits.
-import codec
 import io
 import server/scenarios { power_loss, read_file, run_command, write_file }
 import ./helpers { file_of, files, say, start_listening, with_folder }
@@ -320,22 +319,5 @@ test "whatever else she did is undone, if they touch just a line that she added 
     if is_crash { power_loss() }
     _ = if is_crash { run_command("recover w").stdout } else { say(listener, "cancel") }
     expect all_letters() == expected.join(" ")
-  })
-}
-
-test "a journal that doesn't say which lines were moved still loses none" {
-  // That version saved this for "partial open a then move line 1 to the end".
-  saved = "844e85b5c7abed04ef83f53b737ff6df40e00001a1064b0f7f0f311759223f89a9fd847f0fe437dc72ed82"
-    + "a203ad42c35d2cc00042310a40064042310a00837c0c8a3e354119a401000048320a330a340a310a60e048"
-    + "310a320a330a340a48310a320a330a340a416158226f70656e2061207468656e206d6f7665206c696e6520"
-    + "3120746f2074686520656e64"
-  (theirs, expected) = each(("T341", "T341 xy"), ("234T", "1234T xy"), ("2T41", "12T4 xy"))
-  with_folder(() => {
-    io.make_private_folders("w/.dictate")
-    write_file("w/.dictate/journal", codec.from_hex(saved) else panic("it's hex"))
-    write_file("w/.dictate/slots/0", file_of("1234"))
-    write_file("w/a", file_of(theirs))
-    expect run_command("recover w").exit_code == 0
-    expect files() == expected
   })
 }

@@ -103,23 +103,6 @@ pub fn Plain.with_edges(self, hunks: [Hunk]) -> List<Hunk> {
   real
 }
 
-// An older journal's hunk at an edge also has the line beside it. Only a comparison can say which.
-pub fn narrowed(original: [u8], shown: [u8], undo: [Hunk]) -> List<Hunk> {
-  plain = Plain(original, shown, undo, found: shown)
-  var hunks = List<Hunk>()
-  for index, hunk in plain.undo {
-    if has_any(undo[index].removed) or has_any(undo[index].added) {
-      for part in patch.compare(hunk.removed, hunk.added) {
-        hunks.push(Hunk { ..part, at: hunk.at + part.at, blame: hunk.blame })
-      }
-    } else {
-      hunks.push(hunk)
-    }
-  }
-
-  plain.with_edges(hunks)
-}
-
 pub fn has_any(contents: [u8]) -> Bool { not mark_of(contents).is_empty() or is_unended(contents) }
 
 pub fn has_edges(original: [u8], shown: [u8], found: [u8]) -> Bool {

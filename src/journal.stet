@@ -7,6 +7,7 @@ import ./commands { FileName, state_folder }
 import ./edges { Plain }
 import ./history { History }
 import ./lineage { Lineage }
+import ./older
 import ./patch { Hunk }
 import ./permissions { Permissions }
 import ./steps { Steps }
@@ -107,7 +108,9 @@ pub fn load(folder: io.Folder) -> Journal {
   // A run that was killed may have left a journal that can be read but isn't durable yet.
   folder.sync(state_folder)
   saved = folder.read(journal_path) catch io.Error { reason: :missing, .. } { return Journal {} }
-  journal = checksum.decode<Journal>(saved, :front) else decode_older(saved) else fail Damaged {}
+  journal = checksum.decode<Journal>(saved, :front)
+    else older.decode_journal(saved)
+    else fail Damaged {}
   if not journal.entries.all(entry => entry.is_sound()) { fail Damaged {} }
   journal
 }
@@ -119,40 +122,11 @@ fn Journal.encode(self) -> List<u8> {
   checksum.encode(self, :front)
 }
 
-// An older journal has no checksum. But it holds each line at least twice, and those have to agree.
-fn decode_older(saved: [u8]) -> Journal? {
-  var journal = try bytes.try_decode<Journal>(saved)
-  for edit entry in journal.entries {
-    entry.fill_in_undo()
-    if not entry.leads_back() { return none }
-    if entry.staged is some(staged) and staged.slot >= journal.next_slot { return none }
-    entry.undo = edges.narrowed(entry.base(), entry.shown, entry.undo)
-    if edit entry.staged is some(staged) {
-      staged.undo = edges.narrowed(entry.original, staged.contents, staged.undo)
-    }
-  }
-
-  journal
-}
-
-fn Entry.leads_back(self) -> Bool {
-  patch.apply(@shown, @undo) == @base()
-    and (@staged is not some(staged) or patch.apply(staged.contents, staged.undo) == @original)
-}
-
 // Damage can leave a journal that still decodes, with hunks that don't fit their text.
 fn Entry.is_sound(self) -> Bool {
   patch.apply(@shown, @undo) is not none
     and (@staged is not some(staged) or patch.apply(staged.contents, staged.undo) is not none)
     and @history.fits(@original)
-}
-
-// The first version of the journal had no hunks, so a comparison has to do for one of those.
-fn Entry.fill_in_undo(edit self) {
-  if not (@undo.is_empty() and @history.versions.is_empty()) { return }
-  if @staged is some(staged) and not staged.undo.is_empty() { return }
-  @undo = patch.compare(@shown, @base())
-  if edit @staged is some(staged) { staged.undo = patch.compare(staged.contents, @original) }
 }
 
 pub fn Journal.save(self, folder: io.Folder) {

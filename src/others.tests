@@ -1,5 +1,4 @@
 // Someone else changes the files while she speaks.
-import codec
 import io
 import server/scenarios { power_loss, read_file, remove_file, run_command, wait, write_file }
 import ./helpers { file_of, files, say, start_listening, with_folder }
@@ -49,21 +48,6 @@ test "among equal lines, their change stays on the line that they changed" {
     if is_crash { power_loss() }
     replies = if is_crash { run_command("recover w").stdout } else { say(listener, "cancel") }
     expect files() == "{expected} xy" and not replies.contains("conflict")
-  })
-}
-
-test "a journal from before hunks were saved is still undone around their change" {
-  // That version saved this for "partial open a then delete line 1".
-  saved = "844e85b5c7abed04ef83f53b737ff6df40e00001a1054b0f311759223f89a9fd82e437ed820046320a330a34"
-    + "0ae048310a320a330a340a48310a320a330a340a416158196f70656e2061207468656e2064656c657465206c"
-    + "696e652031"
-  with_folder(() => {
-    io.make_private_folders("w/.dictate")
-    write_file("w/.dictate/journal", codec.from_hex(saved) else panic("it's hex"))
-    write_file("w/.dictate/slots/0", file_of("1234"))
-    write_file("w/a", file_of("23A"))
-    expect run_command("recover w").exit_code == 0
-    expect files() == "123A xy"
   })
 }
 
