@@ -1,12 +1,12 @@
 // Scratching and redoing steps in files that someone else changes.
 import io
 import server/scenarios { power_loss, write_file }
-import ./helpers { expect_dialogue, file_of, files, letters_in, say, start_listening, with_folder }
+import ./helpers {
+  expect_dialogue, file_of, letters_in, merged_a, say, start_listening, with_folder,
+}
 import ./tracked { Tracked }
 
 with scenarios
-
-const merged_a = "merged: someone else changed a, and what they saved is in .dictate/merged/a"
 
 test "a step is scratched around their change, and not at all while they touch it" {
   with_folder(() => {

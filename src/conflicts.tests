@@ -1,7 +1,7 @@
 // What an undo leaves when someone else's change touches her edits.
 import io
-import server/scenarios { power_loss, read_file, run_command, write_file }
-import ./helpers { file_of, files, say, start_listening, with_folder }
+import server/scenarios { power_loss, read_file, write_file }
+import ./helpers { cancel_or_crash, file_of, files, say, start_listening, with_folder }
 
 with scenarios
 
@@ -12,8 +12,7 @@ test "a moved line stays in its new file if they touch its old place" {
     listener = start_listening()
     _ = say(listener, "partial open a then move line 3 to the end of sub/b")
     write_file("w/a", file_of("1T45"))
-    if is_crash { power_loss() }
-    replies = if is_crash { run_command("recover w").stdout } else { say(listener, "cancel") }
+    replies = cancel_or_crash(listener, is_crash)
 
     expect files() == "1T45 xy3" and read_file("w/.dictate/rescued/1/a") == file_of("12345")
     if is_crash { return }
@@ -66,8 +65,7 @@ test "whatever she moves and they rewrite, an undo takes no line out of all the 
     write_file("w/{changed.path}", file_of("{shown[..at]}T{shown[at + 1..]}"))
     before = all_letters()
 
-    if is_crash { power_loss() }
-    _ = if is_crash { run_command("recover w").stdout } else { say(listener, "cancel") }
+    _ = cancel_or_crash(listener, is_crash)
     after = all_letters()
     expect before.bytes.filter(line => line != 'n' and not after.has(line)).utf8_lossy() == ""
   })
@@ -104,8 +102,7 @@ test "whatever she scratches and they rewrite, an undo takes no line out of all 
     write_file("w/{changed.path}", file_of("{shown[..at]}T{shown[at + 1..]}"))
     needed = all_letters().bytes.filter(line => line == 'T' or kept.has(line))
 
-    if is_crash { power_loss() }
-    _ = if is_crash { run_command("recover w").stdout } else { say(listener, "cancel") }
+    _ = cancel_or_crash(listener, is_crash)
     after = all_letters()
     expect needed.filter(line => not after.has(line)).utf8_lossy() == ""
   })
@@ -122,8 +119,7 @@ fn canceled(originals: Str, guess: Str, saved: Str, step: Str? = none) -> Text {
     if step is some(words) { _ = say(listener, "final open a then {words}") }
     _ = say(listener, "partial open a then {guess}")
     write_both(saved)
-    if is_crash { power_loss() }
-    replies = if is_crash { run_command("recover w").stdout } else { say(listener, "cancel") }
+    replies = cancel_or_crash(listener, is_crash)
     power_loss()
 
     var result = files()
@@ -286,8 +282,7 @@ test "a conflict doesn't keep an edit that they never touched" {
     listener = start_listening()
     _ = say(listener, "partial open a then delete line 2 then insert at the end x")
     write_file("w/a", file_of("13456789X"))
-    if is_crash { power_loss() }
-    replies = if is_crash { run_command("recover w").stdout } else { say(listener, "cancel") }
+    replies = cancel_or_crash(listener, is_crash)
 
     expect files() == "123456789X xy"
     expect read_file("w/.dictate/rescued/1/a") == file_of("123456789")
@@ -316,8 +311,7 @@ test "whatever else she did is undone, if they touch just a line that she added 
     _ = say(listener, "partial open {changed.path} then insert at the end Z then {others}")
     write_file("w/{changed.path}", file_of(changed.letters().replace("Z", "T")))
 
-    if is_crash { power_loss() }
-    _ = if is_crash { run_command("recover w").stdout } else { say(listener, "cancel") }
+    _ = cancel_or_crash(listener, is_crash)
     expect all_letters() == expected.join(" ")
   })
 }

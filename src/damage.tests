@@ -3,16 +3,13 @@ import bytes
 import io
 import sim
 import server/scenarios { read_file, run_command, wait, write_file }
-import ./helpers { kill, say, start_listening, with_folder }
+import ./helpers { damaged_journal, kill, say, start_listening, with_folder }
 import ./journal
 
 with scenarios
 
 const four_lines = "alpha\nbravo\ncharlie\ndelta\n"
 const journal_path: Path = "w/.dictate/journal"
-
-const damaged = "dictate: .dictate/journal is damaged, so there's no telling what to undo: "
-  + "remove .dictate to start afresh\n"
 
 fn guess_until_killed(guesses: Str) {
   write_file("w/a", four_lines)
@@ -46,7 +43,7 @@ test "a letter that changes in the journal doesn't change in her file" {
 
     result = run_command("recover w")
     expect read_file("w/a") == "bravo\ncharlie\ndelta\n"
-    expect result == scenarios.CommandResult { exit_code: 1, stderr: damaged }
+    expect result == scenarios.CommandResult { exit_code: 1, stderr: damaged_journal }
   })
 }
 
@@ -77,7 +74,8 @@ test "damage anywhere in the journal stops recovery before it changes her file" 
     guess_until_killed(guesses)
     shown = read_file("w/a")
     if not damage_journal(at, bit) { return }
-    expect run_command("recover w") == scenarios.CommandResult { exit_code: 1, stderr: damaged }
+    expect run_command("recover w")
+      == scenarios.CommandResult { exit_code: 1, stderr: damaged_journal }
     expect read_file("w/a") == shown
   })
 }
@@ -95,7 +93,7 @@ test "a damaged journal from before checksums gives her lines back, or leaves he
     result = run_command("recover w")
     if read_file("w/a") == four_lines { return }
     expect is_damaged and read_file("w/a") == shown
-    if not result.stdout.starts_with("conflict: ") { expect result.stderr == damaged }
+    if not result.stdout.starts_with("conflict: ") { expect result.stderr == damaged_journal }
   })
 }
 

@@ -1,7 +1,7 @@
 // An editor loads one guess, and saves it once that has been revised.
 import io
-import server/scenarios { power_loss, read_file, run_command, wait, write_file }
-import ./helpers { file_of, files, say, start_listening, with_folder }
+import server/scenarios { read_file, wait, write_file }
+import ./helpers { crash_and_recover, file_of, files, say, start_listening, with_folder }
 
 with scenarios
 
@@ -17,8 +17,7 @@ test "a save of an earlier guess is a conflict, and stays whole" {
     _ = say(listener, "partial open a then delete line 6")
     write_file("w/a", file_of("12346789T"))
     if is_crash {
-      power_loss()
-      expect run_command("recover w").stdout.starts_with("{conflict_in_a}\nlast kept: nothing\n")
+      expect crash_and_recover().starts_with("{conflict_in_a}\nlast kept: nothing\n")
     } else {
       expect say(listener, "final open a then delete line 6")
         == "{conflict_in_a}\nrefused: someone else changed the same part of a"
@@ -59,13 +58,7 @@ test "whichever guess their editor loaded, it's either taken out or reported" (
     write_file("w/a", loaded + theirs)
     stranded = files().cut_text("y").1?.bytes.filter(line => is_outdated and not loaded.has(line))
 
-    if ending == "crash" { power_loss() }
-    replies = if ending == "crash" {
-      run_command("recover w").stdout
-    } else {
-      say(listener, ending)
-    }
-
+    replies = if ending == "crash" { crash_and_recover() } else { say(listener, ending) }
     expect read_file("w/a") == if is_outdated { loaded + theirs } else { original + theirs }
     expect read_file("w/sub/b") == file_of("xy{stranded?.utf8_lossy() else ""}")
     expect read_file("w/.dictate/rescued/1/a") == if is_outdated { original } else { none }

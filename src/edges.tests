@@ -1,11 +1,10 @@
 // Edits at the top of a file that has a byte-order mark, or the end of one with no last ending.
 import io
 import server/scenarios { power_loss, read_file, run_command, write_file }
-import ./helpers { expect_dialogue, say, start_listening, with_folder }
+import ./helpers { cancel_or_crash, expect_dialogue, merged_a, say, start_listening, with_folder }
 
 with scenarios
 
-const merged_a = "merged: someone else changed a, and what they saved is in .dictate/merged/a"
 const merged_b = "merged: someone else changed b, and what they saved is in .dictate/merged/b"
 
 // Each has a file, her words, their save, and what it's to be without her edit.
@@ -24,8 +23,7 @@ test "a guess at either end is undone around a change that doesn't touch it" {
     listener = start_listening()
     _ = say(listener, "partial open a then {words}")
     write_file("w/a", saved)
-    if is_crash { power_loss() }
-    replies = if is_crash { run_command("recover w").stdout } else { say(listener, "cancel") }
+    replies = cancel_or_crash(listener, is_crash)
     expect read_file("w/a") == expected
     expect replies.starts_with("{merged_a}\n{if is_crash { "last kept" } else { "undid" }}")
   })

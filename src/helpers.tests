@@ -1,7 +1,15 @@
 // Runs the real main on a simulated machine, whose folder w has the files a and sub/b.
 import file_details
-import server/scenarios { HostProcess, becomes_true, read_file, run_command, start_command }
+import server/scenarios {
+  HostProcess, becomes_true, power_loss, read_file, run_command, start_command,
+}
 import ./main
+
+pub const merged_a = "merged: someone else changed a, and what they saved is in .dictate/merged/a"
+
+pub const damaged_journal =
+  "dictate: .dictate/journal is damaged, so there's no telling what to undo: "
+    + "remove .dictate to start afresh\n"
 
 // Each character stands for a line.
 pub fn file_of(letters: Str) -> Text { letters.char_list().map(letter => "{letter}\n").join("") }
@@ -46,6 +54,17 @@ pub fn say(listener: HostProcess, message: Str) -> Text {
   })
 
   listener.stdout()[printed..].trim_end()
+}
+
+// Cuts the power, and returns what recovery then prints.
+pub fn crash_and_recover() -> Text {
+  power_loss()
+  run_command("recover w").stdout
+}
+
+// Has the utterance undone in one of those two ways, and returns what that prints.
+pub fn cancel_or_crash(listener: HostProcess, is_crash: Bool) -> Text {
+  if is_crash { crash_and_recover() } else { say(listener, "cancel") }
 }
 
 // Runs the program once. The lines that start with "> " are its input, and the rest its output.

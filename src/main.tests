@@ -2,7 +2,8 @@ import file_details
 import unix
 import server/scenarios { CommandResult, main_host, power_loss, read_file, run_command, write_file }
 import ./helpers {
-  expect_dialogue, file_of, files, letters_in, permissions_of, say, start_listening, with_folder,
+  crash_and_recover, damaged_journal, expect_dialogue, file_of, files, kill, letters_in,
+  permissions_of, say, start_listening, with_folder,
 }
 import ./journal
 
@@ -117,8 +118,7 @@ test "recovery undoes what a crash left unfinished, and says where she left off"
     _ = say(listener, "final open a then delete line 4")
     _ = say(listener, "partial move line 1 to the end of sub/b")
     expect files() == "23 xy1"
-    if is_power_cut { power_loss() } else { listener.signal(:kill) }
-    _ = listener.wait_for_exit(1m)
+    if is_power_cut { power_loss() } else { kill(listener) }
 
     recap = """
       last kept: utterance 1, "open a then delete line 4"
@@ -167,8 +167,7 @@ test "whatever fails, each utterance is whole, and one that was acknowledged sta
     expect_whole_utterances(replies, recap)
 
     // What recovery did is durable too.
-    power_loss()
-    expect run_command("recover w").stdout == recap
+    expect crash_and_recover() == recap
     expect_whole_utterances(replies, recap)
   })
 }
@@ -178,8 +177,7 @@ test "a recovery that fails can be run again" {
   with_folder(() => {
     listener = start_listening()
     _ = say(listener, "partial open a then move line 1 to the end of sub/b")
-    listener.signal(:kill)
-    _ = listener.wait_for_exit(1m)
+    kill(listener)
 
     _ = simulate(() => run_command("recover w"))
     expect run_command("recover w").exit_code == 0
@@ -263,10 +261,8 @@ test "a damaged journal stops the program before it changes anything" {
   with_folder(() => {
     io.make_private_folders("w/.dictate")
     write_file("w/.dictate/journal", "damaged")
-    stderr = "dictate: .dictate/journal is damaged, so there's no telling what to undo: "
-      + "remove .dictate to start afresh\n"
     expect run_command("listen w", input: "final open a then delete line 1\n")
-      == CommandResult { exit_code: 1, stderr }
+      == CommandResult { exit_code: 1, stderr: damaged_journal }
     expect files() == "1234 xy" and read_file("w/.dictate/journal") == "damaged"
   })
 }

@@ -1,7 +1,5 @@
+import ./helpers { file_of }
 import ./tracked { Tracked }
-
-// Each character stands for a line.
-fn file_of(letters: Str) -> Text { letters.char_list().map(letter => "{letter}\n").join("") }
 
 // The guess is taken to have made the smallest change that gives `shown`.
 fn undone_bytes(original: Str, shown: Str, found: Str) -> List<u8>? {

@@ -4,8 +4,10 @@ import io
 import sim
 import system
 import tasks
-import server/scenarios { main_host, power_loss, read_file, run_command, wait, write_file }
-import ./helpers { expect_dialogue, file_of, files, letters_in, say, start_listening, with_folder }
+import server/scenarios { main_host, read_file, wait, write_file }
+import ./helpers {
+  crash_and_recover, expect_dialogue, file_of, files, letters_in, say, start_listening, with_folder,
+}
 
 with scenarios
 
@@ -310,8 +312,7 @@ test "a file in a folder whose name she couldn't say is edited, and recovered af
     expect say(listener, "final open c then delete line 1")
       == "did delete line 1 of {shown}\nkept utterance 1"
     _ = say(listener, "partial delete line 1")
-    power_loss()
-    expect run_command("recover w").stdout.ends_with("open file: {shown}\n")
+    expect crash_and_recover().ends_with("open file: {shown}\n")
     expect io.read_text(path) == file_of("23")
   })
 }

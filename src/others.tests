@@ -1,12 +1,14 @@
 // Someone else changes the files while she speaks.
 import io
 import server/scenarios { power_loss, read_file, remove_file, run_command, wait, write_file }
-import ./helpers { file_of, files, say, start_listening, with_folder }
+import ./helpers {
+  cancel_or_crash, crash_and_recover, file_of, files, kill, merged_a, say, start_listening,
+  with_folder,
+}
 
 with scenarios
 
 const move_across = "open a then move line 1 to the end of sub/b"
-const merged_a = "merged: someone else changed a, and what they saved is in .dictate/merged/a"
 
 test "their change stays when her edits are undone, however the utterance ends" {
   ending = each("cancel", "end of input", "crash")
@@ -20,8 +22,7 @@ test "their change stays when her edits are undone, however the utterance ends" 
       "cancel" => _ = say(listener, "cancel")
       "end of input" => listener.close_input()
       else => {
-        listener.signal(:kill)
-        _ = listener.wait_for_exit(1m)
+        kill(listener)
         expect run_command("recover w").exit_code == 0
       }
     }
@@ -45,8 +46,7 @@ test "among equal lines, their change stays on the line that they changed" {
     for guess in guesses { _ = say(listener, "partial open a then {guess}") }
     write_file("w/a", file_of(theirs))
 
-    if is_crash { power_loss() }
-    replies = if is_crash { run_command("recover w").stdout } else { say(listener, "cancel") }
+    replies = cancel_or_crash(listener, is_crash)
     expect files() == "{expected} xy" and not replies.contains("conflict")
   })
 }
@@ -115,8 +115,7 @@ test "she isn't told that a move was undone when a conflict left half of it" {
     listener = start_listening()
     _ = say(listener, "partial {move_across}")
     write_file("w/sub/b", file_of("xyB"))
-    if is_crash { power_loss() }
-    replies = if is_crash { run_command("recover w").stdout } else { say(listener, "cancel") }
+    replies = cancel_or_crash(listener, is_crash)
 
     expect files() == "1234 xyB"
     expect replies.lines()[if is_crash { 2 } else { 1 }]
@@ -133,8 +132,7 @@ test "whatever fails, a line moved out of a file with a conflict stays, and is i
   with_folder(() => {
     listener = start_listening()
     _ = say(listener, "partial {move_across}")
-    listener.signal(:kill)
-    _ = listener.wait_for_exit(1m)
+    kill(listener)
     write_file("w/a", file_of("A34"))
 
     _ = simulate(() => run_command("recover w"))
@@ -157,8 +155,7 @@ test "a crash doesn't bring back a guess that their save had already ended" {
 
     // This looks just like the guess, which is now an earlier one. So it's a conflict, and stays.
     write_file("w/a", file_of("234"))
-    power_loss()
-    expect run_command("recover w").stdout.count("put aside") == copies
+    expect crash_and_recover().count("put aside") == copies
     expect files() == "234 xy"
   })
 }
@@ -188,8 +185,7 @@ test "whatever fails during recovery, their changes and her earlier text both su
   with_folder(() => {
     listener = start_listening()
     _ = say(listener, "partial {move_across}")
-    listener.signal(:kill)
-    _ = listener.wait_for_exit(1m)
+    kill(listener)
     write_file("w/a", file_of("23A"))
     write_file("w/sub/b", file_of("xyB"))
 
@@ -241,8 +237,7 @@ test "a line of theirs that an undo takes for hers is still in a copy" {
     _ = say(listener, "partial open a then insert at the end }")
     write_file("w/a", file_of(`123{}`))
     if is_crash {
-      power_loss()
-      expect run_command("recover w").stdout.starts_with("{merged_a}\nlast kept: nothing\n")
+      expect crash_and_recover().starts_with("{merged_a}\nlast kept: nothing\n")
     } else {
       expect say(listener, "cancel") == "{merged_a}\nundid insert \"}\" at the end of a\ncanceled"
     }
@@ -259,8 +254,7 @@ test "whatever fails, their save is in its file or in a durable copy" {
   with_folder(() => {
     listener = start_listening()
     _ = say(listener, "partial {move_across}")
-    listener.signal(:kill)
-    _ = listener.wait_for_exit(1m)
+    kill(listener)
     saves = [("a", file_of("23A")), ("sub/b", file_of("xy1B"))]
     for (file, saved) in saves { write_file("w/{file}", saved) }
 

@@ -5,7 +5,7 @@ import io
 import sim
 import tasks
 import server/scenarios { main_host, power_loss, read_file, run_command, wait, write_file }
-import ./helpers { file_of, files, permissions_of, say, start_listening, with_folder }
+import ./helpers { file_of, files, kill, permissions_of, say, start_listening, with_folder }
 
 with scenarios
 
@@ -100,8 +100,7 @@ fn crash_after_change(operation: Int, calls_left: Size, act: concurrent fn()) ->
   )
 
   if operation == operations / 2 { expect not was_interrupted }
-  listener.signal(:kill)
-  _ = listener.wait_for_exit(1m)
+  kill(listener)
   main_host().edit_disk(disk => disk.failing_calls = [])
   expect run_command("recover w").exit_code == 0
   was_interrupted
@@ -185,8 +184,7 @@ test "whichever way lines were moved, no save or crash during an undo loses one"
 
     if operation == operations * 3 / 2 { expect not was_interrupted }
     if not was_interrupted { return }
-    listener.signal(:kill)
-    _ = listener.wait_for_exit(1m)
+    kill(listener)
     recap = run_command("recover w").stdout
     expected = "1234 xy".replace(line, "T")
     expect expected.bytes.filter(letter => not files().has(letter)).utf8_lossy() == ""
@@ -264,8 +262,7 @@ test "of two changes of mode on either side of a swap, the later stays" {
   with_folder(() => {
     listener = start_listening()
     _ = interrupt(operation, () => say(listener, guess), () => file_details.chmod("w/a", 0o600))
-    listener.signal(:kill)
-    _ = listener.wait_for_exit(1m)
+    kill(listener)
     file_details.chmod("w/a", later)
     expect run_command("recover w").exit_code == 0
     expect permissions_of("w/a")?.0 == later
@@ -402,8 +399,7 @@ test "if a crashed run's slots are removed, its guess is undone or else reported
       () => listener.signal(:kill),
     )
 
-    listener.signal(:kill)
-    _ = listener.wait_for_exit(1m)
+    kill(listener)
     io.remove_tree("w/.dictate/slots")
     if is_changed { change_last_line() }
     left = files()
@@ -473,8 +469,7 @@ test "no save or crash during the undo of a scratch loses a line that it moved" 
 
     if operation == operations * 3 / 2 { expect not was_interrupted }
     if not was_interrupted { return }
-    listener.signal(:kill)
-    _ = listener.wait_for_exit(1m)
+    kill(listener)
     recap = run_command("recover w").stdout
     expected = kept.replace(line, "T")
     expect expected.bytes.filter(letter => not files().has(letter)).utf8_lossy() == ""
