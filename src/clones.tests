@@ -1,9 +1,9 @@
 // Records that came with the folder, and weren't made in it.
 import file_details
 import io
-import sim
 import server/scenarios { CommandResult, power_loss, read_file, run_command, write_file }
 import ./helpers { file_of, files, kill, say, start_listening, with_folder }
+import ./pauses { at_each_file_operation }
 
 with scenarios
 
@@ -122,23 +122,15 @@ test "her own records work after a power cut and a rename of her folder" (messag
   })
 }
 
-const operations = 400
-
 test "records that are made again, whenever they were removed, are still her own" {
   set_time_limit(120s)
-  (theirs, operation) = (each("23T", "T34"), each(1..=operations))
-  with_folder(() => {
+  theirs = each("23T", "T34")
+  at_each_file_operation((edit pause) => {
     listener = start_listening()
     _ = say(listener, Message.guess.text)
     write_file("w/a", file_of(theirs))
-    (_, removed) = sim.pause_at_file_operation(
-      operation,
-      1m,
-      () => say(listener, "cancel"),
-      _ => io.remove_tree("w/.dictate"),
-    )
+    (_, removed) = pause.during(() => say(listener, "cancel"), () => io.remove_tree("w/.dictate"))
 
-    if operation == operations { expect removed is none }  // So no operation was left out.
     kill(listener)
     expect run_command("recover w").exit_code == 0
   })

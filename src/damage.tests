@@ -1,9 +1,9 @@
 // The records are damaged after a crash.
 import bytes
 import io
-import sim
 import server/scenarios { read_file, run_command, wait, write_file }
 import ./helpers { damaged_journal, kill, say, start_listening, with_folder }
+import ./pauses { at_each_file_operation }
 import ./journal
 
 with scenarios
@@ -124,17 +124,13 @@ test "once a guess has had its reply, no damage to a slot matters" {
   })
 }
 
-const operations = 450
-
 test "whenever the crash came, a damaged slot costs her no line without a warning and a copy" {
   set_time_limit(120s)
-  (guesses, damage, operation) = (each(some_guesses), each(Damage.all), each(1..=operations))
-  with_folder(() => {
+  (guesses, damage) = (each(some_guesses), each(Damage.all))
+  at_each_file_operation((edit pause) => {
     write_file("w/a", four_lines)
     listener = start_listening()
-    (_, killed) = sim.pause_at_file_operation(
-      operation,
-      1m,
+    (_, killed) = pause.during(
       () => {
         for guess in guesses.split_text(", ") {
           listener.type_text("partial open a then {guess}\n")
@@ -143,10 +139,9 @@ test "whenever the crash came, a damaged slot costs her no line without a warnin
         listener.type_text("cancel\n")
         wait(10s)
       },
-      _ => listener.signal(:kill),
+      () => listener.signal(:kill),
     )
 
-    if operation == operations { expect killed is none }  // So no operation was left out.
     if killed is none { return }
     kill(listener)
     damage_slots(damage)

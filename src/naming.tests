@@ -1,13 +1,13 @@
 // Naming a file without its full path or its capitals.
 import file_details
 import io
-import sim
 import system
 import tasks
 import server/scenarios { main_host, read_file, wait, write_file }
 import ./helpers {
   crash_and_recover, expect_dialogue, file_of, files, letters_in, say, start_listening, with_folder,
 }
+import ./pauses { at_each_file_operation }
 
 with scenarios
 
@@ -210,18 +210,13 @@ test "a file that they rename during a guess isn't found and edited a second tim
   })
 }
 
-const operations = 200
-
 test "if they save a guess by removing it first, at any moment, its name means no other file" {
   set_time_limit(120s)
-  operation = each(1..=operations)
-  with_folder(() => {
+  at_each_file_operation((edit pause) => {
     for folder in ["one", "two"] { write_file("w/{folder}/a", file_of("n")) }
     listener = start_listening()
     _ = say(listener, "partial open a then delete line 1")
-    (_, saved) = sim.pause_at_file_operation(
-      operation,
-      1m,
+    _ = pause.interrupt(
       () => {
         listener.type_text("final open a then delete line 1\n")
         for _ in 0..100 {
@@ -232,10 +227,9 @@ test "if they save a guess by removing it first, at any moment, its name means n
         wait(20ms)
         write_file("w/a", file_of("234"))
       },
-      _ => io.remove("w/a"),
+      () => io.remove("w/a"),
     )
 
-    if operation == operations { expect saved is none }
     wait(10s)
 
     // Any final is refused if its file is missing just as its mode is checked.
@@ -317,15 +311,17 @@ test "a file in a folder whose name she couldn't say is edited, and recovered af
   })
 }
 
+const max_calls = 200
+
 test "whichever call of the disk fails, neither of two matches is picked" {
-  call = each(0..=operations)
+  call = each(0..=max_calls)
   with_folder(() => {
     write_file("w/other/b", file_of("n"))
     listener = start_listening()
     main_host().edit_disk(disk => disk.failing_calls = [call])
     reply = say(listener, "partial open b then delete line 1")
     expect reply.starts_with("showing 0 edits, waiting: ")
-    if call == operations { expect reply.ends_with("b could be other/b or sub/b") }
+    if call == max_calls { expect reply.ends_with("b could be other/b or sub/b") }
     main_host().edit_disk(disk => disk.failing_calls = [])
     expect files() == "1234 xy" and letters_in("other/b") == "n"
   })

@@ -2,17 +2,12 @@
 // of its file operations in turn.
 import file_details
 import io
-import sim
 import tasks
 import server/scenarios { main_host, power_loss, read_file, run_command, wait, write_file }
 import ./helpers { file_of, files, kill, permissions_of, say, start_listening, with_folder }
+import ./pauses { Pause, at_each_file_operation }
 
 with scenarios
-
-// Runs `act` at one of the file operations of `work`. Returns whether there were that many.
-fn interrupt<T>(operation: Int, work: concurrent fn() -> T, act: concurrent fn()) -> Bool {
-  sim.pause_at_file_operation(operation, 1m, work, _ => act()).1 is not none
-}
 
 fn change_last_line() {
   write_file("w/a", (read_file("w/a") else "").replace("4", "A"))
@@ -24,37 +19,31 @@ fn change_after_deadline() {
 }
 
 const guess = "partial open a then delete line 1"
-const operations = 260
 
 test "a change at any moment of an utterance survives it" {
   set_time_limit(120s)
   (ending, expected) =
     each(("cancel", "123A xy"), ("final open a then insert at top n", "n123A xy"))
-  operation = each(1..=operations)
-  with_folder(() => {
+  at_each_file_operation((edit pause) => {
     listener = start_listening()
-    was_interrupted = interrupt(operation, () => {
+    was_interrupted = pause.interrupt(() => {
       _ = say(listener, guess)
       say(listener, ending)
     }, change_last_line)
 
-    if operation == operations { expect not was_interrupted }  // So no operation was left out.
     if was_interrupted { expect files() == expected }
   })
 }
 
 test "if their change comes too late to try again, a final transcript is refused in both files" {
   set_time_limit(120s)
-  operation = each(1..=operations)
-  with_folder(() => {
+  at_each_file_operation((edit pause) => {
     listener = start_listening()
-    was_interrupted = interrupt(
-      operation,
+    was_interrupted = pause.interrupt(
       () => say(listener, "final open a then move line 1 to the end of sub/b"),
       change_after_deadline,
     )
 
-    if operation == operations { expect not was_interrupted }
     if not was_interrupted { return }
     if listener.stdout().ends_with("kept utterance 1\n") {
       expect files() == "23A xy1"
@@ -66,17 +55,15 @@ test "if their change comes too late to try again, a final transcript is refused
 
 test "if their change comes too late to try again, an undo is left to the next run" {
   set_time_limit(120s)
-  operation = each(1..=operations)
-  with_folder(() => {
+  at_each_file_operation((edit pause) => {
     listener = start_listening()
     _ = say(listener, guess)
-    was_interrupted = interrupt(operation, () => {
+    was_interrupted = pause.interrupt(() => {
       listener.type_text("cancel\n")
       listener.close_input()
       listener.wait_for_exit(1m)
     }, change_after_deadline)
 
-    if operation == operations { expect not was_interrupted }
     if not was_interrupted { return }
     is_canceled = listener.stdout().ends_with("canceled\n")
     expect listener.wait_for_exit(1m) == if is_canceled { 0 } else { 1 }
@@ -86,10 +73,9 @@ test "if their change comes too late to try again, an undo is left to the next r
 }
 
 // Has them act during a guess, crashes a few calls later, and recovers. Returns whether they acted.
-fn crash_after_change(operation: Int, calls_left: Size, act: concurrent fn()) -> Bool {
+fn crash_after_change(edit pause: Pause, calls_left: Size, act: concurrent fn()) -> Bool {
   listener = start_listening()
-  was_interrupted = interrupt(
-    operation,
+  was_interrupted = pause.interrupt(
     () => say(listener, guess),
     () => {
       act()
@@ -99,7 +85,6 @@ fn crash_after_change(operation: Int, calls_left: Size, act: concurrent fn()) ->
     },
   )
 
-  if operation == operations / 2 { expect not was_interrupted }
   kill(listener)
   main_host().edit_disk(disk => disk.failing_calls = [])
   expect run_command("recover w").exit_code == 0
@@ -108,30 +93,26 @@ fn crash_after_change(operation: Int, calls_left: Size, act: concurrent fn()) ->
 
 test "a change at any moment survives a crash soon after it" {
   set_time_limit(120s)
-  (operation, calls_left) = (each(1..=operations / 2), each(0, 3, 10, 30))
-  with_folder(() => {
-    was_interrupted = crash_after_change(operation, calls_left, change_last_line)
+  calls_left = each(0, 3, 10, 30)
+  at_each_file_operation((edit pause) => {
+    was_interrupted = crash_after_change(edit pause, calls_left, change_last_line)
     expect files() == if was_interrupted { "123A xy" } else { "1234 xy" }
   })
 }
 
 test "a save of the guess at any moment of an undo is copied, and reported once" {
   set_time_limit(120s)
-  operation = each(1..=operations)
-  with_folder(() => {
+  at_each_file_operation((edit pause) => {
     listener = start_listening()
     _ = say(listener, guess)
-    (replies, saved) = sim.pause_at_file_operation(
-      operation,
-      1m,
+    (replies, saved) = pause.during(
       () => say(listener, "cancel"),
-      _ => {
+      () => {
         change_last_line()
         files()
       },
     )
 
-    if operation == operations { expect saved is none }
     had_guess = saved == "23A xy"
     expect replies.count("merged: ") == if had_guess { 1 } else { 0 }
     expect read_file("w/.dictate/merged/a") == if had_guess { file_of("23A") } else { none }
@@ -144,12 +125,10 @@ fn rewrite(path: Str, line: Str) {
 
 test "a moved line isn't lost if they touch its old place in the middle of the undo" {
   set_time_limit(120s)
-  operation = each(1..=operations)
-  with_folder(() => {
+  at_each_file_operation((edit pause) => {
     listener = start_listening()
     _ = say(listener, "partial open a then move line 1 to the end of sub/b")
-    was_interrupted = interrupt(operation, () => say(listener, "cancel"), () => rewrite("w/a", "2"))
-    if operation == operations { expect not was_interrupted }
+    was_interrupted = pause.interrupt(() => say(listener, "cancel"), () => rewrite("w/a", "2"))
     if not was_interrupted { return }
     expect files() == if listener.stdout().contains("did not undo") { "T34 xy1" } else { "1T34 xy" }
   })
@@ -166,12 +145,11 @@ test "whichever way lines were moved, no save or crash during an undo loses one"
   (moves, ending) =
     (each(moves_between_files), each("cancel", "partial open a then insert after line 3 n"))
   (path, line) = each(("w/a", "2"), ("w/sub/b", "x"))
-  (operation, is_crash) = (each(1..=operations * 3 / 2), each(false, true))
-  with_folder(() => {
+  is_crash = each(false, true)
+  at_each_file_operation((edit pause) => {
     listener = start_listening()
     _ = say(listener, "partial {moves}")
-    was_interrupted = interrupt(
-      operation,
+    was_interrupted = pause.interrupt(
       () => {
         listener.type_text("{ending}\n")
         wait(10s)
@@ -182,7 +160,6 @@ test "whichever way lines were moved, no save or crash during an undo loses one"
       },
     )
 
-    if operation == operations * 3 / 2 { expect not was_interrupted }
     if not was_interrupted { return }
     kill(listener)
     recap = run_command("recover w").stdout
@@ -194,12 +171,11 @@ test "whichever way lines were moved, no save or crash during an undo loses one"
 
 test "a file that they make private during an undo stays private" {
   set_time_limit(120s)
-  operation = each(1..=operations)
-  with_folder(() => {
+  at_each_file_operation((edit pause) => {
     listener = start_listening()
     _ = say(listener, guess)
     was_interrupted =
-      interrupt(operation, () => say(listener, "cancel"), () => file_details.chmod("w/a", 0o600))
+      pause.interrupt(() => say(listener, "cancel"), () => file_details.chmod("w/a", 0o600))
 
     if was_interrupted { expect permissions_of("w/a")?.0 == 0o600 }
   })
@@ -227,11 +203,9 @@ fn regrant(change: Regrant) {
 test "a change of permissions at any moment of an utterance survives it" {
   set_time_limit(120s)
   (change, ending) = (each(Regrant.all), each("cancel", "final open a then delete line 2"))
-  operation = each(1..=operations)
-  with_folder(() => {
+  at_each_file_operation((edit pause) => {
     listener = start_listening()
-    was_interrupted = interrupt(
-      operation,
+    was_interrupted = pause.interrupt(
       () => {
         _ = say(listener, guess)
         say(listener, ending)
@@ -239,7 +213,6 @@ test "a change of permissions at any moment of an utterance survives it" {
       () => regrant(change),
     )
 
-    if operation == operations { expect not was_interrupted }
     if not was_interrupted { return }
     expect permissions_of("w/a") == change.expected
     expect files().replace("A", "4") == if ending == "cancel" { "1234 xy" } else { "134 xy" }
@@ -248,9 +221,9 @@ test "a change of permissions at any moment of an utterance survives it" {
 
 test "a change of permissions at any moment survives a crash soon after it" {
   set_time_limit(120s)
-  (change, operation, calls_left) = (each(Regrant.all), each(1..=operations / 2), each(3, 10, 30))
-  with_folder(() => {
-    was_interrupted = crash_after_change(operation, calls_left, () => regrant(change))
+  (change, calls_left) = (each(Regrant.all), each(3, 10, 30))
+  at_each_file_operation((edit pause) => {
+    was_interrupted = crash_after_change(edit pause, calls_left, () => regrant(change))
     if was_interrupted { expect permissions_of("w/a") == change.expected }
     expect files().replace("A", "4") == "1234 xy"
   })
@@ -258,10 +231,10 @@ test "a change of permissions at any moment survives a crash soon after it" {
 
 test "of two changes of mode on either side of a swap, the later stays" {
   set_time_limit(120s)
-  (operation, later) = (each(1..=operations / 2), each(0o700, 0o644))
-  with_folder(() => {
+  later = each(0o700, 0o644)
+  at_each_file_operation((edit pause) => {
     listener = start_listening()
-    _ = interrupt(operation, () => say(listener, guess), () => file_details.chmod("w/a", 0o600))
+    _ = pause.interrupt(() => say(listener, guess), () => file_details.chmod("w/a", 0o600))
     kill(listener)
     file_details.chmod("w/a", later)
     expect run_command("recover w").exit_code == 0
@@ -275,11 +248,10 @@ fn append(letter: Str) {
 
 test "two appends survive, even on either side of a swap" {
   set_time_limit(120s)
-  (operation, delay) = (each(1..=operations / 2), each(1ms, 5ms, 20ms))
-  with_folder(() => {
+  delay = each(1ms, 5ms, 20ms)
+  at_each_file_operation((edit pause) => {
     listener = start_listening()
-    was_interrupted = interrupt(
-      operation,
+    was_interrupted = pause.interrupt(
       () => {
         listener.type_text("{guess}\n")
         for _ in 0..500 {
@@ -300,11 +272,9 @@ test "two appends survive, even on either side of a swap" {
 
 test "a link that takes the file's place at any moment stays there" {
   set_time_limit(120s)
-  operation = each(1..=operations)
-  with_folder(() => {
+  at_each_file_operation((edit pause) => {
     listener = start_listening()
-    was_interrupted = interrupt(
-      operation,
+    was_interrupted = pause.interrupt(
       () => {
         _ = say(listener, guess)
         say(listener, "cancel")
@@ -324,15 +294,10 @@ test "a link that takes the file's place at any moment stays there" {
 
 test "what a program writes long after it opened the file survives" {
   set_time_limit(120s)
-  operation = each(1..=operations / 2)
-  with_folder(() => {
+  at_each_file_operation((edit pause) => {
     listener = start_listening()
-    (_, opened) = sim.pause_at_file_operation(
-      operation,
-      1m,
-      () => say(listener, guess),
-      _ => io.open_to_write("w/a", durable: false),
-    )
+    (_, opened) =
+      pause.during(() => say(listener, guess), () => io.open_to_write("w/a", durable: false))
 
     file = take opened else return
     wait(1s)
@@ -363,11 +328,9 @@ test "whenever they remove its records, an utterance is whole and the next one i
   set_time_limit(120s)
   removed: Path = each("w/.dictate", "w/.dictate/slots", "w/.dictate/journal")
   ending = each("cancel", "final open a then move line 2 to the top of sub/b")
-  operation = each(1..=operations * 2)
-  with_folder(() => {
+  at_each_file_operation((edit pause) => {
     listener = start_listening()
-    was_interrupted = interrupt(
-      operation,
+    was_interrupted = pause.interrupt(
       () => {
         _ = say(listener, "partial open a then move line 1 to the end of sub/b")
         say(listener, ending)
@@ -375,7 +338,6 @@ test "whenever they remove its records, an utterance is whole and the next one i
       () => io.remove_tree(removed),
     )
 
-    if operation == operations * 2 { expect not was_interrupted }
     is_kept = listener.stdout().ends_with("kept utterance 1\n")
     expect files() == if is_kept { "134 2xy" } else { "1234 xy" }
 
@@ -387,11 +349,10 @@ test "whenever they remove its records, an utterance is whole and the next one i
 
 test "if a crashed run's slots are removed, its guess is undone or else reported" {
   set_time_limit(120s)
-  (operation, is_changed) = (each(1..=operations / 2), each(false, true))
-  with_folder(() => {
+  is_changed = each(false, true)
+  at_each_file_operation((edit pause) => {
     listener = start_listening()
-    _ = interrupt(
-      operation,
+    _ = pause.interrupt(
       () => {
         listener.type_text("{guess}\n")
         wait(1s)
@@ -417,21 +378,18 @@ test "if a crashed run's slots are removed, its guess is undone or else reported
 
 test "a save at any moment of a scratch survives it, and the step is scratched whole or not at all" {
   set_time_limit(120s)
-  (line, operation) = (each("4", "2"), each(1..=operations * 3 / 2))
-  with_folder(() => {
+  line = each("4", "2")
+  at_each_file_operation((edit pause) => {
     listener = start_listening()
     _ = say(listener, "final open a then move line 1 to the end of sub/b")
-    (replies, saved) = sim.pause_at_file_operation(
-      operation,
-      1m,
+    (replies, saved) = pause.during(
       () => say(listener, "final scratch that"),
-      _ => {
+      () => {
         rewrite("w/a", line)
         read_file("w/a") else ""
       },
     )
 
-    if operation == operations * 3 / 2 { expect saved is none }
     theirs = saved else return
     had_step = not theirs.contains("1")
     is_refused = had_step and line == "2"
@@ -449,14 +407,13 @@ test "a save at any moment of a scratch survives it, and the step is scratched w
 test "no save or crash during the undo of a scratch loses a line that it moved" {
   set_time_limit(120s)
   (moves, (path, line)) = (each(moves_between_files), each(("w/a", "2"), ("w/sub/b", "x")))
-  (operation, is_crash) = (each(1..=operations * 3 / 2), each(false, true))
-  with_folder(() => {
+  is_crash = each(false, true)
+  at_each_file_operation((edit pause) => {
     listener = start_listening()
     _ = say(listener, "final {moves}")
     kept = files()
     _ = say(listener, "partial scratch that")
-    was_interrupted = interrupt(
-      operation,
+    was_interrupted = pause.interrupt(
       () => {
         listener.type_text("cancel\n")
         wait(10s)
@@ -467,7 +424,6 @@ test "no save or crash during the undo of a scratch loses a line that it moved" 
       },
     )
 
-    if operation == operations * 3 / 2 { expect not was_interrupted }
     if not was_interrupted { return }
     kill(listener)
     recap = run_command("recover w").stdout

@@ -1,9 +1,9 @@
 // Someone renames a file while a guess edits it.
 import file_details
 import io
-import sim
 import server/scenarios { write_file }
 import ./helpers { file_of, letters_in, say, start_listening, with_folder }
+import ./pauses { at_each_file_operation }
 
 with scenarios
 
@@ -75,22 +75,18 @@ test "the same words don't find a renamed file, however much it has changed" {
   })
 }
 
-const operations = 200
-
 test "a file that's renamed at any moment of the final is edited just once" {
-  (said, operation) = (each("d", "D"), each(1..=operations))
-  with_folder(() => {
+  set_time_limit(120s)
+  said = each("d", "D")
+  at_each_file_operation((edit pause) => {
     write_file("w/{old_path}", file_of("12345"))
     listener = start_listening()
     _ = say(listener, "partial open d then delete line 2")
-    (_, renamed) = sim.pause_at_file_operation(
-      operation,
-      1m,
+    (_, renamed) = pause.during(
       () => say(listener, "final open {said} then delete line 2"),
-      _ => rename(old_path, said, :nothing),
+      () => rename(old_path, said, :nothing),
     )
 
-    if operation == operations { expect renamed is none }  // So no operation was left out.
     if renamed is not none { expect letters_in(said) == "1345" }
   })
 }

@@ -1,9 +1,9 @@
 // Files that someone may write, but she may not. test/rights.py has those of other users.
 import file_details
 import io
-import sim
 import server/scenarios
 import ./helpers { files, say, start_listening, with_folder }
+import ./pauses { at_each_file_operation }
 
 with scenarios
 
@@ -39,23 +39,18 @@ test "a move to a file in a read-only folder takes nothing from its old file" {
   })
 }
 
-const operations = 200
-
 test "a right that she loses before the edit is staged stops that edit" {
-  operation = each(1..=operations)
-  with_folder(() => {
+  set_time_limit(120s)
+  at_each_file_operation((edit pause) => {
     listener = start_listening()
-    (reply, was_staged) = sim.pause_at_file_operation(
-      operation,
-      1m,
+    (reply, was_staged) = pause.during(
       () => say(listener, "final open a then delete line 1"),
-      _ => {
+      () => {
         file_details.chmod("w/a", 0o464)
         files() != "1234 xy" or not io.list_names("w/.dictate/slots").is_empty()
       },
     )
 
-    if operation == operations { expect was_staged is none }  // So no operation was left out.
     if was_staged == false {
       expect reply == "refused: a is read-only" and files() == "1234 xy"
     }

@@ -1,9 +1,9 @@
 // Steps, and scratching and redoing them, while nobody else changes the files.
 import file_details
 import io
-import sim
 import server/scenarios { main_host, power_loss, read_file, run_command, wait, write_file }
 import ./helpers { expect_dialogue, file_of, files, letters_in, say, start_listening, with_folder }
+import ./pauses { at_each_file_operation }
 
 with scenarios
 
@@ -381,21 +381,18 @@ test "whatever fails, the steps agree with the files" {
 
 test "whenever the power fails, the steps agree with the files" {
   set_time_limit(120s)
-  ((words, kept_files, kept_versions), operation) = (each(third_utterances), each(1..=400))
-  with_folder(() => {
+  (words, kept_files, kept_versions) = each(third_utterances)
+  at_each_file_operation((edit pause) => {
     _ = run_command("listen w", input: two_steps)
     listener = start_listening()
-    (_, cut) = sim.pause_at_file_operation(
-      operation,
-      1m,
+    (_, cut) = pause.during(
       () => {
         listener.type_text("final {words}\n")
         wait(10s)
       },
-      _ => power_loss(),
+      () => power_loss(),
     )
 
-    if operation == 400 { expect cut is none }  // So no operation was left out.
     if cut is none { power_loss() }
     expect_steps_agree(listener.stdout(), kept_files, kept_versions)
   })
