@@ -1,11 +1,9 @@
 #!/usr/bin/env python3
 """Runs a file of a million lines, and an utterance of 5,000 commands, through the built program."""
 import os
-import subprocess
-import time
 from pathlib import Path
 
-PROGRAM = os.environ["PROGRAM"]
+from listener import Listener
 
 lines = [f"value_{number} = {number} * 2\n" for number in range(1_000_000)]
 folder = Path("project")
@@ -13,21 +11,8 @@ folder.mkdir()
 (folder / "large").write_text("".join(lines))
 (folder / "small").write_text("")
 
-listener = subprocess.Popen(
-    [PROGRAM, "listen", folder], stdin=subprocess.PIPE, stdout=subprocess.PIPE, text=True
-)
-
-
-def say(message, expected):
-    start = time.monotonic()
-    listener.stdin.write(f"{message}\n")
-    listener.stdin.flush()
-    for reply in listener.stdout:
-        if reply.startswith(("showing", "kept", "refused", "canceled", "ignored")):
-            break
-    assert reply == f"{expected}\n", reply
-    print(f"{time.monotonic() - start:.3f} s: {message[:60]}")
-
+listener = Listener(folder)
+say = listener.say
 
 say("partial open large then delete line five hundred", "showing 1 edit")
 say("partial open large then delete line five hundred thousand", "showing 1 edit")
@@ -112,5 +97,4 @@ def with_near_changes(contents):
 say("cancel", "canceled")
 assert (folder / "large").read_bytes() == with_near_changes(marked.encode())
 
-listener.stdin.close()
-assert listener.wait(60) == 0
+listener.finish()

@@ -1,11 +1,9 @@
 #!/usr/bin/env python3
 """Has the built program find files among 50,000, at a depth of 300, and with 2,000 names at once."""
 import os
-import subprocess
-import time
 from pathlib import Path
 
-PROGRAM = os.environ["PROGRAM"]
+from listener import Listener
 
 folder = Path("project")
 for package in range(2000):
@@ -25,21 +23,8 @@ os.mkfifo(folder / "group0/deep.txt")
 (folder / "group1/deep.txt").symlink_to(deep.resolve())
 (folder / "group2/loop").symlink_to("..")
 
-listener = subprocess.Popen(
-    [PROGRAM, "listen", folder], stdin=subprocess.PIPE, stdout=subprocess.PIPE, text=True
-)
-
-
-def say(message, expected):
-    start = time.monotonic()
-    listener.stdin.write(f"{message}\n")
-    listener.stdin.flush()
-    for reply in listener.stdout:
-        if reply.startswith(("showing", "kept", "refused", "canceled", "ignored")):
-            break
-    assert reply == f"{expected}\n", reply
-    print(f"{time.monotonic() - start:.3f} s: {message[:60]}")
-
+listener = Listener(folder)
+say = listener.say
 
 say("final open group7/package7/Module3.py then insert at the top x", "kept utterance 1")
 say("final open deep dot txt then move line 1 to the end of ODD dot txt", "kept utterance 2")
@@ -52,5 +37,4 @@ opens = "".join(f"open package{package}/module3.py then " for package in reverse
 say(f"final {opens}insert at the end y", "kept utterance 3")
 assert (folder / "group7/package7/Module3.py").read_text() == "x\ny\n"
 
-listener.stdin.close()
-assert listener.wait(60) == 0
+listener.finish()
