@@ -139,11 +139,10 @@ test "whenever the crash came, a damaged slot costs her no line without a warnin
         listener.type_text("cancel\n")
         wait(10s)
       },
-      () => listener.signal(:kill),
+      () => kill(listener),
     )
 
     if killed is none { return }
-    kill(listener)
     damage_slots(damage)
 
     result = run_command("recover w")

@@ -1,7 +1,7 @@
 // Compares the whole program with a model that only ever hears final transcripts.
 import io
 import server/scenarios { HostProcess, power_loss, read_file, write_file }
-import ./helpers { say, start_listening, with_folder }
+import ./helpers { kill, say, start_listening, with_folder }
 import ./tracked { Patch, Tracked }
 
 type Number = Int where 1 <= it <= 4
@@ -364,8 +364,7 @@ fn take_step(edit listener: HostProcess, edit model: Model, step: Step) {
     }
     :cancel => _ = say(listener, "cancel")
     :kill | :cut_power => {
-      if step.event is :kill { listener.signal(:kill) } else { power_loss() }
-      _ = listener.wait_for_exit(1m)
+      if step.event is :kill { kill(listener) } else { power_loss() }
       listener = start_listening()
     }
   }
@@ -544,8 +543,7 @@ fn utter(edit listener: HostProcess, edit past: Past, utterance: Utterance) {
     :revise => return
     :cancel => _ = say(listener, "cancel")
     :kill | :cut_power => {
-      if utterance.ending is :kill { listener.signal(:kill) } else { power_loss() }
-      _ = listener.wait_for_exit(1m)
+      if utterance.ending is :kill { kill(listener) } else { power_loss() }
       listener = start_listening()
       past.expect_recap(listener.stdout())
     }

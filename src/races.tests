@@ -357,7 +357,7 @@ test "if a crashed run's slots are removed, its guess is undone or else reported
         listener.type_text("{guess}\n")
         wait(1s)
       },
-      () => listener.signal(:kill),
+      () => kill(listener),
     )
 
     kill(listener)
